@@ -1,0 +1,16 @@
+// The stored data, and the rules that every change to it has to pass.
+import server/saved_state { Tx }
+import server/store
+import ./stock_list { Code, Description }
+
+pub type State { pub items: store.Table<Text, Description> = store.Table() }
+pub State is store.Tables
+
+pub const database = saved_state.Database<State>.new()
+
+pub State is saved_state.Stored {
+  fn rules(_before: State, after: State, edit _tx: Tx) {
+    // A new table won't compile until it's listed here.
+    State { items: _ } = after
+  }
+}
