@@ -1,0 +1,86 @@
+// Cuts a description into words, numbers and symbols, and evens out how they're spelled.
+import unicode
+
+pub type Kind = word | number | symbol
+
+// `text` is the token as it was written, and `key` is what it's compared by.
+pub data Token { kind: Kind, text: Text, key: Text }
+
+// Spaces, and punctuation that isn't a symbol, only separate tokens.
+pub fn split(description: Str) -> List<Token> {
+  chars = description.char_list().filter(c => not unicode.is_default_ignorable(c))
+  var tokens = List<Token>(), start = 0
+  while start < chars.size {
+    kind = kind_at(chars, start) else {
+      start += 1
+      continue
+    }
+
+    var end = start + 1
+    while end < chars.size and continues(kind, chars, end) { end += 1 }
+    var text = ""
+    for c in chars[start..end] { text.push_char(c) }
+    key = fold(text)
+    if not key.is_empty() { tokens.push(Token { kind, text, key }) }
+    start = end
+  }
+
+  tokens
+}
+
+// Spacing doesn't count, so "E.D.P." is "edp", and "Al Haramain" is "Alharamain".
+pub fn key_of(tokens: [Token]) -> Text { tokens.map(token => token.key).join("") }
+
+fn kind_at(chars: [Char], at: Size) -> Kind? {
+  c = chars[at]
+  if unicode.is_digit(c) or is_fraction(c) or is_leading_point(chars, at) { return :number }
+  if c is '+' | '&' | ',' | '،' | ';' | ':' | '/' | '(' | ')' | '×' { return :symbol }
+  if unicode.is_letter(c) or unicode.category(c) is :letter_number { :word } else { none }
+}
+
+// Whether the character at `at` belongs to the token before it.
+fn continues(kind: Kind, chars: [Char], at: Size) -> Bool {
+  c = chars[at]
+  match kind {
+    :word => unicode.is_letter(c) or is_mark(c) or is_apostrophe(c)
+    :number => not is_fraction(chars[at - 1])
+      and (unicode.is_digit(c)
+        or (c is '.' | ',' | '٫' | '/' | '\u{2044}' and is_digit_at(chars, at + 1)))
+    :symbol => false
+  }
+}
+
+// The point of ".5 oz" is part of the number, and that of "No.5" isn't.
+fn is_leading_point(chars: [Char], at: Size) -> Bool {
+  chars[at] == '.' and is_digit_at(chars, at + 1) and (at == 0 or chars[at - 1] is ' ' | '(' | '/')
+}
+
+fn is_digit_at(chars: [Char], at: Int) -> Bool { chars.get(at) is some(c) and unicode.is_digit(c) }
+fn is_fraction(c: Char) -> Bool { c is '¼'..='¾' | '⅐'..='⅞' }
+fn is_mark(c: Char) -> Bool { unicode.category(c) is :nonspacing_mark }
+fn is_apostrophe(c: Char) -> Bool { c is '\'' | '’' | '`' }
+
+// Drops case, accents, Arabic vowel marks and apostrophes, and writes digits in ASCII.
+fn fold(text: Str) -> Text {
+  var key = ""
+  for c in unicode.fold_full(unicode.nfkd(text)).chars {
+    if is_mark(c) or is_apostrophe(c) { continue }
+    match c {
+      'ـ' => {}
+      'ة' => key.add("ه")
+      'ى' => key.add("ي")
+      '&' => key.add("and")
+      '×' => key.add("x")
+      '،' => key.add(",")
+      '٫' => key.add(".")
+      '\u{2044}' => key.add("/")
+      else => if unicode.digit_value(c) is some(digit) {
+        key.add_int(digit)
+      } else {
+        key.push_char(c)
+      }
+    }
+  }
+
+  key
+}

@@ -1,0 +1,26 @@
+fn keys(text: Str) -> Text { split(text).map(token => token.key).join(" ") }
+
+test "numbers are parted from the letters around them" {
+  expect keys("EDP100ML") == "edp 100 ml"
+  expect keys("3×20ml+1/4tola") == "3 x 20 ml + 1/4 tola"
+  expect keys("1½ tola") == "1 1/2 tola"
+}
+
+test "a point is a decimal point only where it's written as one" {
+  expect keys("No.5 3.4fl.oz.") == "no 5 3.4 fl oz"
+  expect keys("No.5 .25 oz") == "no 5 .25 oz"
+}
+
+test "case, accents, apostrophes and spacing don't count" {
+  expect key_of(split("HERMÈS J’Adore E.D.P.")) == key_of(split("hermes j adore edp"))
+  expect keys("D&G") == "d and g"
+}
+
+test "Arabic digits and spellings are evened out" {
+  expect keys("\u{200f}تُـولة ١١٫٦٦مل") == "توله 11.66 مل"
+  expect keys("أجمل") == keys("اجمل")
+}
+
+test "any text can be split, and no token is empty" (text: Text) {
+  expect split(text).all(token => not token.key.is_empty() and not token.text.is_empty())
+}
