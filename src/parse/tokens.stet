@@ -42,7 +42,7 @@ fn kind_at(chars: [Char], at: Size) -> Kind? {
 fn continues(kind: Kind, chars: [Char], at: Size) -> Bool {
   c = chars[at]
   match kind {
-    :word => unicode.is_letter(c) or is_mark(c) or is_apostrophe(c)
+    :word => unicode.is_letter(c) or is_mark(c) or is_apostrophe(c) or c == '°'
     :number => not is_fraction(chars[at - 1])
       and (unicode.is_digit(c)
         or (c is '.' | ',' | '٫' | '/' | '\u{2044}' and is_digit_at(chars, at + 1)))
@@ -69,6 +69,7 @@ fn fold(text: Str) -> Text {
       'ـ' => {}
       'ة' => key.add("ه")
       'ى' => key.add("ي")
+      '°' => key.add("o")  // as in N°5
       '&' => key.add("and")
       '×' => key.add("x")
       '،' => key.add(",")

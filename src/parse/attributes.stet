@@ -1,0 +1,89 @@
+// Works out one bottle's house, name, form, concentration and size from the terms that describe it.
+import /src/choices { Bottle, Form, Fragrance, Volume }
+import ./sizes { Measure }
+import ./terms { Term }
+import ./tokens
+
+// A fragrance as it's shown, and as it's compared.
+pub data Title { house: Text?, name: Text, fragrance: Fragrance }
+
+// `usual_house` applies if the terms name none.
+pub fn title_of(terms: [Term], usual_house: Text? = none) -> Title {
+  // A house comes first, or else after the name, as in "Miss Dior by Dior".
+  house_at = if terms.first()?.house() is not none {
+    some(0)
+  } else {
+    terms.find_last_where(term => term.house() is not none)
+  }
+
+  house = if house_at is some(at) { terms[at].house() } else { usual_house }
+  concentration = concentration_term(terms)?.concentration()
+
+  var words = List<Text>(), key = ""
+  for at, term in terms {
+    credits_house = house_at == at or (house_at == at + 1 and term.key == "by")
+    if credits_house or not is_part_of_name(term, concentration) { continue }
+    words.push(term.text)
+
+    // "Dior Miss Dior" and "Miss Dior" have to get the same key.
+    if house is none or term.house() != house { key += term.key }
+  }
+
+  fragrance = Fragrance { house: tokens.key_of(tokens.split(house else "")), name: key }
+  Title { house, name: if words.is_empty() { house else "" } else { words.join(" ") }, fragrance }
+}
+
+fn is_part_of_name(term: Term, concentration: Text?) -> Bool {
+  match term.sense {
+    :word | :phrase(:house(_) | :unit(_)) => true
+    :phrase(:concentration(name, _)) => concentration != name
+    :phrase(:form(_) | :tester | :gift_set | :ignored) | :punctuation | :size(_) => false
+  }
+}
+
+// Of two concentrations the first is part of the name, as in "Libre Le Parfum EDP".
+fn concentration_term(terms: [Term]) -> read Term? {
+  terms.last_where(term => term.sense is :phrase(:concentration(_, _)))
+}
+
+pub fn bottle_of(terms: [Term]) -> Bottle {
+  Bottle {
+    form: form_of(terms),
+    concentration: concentration_term(terms)?.concentration(),
+    volume: volume_of(terms.filter_map(term => term.measure())),
+  }
+}
+
+// A word such as "oil", or a unit such as the tola, overrules the concentration's usual form.
+fn form_of(terms: [Term]) -> Form? {
+  stated = terms.filter_map(stated_form)
+  if stated.first() is some(form) {
+    return if stated.all(other => other == form) { form } else { none }
+  }
+
+  if concentration_term(terms)?.sense is some(:phrase(:concentration(_, usual))) {
+    usual
+  } else {
+    none
+  }
+}
+
+fn stated_form(term: Term) -> Form? {
+  if term.sense is :phrase(:form(form)) { form } else { term.measure()?.form }
+}
+
+// A size may be given twice, as in "100ml / 3.4oz". The unit that the vocabulary lists first wins.
+fn volume_of(measures: [Measure]) -> Volume? {
+  main = try measures.min_by(measure => measure.unit)
+  if measures.all(other => restates(other, main)) { main.volume } else { none }
+}
+
+// Labels round, so a size in another unit may be a tenth off.
+fn restates(other: Measure, main: Measure) -> Bool {
+  (some(a), some(b)) = (other.volume, main.volume) else return false
+  if other.unit == main.unit {
+    a == b
+  } else {
+    a.count == b.count and (a.ml - b.ml).abs() * 10 <= b.ml
+  }
+}

@@ -1,0 +1,86 @@
+import /src/samples { gulf_dictionary }
+
+fn reading(description: Str) -> Reading { read(gulf_dictionary(), "A1", description) }
+fn fragrance(description: Str) -> Fragrance { reading(description).title.fragrance }
+
+fn Bottle.summary(self) -> Text {
+  "{@form?.name else "?"}, {@concentration else "?"}, {@volume?.label() else "?"}"
+}
+
+fn summary(description: Str) -> Text {
+  Reading { title, choices, .. } = reading(description)
+  "{title.house else "?"}, {title.name}, {choices.bottle.summary()}"
+}
+
+test "a line's attributes are extracted" {
+  expect summary("Dior Sauvage EDT 100ml") == "Dior, Sauvage, spray, Eau de Toilette, 100 ml"
+  expect summary("1/4 tola Dahn Al Oudh CPO - AJMAL")
+    == "Ajmal, Dahn Al Oudh, oil, Perfume Oil, 3 ml"
+  expect summary("الحرمين مسك نصف تولة") == "Al Haramain, مسك, oil, ?, 6 ml"
+}
+
+test "one bottle reads the same however it's written" {
+  plain = reading("Dior Sauvage EDT 100ml")
+  other = reading(
+    each(
+      "SAUVAGE by Christian Dior e.d.t. 100 ML",
+      "CD-Sauvage EDT100ml natural spray (new pack)",
+      "Dior Sauvage Eau de Toilette (EDT), 3.3 fl.oz / 100ml",
+    )
+  )
+
+  expect other.title.fragrance == plain.title.fragrance and other.choices == plain.choices
+}
+
+test "a name may hold its house, a number or a concentration" {
+  expect summary("Miss Dior by Dior EDP 50ml") == "Dior, Miss Dior, spray, Eau de Parfum, 50 ml"
+  expect fragrance("Dior Miss Dior EDP") == fragrance("Miss Dior EDT")
+  expect summary("Chloe EDP 50ml") == "Chloé, Chloé, spray, Eau de Parfum, 50 ml"
+  expect fragrance("Chanel No.5 50ml") == fragrance("CHANEL N°5 100ml")
+  expect summary("Ajmal Attar Rose EDP 50ml") == "Ajmal, Attar Rose, spray, Eau de Parfum, 50 ml"
+}
+
+test "flankers, and namesakes from other houses, are other fragrances" {
+  expect fragrance("Dior Sauvage EDT")
+    != fragrance(each("Dior Eau Sauvage EDT", "Ajmal Sauvage EDT"))
+  expect fragrance("Chanel No 5 50ml") != fragrance("Chanel No 19 50ml")
+  expect fragrance("D&G The One (M)") != fragrance("D&G The One (W)")
+}
+
+test "what a line says of its form overrules its concentration" {
+  expect reading(
+    each("Oud EDP oil 12ml", "Oud EDP 1 tola", "Oud Parfum 1 tola")
+  ).choices.bottle.form == :oil
+  expect reading("Oud Attar spray 12ml").choices.bottle.form == :spray
+}
+
+test "a tester is marked, and keeps its fragrance" {
+  tester = reading(
+    each(
+      "TESTER Dior Sauvage EDT",
+      "Dior Sauvage EDT (T)",
+      "Dior Sauvage tstr",
+      "Dior Sauvage تستر",
+    )
+  )
+  expect tester.choices.is_tester and tester.title.fragrance == fragrance("Dior Sauvage")
+  expect not reading("Dior Protester EDT").choices.is_tester
+}
+
+test "what's missing or contradictory is a gap, and isn't guessed" {
+  expect reading("Ajmal Oud 1 tola").gaps() == []
+  expect reading("Rasasi Hawas EDP 100ml").gaps() == [:house]
+  expect reading(each("Ajmal Oud EDP spray 1 tola", "Ajmal Oud Parfum 12ml")).gaps() == [:form]
+  expect reading("Ajmal Oud spray 50ml").gaps() == [:concentration]
+  expect reading(each("Ajmal Oud EDP", "Ajmal Oud EDP 95ml 100ml", "Ajmal Oud EDP 50ml 3.4oz"))
+      .gaps()
+    == [:size]
+}
+
+test "lines with no name aren't taken for one fragrance" {
+  expect fragrance("EDP 50ml") != read(gulf_dictionary(), "B2", "EDP 50ml").title.fragrance
+}
+
+test "any text can be read, and gets a name" (description: Text) {
+  expect not reading(description).title.name.is_empty()
+}

@@ -1,0 +1,51 @@
+// Groups a description's tokens into terms, and says what each one is.
+import ./sizes { Measure }
+import ./tokens { Token }
+import ./vocabulary { Dictionary, Meaning }
+
+pub type Sense = word | punctuation | phrase(Meaning) | size(Measure)
+
+// `text` and `key` are as in a token.
+pub data Term { sense: Sense, text: Text, key: Text }
+
+pub fn scan(dictionary: Dictionary, description: Str) -> List<Term> {
+  line = tokens.split(description)
+  var terms = List<Term>(), at = 0
+  while at < line.size {
+    (sense, length) = sense_at(dictionary, line, at)
+    used = line[at..at + length]
+    terms.push(Term {
+      sense,
+      text: used.map(token => token.text).join(" "),
+      key: tokens.key_of(used),
+    })
+
+    at += length
+  }
+
+  terms
+}
+
+fn sense_at(dictionary: Dictionary, line: [Token], at: Size) -> (Sense, Size) {
+  if sizes.measure_at(dictionary, line, at) is some((measure, length)) {
+    return (:size(measure), length)
+  }
+
+  if dictionary.longest_phrase(line[at..]) is some((meaning, length)) {
+    return (:phrase(meaning), length)
+  }
+
+  if line[at].kind is :symbol and line[at].key != "and" { (:punctuation, 1) } else { (:word, 1) }
+}
+
+pub fn Term.house(self) -> Text? {
+  if @sense is :phrase(:house(name)) { name } else { none }
+}
+
+pub fn Term.measure(self) -> Measure? {
+  if @sense is :size(measure) { measure } else { none }
+}
+
+pub fn Term.concentration(self) -> Text? {
+  if @sense is :phrase(:concentration(name, _)) { name } else { none }
+}
