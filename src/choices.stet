@@ -25,7 +25,36 @@ pub fn Bottle.is_definite(self) -> Bool {
   @volume is not none and (@form == :oil or (@form == :spray and @concentration is not none))
 }
 
+pub type BottleOrder = (Text, Text, Int, Int)
+
+// Orders by form, concentration and size, with what's unknown first.
+pub fn Bottle.sort_key(self) -> BottleOrder {
+  (@form?.name else "", @concentration else "", @volume?.count else 0, @volume?.ml.units else 0)
+}
+
 // A house and a name, both with their spelling evened out. An unknown house is "".
 pub data Fragrance { house: Text, name: Text }
 
-pub data Choices { is_tester: Bool, bottle: Bottle }
+pub data Piece { fragrance: Fragrance, bottle: Bottle }
+
+// `stated_count` is the 3 of "3 pcs", which may count pieces that the line doesn't list.
+pub data GiftSet { pieces: List<Piece>, stated_count: Count? }
+
+pub type Packaging = bottle(Bottle) | gift_set(GiftSet)
+
+pub data Choices { is_tester: Bool, packaging: Packaging }
+
+// Whether two lines with these choices are known to be duplicates. If two only say "Oud 12ml", one
+// may be an oil and the other a spray.
+pub fn Choices.is_definite(self) -> Bool {
+  match @packaging {
+    :bottle(bottle) => bottle.is_definite()
+    :gift_set(gift_set) => gift_set.pieces.all(piece => piece.bottle.is_definite())
+  }
+}
+
+pub fn Choices.is_set(self) -> Bool { @packaging is :gift_set(_) }
+
+pub fn Choices.bottle(self) -> Bottle? {
+  if @packaging is :bottle(bottle) { bottle } else { none }
+}

@@ -79,7 +79,7 @@ fn volume_of(measures: [Measure]) -> Volume? {
 }
 
 // Labels round, so a size in another unit may be a tenth off.
-fn restates(other: Measure, main: Measure) -> Bool {
+pub fn restates(other: Measure, main: Measure) -> Bool {
   (some(a), some(b)) = (other.volume, main.volume) else return false
   if other.unit == main.unit {
     a == b

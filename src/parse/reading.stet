@@ -2,6 +2,7 @@
 import json { Json }
 import /src/choices { Bottle, Choices, Fragrance }
 import ./attributes { Title }
+import ./gift_sets { Content, SetReading }
 import ./terms
 import ./vocabulary { Dictionary }
 
@@ -9,12 +10,19 @@ import ./vocabulary { Dictionary }
 pub type Gap = house | form | concentration | size
 pub Gap is Json
 
-pub data Reading { title: Title, choices: Choices }
+// `contents` has a gift set's pieces, in the order that they were written.
+pub data Reading { title: Title, choices: Choices, contents: List<Content> = [] }
 
 pub fn read(dictionary: Dictionary, code: Str, description: Str) -> Reading {
   line = terms.scan(dictionary, description)
   is_tester = line.any(term => term.sense is :phrase(:tester))
-  choices = Choices { is_tester, bottle: attributes.bottle_of(line) }
+  if gift_sets.is_set(line) {
+    SetReading { title, contents, gift_set } = gift_sets.read(line)
+    choices = Choices { is_tester, packaging: :gift_set(gift_set) }
+    return Reading { title: title_or_code(title, code), choices, contents }
+  }
+
+  choices = Choices { is_tester, packaging: :bottle(attributes.bottle_of(line)) }
   Reading { title: title_or_code(attributes.title_of(line), code), choices }
 }
 
@@ -26,8 +34,8 @@ fn title_or_code(take title: Title, code: Str) -> Title {
 
 pub fn Reading.gaps(self) -> List<Gap> {
   var gaps = List<Gap>()
-  bottle = @choices.bottle
   if @title.house is none { gaps.push(:house) }
+  bottle = @choices.bottle() else return gaps
   if bottle.form is none { gaps.push(:form) }
   if bottle.concentration is none and bottle.form != :oil { gaps.push(:concentration) }
   if bottle.volume is none { gaps.push(:size) }

@@ -9,7 +9,7 @@ fn Bottle.summary(self) -> Text {
 
 fn summary(description: Str) -> Text {
   Reading { title, choices, .. } = reading(description)
-  "{title.house else "?"}, {title.name}, {choices.bottle.summary()}"
+  "{title.house else "?"}, {title.name}, {choices.bottle()?.summary() else "a set"}"
 }
 
 test "a line's attributes are extracted" {
@@ -48,10 +48,10 @@ test "flankers, and namesakes from other houses, are other fragrances" {
 }
 
 test "what a line says of its form overrules its concentration" {
-  expect reading(
-    each("Oud EDP oil 12ml", "Oud EDP 1 tola", "Oud Parfum 1 tola")
-  ).choices.bottle.form == :oil
-  expect reading("Oud Attar spray 12ml").choices.bottle.form == :spray
+  expect reading(each("Oud EDP oil 12ml", "Oud EDP 1 tola", "Oud Parfum 1 tola")).choices
+      .bottle()?.form
+    == :oil
+  expect reading("Oud Attar spray 12ml").choices.bottle()?.form == :spray
 }
 
 test "a tester is marked, and keeps its fragrance" {

@@ -1,0 +1,119 @@
+// Reads a gift set, such as "Ajmal Eid Set: Dahn Al Oudh 1/4 tola + Wisal EDP 50ml". That has a
+// heading, up to the colon, and then its pieces.
+import /src/choices { Bottle, BottleOrder, Count, GiftSet, Piece }
+import ./attributes { Title }
+import ./terms { Term }
+
+// A piece, with its house and name as they're shown.
+pub data Content { title: Title, bottle: Bottle }
+
+pub fn Content.piece(self) -> Piece { Piece { fragrance: @title.fragrance, bottle: @bottle } }
+
+pub data SetReading { title: Title, contents: List<Content>, gift_set: GiftSet }
+
+// A line is a set if it says so, or if it adds something to a bottle, as in "100ml + pouch".
+pub fn is_set(line: [Term]) -> Bool {
+  line.any(term => term.sense is :phrase(:gift_set)) or line[first_size(line)..].any(is_plus)
+}
+
+pub fn read(line: [Term]) -> SetReading {
+  (terms, stated_count) = without_piece_count(line)
+  heading = terms[..heading_length(terms)]
+  parts = split_pieces(terms[heading.size..])
+
+  // In "Sauvage EDT Set 100ml + 10ml", the heading describes the first piece and not all of them.
+  is_heading_apart = has_name(parts[0])
+  heading_title = attributes.title_of(heading)
+  usual = attributes.bottle_of(if is_heading_apart { heading } else { heading[..0] })
+  first = content_of(
+    if is_heading_apart { parts[0] } else { heading + parts[0] },
+    heading_title.house,
+    usual,
+  )
+
+  var contents: List<Content> = [first]
+  for part in parts[1..] {
+    if has_name(part) {
+      contents.push(content_of(part, heading_title.house else first.title.house, usual))
+    } else if part.any(is_size) {
+      contents.push(Content { title: first.title, bottle: bottle_like(part, first.bottle) })
+    }
+  }
+
+  // The pieces are sorted, so that the order they were written in isn't a choice.
+  pieces = contents.map(content => content.piece()).sorted_by(sort_key)
+  title = if is_heading_apart and not heading_title.fragrance.name.is_empty() {
+    attributes.title_of(heading, first.title.house)
+  } else {
+    first.title
+  }
+
+  SetReading { title, contents, gift_set: GiftSet { pieces, stated_count } }
+}
+
+fn is_plus(term: Term) -> Bool { term.key == "+" }
+fn is_size(term: Term) -> Bool { term.sense is :size(_) }
+fn first_size(terms: [Term]) -> Size { terms.find_where(is_size) else terms.size }
+fn has_name(terms: [Term]) -> Bool { not attributes.title_of(terms).name.is_empty() }
+
+// Takes "3 pcs" out of the line, so that it doesn't become part of a name.
+fn without_piece_count(line: [Term]) -> (List<Term>, Count?) {
+  for at in 1..line.size {
+    if line[at].key is not ("pc" | "pcs" | "piece" | "pieces" | "قطع") { continue }
+    count = Count.of(line[at - 1].key.to_int() else continue) else continue
+    return (line[..at - 1] + line[at + 1..], count)
+  }
+
+  (line, none)
+}
+
+// The heading ends with the last colon, or word for a set, before the first size or plus.
+fn heading_length(terms: [Term]) -> Size {
+  opening = terms[..terms.find_where(term => is_size(term) or is_plus(term)) else terms.size]
+  last = opening.find_last_where(term => term.key == ":" or term.sense is :phrase(:gift_set))
+  if last is some(at) { at + 1 } else { 0 }
+}
+
+// There's always a first part, though it may be empty.
+fn split_pieces(terms: [Term]) -> List<List<Term>> {
+  var parts = List<List<Term>>(), start = 0
+  for at, term in terms {
+    is_joiner = term.key is "," | ";" | "and"
+    if is_plus(term) or (is_joiner and are_two_pieces(terms[start..at], terms[at + 1..])) {
+      parts.push(terms[start..at])
+      start = at + 1
+    }
+  }
+
+  parts.push(terms[start..])
+  parts
+}
+
+// A comma or an "and" parts pieces only if each side has its own size. It doesn't in
+// "Rose & Oud 50ml" or in "100ml, 3.4oz".
+fn are_two_pieces(before: [Term], after: [Term]) -> Bool {
+  size_before = before.last_where(is_size)?.measure() else return false
+  if after.first()?.measure() is some(next) and next.unit != size_before.unit {
+    return not attributes.restates(next, size_before)
+  }
+
+  after[..after.find_where(is_plus) else after.size].any(is_size)
+}
+
+fn content_of(terms: [Term], usual_house: Text?, usual: Bottle) -> Content {
+  Content { title: attributes.title_of(terms, usual_house), bottle: bottle_like(terms, usual) }
+}
+
+// A piece that gives neither a form nor a concentration has those of `usual`.
+fn bottle_like(terms: [Term], usual: Bottle) -> Bottle {
+  own = attributes.bottle_of(terms)
+  if own.form is none and own.concentration is none {
+    Bottle { ..usual, volume: own.volume }
+  } else {
+    own
+  }
+}
+
+fn sort_key(piece: Piece) -> (Text, Text, BottleOrder) {
+  (piece.fragrance.house, piece.fragrance.name, piece.bottle.sort_key())
+}

@@ -1,0 +1,55 @@
+import /src/samples { gulf_dictionary }
+
+fn scanned(description: Str) -> List<Term> { terms.scan(gulf_dictionary(), description) }
+
+fn summary(description: Str) -> Text {
+  SetReading { title, contents, .. } = read(scanned(description))
+  pieces = contents.map((Content { title: own, bottle }) => {
+    "{own.house else "?"} {own.name} {bottle.form?.name else "?"} {bottle.volume?.label() else "?"}"
+  })
+
+  "{title.house else "?"} {title.name}: {pieces.join(" + ")}"
+}
+
+test "a line is a set if it says so, or adds something to a bottle" {
+  expect is_set(scanned(each("Sauvage Giftset", "طقم أجمل", "Sauvage EDT 100ml + pouch")))
+  expect not is_set(scanned(each("Sunset EDT 100ml", "Rose + Oud EDP 50ml", "Chance EDT 3x20ml")))
+}
+
+test "a piece with no name is more of the first piece" {
+  description = each(
+    "Dior Sauvage Gift Set (EDT 100ml + Shower Gel 50ml + EDT 10ml)",
+    "Dior Sauvage EDT 3pcs set 100ml, 3.4oz, Shower Gel 50ml & 10ml",
+    "Gift set Dior Sauvage EDT 100ml/3.4oz + Shower Gel 50ml + 10ml",
+    "Dior Sauvage EDT 100ml + Shower Gel 50ml + 10ml +",
+  )
+
+  expect summary(description)
+    == "Dior Sauvage: Dior Sauvage spray 100 ml + Dior Shower Gel ? 50 ml + Dior Sauvage spray 10 ml"
+}
+
+test "a heading gives its house and form to the pieces that have none" {
+  expect summary("Ajmal Eid Attar Set: Rose & Oud 3ml, Haramain Musk EDP 50ml")
+    == "Ajmal Eid: Ajmal Rose & Oud oil 3 ml + Al Haramain Musk spray 50 ml"
+}
+
+test "a set that lists nothing has one piece, of no known size" {
+  expect summary("Dior Sauvage EDT Coffret") == "Dior Sauvage: Dior Sauvage spray ?"
+}
+
+test "sets differ by their pieces and their count, and not by their order" {
+  plain = read(scanned("Ajmal Set: Oud 1 tola + Musk 1/2 tola")).gift_set
+  expect read(scanned("Ajmal Set: Musk oil 6ml + Oud oil 12ml")).gift_set == plain
+  other =
+    each("Ajmal Set: Oud 1 tola + Musk spray 6ml", "Ajmal 3pc Set: Oud 1 tola + Musk 1/2 tola")
+  expect read(scanned(other)).gift_set != plain
+}
+
+const fragments: [Str] = [
+  "Dior", "Oud", "set", ":", "+", ",", "&", "EDT", "3", "pcs", "x", "ml", "tola", "1/2",
+]
+
+test "any jumble of a set's words can be read" (picks: List<u8>) {
+  description = picks.map(pick => fragments[pick % fragments.size]).join(" ")
+  expect not read(scanned(description)).contents.is_empty()
+}
