@@ -1,4 +1,5 @@
 // What tells one variant of a product from another.
+import bytes { Bytes }
 import json { Json }
 
 pub type Form = oil | spray
@@ -43,6 +44,7 @@ pub data GiftSet { pieces: List<Piece>, stated_count: Count? }
 pub type Packaging = bottle(Bottle) | gift_set(GiftSet)
 
 pub data Choices { is_tester: Bool, packaging: Packaging }
+pub Choices is Bytes
 
 // Whether two lines with these choices are known to be duplicates. If two only say "Oud 12ml", one
 // may be an oil and the other a spray.

@@ -7,6 +7,7 @@ import system
 import server/config
 import server/http
 import server/saved_state
+import ./api/refusals
 import ./api/stock
 import ./roles
 import ./state { database }
@@ -33,7 +34,7 @@ fn main() {
         port,
         http_config,
         request => tokens.sign_in(request),
-        http.coded_errors,
+        refusals.respond,
         add_routes,
         store: database.upkeep(),
       )

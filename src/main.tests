@@ -1,7 +1,7 @@
 // These tests run the real server on a simulated network, disk and clock.
 import json
 import server/scenarios { Reply, TestClient, anonymous, as_user }
-import ./stock_list { Line }
+import ./samples { gulf_vocabulary, lines_of }
 
 with scenarios
 
@@ -17,8 +17,7 @@ fn buyer() -> TestClient {
 }
 
 fn upload_body(rows: [(Str, Str)]) -> Text {
-  lines = rows.map(((code, description)) => Line { code, description })
-  json.object().put("lines", lines).finish()
+  json.object().put("vocabulary", gulf_vocabulary()).put("lines", lines_of(rows)).finish()
 }
 
 fn upload(rows: [(Str, Str)]) -> Reply { buyer().put("/stock", upload_body(rows)) }
@@ -32,7 +31,21 @@ const sauvage: [(Str, Str)] = [
 test "a buyer uploads a stock list, and a stranger can't" {
   with_server(() => {
     expect anonymous().put("/stock", upload_body(sauvage)).status() == 401
-    expect upload(sauvage).int_at("lines") == 3
+    expect upload(sauvage).int_at("added.size") == 3
     expect upload([]).status() == 400
+  })
+}
+
+test "a bad upload is refused whole, and the reply says what's wrong" {
+  with_server(() => {
+    repeated = upload(sauvage + [("S2", "Dior Sauvage EDT 200ml")])
+    expect repeated.status() == 400 and repeated.text_at("error") == "repeated_code"
+    expect repeated.json_at("about") == `["S2"]`
+
+    ambiguous = buyer().put("/stock", upload_body(sauvage).replace(`"CPO"`, `"C.D."`))
+    expect ambiguous.status() == 400 and ambiguous.json_at("about") == `["C.D."]`
+    expect buyer().put("/stock", upload_body(sauvage).replace("S2", "S2 ")).text_at("field")
+      == "lines[1].code"
+    expect upload(sauvage).int_at("added.size") == 3
   })
 }

@@ -1,8 +1,36 @@
 // Sample data that the tests share.
 import json
+import server/saved_state
+import ./importing { Report }
 import ./parse/vocabulary { Dictionary, Vocabulary }
+import ./state { State }
+import ./stock_list { Line }
 
 pub fn gulf_vocabulary() -> Vocabulary { json.decode_strict<Vocabulary>(vocabulary_json) }
 pub fn gulf_dictionary() -> Dictionary { Dictionary(gulf_vocabulary()) }
 
 const vocabulary_json: [u8] = embed "../examples/vocabulary.json"
+
+pub fn lines_of(rows: [(Str, Str)]) -> List<Line> {
+  rows.map(((code, description)) => Line { code, description })
+}
+
+// Fake changes at the same moment make the same ids, so the time moves on with each new family.
+pub fn tx_for(state: State) -> saved_state.Tx {
+  saved_state.fake_tx("someone", Moment.from_seconds(state.families.size()))
+}
+
+pub fn import_rows(edit state: State, rows: [(Str, Str)]) -> Report {
+  var tx = tx_for(state)
+  importing.replace_stock(edit state, edit tx, stock_list.read(gulf_dictionary(), lines_of(rows)))
+}
+
+pub fn family_of(state: State, code: Str) -> Text {
+  state.items.get(code)?.family else panic("the code isn't on the list")
+}
+
+// The codes of each family, as in "A B | C".
+pub fn families_in(state: State) -> Text {
+  groups = state.items.keys_in(:all).group_by(code => family_of(state, code))
+  groups.map((_, codes) => codes.join(" ")).join(" | ")
+}

@@ -1,16 +1,68 @@
 // The stored data, and the rules that every change to it has to pass.
+import bytes
+import sha256
 import server/saved_state { Tx }
 import server/store
-import ./stock_list { Code, Description }
+import ./parse/reading { Reading }
 
-pub type State { pub items: store.Table<Text, Description> = store.Table() }
+// A code on the current stock list. It names its family, so it can't be in two.
+pub data Item { description: Text, reading: Reading, family: Text }
+
+pub data Family { house: Text?, name: Text }
+
+// Lines with the same product are proposed as one family. `kind` is "bottles" or "gift sets", or
+// holds the code of a line that's been set apart.
+pub data Product { house: Text, name: Text, kind: Text }
+pub Product is Ordered
+
+pub fn product_of(reading: Reading) -> Product {
+  kind = if reading.choices.is_set() { "gift sets" } else { "bottles" }
+  Product { house: reading.title.fragrance.house, name: reading.title.fragrance.name, kind }
+}
+
+pub type State {
+  pub items: store.Table<Text, Item, store.InMemory, ItemIndexes> = store.Table(),  // by code
+
+  // By id. A family whose codes are all withdrawn is kept, with its id and name, for their return.
+  pub families: store.Table<Text, Family> = store.Table(),
+
+  // The id of the family that each product's lines go to.
+  pub homes: store.Table<Product, Text> = store.Table(),
+}
+
 pub State is store.Tables
 
 pub const database = saved_state.Database<State>.new()
 
+pub data ItemIndexes { family: store.Index<Text>, lookalike: store.Index<(Text, [u8; 32])> }
+
+ItemIndexes is store.Indexes<Text, Item> {
+  fn add_keys(edit self, _code: Text, item: Item) {
+    @family.add(item.family)
+
+    // Lookalikes are lines whose choices are the same, but not definite. In one family they would
+    // be taken for duplicates, so the store refuses any change that puts them there.
+    choices = item.reading.choices
+    if not choices.is_definite() {
+      @lookalike.add_unique((item.family, sha256.sha256(bytes.encode(choices))))
+    }
+  }
+}
+
+pub fn State.codes_in(self, family: Str) -> List<Text> {
+  @items.all_with_key(it => it.family, family).keys()
+}
+
 pub State is saved_state.Stored {
-  fn rules(_before: State, after: State, edit _tx: Tx) {
+  fn rules(before: State, after: State, edit tx: Tx) {
     // A new table won't compile until it's listed here.
-    State { items: _ } = after
+    State { items, families, homes: _ } = after
+
+    has_family = items.all_new_values(before.items, item => item.family, id => families.has(id))
+      and families.all_changes(before.families, (id, _, _) => {
+        families.has(id) or items.count_by(it => it.family, id) == 0
+      })
+
+    tx.guard_rule("every stock code has a family", has_family)
   }
 }

@@ -2,6 +2,9 @@
 import json { Json }
 import server/http { Request, Response, SignedIn }
 import server/verbs { Verbs }
+import ./refusals
+import /src/importing
+import /src/parse/vocabulary { Dictionary, Vocabulary }
 import /src/state { database }
 import /src/stock_list { Lines }
 
@@ -9,13 +12,18 @@ pub fn add_routes(edit router: http.Router<Text>) {
   router.with(http.Options { max_body: 16 << 20 }, group => group.write("PUT /stock", upload))
 }
 
-data Upload is Json { lines: Lines }
-data Imported is Json { lines: Int }
+data Upload is Json { vocabulary: Vocabulary, lines: Lines }
 
 fn upload(caller: SignedIn<Text>, request: Request, sent: Upload) -> Response {
-  database.write(request, caller, (state, _) => {
-    state.items.clear()
-    for line in sent.lines { state.items.put(line.code, line.description) }
-    http.json_of(200, Imported { lines: state.items.size() })
+  // Reading needs nothing that's stored, so other writers don't have to wait for it.
+  stock = request.compute(() => {
+    dictionary = Dictionary(sent.vocabulary) catch problem { fail refusals.of_phrase(problem) }
+    Frozen.of(stock_list.read(dictionary, sent.lines) catch problem {
+      fail refusals.of_list(problem)
+    })
+  })
+
+  database.write(request, caller, (state, tx) => {
+    http.json_of(200, importing.replace_stock(edit state, edit tx, stock))
   })
 }

@@ -1,0 +1,33 @@
+// Turns the reasons for refusing a request into responses.
+import error { Error }
+import json { Json }
+import server/http { Request, Response }
+import /src/parse/vocabulary { BadPhrase }
+import /src/stock_list { BadList }
+
+data Refusal is Json { error: Text, message: Text, about: List<Text> }
+
+// Adds `about` to the library's format, for the codes or phrases that a refusal is about.
+pub fn respond(request: Request, failure: Error) -> Response {
+  (message, values) = failure.sentence() else return http.coded_errors(request, failure)
+  about = values.map(((_, value)) => value)
+  http.json(failure.status, json.encode(Refusal { error: failure.client_code(), message, about }))
+}
+
+fn refusal(status: u16, code: error.Sentence, message: Literal, about: [Text]) -> Error {
+  error.with_sentence(error.new(status, code: code), message, about.map(value => ("about", value)))
+}
+
+pub fn of_phrase(problem: BadPhrase) -> Error {
+  match problem {
+    :blank(phrase) => refusal(400, "blank_phrase", "A phrase has no letters or digits.", [phrase])
+    :two_meanings(phrase) => refusal(400, "two_meanings", "A phrase has two meanings.", [phrase])
+  }
+}
+
+pub fn of_list(problem: BadList) -> Error {
+  match problem {
+    :repeated_code(code) => refusal(400, "repeated_code", "A code is on two lines.", [code])
+    :too_many_pieces => refusal(413, "too_many_pieces", "The gift sets have too many pieces.", [])
+  }
+}

@@ -1,0 +1,28 @@
+// These tests break each rule in `State.rules` on purpose. The routes never do, so nothing else
+// would notice if a rule were weakened.
+import ./roles
+import ./samples { family_of, import_rows }
+
+fn two_families() -> State {
+  var state = State {}
+  _ = import_rows(edit state, [("A", "Oud 1 tola"), ("B", "Musk 1 tola")])
+  state
+}
+
+fn is_allowed(role: Int, make_edit: fn(edit State)) -> Bool {
+  before = two_families()
+  var after = copy before, tx = saved_state.fake_tx("someone", Moment.epoch(), role)
+  make_edit(edit after)
+  saved_state.run_rules(before, after, edit tx)
+  tx.broken_rule is none
+}
+
+fn move(edit state: State, code: Str, family: Str) {
+  expect state.items.update(code, item => { item.family = family })
+}
+
+test "every stock code has a family" {
+  expect is_allowed(roles.buyer, state => move(edit state, "B", family_of(state, "A")))
+  expect not is_allowed(roles.buyer, state => move(edit state, "B", "no such family"))
+  expect not is_allowed(roles.merchandiser, state => state.families.remove(family_of(state, "B")))
+}
