@@ -1,6 +1,6 @@
 // These tests run the real server on a simulated network, disk and clock.
 import json
-import server/scenarios { Reply, TestClient, anonymous, as_user }
+import server/scenarios { Reply, TestClient, anonymous, as_user, kill, start }
 import ./samples { gulf_vocabulary, lines_of }
 
 with scenarios
@@ -47,5 +47,48 @@ test "a bad upload is refused whole, and the reply says what's wrong" {
     expect buyer().put("/stock", upload_body(sauvage).replace("S2", "S2 ")).text_at("field")
       == "lines[1].code"
     expect upload(sauvage).int_at("added.size") == 3
+  })
+}
+
+fn family_of(code: Str) -> Text { buyer().get("/stock/{code}").text_at("family") }
+
+test "a proposed family shows its choices, and survives a crash" {
+  with_server(() => {
+    _ = upload(sauvage + [("S4", "Dior Sauvage Eau de Toilette 100 ml")])
+    kill()
+    start([])
+    family = buyer().get("/families/{family_of("S1")}")
+    expect family.text_at("house") == "Dior" and family.text_at("name") == "Sauvage"
+    expect family.json_at("sizes") == `["60 ml","100 ml"]`
+    expect family.json_at("concentrations") == `["Eau de Parfum","Eau de Toilette"]`
+    expect family.int_at("variants.size") == 3
+    expect family.text_at("variants.1.stock.0.code") == "S1"
+      and family.text_at("variants.1.stock.1.code") == "S4"
+    expect family.json_at("variants.2.choices")
+      == `{"is_tester":true,"bottle":{"form":"spray","concentration":"Eau de Toilette","size":"100 ml","ml":100.0000}}`
+  })
+}
+
+test "families come in pages, by house and name, without those that were withdrawn" {
+  with_server(() => {
+    _ = upload([("N5", "Chanel No 5 EDP 50ml")])
+    withdrawn = family_of("N5")
+    _ = upload(sauvage + [("W1", "Ajmal Wisal 1 tola")])
+    first = buyer().get("/families?limit=1")
+    second = buyer().get("/families?limit=1&from={first.text_at("next")}")
+    expect first.text_at("families.0.name") == "Wisal"
+      and second.text_at("families.0.name") == "Sauvage"
+    expect second.json_at("next") == "null"
+    expect buyer().get("/families/{withdrawn}").status() == 404
+      and buyer().get("/stock/N5").status() == 404
+  })
+}
+
+test "the lines that weren't understood can be listed" {
+  with_server(() => {
+    _ = upload(sauvage + [("R/1", "Rasasi Hawas EDP")])
+    expect buyer().get("/stock").int_at("lines.size") == 4
+    expect buyer().get("/stock?unclear=true").int_at("lines.size") == 1
+    expect buyer().get("/stock/R%2F1").json_at("unclear") == `["house","size"]`
   })
 }

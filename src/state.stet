@@ -1,6 +1,7 @@
 // The stored data, and the rules that every change to it has to pass.
 import bytes
 import sha256
+import text_search
 import server/saved_state { Tx }
 import server/store
 import ./parse/reading { Reading }
@@ -24,7 +25,7 @@ pub type State {
   pub items: store.Table<Text, Item, store.InMemory, ItemIndexes> = store.Table(),  // by code
 
   // By id. A family whose codes are all withdrawn is kept, with its id and name, for their return.
-  pub families: store.Table<Text, Family> = store.Table(),
+  pub families: store.Table<Text, Family, store.InMemory, FamilyIndexes> = store.Table(),
 
   // The id of the family that each product's lines go to.
   pub homes: store.Table<Product, Text> = store.Table(),
@@ -47,6 +48,18 @@ ItemIndexes is store.Indexes<Text, Item> {
       @lookalike.add_unique((item.family, sha256.sha256(bytes.encode(choices))))
     }
   }
+}
+
+pub data FamilyIndexes { name: store.Index<(Text, Text)> }
+
+FamilyIndexes is store.Indexes<Text, Family> {
+  fn add_keys(edit self, _id: Text, family: Family) {
+    @name.add((text_search.fold(family.house else ""), text_search.fold(family.name)))
+  }
+}
+
+pub fn State.item(self, code: Str) -> Item {
+  @items.get(code) else panic("the code came from this table")
 }
 
 pub fn State.codes_in(self, family: Str) -> List<Text> {

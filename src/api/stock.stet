@@ -1,15 +1,40 @@
 // The routes for the stock list.
+import error
 import json { Json }
 import server/http { Request, Response, SignedIn }
 import server/verbs { Verbs }
 import ./refusals
 import /src/importing
 import /src/parse/vocabulary { Dictionary, Vocabulary }
+import ./paging { Paging }
+import /src/views { LineView }
 import /src/state { database }
 import /src/stock_list { Lines }
 
 pub fn add_routes(edit router: http.Router<Text>) {
+  router.read("GET /stock", list)
+  router.read("GET /stock/:code*", show)
   router.with(http.Options { max_body: 16 << 20 }, group => group.write("PUT /stock", upload))
+}
+
+data Filter is http.Query { unclear: Bool = false }
+
+data StockLines { lines: List<LineView>, next: Text? }
+StockLines is Json { writes_null = true }
+
+fn list(_: SignedIn<Text>, request: Request, paging: Paging, filter: Filter) -> StockLines {
+  database.read(request, state => {
+    page = state.items.all().page(paging.from, paging.limit, (code, item) => {
+      if filter.unclear and item.reading.gaps().is_empty() { return none }
+      some(views.of_line(code, item))
+    })
+
+    StockLines { lines: page.items, next: page.next }
+  })
+}
+
+fn show(_: SignedIn<Text>, request: Request, code: http.WithSlashes) -> LineView {
+  database.read(request, state => views.of_line(code.text, error.found(state.items.get(code.text))))
 }
 
 data Upload is Json { vocabulary: Vocabulary, lines: Lines }

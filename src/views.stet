@@ -1,0 +1,108 @@
+// Families and stock lines, as clients see them.
+import json { Json }
+import ./choices { Bottle, Form, Quantity }
+import ./parse/gift_sets { Content }
+import ./parse/reading { Gap }
+import ./state { Family, Item, State }
+import ./variants { Member, Variant }
+
+// `size` is the choice, as in "3 x 20 ml", and `ml` is what one bottle holds.
+pub data BottleView { form: Form?, concentration: Text?, size: Text?, ml: Quantity? }
+pub BottleView is Json { writes_null = true }
+
+pub data PieceView { house: Text?, name: Text, bottle: BottleView }
+pub PieceView is Json { writes_null = true }
+
+pub data SetView { stated_count: Int?, contents: List<PieceView> }
+
+// It has either `bottle` or `gift_set`.
+pub data ChoicesView { is_tester: Bool, bottle: BottleView? = none, gift_set: SetView? = none }
+
+pub data VariantView { choices: ChoicesView, stock: List<StockView> }
+pub data StockView { code: Text, description: Text }
+
+pub data FamilyView {
+  id: Text,
+  house: Text?,
+  name: Text,
+  sizes: List<Text>,
+  concentrations: List<Text>,
+  variants: List<VariantView>,
+}
+
+pub FamilyView is Json { writes_null = true }
+
+pub data LineView {
+  code: Text,
+  description: Text,
+  family: Text,
+  house: Text?,
+  name: Text,
+  choices: ChoicesView,
+  unclear: List<Gap>,
+}
+
+pub LineView is Json { writes_null = true }
+
+// Returns none if none of the family's codes is on the current list.
+pub fn of_family(state: State, id: Str, family: Family) -> FamilyView? {
+  var members =
+    state.codes_in(id).map(code => Member { code, choices: state.item(code).reading.choices })
+  if members.is_empty() { return none }
+
+  members.sort_by(member => variants.shelf_order(member.choices))
+  bottles = members.filter_map(member => member.choices.bottle())
+  volumes =
+    bottles.filter_map(bottle => bottle.volume).sorted_by(volume => (volume.count, volume.ml))
+  FamilyView {
+    id,
+    house: family.house,
+    name: family.name,
+    sizes: Set.of(volumes.map(volume => volume.label())).keys(),
+    concentrations: Set.of(bottles.filter_map(bottle => bottle.concentration)).keys().sorted(),
+    variants: variants.variants_of(members).map(variant => of_variant(state, variant)),
+  }
+}
+
+pub fn of_line(code: Str, item: Item) -> LineView {
+  LineView {
+    code,
+    description: item.description,
+    family: item.family,
+    house: item.reading.title.house,
+    name: item.reading.title.name,
+    choices: of_choices(item),
+    unclear: item.reading.gaps(),
+  }
+}
+
+fn of_variant(state: State, variant: Variant) -> VariantView {
+  VariantView {
+    choices: of_choices(state.item(variant.codes[0])),
+    stock: variant.codes.map(code => StockView { code, description: state.item(code).description }),
+  }
+}
+
+fn of_choices(item: Item) -> ChoicesView {
+  is_tester = item.reading.choices.is_tester
+  match item.reading.choices.packaging {
+    :bottle(bottle) => ChoicesView { is_tester, bottle: of_bottle(bottle) }
+    :gift_set(gift_set) => {
+      contents = item.reading.contents.map(content => of_piece(content))
+      ChoicesView { is_tester, gift_set: SetView { stated_count: gift_set.stated_count, contents } }
+    }
+  }
+}
+
+fn of_piece(content: Content) -> PieceView {
+  PieceView {
+    house: content.title.house,
+    name: content.title.name,
+    bottle: of_bottle(content.bottle),
+  }
+}
+
+fn of_bottle(bottle: Bottle) -> BottleView {
+  Bottle { form, concentration, volume } = bottle
+  BottleView { form, concentration, size: volume?.label(), ml: volume?.ml }
+}
