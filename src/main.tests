@@ -92,3 +92,21 @@ test "the lines that weren't understood can be listed" {
     expect buyer().get("/stock/R%2F1").json_at("unclear") == `["house","size"]`
   })
 }
+
+const gift_set = ("G1", "Dior Sauvage Gift Set (EDT 100ml + Shower Gel 50ml)")
+
+test "a gift set has a family of its own, and links to its contents while they're stocked" {
+  with_server(() => {
+    _ = upload(sauvage + [gift_set])
+    expect family_of("G1") != family_of("S1")
+    (path, contents) = ("/families/{family_of("G1")}", "variants.0.choices.gift_set.contents")
+    family = buyer().get(path)
+    expect family.text_at("{contents}.0.link.code") == "S1"
+    expect family.text_at("{contents}.0.link.family") == family_of("S1")
+    expect family.text_at("{contents}.1.name") == "Shower Gel"
+    expect family.text_at("{contents}.1.link.status") == "not_stocked"
+
+    _ = upload(sauvage[1..] + [gift_set])
+    expect buyer().get(path).text_at("{contents}.0.link.status") == "not_stocked"
+  })
+}

@@ -4,6 +4,7 @@ import sha256
 import text_search
 import server/saved_state { Tx }
 import server/store
+import ./choices { Bottle, Fragrance, Volume }
 import ./parse/reading { Reading }
 
 // A code on the current stock list. It names its family, so it can't be in two.
@@ -35,7 +36,13 @@ pub State is store.Tables
 
 pub const database = saved_state.Database<State>.new()
 
-pub data ItemIndexes { family: store.Index<Text>, lookalike: store.Index<(Text, [u8; 32])> }
+pub data ItemIndexes {
+  family: store.Index<Text>,
+  lookalike: store.Index<(Text, [u8; 32])>,
+
+  // The bottles that a set may hold, by house, name, size, form, concentration and family.
+  shelf: store.Index<(Text, Text, Int, Text, Text, Text)>,
+}
 
 ItemIndexes is store.Indexes<Text, Item> {
   fn add_keys(edit self, _code: Text, item: Item) {
@@ -46,6 +53,12 @@ ItemIndexes is store.Indexes<Text, Item> {
     choices = item.reading.choices
     if not choices.is_definite() {
       @lookalike.add_unique((item.family, sha256.sha256(bytes.encode(choices))))
+    }
+
+    Bottle { form, concentration, volume } = choices.bottle() else return
+    if not choices.is_tester and volume is some(Volume { ml, count: 1 }) {
+      Fragrance { house, name } = item.reading.title.fragrance
+      @shelf.add((house, name, ml.units, form?.name else "", concentration else "", item.family))
     }
   }
 }

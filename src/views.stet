@@ -1,6 +1,7 @@
 // Families and stock lines, as clients see them.
 import json { Json }
 import ./choices { Bottle, Form, Quantity }
+import ./links
 import ./parse/gift_sets { Content }
 import ./parse/reading { Gap }
 import ./state { Family, Item, State }
@@ -10,7 +11,7 @@ import ./variants { Member, Variant }
 pub data BottleView { form: Form?, concentration: Text?, size: Text?, ml: Quantity? }
 pub BottleView is Json { writes_null = true }
 
-pub data PieceView { house: Text?, name: Text, bottle: BottleView }
+pub data PieceView { house: Text?, name: Text, bottle: BottleView, link: links.Link }
 pub PieceView is Json { writes_null = true }
 
 pub data SetView { stated_count: Int?, contents: List<PieceView> }
@@ -64,41 +65,42 @@ pub fn of_family(state: State, id: Str, family: Family) -> FamilyView? {
   }
 }
 
-pub fn of_line(code: Str, item: Item) -> LineView {
+pub fn of_line(state: State, code: Str, item: Item) -> LineView {
   LineView {
     code,
     description: item.description,
     family: item.family,
     house: item.reading.title.house,
     name: item.reading.title.name,
-    choices: of_choices(item),
+    choices: of_choices(state, item),
     unclear: item.reading.gaps(),
   }
 }
 
 fn of_variant(state: State, variant: Variant) -> VariantView {
   VariantView {
-    choices: of_choices(state.item(variant.codes[0])),
+    choices: of_choices(state, state.item(variant.codes[0])),
     stock: variant.codes.map(code => StockView { code, description: state.item(code).description }),
   }
 }
 
-fn of_choices(item: Item) -> ChoicesView {
+fn of_choices(state: State, item: Item) -> ChoicesView {
   is_tester = item.reading.choices.is_tester
   match item.reading.choices.packaging {
     :bottle(bottle) => ChoicesView { is_tester, bottle: of_bottle(bottle) }
     :gift_set(gift_set) => {
-      contents = item.reading.contents.map(content => of_piece(content))
+      contents = item.reading.contents.map(content => of_piece(state, content))
       ChoicesView { is_tester, gift_set: SetView { stated_count: gift_set.stated_count, contents } }
     }
   }
 }
 
-fn of_piece(content: Content) -> PieceView {
+fn of_piece(state: State, content: Content) -> PieceView {
   PieceView {
     house: content.title.house,
     name: content.title.name,
     bottle: of_bottle(content.bottle),
+    link: links.find(state, content.piece()),
   }
 }
 

@@ -26,7 +26,7 @@ fn list(_: SignedIn<Text>, request: Request, paging: Paging, filter: Filter) -> 
   database.read(request, state => {
     page = state.items.all().page(paging.from, paging.limit, (code, item) => {
       if filter.unclear and item.reading.gaps().is_empty() { return none }
-      some(views.of_line(code, item))
+      some(views.of_line(state, code, item))
     })
 
     StockLines { lines: page.items, next: page.next }
@@ -34,7 +34,10 @@ fn list(_: SignedIn<Text>, request: Request, paging: Paging, filter: Filter) -> 
 }
 
 fn show(_: SignedIn<Text>, request: Request, code: http.WithSlashes) -> LineView {
-  database.read(request, state => views.of_line(code.text, error.found(state.items.get(code.text))))
+  database.read(
+    request,
+    state => views.of_line(state, code.text, error.found(state.items.get(code.text))),
+  )
 }
 
 data Upload is Json { vocabulary: Vocabulary, lines: Lines }

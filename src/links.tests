@@ -1,0 +1,45 @@
+import ./samples { import_rows }
+
+const bottles: [(Str, Str)] = [
+  ("EDT", "Dior Sauvage EDT 100ml"),
+  ("EDT again", "Dior Sauvage EDT 3.4oz"),
+  ("EDP", "Dior Sauvage EDP 100ml"),
+  ("mini", "Dior Sauvage EDT 10ml"),
+  ("tester", "Dior Sauvage EDT 60ml tester"),
+  ("refills", "Dior Sauvage EDT 3x20ml"),
+  ("other set", "Dior Sauvage EDT 200ml gift box"),
+  ("oil", "Ajmal Wisal CPO 1 tola"),
+  ("spray", "Ajmal Wisal Parfum spray 12ml"),
+  ("musk", "Ajmal Musk 3ml"),
+]
+
+fn links_of(gift_set: Str) -> Text {
+  var state = State {}
+  _ = import_rows(edit state, bottles + [("set", gift_set)])
+  links = state.item("set").reading.contents.map(content => find(state, content.piece()))
+  links.map(link => if link is :linked(target) { target.code } else { "{link}" }).join(", ")
+}
+
+test "each piece links to its own bottle" {
+  expect links_of("Dior Sauvage Set EDT 100ml + 2x10ml + EDP 100ml") == "EDT, mini, EDP"
+  expect links_of("Ajmal Duo Set: Wisal oil 12ml + Wisal Parfum 12ml + Musk 3ml")
+    == "oil, spray, musk"
+}
+
+test "a piece isn't linked to a tester, a pack, a set, another form or another house" {
+  gift_set = each(
+    "Dior Sauvage EDT 60ml set",
+    "Dior Sauvage EDT 20ml set",
+    "Dior Sauvage EDT 200ml set",
+    "Dior Sauvage oil 10ml set",
+    "Ajmal Musk spray 3ml set",
+    "Ajmal Sauvage EDT 10ml set",
+  )
+
+  expect links_of(gift_set) == "not_stocked"
+}
+
+test "a piece that could be several bottles isn't linked to any" {
+  expect links_of(each("Ajmal Wisal 12ml set", "Dior Sauvage spray 100ml set")) == "ambiguous"
+  expect links_of("Dior Sauvage EDT 10ml + pouch") == "mini, no_size"
+}
