@@ -3,52 +3,80 @@ import json { Json }
 import server/saved_state { Tx }
 import ./choices { Choices }
 import ./parse/attributes { Title }
-import ./state { Family, Item, Product, State, product_of }
+import ./parse/reading { Reading }
+import ./state { Family, Item, Lookalikes, Product, State, product_of }
 import ./stock_list { Entry }
 
-// The codes that an import made a difference to.
-pub data Report { added: List<Text>, changed: List<Text>, withdrawn: List<Text> }
+// The codes that an import made a difference to. Those in `held` now read as another product, but
+// stay where a merchandiser put them.
+pub data Report {
+  added: List<Text> = [],
+  changed: List<Text> = [],
+  withdrawn: List<Text> = [],
+  held: List<Text> = [],
+}
+
 pub Report is Json
 
 // The code that has each indefinite set of choices in each family.
 type Taken = Map<(Text, Choices), Text>
 
 pub fn replace_stock(edit state: State, edit tx: Tx, stock: Map<Text, Entry>) -> Report {
-  withdrawn = state.items.keys_in(:all).filter(code => not stock.has(code))
-  for code in withdrawn { state.items.remove(code) }
+  var report = Report { withdrawn: state.items.keys_in(:all).filter(code => not stock.has(code)) }
+  for code in report.withdrawn { state.items.remove(code) }
 
-  var taken = Taken(), added = List<Text>(), changed = List<Text>()
-  codes = stock.keys().sorted_by(code => not is_settled(state, code, stock[code]))
-  for code in codes {
+  var taken = Taken()
+  for code in placing_order(state, stock) {
     Entry { description, reading } = stock[code]
-    family = family_for(edit state, edit tx, taken, code, stock[code])
-    if not reading.choices.is_definite() { taken[(family, reading.choices)] = code }
-
-    item = Item { description, reading, family }
-    match state.items.get(code) {
-      none => added.push(code)
-      some(was) => if was == item { continue } else { changed.push(code) }
+    family = state.pins.get(code) else propose(edit state, edit tx, taken, code, reading)
+    if not reading.choices.is_definite()
+        and taken.put((family, reading.choices), code) is some(first) {
+      fail Lookalikes { first, second: code }
     }
 
+    (was, item) = (state.items.get(code), Item { description, reading, family })
+    if was == item { continue }
+    report.record(code, was, item, state.pins.has(code))
     state.items.put(code, item)
   }
 
-  Report { added: added.sorted(), changed: changed.sorted(), withdrawn }
+  report
 }
 
-// Settled codes are placed first, so that a new lookalike can't push one out of its family.
-fn is_settled(state: State, code: Str, entry: Entry) -> Bool {
+fn Report.record(edit self, code: Str, was: Item?, item: Item, is_pinned: Bool) {
+  earlier = was else return @added.push(code)
+  @changed.push(code)
+  if is_pinned and product_of(earlier.reading) != product_of(item.reading) { @held.push(code) }
+}
+
+// Pinned and settled codes come first, so that a new lookalike can't push one out of its family.
+fn placing_order(state: State, stock: Map<Text, Entry>) -> List<Text> {
+  var pinned = List<Text>(), settled = List<Text>(), others = List<Text>()
+  for code, entry in stock {
+    if state.pins.has(code) {
+      pinned.push(code)
+    } else if is_settled(state, code, entry.reading) {
+      settled.push(code)
+    } else {
+      others.push(code)
+    }
+  }
+
+  pinned + settled + others
+}
+
+// Whether the code is already in its product's family, with the same choices.
+fn is_settled(state: State, code: Str, reading: Reading) -> Bool {
   item = state.items.get(code) else return false
-  item.reading.choices == entry.reading.choices
-    and state.homes.get(product_of(entry.reading)) == item.family
+  item.reading.choices == reading.choices and state.homes.get(product_of(reading)) == item.family
 }
 
 // A line goes to its product's family. If a lookalike is there already, it gets one to itself.
-fn family_for(edit state: State, edit tx: Tx, taken: Taken, code: Str, entry: Entry) -> Text {
-  (product, title) = (product_of(entry.reading), entry.reading.title)
-  home = home_of(edit state, edit tx, product, title)
-  if not taken.has((home, entry.reading.choices)) { return home }
-  home_of(edit state, edit tx, Product { ..product, kind: "only {code}" }, title)
+fn propose(edit state: State, edit tx: Tx, taken: Taken, code: Str, reading: Reading) -> Text {
+  product = product_of(reading)
+  home = home_of(edit state, edit tx, product, reading.title)
+  if not taken.has((home, reading.choices)) { return home }
+  home_of(edit state, edit tx, Product { ..product, kind: "only {code}" }, reading.title)
 }
 
 fn home_of(edit state: State, edit tx: Tx, product: Product, title: Title) -> Text {

@@ -1,6 +1,6 @@
 // These tests run the real server on a simulated network, disk and clock.
 import json
-import server/scenarios { Reply, TestClient, anonymous, as_user, kill, start }
+import server/scenarios { Reply, TestClient, anonymous, as_user, kill, power_loss, start }
 import ./samples { gulf_vocabulary, lines_of }
 
 with scenarios
@@ -14,6 +14,10 @@ fn with_server(scenario: fn()) {
 
 fn buyer() -> TestClient {
   as_user("badr").with_header("authorization", "Bearer [REDACTED]")
+}
+
+fn merchandiser() -> TestClient {
+  as_user("mona").with_header("authorization", "Bearer [REDACTED]")
 }
 
 fn upload_body(rows: [(Str, Str)]) -> Text {
@@ -108,5 +112,23 @@ test "a gift set has a family of its own, and links to its contents while they'r
 
     _ = upload(sauvage[1..] + [gift_set])
     expect buyer().get(path).text_at("{contents}.0.link.status") == "not_stocked"
+  })
+}
+
+test "a merchandiser's split outlasts a power failure and an import with another vocabulary" {
+  with_server(() => {
+    _ = upload(sauvage)
+    original = family_of("S1")
+    body = `{"codes":["S2"],"name":"Sauvage Intense"}`
+    expect buyer().post("/families/{original}/split", body).status() == 403
+    split = merchandiser().post("/families/{original}/split", body)
+    expect split.status() == 201 and split.text_at("name") == "Sauvage Intense"
+
+    power_loss()
+    start([])
+    renamed = upload_body(sauvage).replace(`"Dior","aliases":[`, `"Maison Dior","aliases":["Dior",`)
+    expect buyer().put("/stock", renamed).int_at("held.size") == 3
+    expect family_of("S2") == split.text_at("id")
+    expect family_of("S1") == original and family_of("S3") == original
   })
 }

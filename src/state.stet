@@ -6,6 +6,7 @@ import server/saved_state { Tx }
 import server/store
 import ./choices { Bottle, Fragrance, Volume }
 import ./parse/reading { Reading }
+import ./roles
 
 // A code on the current stock list. It names its family, so it can't be in two.
 pub data Item { description: Text, reading: Reading, family: Text }
@@ -22,6 +23,10 @@ pub fn product_of(reading: Reading) -> Product {
   Product { house: reading.title.fragrance.house, name: reading.title.fragrance.name, kind }
 }
 
+// Two lines whose choices are the same, but not definite. In one family they would be taken for
+// duplicates, though one may be an oil and the other a spray.
+pub data Lookalikes { first: Text, second: Text }
+
 pub type State {
   pub items: store.Table<Text, Item, store.InMemory, ItemIndexes> = store.Table(),  // by code
 
@@ -30,6 +35,9 @@ pub type State {
 
   // The id of the family that each product's lines go to.
   pub homes: store.Table<Product, Text> = store.Table(),
+
+  // The id of the family that a merchandiser put each code in. A withdrawn code keeps its pin.
+  pub pins: store.Table<Text, Text> = store.Table(),
 }
 
 pub State is store.Tables
@@ -48,8 +56,7 @@ ItemIndexes is store.Indexes<Text, Item> {
   fn add_keys(edit self, _code: Text, item: Item) {
     @family.add(item.family)
 
-    // Lookalikes are lines whose choices are the same, but not definite. In one family they would
-    // be taken for duplicates, so the store refuses any change that puts them there.
+    // The store refuses any change that puts lookalikes in one family.
     choices = item.reading.choices
     if not choices.is_definite() {
       @lookalike.add_unique((item.family, sha256.sha256(bytes.encode(choices))))
@@ -82,7 +89,7 @@ pub fn State.codes_in(self, family: Str) -> List<Text> {
 pub State is saved_state.Stored {
   fn rules(before: State, after: State, edit tx: Tx) {
     // A new table won't compile until it's listed here.
-    State { items, families, homes: _ } = after
+    State { items, families, homes: _, pins } = after
 
     has_family = items.all_new_values(before.items, item => item.family, id => families.has(id))
       and families.all_changes(before.families, (id, _, _) => {
@@ -90,5 +97,19 @@ pub State is saved_state.Stored {
       })
 
     tx.guard_rule("every stock code has a family", has_family)
+
+    may_pin =
+      pins.all_changes(before.pins, (_, was, now) => was == now or tx.role >= roles.merchandiser)
+    tx.guard_rule("only a merchandiser changes a pin", may_pin)
+
+    obeys_pins = items.all_changes(before.items, (code, _, _) => after.obeys_pin(code))
+      and pins.all_changes(before.pins, (code, _, _) => after.obeys_pin(code))
+
+    tx.guard_rule("a pinned code is in the family that it's pinned to", obeys_pins)
   }
+}
+
+fn State.obeys_pin(self, code: Str) -> Bool {
+  (some(item), some(pin)) = (@items.get(code), @pins.get(code)) else return true
+  item.family == pin
 }

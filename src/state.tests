@@ -3,9 +3,11 @@
 import ./roles
 import ./samples { family_of, import_rows }
 
+// A is pinned to its family, and B isn't.
 fn two_families() -> State {
   var state = State {}
   _ = import_rows(edit state, [("A", "Oud 1 tola"), ("B", "Musk 1 tola")])
+  state.pins.put("A", family_of(state, "A"))
   state
 }
 
@@ -25,4 +27,15 @@ test "every stock code has a family" {
   expect is_allowed(roles.buyer, state => move(edit state, "B", family_of(state, "A")))
   expect not is_allowed(roles.buyer, state => move(edit state, "B", "no such family"))
   expect not is_allowed(roles.merchandiser, state => state.families.remove(family_of(state, "B")))
+}
+
+test "only a merchandiser changes a pin" {
+  expect is_allowed(roles.merchandiser, state => state.pins.remove("A"))
+  expect not is_allowed(roles.buyer, state => state.pins.remove("A"))
+}
+
+test "a pinned code is in the family that it's pinned to" {
+  expect is_allowed(roles.buyer, state => state.items.remove("A"))
+  expect not is_allowed(roles.merchandiser, state => move(edit state, "A", family_of(state, "B")))
+  expect not is_allowed(roles.merchandiser, state => state.pins.put("A", family_of(state, "B")))
 }

@@ -1,15 +1,18 @@
 // The routes for the draft's families.
 import error
 import json { Json }
-import server/http { Request, SignedIn }
+import server/http { Created, Reply, Request, Response, SignedIn, Staff }
 import server/verbs { Verbs }
+import /src/review
 import /src/state { database, State }
 import /src/views { FamilyView }
 import ./paging { Paging }
+import ./refusals
 
 pub fn add_routes(edit router: http.Router<Text>) {
   router.read("GET /families", list)
   router.read("GET /families/:id", show)
+  router.write("POST /families/:id/split", split)
 }
 
 data Families { families: List<FamilyView>, next: Text? }
@@ -25,6 +28,20 @@ fn list(_: SignedIn<Text>, request: Request, paging: Paging) -> Families {
 
 fn show(_: SignedIn<Text>, request: Request, id: Str) -> FamilyView {
   database.read(request, state => view(state, id))
+}
+
+type Name = Text where not it.is_blank() and it.size <= 400
+
+data Split is Json { codes: List<Text>, name: Name? }
+
+fn split(caller: Staff<Text>, request: Request, id: Str, sent: Split) -> Response {
+  database.write(request, caller, (state, tx) => {
+    new_id = review.split(edit state, edit tx, id, sent.codes, sent.name) catch problem {
+      fail refusals.of_review(problem)
+    }
+
+    Created(view(state, new_id)).respond()
+  })
 }
 
 fn view(state: State, id: Str) -> FamilyView {

@@ -3,6 +3,8 @@ import error { Error }
 import json { Json }
 import server/http { Request, Response }
 import /src/parse/vocabulary { BadPhrase }
+import /src/review
+import /src/state { Lookalikes }
 import /src/stock_list { BadList }
 
 data Refusal is Json { error: Text, message: Text, about: List<Text> }
@@ -29,5 +31,22 @@ pub fn of_list(problem: BadList) -> Error {
   match problem {
     :repeated_code(code) => refusal(400, "repeated_code", "A code is on two lines.", [code])
     :too_many_pieces => refusal(413, "too_many_pieces", "The gift sets have too many pieces.", [])
+  }
+}
+
+pub fn of_lookalikes(pair: Lookalikes) -> Error {
+  refusal(
+    409,
+    "lookalikes",
+    "Two lines in one family would be too vague to tell apart. Give their form, concentration and size.",
+    [pair.first, pair.second],
+  )
+}
+
+pub fn of_review(problem: review.Refusal) -> Error {
+  match problem {
+    :no_such_family(id) => refusal(404, "not_found", "There's no such family.", [id])
+    :not_in_family(code) => refusal(409, "not_in_family", "A code isn't in this family.", [code])
+    :one_sided => refusal(409, "one_sided", "A split has to move some codes, and leave some.", [])
   }
 }

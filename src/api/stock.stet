@@ -52,6 +52,10 @@ fn upload(caller: SignedIn<Text>, request: Request, sent: Upload) -> Response {
   })
 
   database.write(request, caller, (state, tx) => {
-    http.json_of(200, importing.replace_stock(edit state, edit tx, stock))
+    report = importing.replace_stock(edit state, edit tx, stock) catch pair {
+      fail refusals.of_lookalikes(pair)
+    }
+
+    http.json_of(200, report)
   })
 }
