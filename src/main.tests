@@ -1,5 +1,6 @@
 // These tests run the real server on a simulated network, disk and clock.
 import json
+import tasks
 import server/scenarios { Reply, TestClient, anonymous, as_user, kill, power_loss, start }
 import ./samples { gulf_vocabulary, lines_of }
 
@@ -130,5 +131,45 @@ test "a merchandiser's split outlasts a power failure and an import with another
     expect buyer().put("/stock", renamed).int_at("held.size") == 3
     expect family_of("S2") == split.text_at("id")
     expect family_of("S1") == original and family_of("S3") == original
+  })
+}
+
+fn join(family: Str, other: Str) -> Reply {
+  merchandiser().post("/families/{family}/join", json.object().put("families", [other]).finish())
+}
+
+test "a merchandiser joins two families, and renames the result" {
+  with_server(() => {
+    _ = upload(sauvage + [("S4", "Dior Savage EDT 200ml")])
+    (family, other) = (family_of("S4"), family_of("S1"))
+    expect buyer().post("/families/{family}/join", `{"families":[]}`).status() == 403
+    expect join(family, other).int_at("variants.size") == 4
+    expect join(family, other).status() == 404 and buyer().get("/families/{other}").status() == 404
+
+    expect buyer().patch("/families/{family}", `{"name":"Sauvage"}`).status() == 403
+    expect merchandiser().patch("/families/{family}", `{"name":"Sauvage"}`).status() == 200
+    _ = upload(sauvage)
+    expect buyer().get("/families/{family}").text_at("name") == "Sauvage"
+  })
+}
+
+test "an import that's refused partway leaves the draft as it was" {
+  with_server(() => {
+    _ = upload(sauvage + [("A", "Ajmal Wisal 12ml"), ("B", "Ajmal Wesal 6ml")])
+    expect join(family_of("A"), family_of("B")).status() == 200
+    draft = buyer().get("/families").body
+    refused = upload([("A", "Ajmal Wisal 12ml"), ("B", "Ajmal Wesal 12ml")])
+    expect refused.status() == 409 and refused.json_at("about") == `["A","B"]`
+    expect buyer().get("/families").body == draft
+  })
+}
+
+test "when two families are joined to each other at once, one join wins" {
+  with_server(() => {
+    _ = upload([("A", "Ajmal Wisal 1 tola"), ("B", "Ajmal Wesal 2 tola")])
+    ids = [family_of("A"), family_of("B")]
+    statuses = simulate(only: [], () => tasks.map_index(2, i => join(ids[i], ids[1 - i]).status()))
+    expect statuses.has(200) and statuses.has(404)
+    expect buyer().get("/families/{family_of("A")}").int_at("variants.size") == 2
   })
 }

@@ -57,3 +57,41 @@ test "a split takes some of the family's own codes, and leaves some" {
   split_off(edit state, ["A", "A", "A"])
   expect families_in(state) == "A | B C | M"
 }
+
+fn join_families_of(edit state: State, code: Str, other: Str) {
+  (family, other_family) = (family_of(state, code), family_of(state, other))
+  join(edit state, family, [other_family])
+}
+
+const misspelled = ("W", "Ajmal Wesal EDP 30ml")
+const also_misspelled = ("X", "Ajmal Wesal EDP 75ml")
+
+test "a join survives an import, and takes in new lines with either spelling" {
+  var state = state_with(wisal + [misspelled])
+  join_families_of(edit state, "A", "W")
+  _ = import_rows(edit state, wisal + [misspelled, also_misspelled, ("D", "Ajmal Wisal 2 tola")])
+  expect families_in(state) == "A B C D W X"
+}
+
+test "a split undoes a join, for new lines too" {
+  var state = state_with(wisal + [misspelled])
+  join_families_of(edit state, "A", "W")
+  split_off(edit state, ["W"])
+  _ = import_rows(edit state, wisal + [misspelled, also_misspelled])
+  expect families_in(state) == "A B C | W X"
+}
+
+test "a withdrawn code comes back to the family that its own was joined to" {
+  var state = state_with(wisal)
+  split_off(edit state, ["B", "C"])
+  _ = import_rows(edit state, [wisal[0], wisal[1], misspelled])
+  join_families_of(edit state, "W", "B")
+  _ = import_rows(edit state, wisal + [misspelled])
+  expect families_in(state) == "A | B C W"
+}
+
+test "lines that may be an oil and a spray can't be joined as duplicates" {
+  var state = state_with([("A", "Ajmal Wisal 12ml"), ("B", "Ajmal Wisal 12ml")])
+  expect join_families_of(edit state, "A", "B") fails :lookalikes(_)
+  expect join_families_of(edit state, "A", "A") fails :nothing_to_join
+}

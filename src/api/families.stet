@@ -13,6 +13,8 @@ pub fn add_routes(edit router: http.Router<Text>) {
   router.read("GET /families", list)
   router.read("GET /families/:id", show)
   router.write("POST /families/:id/split", split)
+  router.write("POST /families/:id/join", join)
+  router.write("PATCH /families/:id", rename)
 }
 
 data Families { families: List<FamilyView>, next: Text? }
@@ -41,6 +43,24 @@ fn split(caller: Staff<Text>, request: Request, id: Str, sent: Split) -> Respons
     }
 
     Created(view(state, new_id)).respond()
+  })
+}
+
+data Join is Json { families: List<Text> }
+
+fn join(caller: Staff<Text>, request: Request, id: Str, sent: Join) -> Response {
+  database.write(request, caller, (state, _) => {
+    review.join(edit state, id, sent.families) catch problem { fail refusals.of_review(problem) }
+    http.json_of(200, view(state, id))
+  })
+}
+
+data Rename is Json { name: Name }
+
+fn rename(caller: Staff<Text>, request: Request, id: Str, sent: Rename) -> Response {
+  database.write(request, caller, (state, _) => {
+    review.rename(edit state, id, sent.name) catch problem { fail refusals.of_review(problem) }
+    http.json_of(200, view(state, id))
   })
 }
 

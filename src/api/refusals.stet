@@ -48,5 +48,7 @@ pub fn of_review(problem: review.Refusal) -> Error {
     :no_such_family(id) => refusal(404, "not_found", "There's no such family.", [id])
     :not_in_family(code) => refusal(409, "not_in_family", "A code isn't in this family.", [code])
     :one_sided => refusal(409, "one_sided", "A split has to move some codes, and leave some.", [])
+    :nothing_to_join => refusal(400, "nothing_to_join", "A join needs another family.", [])
+    :lookalikes(pair) => of_lookalikes(pair)
   }
 }
