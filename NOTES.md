@@ -17,4 +17,4 @@
 3. Oils, sprays, testers and gift sets are never treated as duplicates of one another.
 4. What a merchandiser has split or joined stays that way, whatever is imported later.
 5. A gift set is never linked to a tester, to another set, or to a bottle that it doesn't describe.
-6. A committed catalog is the draft that the merchandiser reviewed, and it never changes.
+6. The catalog is the draft that a merchandiser reviewed, and only the next commit changes it.

@@ -7,6 +7,7 @@ import system
 import server/config
 import server/http
 import server/saved_state
+import ./api/commits
 import ./api/families
 import ./api/refusals
 import ./api/stock
@@ -16,6 +17,7 @@ import ./state { database }
 fn add_routes(edit router: http.Router<Text>) {
   stock.add_routes(edit router)
   families.add_routes(edit router)
+  commits.add_routes(edit router)
   router.health("/healthz", () => true)
 }
 

@@ -173,3 +173,86 @@ test "when two families are joined to each other at once, one join wins" {
     expect buyer().get("/families/{family_of("A")}").int_at("variants.size") == 2
   })
 }
+
+fn revision() -> Int { buyer().get("/families").int_at("revision") }
+
+fn commit(reviewed: Int) -> Reply {
+  merchandiser().post("/catalog", json.object().put("revision", reviewed).finish())
+}
+
+fn families_at(path: Str) -> Text { buyer().get(path).json_at("families") }
+
+test "the catalog is the committed draft, until the next commit" {
+  with_server(() => {
+    expect commit(0).text_at("error") == "no_stock" and buyer().get("/catalog").status() == 404
+    _ = upload(sauvage + [gift_set])
+    reviewed = families_at("/families")
+    expect buyer().post("/catalog", `{"revision":1}`).status() == 403
+    made = commit(revision())
+    expect made.status() == 201 and made.text_at("by") == "mona"
+    expect made.int_at("family_count") == 2 and made.int_at("code_count") == 4
+
+    _ = upload(sauvage[1..])
+    expect families_at("/catalog") == reviewed
+    expect commit(revision()).status() == 201
+    expect families_at("/catalog") == families_at("/families")
+  })
+}
+
+test "a draft that changed after it was reviewed isn't committed" {
+  with_server(() => {
+    _ = upload(sauvage + [gift_set])
+    (reviewed, family) = (revision(), family_of("S1"))
+    _ = match each("import", "split", "join", "rename") {
+      "import" => upload(sauvage)
+      "split" => merchandiser().post("/families/{family}/split", `{"codes":["S2"]}`)
+      "join" => join(family, family_of("G1"))
+      else => merchandiser().patch("/families/{family}", `{"name":"Wild"}`)
+    }
+
+    expect commit(reviewed).text_at("error") == "draft_changed"
+  })
+}
+
+test "uploading the same list again doesn't spoil a review" {
+  with_server(() => {
+    _ = upload(sauvage)
+    reviewed = revision()
+    _ = upload(sauvage.reversed())
+    expect commit(reviewed).status() == 201
+  })
+}
+
+test "a commit that races an import never publishes the unreviewed lines" {
+  with_server(() => {
+    _ = upload(sauvage)
+    reviewed = families_at("/families")
+    replies = simulate(only: [], () => tasks.map_index(2, i => if i == 0 {
+      commit(1)
+    } else {
+      upload([gift_set])
+    }))
+
+    expect replies[1].status() == 200
+    if replies[0].status() == 201 {
+      expect families_at("/catalog") == reviewed
+    } else {
+      expect replies[0].text_at("error") == "draft_changed"
+        and buyer().get("/catalog").status() == 404
+    }
+  })
+}
+
+test "whatever fails, an import and a commit are each saved whole or not at all" {
+  with_server(() => {
+    _ = upload(sauvage)
+    _ = commit(1)
+    earlier = families_at("/catalog")
+    (imported, committed) = simulate(() => (upload([sauvage[0], gift_set]), commit(2)))
+
+    (draft, published) = (families_at("/families"), families_at("/catalog"))
+    is_imported = buyer().get("/stock").int_at("lines.size") == 2 and draft.contains("G1")
+    expect is_imported or (draft == earlier and imported.end is not :status(200))
+    expect published == draft or (published == earlier and committed.end is not :status(201))
+  })
+}

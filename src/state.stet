@@ -4,9 +4,11 @@ import sha256
 import text_search
 import server/saved_state { Tx }
 import server/store
+import ./catalog { Commit }
 import ./choices { Bottle, Fragrance, Volume }
 import ./parse/reading { Reading }
 import ./roles
+import ./views { FamilyView }
 
 // A code on the current stock list. It names its family, so it can't be in two.
 pub data Item { description: Text, reading: Reading, family: Text }
@@ -38,6 +40,13 @@ pub type State {
 
   // The id of the family that a merchandiser put each code in. A withdrawn code keeps its pin.
   pub pins: store.Table<Text, Text> = store.Table(),
+
+  // The items and the families are the draft, and this counts the changes to them.
+  pub revision: Int = 0,
+
+  // The draft's families as they were at the last commit, by their place in the catalog.
+  pub catalog: store.Table<Int, FamilyView> = store.Table(),
+  pub last_commit: Commit? = none,
 }
 
 pub State is store.Tables
@@ -87,9 +96,16 @@ pub fn State.codes_in(self, family: Str) -> List<Text> {
 }
 
 pub State is saved_state.Stored {
+  fn add_to_change(before: State, edit after: State, edit _tx: Tx) {
+    is_same_draft = after.items.all_changes(before.items, (_, was, now) => was == now)
+      and after.families.all_changes(before.families, (_, was, now) => was == now)
+
+    if not is_same_draft { after.revision += 1 }
+  }
+
   fn rules(before: State, after: State, edit tx: Tx) {
     // A new table won't compile until it's listed here.
-    State { items, families, homes: _, pins } = after
+    State { items, families, homes: _, pins, revision, catalog: committed, last_commit } = after
 
     has_family = items.all_new_values(before.items, item => item.family, id => families.has(id))
       and families.all_changes(before.families, (id, _, _) => {
@@ -106,6 +122,12 @@ pub State is saved_state.Stored {
       and pins.all_changes(before.pins, (code, _, _) => after.obeys_pin(code))
 
     tx.guard_rule("a pinned code is in the family that it's pinned to", obeys_pins)
+
+    is_commit = tx.role >= roles.merchandiser and last_commit?.revision == revision
+    keeps_catalog = is_commit
+      or (last_commit == before.last_commit
+        and committed.all_changes(before.catalog, (_, was, now) => was == now))
+    tx.guard_rule("the catalog changes only when a merchandiser commits the draft", keeps_catalog)
   }
 }
 

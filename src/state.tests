@@ -39,3 +39,14 @@ test "a pinned code is in the family that it's pinned to" {
   expect not is_allowed(roles.merchandiser, state => move(edit state, "A", family_of(state, "B")))
   expect not is_allowed(roles.merchandiser, state => state.pins.put("A", family_of(state, "B")))
 }
+
+test "the catalog changes only when a merchandiser commits the draft" {
+  role = each(roles.buyer, roles.merchandiser)
+  may_commit = is_allowed(role, state => {
+    _ = catalog.commit(edit state, catalog.snapshot(state), 0, "someone", Moment.epoch())
+  })
+
+  expect may_commit == (role == roles.merchandiser)
+  stray = FamilyView { id: "", house: none, name: "", sizes: [], concentrations: [], variants: [] }
+  expect not is_allowed(role, state => state.catalog.put(0, stray))
+}

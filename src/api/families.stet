@@ -17,14 +17,15 @@ pub fn add_routes(edit router: http.Router<Text>) {
   router.write("PATCH /families/:id", rename)
 }
 
-data Families { families: List<FamilyView>, next: Text? }
+// `revision` is the draft's, which a commit has to name.
+data Families { revision: Int, families: List<FamilyView>, next: Text? }
 Families is Json { writes_null = true }
 
 fn list(_: SignedIn<Text>, request: Request, paging: Paging) -> Families {
   database.read(request, state => {
     rows = state.families.all_by(it => it.name)
     page = rows.page(paging.from, paging.limit, (id, family) => views.of_family(state, id, family))
-    Families { families: page.items, next: page.next }
+    Families { revision: state.revision, families: page.items, next: page.next }
   })
 }
 

@@ -2,6 +2,7 @@
 import error { Error }
 import json { Json }
 import server/http { Request, Response }
+import /src/catalog
 import /src/parse/vocabulary { BadPhrase }
 import /src/review
 import /src/state { Lookalikes }
@@ -50,5 +51,12 @@ pub fn of_review(problem: review.Refusal) -> Error {
     :one_sided => refusal(409, "one_sided", "A split has to move some codes, and leave some.", [])
     :nothing_to_join => refusal(400, "nothing_to_join", "A join needs another family.", [])
     :lookalikes(pair) => of_lookalikes(pair)
+  }
+}
+
+pub fn of_commit(problem: catalog.Refusal) -> Error {
+  match problem {
+    :draft_changed => refusal(409, "draft_changed", "That isn't the draft's revision now.", [])
+    :no_stock => refusal(409, "no_stock", "No stock list has been uploaded.", [])
   }
 }
