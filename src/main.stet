@@ -14,10 +14,18 @@ import ./api/stock
 import ./roles
 import ./state { database }
 
+// An import, a join or a commit may touch every line of the list, and has to be saved whole. The
+// largest take a second or two, which is more than the usual limits allow.
+const whole_list = http.Options { max_body: 32 << 20, cpu: 20s, memory: 1 << 30, time_limit: 2m }
+const storage = saved_state.Options { max_change_bytes: 256 << 20 }
+
 fn add_routes(edit router: http.Router<Text>) {
-  stock.add_routes(edit router)
-  families.add_routes(edit router)
-  commits.add_routes(edit router)
+  router.with(whole_list, group => {
+    stock.add_routes(edit group)
+    families.add_routes(edit group)
+    commits.add_routes(edit group)
+  })
+
   router.health("/healthz", () => true)
 }
 
@@ -27,11 +35,11 @@ fn main() {
   host = settings.host("HOST") else "127.0.0.1"
   port = settings.port("PORT") else 8080
   tokens = roles.tokens_from_env()
-  http_config = http.Config { staff_role: roles.merchandiser }
+  http_config = http.Config { staff_role: roles.merchandiser, logged_params: ["id"] }
 
   // Check the settings first, since opening the data may upgrade it, and that can't be undone.
   http_config.validate(host)
-  with saved_state.Store = database.open() {
+  with saved_state.Store = database.open(storage) {
     cores.each(config.core_count(port), _ => {
       http.serve(
         host,

@@ -14,7 +14,7 @@ import /src/stock_list { Lines }
 pub fn add_routes(edit router: http.Router<Text>) {
   router.read("GET /stock", list)
   router.read("GET /stock/:code*", show)
-  router.with(http.Options { max_body: 16 << 20 }, group => group.write("PUT /stock", upload))
+  router.write("PUT /stock", upload)
 }
 
 data Filter is http.Query { unclear: Bool = false }
