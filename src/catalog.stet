@@ -7,7 +7,7 @@ pub data Commit { revision: Int, by: Text, at: Moment, family_count: Int, code_c
 pub Commit is Json
 
 // The draft's families as they were at one revision.
-pub type Snapshot { revision: Int, families: List<FamilyView> }
+pub type Snapshot { revision: Int, pub readonly families: List<FamilyView> }
 
 pub fn snapshot(state: State) -> Snapshot {
   var families = List<FamilyView>()

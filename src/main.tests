@@ -1,6 +1,8 @@
 // These tests run the real server on a simulated network, disk and clock.
 import json
 import tasks
+import server/access_test { Customer }
+import server/request_search
 import server/scenarios { Reply, TestClient, anonymous, as_user, kill, power_loss, start }
 import ./samples { gulf_vocabulary, lines_of }
 
@@ -255,4 +257,27 @@ test "whatever fails, an import and a commit are each saved whole or not at all"
     expect is_imported or (draft == earlier and imported.end is not :status(200))
     expect published == draft or (published == earlier and committed.end is not :status(201))
   })
+}
+
+fn set_up_retailer(name: Str) -> Customer {
+  _ = upload(sauvage + [gift_set, ("N1", "Ajmal {name} 1 tola"), ("N2", "Ajmal {name} 2 tola")])
+  family = family_of("S1")
+  _ = merchandiser().post("/families/{family}/split", `{"codes":["S2"]}`)
+  _ = join(family, family_of("S2"))
+  _ = commit(revision())
+  Customer {
+    people: [merchandiser(), buyer()],
+    refused: [(buyer(), "POST PATCH /families/*"), (buyer(), "POST /catalog")],
+  }
+}
+
+// The service has one retailer, whose people share everything.
+test "no route lets a stranger in, or a buyer do a merchandiser's job" {
+  set_time_limit(5m)
+  access_test.run(with_server, set_up_retailer, [:shared("/*")])
+}
+
+test "no sequence of requests breaks a rule" (seed: request_search.Seed) {
+  set_time_limit(5m)
+  request_search.run(with_server, seed, set_up_retailer)
 }

@@ -1,4 +1,5 @@
-import ./samples { families_in, family_of, import_rows, tx_for }
+import ./catalog
+import ./samples { families_in, family_of, import_rows, next_tx }
 import ./state { Lookalikes }
 
 const wisal: [(Str, Str)] = [
@@ -14,7 +15,7 @@ fn state_with(rows: [(Str, Str)]) -> State {
 }
 
 fn split_off(edit state: State, codes: [Text]) {
-  var tx = tx_for(state)
+  var tx = next_tx()
   _ = split(edit state, edit tx, family_of(state, codes[0]), codes, none)
 }
 
@@ -94,4 +95,121 @@ test "lines that may be an oil and a spray can't be joined as duplicates" {
   var state = state_with([("A", "Ajmal Wisal 12ml"), ("B", "Ajmal Wisal 12ml")])
   expect join_families_of(edit state, "A", "B") fails :lookalikes(_)
   expect join_families_of(edit state, "A", "A") fails :nothing_to_join
+}
+
+// The rest of this file tries random histories of imports, splits and joins. Lines are written from
+// known facts, so that the rules are judged by those, and not by what the parser made of them.
+
+type Slot = Int where 0 <= it < 6
+
+data Facts { is_musk: Bool, is_oil: Bool, is_tester: Bool, is_set: Bool, hides_form: Bool }
+
+type Step = upload([Facts?; 6]) | split_codes(Slot, Slot) | join_codes(Slot, Slot)
+
+fn Facts.description(self) -> Text {
+  name = if @is_musk { "Musk" } else { "Rose" }
+  bottle = if @hides_form {
+    "12ml"
+  } else if @is_oil {
+    "Parfum 1 tola"
+  } else {
+    "Parfum spray 12ml"
+  }
+
+  "Ajmal {name} {bottle} {if @is_tester { "tester" } else { "" }} {if @is_set { "set" } else { "" }}"
+}
+
+// `decided` has, for each code that a split or a join was about, the family that it should be in.
+type History {
+  state: State = State {},
+  listed: Map<Text, Facts> = Map(),
+  decided: Map<Text, Text> = Map(),
+}
+
+// A step that's refused changes nothing, as in the store.
+fn History.take_step(edit self, step: Step) {
+  var next = copy self
+  match step {
+    :upload(slots) => next.upload(slots) catch Lookalikes(pair) {
+      // Only two codes that a merchandiser has put together can hold up an import.
+      expect @decided[pair.first] == @decided[pair.second]
+      return
+    }
+    :split_codes(a, b) => next.split_codes("{a}", "{b}") catch :one_sided | :not_in_family(_) {
+      return
+    }
+    :join_codes(a, b) => next.join_codes("{a}", "{b}") catch :nothing_to_join | :lookalikes(_) {
+      return
+    }
+  }
+
+  self = next
+}
+
+fn History.upload(edit self, slots: [Facts?]) {
+  @listed.clear()
+  for slot, given in slots {
+    if given is some(facts) { @listed["{slot}"] = facts }
+  }
+
+  rows = @listed.map((code, facts) => (copy code, facts.description()))
+  _ = import_rows(edit @state, rows.map(row => (row.0[..], row.1[..])))
+}
+
+fn History.split_codes(edit self, a: Str, b: Str) {
+  if not @listed.has(a) { return }
+  _ = @decide_family_of(a)
+  split_off(edit @state, [a, b])
+  moved = family_of(@state, a)
+  expect not @decided.values().has(moved)
+  for code in [a, b] { @decided[code] = moved }
+}
+
+fn History.join_codes(edit self, a: Str, b: Str) {
+  if not @listed.has(a) or not @listed.has(b) { return }
+  kept = @decide_family_of(a)
+  ended = @decide_family_of(b)
+  for code in @decided.keys() {
+    if @decided[code] == ended { @decided[code] = kept }
+  }
+
+  join_families_of(edit @state, a, b)
+}
+
+// Marks all of a family's codes as decided, and returns its id.
+fn History.decide_family_of(edit self, code: Str) -> Text {
+  side = family_of(@state, code)
+  for member in @state.codes_in(side) { @decided[member] = side }
+  side
+}
+
+fn History.expect_rules_hold(self) {
+  var codes = List<Text>()
+  for family in catalog.snapshot(@state).families {
+    expect Set.of(family.variants.map(variant => variant.choices)).size == family.variants.size
+    for variant in family.variants {
+      codes += variant.stock.map(line => line.code)
+      kinds = variant.stock
+        .map(line => @listed[line.code])
+        .map(facts => (facts.is_oil, facts.is_tester, facts.is_set))
+      expect Set.of(kinds).size == 1
+    }
+  }
+
+  expect codes.sorted() == @listed.keys().sorted()
+  decided = codes.filter(code => @decided.has(code))
+  for a in decided {
+    for b in decided {
+      expect (family_of(@state, a) == family_of(@state, b)) == (@decided[a] == @decided[b])
+    }
+  }
+}
+
+test "the rules hold through any history" (first: [Facts; 6], steps: List<Step>) {
+  var history = History {}
+  history.upload(first.map(facts => some(facts)))
+  for step in steps {
+    history.take_step(step)
+    history.expect_rules_hold()
+  }
 }

@@ -1,12 +1,18 @@
 // Sample data that the tests share.
 import json
+import tasks
 import server/saved_state
 import ./importing { Report }
 import ./parse/vocabulary { Dictionary, Vocabulary }
 import ./state { State }
 import ./stock_list { Line }
 
-pub fn gulf_vocabulary() -> Vocabulary { json.decode_strict<Vocabulary>(vocabulary_json) }
+pub fn gulf_vocabulary() -> Vocabulary {
+  json.decode_strict<Vocabulary>(vocabulary_json) catch e {
+    panic("the example vocabulary is invalid: {e}")
+  }
+}
+
 pub fn gulf_dictionary() -> Dictionary { Dictionary(gulf_vocabulary()) }
 
 const vocabulary_json: [u8] = embed "../examples/vocabulary.json"
@@ -15,13 +21,14 @@ pub fn lines_of(rows: [(Str, Str)]) -> List<Line> {
   rows.map(((code, description)) => Line { code, description })
 }
 
-// Fake changes at the same moment make the same ids, so the time moves on with each new family.
-pub fn tx_for(state: State) -> saved_state.Tx {
-  saved_state.fake_tx("someone", Moment.from_seconds(state.families.size()))
+// Fake changes at the same moment make the same ids, so each gets a moment of its own.
+pub fn next_tx() -> saved_state.Tx {
+  _ = tasks.sleep(1s)
+  saved_state.fake_tx("someone", Clock.now())
 }
 
 pub fn import_rows(edit state: State, rows: [(Str, Str)]) -> Report {
-  var tx = tx_for(state)
+  var tx = next_tx()
   importing.replace_stock(edit state, edit tx, stock_list.read(gulf_dictionary(), lines_of(rows)))
 }
 
