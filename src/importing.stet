@@ -21,12 +21,31 @@ pub Report is Json
 // The code that has each indefinite set of choices in each family.
 type Taken = Map<(Text, Choices), Text>
 
-pub fn replace_stock(edit state: State, edit tx: Tx, stock: Map<Text, Entry>) -> Report {
-  var report = Report { withdrawn: state.items.keys_in(:all).filter(code => not stock.has(code)) }
-  for code in report.withdrawn { state.items.remove(code) }
+// The code is stored as it was read, and if it's pinned to a family, it's in that one.
+spec fn is_placed(state: State, code: Text, entry: Entry) -> Bool {
+  item = state.items.row(code) else return false
+  item.reading == entry.reading
+    and (state.pins.row(code) is none or state.pins.row(code) == item.family)
+}
 
-  var taken = Taken()
-  for code in placing_order(state, stock) {
+pub fn replace_stock(edit state: State, edit tx: Tx, stock: Map<Text, Entry>) -> Report {
+  // Every code on the list is placed, no other code is left, and no pin changes.
+  claim if succeeds {
+    every code, entry in stock { is_placed(state, code, entry) }
+  }
+
+  claim if succeeds {
+    every code: Text { stock.has(code) or state.items.row(code) is none }
+  }
+
+  claim identical(state.pins, old state.pins)
+
+  var report = Report { withdrawn: withdraw_unlisted(edit state, stock) }, taken = Taken()
+  codes = placing_order(state, stock)
+  for at, code in codes {
+    invariant every done in codes[..at] { is_placed(state, done, stock[done]) }
+    invariant every other: Text { stock.has(other) or state.items.row(other) is none }
+
     Entry { description, reading } = stock[code]
     family = state.pins.get(code) else propose(edit state, edit tx, taken, code, reading)
     if not reading.choices.is_definite()
@@ -43,6 +62,14 @@ pub fn replace_stock(edit state: State, edit tx: Tx, stock: Map<Text, Entry>) ->
   report
 }
 
+fn withdraw_unlisted(edit state: State, stock: Map<Text, Entry>) -> List<Text> {
+  claim every code: Text { stock.has(code) or state.items.row(code) is none }
+
+  unlisted = state.items.keys_in(:all).filter(code => not stock.has(code))
+  for code in unlisted { state.items.remove(code) }
+  unlisted
+}
+
 fn Report.record(edit self, code: Str, was: Item?, item: Item, is_pinned: Bool) {
   earlier = was else return @added.push(code)
   @changed.push(code)
@@ -51,6 +78,8 @@ fn Report.record(edit self, code: Str, was: Item?, item: Item, is_pinned: Bool) 
 
 // Pinned and settled codes come first, so that a new lookalike can't push one out of its family.
 fn placing_order(state: State, stock: Map<Text, Entry>) -> List<Text> {
+  claim every code: Text { result.has(code) == stock.has(code) }
+
   var pinned = List<Text>(), settled = List<Text>(), others = List<Text>()
   for code, entry in stock {
     if state.pins.has(code) {

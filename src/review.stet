@@ -1,6 +1,7 @@
 // A merchandiser's changes to the proposed families. Each pins the codes that it's about, so that
 // no import can undo it.
 import server/saved_state { Tx }
+import server/store
 import ./choices { Choices }
 import ./state { Family, Lookalikes, Product, State, product_of }
 
@@ -14,6 +15,16 @@ pub type Refusal =
 // Moves `codes` to a new family, and returns its id. Without a `name`, it's named as the first
 // code's line is.
 pub fn split(edit state: State, edit tx: Tx, family: Str, codes: [Text], name: Text?) -> Text {
+  // The codes that were named are pinned to a new family, and the rest to the old one.
+  claim if succeeds { (old state).families.row(result) is none }
+  claim if succeeds {
+    every code in codes { state.pins.row(code) == result }
+  }
+
+  claim if succeeds {
+    every code in (old state).codes_in(family) { codes.has(code) or state.pins.row(code) == family }
+  }
+
   members = listed_codes(state, family)
   for code in codes {
     if state.items.get(code)?.family != family { fail Refusal.not_in_family(code) }
@@ -39,25 +50,47 @@ pub fn split(edit state: State, edit tx: Tx, family: Str, codes: [Text], name: T
 
 // Moves everything in the `others` to `family`, and removes them.
 pub fn join(edit state: State, family: Str, others: [Text]) {
+  // The listed codes of all these families are pinned to the one that's kept.
+  claim if succeeds {
+    every code: Text {
+      if (old state).items.row(code) is some(item)
+          and (item.family == family or others.has(item.family)) {
+        state.pins.row(code) == family
+      }
+    }
+  }
+
   joined = Set.of(others.filter(other => other != family))
-  var codes = listed_codes(state, family)
-  for other in joined { codes += listed_codes(state, other) }
+  listed = listed_in_any(state, [family] + joined.keys())
   if joined.is_empty() { fail Refusal.nothing_to_join }
-  if lookalikes_among(state, codes) is some(pair) { fail Refusal.lookalikes(pair) }
+  if lookalikes_among(state, listed) is some(pair) { fail Refusal.lookalikes(pair) }
 
   // Withdrawn codes that are pinned there come along, as do their products' future lines.
-  for pin in state.pins.all() {
-    if joined.has(pin.value()) and not state.items.has(pin.key()) { codes.push(pin.key()) }
-  }
-
-  var products = List<Product>()
-  for home in state.homes.all() {
-    if joined.has(home.value()) { products.push(home.key()) }
-  }
-
-  for product in products { state.homes.put(product, family) }
-  pin_all(edit state, codes, family)
+  withdrawn = keys_leading_to(state.pins, joined).filter(code => not state.items.has(code))
+  for product in keys_leading_to(state.homes, joined) { state.homes.put(product, family) }
   for other in joined { state.families.remove(other) }
+  pin_all(edit state, listed + withdrawn, family)
+}
+
+fn listed_in_any(state: State, families: [Text]) -> List<Text> {
+  claim if succeeds {
+    every code: Text {
+      if state.items.row(code) is some(item) and families.has(item.family) { result.has(code) }
+    }
+  }
+
+  var codes = List<Text>()
+  for family in families { codes += listed_codes(state, family) }
+  codes
+}
+
+fn keys_leading_to<K: store.SavedKey>(rows: store.Table<K, Text>, families: Set<Text>) -> List<K> {
+  var keys = List<K>()
+  for row in rows.all() {
+    if families.has(row.value()) { keys.push(row.key()) }
+  }
+
+  keys
 }
 
 pub fn rename(edit state: State, family: Str, name: Str) {
@@ -79,6 +112,12 @@ fn lookalikes_among(state: State, codes: [Text]) -> Lookalikes? {
 }
 
 fn listed_codes(state: State, family: Str) -> List<Text> {
+  claim if succeeds {
+    every code: Text {
+      result.has(code) == (state.items.row(code)?.family == family)
+    }
+  }
+
   codes = state.codes_in(family)
   if codes.is_empty() { fail Refusal.no_such_family(family) }
   codes
@@ -89,6 +128,10 @@ fn products_of(state: State, codes: [Text]) -> Set<Product> {
 }
 
 fn pin_all(edit state: State, codes: [Text], family: Str) {
+  claim every code: Text {
+    state.pins.row(code) == if codes.has(code) { some(family) } else { (old state).pins.row(code) }
+  }
+
   for code in codes {
     state.pins.put(code, family)
     _ = state.items.update(code, item => { item.family = family })
