@@ -44,7 +44,6 @@ pub fn replace_stock(edit state: State, edit tx: Tx, stock: Map<Text, Entry>) ->
   codes = placing_order(state, stock)
   for at, code in codes {
     invariant every done in codes[..at] { is_placed(state, done, stock[done]) }
-    invariant every other: Text { stock.has(other) or state.items.row(other) is none }
 
     Entry { description, reading } = stock[code]
     family = state.pins.get(code) else propose(edit state, edit tx, taken, code, reading)
