@@ -21,7 +21,7 @@ pub fn title_of(terms: [Term], usual_house: Text? = none) -> Title {
 
   var words = List<Text>(), key = ""
   for at, term in terms {
-    credits_house = house_at == at or (house_at == at + 1 and term.key == "by")
+    credits_house = house_at == at or (term.key == "by" and terms.get(at + 1)?.house() is not none)
     if credits_house or not is_part_of_name(term, concentration) { continue }
     words.push(term.text)
 
@@ -68,7 +68,7 @@ fn form_of(terms: [Term]) -> Form? {
   }
 }
 
-fn stated_form(term: Term) -> Form? {
+pub fn stated_form(term: Term) -> Form? {
   if term.sense is :phrase(:form(form)) { form } else { term.measure()?.form }
 }
 

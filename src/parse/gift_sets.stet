@@ -24,6 +24,7 @@ pub fn read(line: [Term]) -> SetReading {
   // In "Sauvage EDT Set 100ml + 10ml", the heading describes the first piece and not all of them.
   is_heading_apart = has_name(parts[0])
   heading_title = attributes.title_of(heading)
+  is_heading_named = is_heading_apart and not heading_title.fragrance.name.is_empty()
   usual = attributes.bottle_of(if is_heading_apart { heading } else { heading[..0] })
   first = content_of(
     if is_heading_apart { parts[0] } else { heading + parts[0] },
@@ -31,18 +32,23 @@ pub fn read(line: [Term]) -> SetReading {
     usual,
   )
 
+  // In "Sauvage Set: Shower Gel 50ml + EDT 100ml", the EDT is Sauvage and not more shower gel.
+  leads_with_extra = is_heading_named and not states_kind(parts[0])
+
   var contents: List<Content> = [first]
   for part in parts[1..] {
     if has_name(part) {
       contents.push(content_of(part, heading_title.house else first.title.house, usual))
-    } else if part.any(is_size) {
+    } else if leads_with_extra and states_kind(part) {
+      contents.push(Content { title: heading_title, bottle: attributes.bottle_of(part) })
+    } else if part.any(is_size) or states_kind(part) {
       contents.push(Content { title: first.title, bottle: bottle_like(part, first.bottle) })
     }
   }
 
   // The pieces are sorted, so that the order they were written in isn't a choice.
   pieces = contents.map(content => content.piece()).sorted_by(sort_key)
-  title = if is_heading_apart and not heading_title.fragrance.name.is_empty() {
+  title = if is_heading_named {
     attributes.title_of(heading, first.title.house)
   } else {
     first.title
@@ -107,11 +113,11 @@ fn content_of(terms: [Term], usual_house: Text?, usual: Bottle) -> Content {
 // A piece that gives neither a form nor a concentration has those of `usual`.
 fn bottle_like(terms: [Term], usual: Bottle) -> Bottle {
   own = attributes.bottle_of(terms)
-  if own.form is none and own.concentration is none {
-    Bottle { ..usual, volume: own.volume }
-  } else {
-    own
-  }
+  if states_kind(terms) { own } else { Bottle { ..usual, volume: own.volume } }
+}
+
+fn states_kind(terms: [Term]) -> Bool {
+  terms.any(term => term.concentration() is not none or attributes.stated_form(term) is not none)
 }
 
 fn sort_key(piece: Piece) -> (Text, Text, BottleOrder) {

@@ -33,6 +33,16 @@ test "a heading gives its house and form to the pieces that have none" {
     == "Ajmal Eid: Ajmal Rose & Oud oil 3 ml + Al Haramain Musk spray 50 ml"
 }
 
+test "a perfume that's listed after an extra takes the heading's name" {
+  expect summary("Dior Sauvage Set: Shower Gel 50ml + EDT 100ml")
+    == "Dior Sauvage: Dior Shower Gel ? 50 ml + Dior Sauvage spray 100 ml"
+}
+
+test "a piece that gives only its concentration isn't dropped" {
+  expect summary("Ajmal Wisal EDP 50ml + Attar")
+    == "Ajmal Wisal: Ajmal Wisal spray 50 ml + Ajmal Wisal oil ?"
+}
+
 test "a set that lists nothing has one piece, of no known size" {
   expect summary("Dior Sauvage EDT Coffret") == "Dior Sauvage: Dior Sauvage spray ?"
 }

@@ -36,6 +36,7 @@ test "a name may hold its house, a number or a concentration" {
   expect summary("Miss Dior by Dior EDP 50ml") == "Dior, Miss Dior, spray, Eau de Parfum, 50 ml"
   expect fragrance("Dior Miss Dior EDP") == fragrance("Miss Dior EDT")
   expect summary("Chloe EDP 50ml") == "Chloé, Chloé, spray, Eau de Parfum, 50 ml"
+  expect fragrance("Chloe by Chloe EDP") == fragrance("Chloé EDT")
   expect fragrance("Chanel No.5 50ml") == fragrance("CHANEL N°5 100ml")
   expect summary("Ajmal Attar Rose EDP 50ml") == "Ajmal, Attar Rose, spray, Eau de Parfum, 50 ml"
 }
