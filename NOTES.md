@@ -18,3 +18,35 @@
 4. What a merchandiser has split or joined stays that way, whatever is imported later.
 5. A gift set is never linked to a tester, to another set, or to a bottle that it doesn't describe.
 6. The catalog is the draft that a merchandiser reviewed, and only the next commit changes it.
+
+## Other rules that a user would notice
+
+Reading a line:
+
+- Whatever isn't in the vocabulary is the fragrance's name, including "for men" and an unknown house.
+  Misspelled or translated names aren't matched. A merchandiser joins those.
+- Of two concentrations, the last counts, and the first is part of the name.
+- "Oil", "spray" or a unit with a form overrules the concentration's form. If they contradict each
+  other, the form is unclear.
+- A size given in two units has to agree within a tenth, and the unit that the vocabulary lists first
+  is used. Otherwise the size is unclear. Sizes are kept to four decimal places of a milliliter.
+- A pack such as 3 x 20 ml is a size of its own, and not a gift set.
+- A line is a gift set if it has a word for one, or a "+" after a size.
+- Codes are compared exactly. A list that has a code twice is refused.
+
+Families:
+
+- A fragrance's oils, sprays and testers are proposed as one family, and its gift sets as another.
+- Lines are duplicates only if they give a size and a form, and for a spray a concentration. Every
+  piece of a set has to. Of vaguer lines that look the same, the newer gets a family to itself.
+- A join or an import that would force two such lines into one family gets 409 `lookalikes`. Reword
+  one of the lines, or split them.
+- A join makes duplicates of lines with the same choices, even if their names differ.
+- A split or a join pins every listed code in the families that it touches. Only another split or
+  join moves a pinned code, even if it's reworded. After a join, new lines of either name come along.
+- A family keeps its id and its name through imports. One with no listed codes isn't shown.
+
+Gift sets:
+
+- A piece is linked only if just one variant matches it. Otherwise its link's status is
+  `not_stocked`, `ambiguous` or `no_size`. Neither that nor an unclear line stops a commit.
