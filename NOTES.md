@@ -36,7 +36,8 @@ Reading a line:
 
 Families:
 
-- A fragrance's oils, sprays and testers are proposed as one family, and its gift sets as another.
+- A fragrance's oils, sprays and testers are proposed as one family, and its gift sets as another,
+  whose name ends in "Gift Set".
 - Lines are duplicates only if they give a size and a form, and for a spray a concentration. Every
   piece of a set has to. Of vaguer lines that look the same, the newer gets a family to itself.
 - A join or an import that would force two such lines into one family gets 409 `lookalikes`. Reword

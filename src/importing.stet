@@ -2,9 +2,8 @@
 import json { Json }
 import server/saved_state { Tx }
 import ./choices { Choices }
-import ./parse/attributes { Title }
 import ./parse/reading { Reading }
-import ./state { Family, Item, Lookalikes, Product, State, product_of }
+import ./state { Item, Lookalikes, Product, State, family_named_for, product_of }
 import ./stock_list { Entry }
 
 // The codes that an import made a difference to. Those in `held` now read as another product, but
@@ -102,15 +101,15 @@ fn is_settled(state: State, code: Str, reading: Reading) -> Bool {
 // A line goes to its product's family. If a lookalike is there already, it gets one to itself.
 fn propose(edit state: State, edit tx: Tx, taken: Taken, code: Str, reading: Reading) -> Text {
   product = product_of(reading)
-  home = home_of(edit state, edit tx, product, reading.title)
+  home = home_of(edit state, edit tx, product, reading)
   if not taken.has((home, reading.choices)) { return home }
-  home_of(edit state, edit tx, Product { ..product, kind: "only {code}" }, reading.title)
+  home_of(edit state, edit tx, Product { ..product, kind: "only {code}" }, reading)
 }
 
-fn home_of(edit state: State, edit tx: Tx, product: Product, title: Title) -> Text {
+fn home_of(edit state: State, edit tx: Tx, product: Product, reading: Reading) -> Text {
   if state.homes.get(product) is some(home) { return home }
   id = tx.new_id()
-  state.families.insert(id, Family { house: title.house, name: title.name })
+  state.families.insert(id, family_named_for(reading))
   state.homes.insert(product, id)
   id
 }

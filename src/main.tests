@@ -108,6 +108,7 @@ test "a gift set has a family of its own, and links to its contents while they'r
     expect family_of("G1") != family_of("S1")
     (path, contents) = ("/families/{family_of("G1")}", "variants.0.choices.gift_set.contents")
     family = buyer().get(path)
+    expect family.text_at("name") == "Sauvage Gift Set"
     expect family.text_at("{contents}.0.link.code") == "S1"
     expect family.text_at("{contents}.0.link.family") == family_of("S1")
     expect family.text_at("{contents}.1.name") == "Shower Gel"

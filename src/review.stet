@@ -3,7 +3,7 @@
 import server/saved_state { Tx }
 import server/store
 import ./choices { Choices }
-import ./state { Family, Lookalikes, Product, State, product_of }
+import ./state { Family, Lookalikes, Product, State, family_named_for, product_of }
 
 pub type Refusal =
   | no_such_family(Text)
@@ -35,8 +35,8 @@ pub fn split(edit state: State, edit tx: Tx, family: Str, codes: [Text], name: T
   if codes.is_empty() or staying.is_empty() { fail Refusal.one_sided }
 
   id = tx.new_id()
-  title = state.item(codes[0]).reading.title
-  state.families.insert(id, Family { house: title.house, name: name else title.name })
+  proposed = family_named_for(state.item(codes[0]).reading)
+  state.families.insert(id, Family { ..proposed, name: name else proposed.name })
 
   // A product's new lines follow its old ones, if those all move.
   for product in products_of(state, codes).difference(products_of(state, staying)) {

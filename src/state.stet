@@ -15,6 +15,11 @@ pub data Item { description: Text, reading: Reading, family: Text }
 
 pub data Family { house: Text?, name: Text }
 
+pub fn family_named_for(reading: Reading) -> Family {
+  suffix = if reading.choices.is_set() { " Gift Set" } else { "" }
+  Family { house: reading.title.house, name: reading.title.name + suffix }
+}
+
 // Lines with the same product are proposed as one family. `kind` is "bottles" or "gift sets", or
 // holds the code of a line that's been set apart.
 pub data Product { house: Text, name: Text, kind: Text }
