@@ -282,3 +282,15 @@ test "no sequence of requests breaks a rule" (seed: request_search.Seed) {
   set_time_limit(5m)
   request_search.run(with_server, seed, set_up_retailer)
 }
+
+test "a set's link follows a split, and is ambiguous once duplicates are split apart" {
+  with_server(() => {
+    _ = upload(sauvage + [gift_set, ("S4", "Dior Sauvage EDT 3.4oz")])
+    link = "choices.gift_set.contents.0.link"
+    moved = merchandiser().post("/families/{family_of("S1")}/split", `{"codes":["S1","S4"]}`)
+    expect buyer().get("/stock/G1").text_at("{link}.family") == moved.text_at("id")
+
+    _ = merchandiser().post("/families/{family_of("S1")}/split", `{"codes":["S4"]}`)
+    expect buyer().get("/stock/G1").text_at("{link}.status") == "ambiguous"
+  })
+}
