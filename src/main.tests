@@ -294,3 +294,50 @@ test "a set's link follows a split, and is ambiguous once duplicates are split a
     expect buyer().get("/stock/G1").text_at("{link}.status") == "ambiguous"
   })
 }
+
+const stocked: [(Str, Str)] = [("B1", "Dior Sauvage EDT 100ml"), ("M1", "Ajmal Musk 1/4 tola")]
+
+// Uploads a line with the code X, beside those that are `stocked`, and returns how it's shown.
+fn shown_line(description: Str) -> Reply {
+  expect upload(stocked + [("X", description)]).status() == 200
+  buyer().get("/stock/X")
+}
+
+// Each piece's name, form, concentration and size, and its link's code or else its status.
+fn pieces_of(line: Reply) -> List<Text> {
+  List.filled_by(line.int_at("choices.gift_set.contents.size"), at => {
+    piece = "choices.gift_set.contents.{at}"
+    link = if line.text_at("{piece}.link.status") == "linked" { "link.code" } else { "link.status" }
+    fields = ["name", "bottle.form", "bottle.concentration", "bottle.size", link]
+    fields.map(field => line.json_at("{piece}.{field}").replace(`"`, "")).join(", ")
+  })
+}
+
+test "a set keeps its perfume when a word or a slash parts its pieces" {
+  with_server(() => {
+    line = shown_line("Dior Sauvage Gift Set EDT 100ml {each("with", "w/", "/")} Deo 75ml")
+    expect pieces_of(line)
+      == ["Sauvage, spray, Eau de Toilette, 100 ml, B1", "Deo, null, null, 75 ml, not_stocked"]
+  })
+}
+
+test "an extra with no size is a piece, and doesn't make its set unclear" {
+  with_server(() => {
+    (pieces, extra) =
+      each(("100ml EDT & Pouch", "Pouch"), ("EDT 100ml, Deo Stick 75g", "Deo Stick 75 g"))
+    line = shown_line("Dior Sauvage Gift Set {pieces}")
+    expect pieces_of(line)
+      == ["Sauvage, spray, Eau de Toilette, 100 ml, B1", "{extra}, null, null, null, no_size"]
+    expect line.json_at("unclear") == "[]"
+  })
+}
+
+test "a set with two sizes that nothing parts is listed as unclear" {
+  with_server(() => {
+    expect shown_line("Dior Sauvage Gift Set EDT 100ml Deo 75ml").json_at("unclear") == `["size"]`
+    kill()
+    start([])
+    unclear = buyer().get("/stock?unclear=true")
+    expect unclear.int_at("lines.size") == 1 and unclear.text_at("lines.0.code") == "X"
+  })
+}
