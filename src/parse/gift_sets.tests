@@ -63,3 +63,57 @@ test "any jumble of a set's words can be read" (picks: List<u8>) {
   description = picks.map(pick => fragments[pick % fragments.size]).join(" ")
   expect not read(scanned(description)).contents.is_empty()
 }
+
+// The rest of this file writes sets from known pieces, and expects to read those pieces back.
+
+table Joiner | written: Str {
+  plus       | " + "
+  with_word  | " with "
+  short_with | " W/"
+  and_word   | " and "
+  ampersand  | " & "
+  slash      | " / "
+  comma      | ", "
+  semicolon  | "; "
+  comma_and  | ", and "
+  comma_with | ", with "
+}
+
+// The ways to open a set whose first piece is 100 ml of Sauvage EDT.
+table Opening  | written: Str {
+  size_last    | "Dior Sauvage Gift Set EDT 100ml"
+  kind_last    | "Dior Sauvage Gift Set 100ml EDT spray"
+  set_last     | "Dior Sauvage EDT (100ml) Gift Set"
+  house_last   | "Gift Set Sauvage EDT 100ml by Dior"
+  in_two_units | "Dior Sauvage EDT Set 100ml / 3.4oz"
+  with_slashes | "Dior Sauvage Set 100ml / EDT / spray"
+}
+
+table Extra   | written: Str             | shown: Str {
+  sized       | "Deo 75ml"               | "Dior Deo ? 75 ml"
+  same_size   | "Shower Gel 3.4oz"       | "Dior Shower Gel ? 100 ml"
+  nameless    | "10ml"                   | "Dior Sauvage spray 10 ml"
+  other_kind  | "Attar, 3ml"             | "Dior Sauvage oil 3 ml"
+  joined_name | "Rose & Oud oil 6ml"     | "Dior Rose & Oud oil 6 ml"
+  name_with   | "Balm with Aloe 50ml"    | "Dior Balm with Aloe ? 50 ml"
+  other_house | "Ajmal Musk 12ml/1 tola" | "Ajmal Musk oil 12 ml"
+}
+
+test "a set's pieces are read back, whatever parts them" (
+  opening: Opening,
+  extras: List<(Joiner, Extra)>,
+  before_pouch: Joiner?,
+) {
+  var description: Text = opening.written, expected = "Dior Sauvage: Dior Sauvage spray 100 ml"
+  for (joiner, extra) in extras {
+    description += joiner.written + extra.written
+    expected += " + {extra.shown}"
+  }
+
+  if before_pouch is some(joiner) {
+    description += "{joiner.written}Pouch"
+    expected += " + Dior Pouch ? ?"
+  }
+
+  expect summary(description) == expected
+}

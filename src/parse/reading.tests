@@ -85,3 +85,19 @@ test "lines with no name aren't taken for one fragrance" {
 test "any text can be read, and gets a name" (description: Text) {
   expect not reading(description).title.name.is_empty()
 }
+
+table PieceSize | written: Str    | is_clear: Bool {
+  missing       | ""              | true
+  single        | "50ml"          | true
+  restated      | "100ml / 3.4oz" | true
+  two_sizes     | "100ml 75ml"    | false
+  two_units     | "50ml (3.4oz)"  | false
+  unreadable    | "50/100ml"      | false
+}
+
+test "a set's size is unclear just when a piece's is" (sizes: [PieceSize; 3], is_last_named: Bool) {
+  [a, b, c] = sizes
+  last = if is_last_named { "Oud" } else { "" }
+  gaps = reading("Ajmal Set: Musk {a.written} + Rose {b.written} + {last} {c.written}").gaps()
+  expect gaps.has(:size) == sizes.any(size => not size.is_clear)
+}
