@@ -9,6 +9,8 @@
 - **How much is a tola?** Shops use 11.66 ml or 12 ml, so the uploaded vocabulary has to say.
 - **After a split, which side gets a code that's new?** The family that was split, unless every line
   of that fragrance was moved out of it. The service doesn't guess why a split was made.
+- **Is "EDT 100ml with Pouch, Deo 75ml" two pieces or three?** Two, as it is with "+" for "with". The
+  pouch has no size, so the comma parts nothing, just as "&" doesn't in "3ml with Rose & Oud 6ml".
 
 ## Rules that must always hold
 
@@ -18,6 +20,7 @@
 4. What a merchandiser has split or joined stays that way, whatever is imported later.
 5. A gift set is never linked to a tester, to another set, or to a bottle that it doesn't describe.
 6. The catalog is the draft that a merchandiser reviewed, and only the next commit changes it.
+7. A set has the same pieces and links, whether "+" parts them or one of the joiners below.
 
 ## Other rules that a user would notice
 
@@ -49,5 +52,12 @@ Families:
 
 Gift sets:
 
+- "With", "w/", "and", "&", "/", a comma or a semicolon parts pieces as "+" does, if it comes after a
+  piece's size with no word of a name between, and what follows has a name or a size of its own. The
+  same size in another unit is no new piece, nor is a house after punctuation, and "w/o" isn't "w/".
+- "And", "&", a comma or a semicolon also parts two pieces that each have a size, even after a name.
+- Where a concentration has a joiner on each side, a word parts the pieces rather than punctuation,
+  as in "100ml, EDT with Deo 75ml". In "100ml, EDT, Deo 75ml" the first comma does.
+- A set's size is unclear if a piece has sizes that disagree or can't be read, but not if it has none.
 - A piece is linked only if just one variant matches it. Otherwise its link's status is
   `not_stocked`, `ambiguous` or `no_size`. Neither that nor an unclear line stops a commit.

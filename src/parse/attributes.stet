@@ -17,11 +17,11 @@ pub fn title_of(terms: [Term], usual_house: Text? = none) -> Title {
   }
 
   house = if house_at is some(at) { terms[at].house() } else { usual_house }
-  concentration = concentration_term(terms)?.concentration()
+  concentration = concentration_of(terms)
 
   var words = List<Text>(), key = ""
   for at, term in terms {
-    credits_house = house_at == at or (term.key == "by" and terms.get(at + 1)?.house() is not none)
+    credits_house = house_at == at or is_by_house(terms, at)
     if credits_house or not is_part_of_name(term, concentration) { continue }
     words.push(term.text)
 
@@ -31,6 +31,12 @@ pub fn title_of(terms: [Term], usual_house: Text? = none) -> Title {
 
   fragrance = Fragrance { house: tokens.key_of(tokens.split(house else "")), name: key }
   Title { house, name: if words.is_empty() { house else "" } else { words.join(" ") }, fragrance }
+}
+
+pub fn has_name(terms: [Term]) -> Bool { not title_of(terms).name.is_empty() }
+
+pub fn is_by_house(terms: [Term], at: Size) -> Bool {
+  terms[at].key == "by" and terms.get(at + 1)?.house() is not none
 }
 
 fn is_part_of_name(term: Term, concentration: Text?) -> Bool {
@@ -46,10 +52,12 @@ fn concentration_term(terms: [Term]) -> read Term? {
   terms.last_where(term => term.sense is :phrase(:concentration(_, _)))
 }
 
+pub fn concentration_of(terms: [Term]) -> Text? { concentration_term(terms)?.concentration() }
+
 pub fn bottle_of(terms: [Term]) -> Bottle {
   Bottle {
     form: form_of(terms),
-    concentration: concentration_term(terms)?.concentration(),
+    concentration: concentration_of(terms),
     volume: volume_of(terms.filter_map(term => term.measure())),
   }
 }
@@ -68,7 +76,11 @@ fn form_of(terms: [Term]) -> Form? {
   }
 }
 
-pub fn stated_form(term: Term) -> Form? {
+pub fn states_kind(terms: [Term]) -> Bool {
+  terms.any(term => term.concentration() is not none or stated_form(term) is not none)
+}
+
+fn stated_form(term: Term) -> Form? {
   if term.sense is :phrase(:form(form)) { form } else { term.measure()?.form }
 }
 

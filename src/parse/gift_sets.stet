@@ -1,11 +1,13 @@
 // Reads a gift set, such as "Ajmal Eid Set: Dahn Al Oudh 1/4 tola + Wisal EDP 50ml". That has a
 // heading, up to the colon, and then its pieces.
 import /src/choices { Bottle, BottleOrder, Count, GiftSet, Piece }
-import ./attributes { Title }
-import ./terms { Term }
+import ./attributes { Title, has_name, states_kind }
+import ./parting
+import ./terms { Term, is_plus, is_size }
 
-// A piece, with its house and name as they're shown.
-pub data Content { title: Title, bottle: Bottle }
+// A piece, with its house and name as they're shown. Its size is unclear if it gives sizes that
+// disagree or can't be read, and not if it gives none.
+pub data Content { title: Title, bottle: Bottle, is_size_unclear: Bool = false }
 
 pub fn Content.piece(self) -> Piece { Piece { fragrance: @title.fragrance, bottle: @bottle } }
 
@@ -19,18 +21,15 @@ pub fn is_set(line: [Term]) -> Bool {
 pub fn read(line: [Term]) -> SetReading {
   (terms, stated_count) = without_piece_count(line)
   heading = terms[..heading_length(terms)]
-  parts = split_pieces(terms[heading.size..])
+  parts = parting.split_pieces(terms[heading.size..])
 
   // In "Sauvage EDT Set 100ml + 10ml", the heading describes the first piece and not all of them.
   is_heading_apart = has_name(parts[0])
   heading_title = attributes.title_of(heading)
   is_heading_named = is_heading_apart and not heading_title.fragrance.name.is_empty()
   usual = attributes.bottle_of(if is_heading_apart { heading } else { heading[..0] })
-  first = content_of(
-    if is_heading_apart { parts[0] } else { heading + parts[0] },
-    heading_title.house,
-    usual,
-  )
+  opening = if is_heading_apart { parts[0] } else { heading + parts[0] }
+  first = content_of(opening, attributes.title_of(opening, heading_title.house), usual)
 
   // In "Sauvage Set: Shower Gel 50ml + EDT 100ml", the EDT is Sauvage and not more shower gel.
   leads_with_extra = is_heading_named and not states_kind(parts[0])
@@ -38,11 +37,12 @@ pub fn read(line: [Term]) -> SetReading {
   var contents: List<Content> = [first]
   for part in parts[1..] {
     if has_name(part) {
-      contents.push(content_of(part, heading_title.house else first.title.house, usual))
+      own_title = attributes.title_of(part, heading_title.house else first.title.house)
+      contents.push(content_of(part, own_title, usual))
     } else if leads_with_extra and states_kind(part) {
-      contents.push(Content { title: heading_title, bottle: attributes.bottle_of(part) })
+      contents.push(content_of(part, heading_title, usual))
     } else if part.any(is_size) or states_kind(part) {
-      contents.push(Content { title: first.title, bottle: bottle_like(part, first.bottle) })
+      contents.push(content_of(part, first.title, first.bottle))
     }
   }
 
@@ -57,10 +57,7 @@ pub fn read(line: [Term]) -> SetReading {
   SetReading { title, contents, gift_set: GiftSet { pieces, stated_count } }
 }
 
-fn is_plus(term: Term) -> Bool { term.key == "+" }
-fn is_size(term: Term) -> Bool { term.sense is :size(_) }
 fn first_size(terms: [Term]) -> Size { terms.find_where(is_size) else terms.size }
-fn has_name(terms: [Term]) -> Bool { not attributes.title_of(terms).name.is_empty() }
 
 // Takes "3 pcs" out of the line, so that it doesn't become part of a name.
 fn without_piece_count(line: [Term]) -> (List<Term>, Count?) {
@@ -80,44 +77,15 @@ fn heading_length(terms: [Term]) -> Size {
   if last is some(at) { at + 1 } else { 0 }
 }
 
-// There's always a first part, though it may be empty.
-fn split_pieces(terms: [Term]) -> List<List<Term>> {
-  var parts = List<List<Term>>(), start = 0
-  for at, term in terms {
-    is_joiner = term.key is "," | ";" | "and"
-    if is_plus(term) or (is_joiner and are_two_pieces(terms[start..at], terms[at + 1..])) {
-      parts.push(terms[start..at])
-      start = at + 1
-    }
-  }
-
-  parts.push(terms[start..])
-  parts
-}
-
-// A comma or an "and" parts pieces only if each side has its own size. It doesn't in
-// "Rose & Oud 50ml" or in "100ml, 3.4oz".
-fn are_two_pieces(before: [Term], after: [Term]) -> Bool {
-  size_before = before.last_where(is_size)?.measure() else return false
-  if after.first()?.measure() is some(next) and next.unit != size_before.unit {
-    return not attributes.restates(next, size_before)
-  }
-
-  after[..after.find_where(is_plus) else after.size].any(is_size)
-}
-
-fn content_of(terms: [Term], usual_house: Text?, usual: Bottle) -> Content {
-  Content { title: attributes.title_of(terms, usual_house), bottle: bottle_like(terms, usual) }
+fn content_of(terms: [Term], title: Title, usual: Bottle) -> Content {
+  bottle = bottle_like(terms, usual)
+  Content { title, bottle, is_size_unclear: bottle.volume is none and terms.any(is_size) }
 }
 
 // A piece that gives neither a form nor a concentration has those of `usual`.
 fn bottle_like(terms: [Term], usual: Bottle) -> Bottle {
   own = attributes.bottle_of(terms)
   if states_kind(terms) { own } else { Bottle { ..usual, volume: own.volume } }
-}
-
-fn states_kind(terms: [Term]) -> Bool {
-  terms.any(term => term.concentration() is not none or attributes.stated_form(term) is not none)
 }
 
 fn sort_key(piece: Piece) -> (Text, Text, BottleOrder) {

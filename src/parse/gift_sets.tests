@@ -4,7 +4,7 @@ fn scanned(description: Str) -> List<Term> { terms.scan(gulf_dictionary(), descr
 
 fn summary(description: Str) -> Text {
   SetReading { title, contents, .. } = read(scanned(description))
-  pieces = contents.map((Content { title: own, bottle }) => {
+  pieces = contents.map((Content { title: own, bottle, .. }) => {
     "{own.house else "?"} {own.name} {bottle.form?.name else "?"} {bottle.volume?.label() else "?"}"
   })
 
@@ -55,8 +55,49 @@ test "sets differ by their pieces and their count, and not by their order" {
   expect read(scanned(other)).gift_set != plain
 }
 
+test "a joiner parts nothing within a name, or before more about the same piece" {
+  expect summary("Dior Sauvage Set EDT 100ml / 3.4oz + 10ml")
+    == "Dior Sauvage: Dior Sauvage spray 100 ml + Dior Sauvage spray 10 ml"
+  expect summary("Ajmal Eid Set: 3ml / 1/4 tola Rose") == "Ajmal Eid: Ajmal Rose oil 3 ml"
+  expect summary("Ajmal Eid Set: 3ml Rose & Oud + 6ml Amber")
+    == "Ajmal Eid: Ajmal Rose & Oud ? 3 ml + Ajmal Amber ? 6 ml"
+  detail = each("/ (3.4oz)", "/ EDT 3.4oz", ", spray", ";", "/ tester", ",")
+  expect summary("Set: Sauvage EDT 100ml {detail} by Dior")
+    == "Dior Sauvage: Dior Sauvage spray 100 ml"
+}
+
+test "the slash of w/o parts nothing" {
+  expect read(scanned("Set: Sauvage EDT 100ml {each("w/o", "w/out")} box")).contents.size == 1
+}
+
+test "a comma between two sizes parts pieces, even after a name or before a concentration" {
+  expect summary("Ajmal Eid Set: 3ml Rose{each(",", ";", " and", " &")} 6ml Amber")
+    == "Ajmal Eid: Ajmal Rose ? 3 ml + Ajmal Amber ? 6 ml"
+  expect summary("Set: Musk 6ml, Attar, 3ml") == summary("Set: Musk 6ml + Attar, 3ml")
+}
+
+test "a concentration between two joiners opens a piece, unless a slash ties it to one that has none" {
+  expect summary("Ajmal Wisal Set: EDP, 50ml{each(Joiner.all).written}Attar, 3ml")
+    == "Ajmal Wisal: Ajmal Wisal spray 50 ml + Ajmal Wisal oil 3 ml"
+  expect summary("Set: Musk 6ml with Attar, 3ml") == summary("Set: Musk 6ml + Attar, 3ml")
+  expect summary("Set: Musk 6ml / Attar, 3ml") == summary("Set: Musk 6ml / Attar + 3ml")
+}
+
+test "a perfume keeps its details, and an extra may be of its size" {
+  pieces = each(
+    "100ml, EDT with Gel 100ml",
+    "EDT 100ml with 3.4oz Gel",
+    "EDT 100ml, 3.4oz Gel",
+    "EDT 100ml and with Gel 100ml",
+  )
+
+  expect summary("Dior Sauvage Set {pieces}")
+    == "Dior Sauvage: Dior Sauvage spray 100 ml + Dior Gel ? 100 ml"
+}
+
 const fragments: [Str] = [
-  "Dior", "Oud", "set", ":", "+", ",", "&", "EDT", "3", "pcs", "x", "ml", "tola", "1/2",
+  "Dior", "Oud", "set", ":", "+", ",", "&", "EDT", "3", "pcs", "x", "ml", "tola", "1/2", "with",
+  "w", "/",
 ]
 
 test "any jumble of a set's words can be read" (picks: List<u8>) {
@@ -93,7 +134,7 @@ table Extra   | written: Str             | shown: Str {
   sized       | "Deo 75ml"               | "Dior Deo ? 75 ml"
   same_size   | "Shower Gel 3.4oz"       | "Dior Shower Gel ? 100 ml"
   nameless    | "10ml"                   | "Dior Sauvage spray 10 ml"
-  other_kind  | "Attar, 3ml"             | "Dior Sauvage oil 3 ml"
+  other_kind  | "Attar 3ml"              | "Dior Sauvage oil 3 ml"
   joined_name | "Rose & Oud oil 6ml"     | "Dior Rose & Oud oil 6 ml"
   name_with   | "Balm with Aloe 50ml"    | "Dior Balm with Aloe ? 50 ml"
   other_house | "Ajmal Musk 12ml/1 tola" | "Ajmal Musk oil 12 ml"

@@ -35,6 +35,7 @@ fn title_or_code(take title: Title, code: Str) -> Title {
 pub fn Reading.gaps(self) -> List<Gap> {
   var gaps = List<Gap>()
   if @title.house is none { gaps.push(:house) }
+  if @contents.any(content => content.is_size_unclear) { gaps.push(:size) }
   bottle = @choices.bottle() else return gaps
   if bottle.form is none { gaps.push(:form) }
   if bottle.concentration is none and bottle.form != :oil { gaps.push(:concentration) }

@@ -68,6 +68,11 @@ test "a tester is marked, and keeps its fragrance" {
   expect not reading("Dior Protester EDT").choices.is_tester
 }
 
+test "a joiner doesn't make a line a set" {
+  choices = reading("Dior Sauvage EDT 100ml Tester with cap").choices
+  expect choices.is_tester and not choices.is_set()
+}
+
 test "what's missing or contradictory is a gap, and isn't guessed" {
   expect reading("Ajmal Oud 1 tola").gaps() == []
   expect reading("Rasasi Hawas EDP 100ml").gaps() == [:house]

@@ -38,6 +38,9 @@ fn sense_at(dictionary: Dictionary, line: [Token], at: Size) -> (Sense, Size) {
   if line[at].kind is :symbol and line[at].key != "and" { (:punctuation, 1) } else { (:word, 1) }
 }
 
+pub fn is_plus(term: Term) -> Bool { term.key == "+" }
+pub fn is_size(term: Term) -> Bool { term.sense is :size(_) }
+
 pub fn Term.house(self) -> Text? {
   if @sense is :phrase(:house(name)) { name } else { none }
 }

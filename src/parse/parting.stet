@@ -1,0 +1,123 @@
+// Finds where one piece of a gift set ends and the next begins.
+import ./attributes
+import ./sizes { Measure }
+import ./terms { Term, is_plus, is_size }
+
+// There's always a first part, though it may be empty. Words part pieces before punctuation does,
+// so that the EDT of "100ml, EDT with Deo 75ml" stays with its bottle.
+pub fn split_pieces(terms: [Term]) -> List<List<Term>> {
+  split(terms, word_parts).flat_map(part => {
+    split(part, (before, rest) => stands_between_sizes(before, rest) or mark_parts(before, rest))
+  })
+}
+
+// `is_cut` is given the piece so far, and the rest, which starts with the term to cut at.
+fn split(terms: [Term], is_cut: fn([Term], [Term]) -> Bool) -> List<List<Term>> {
+  var parts = List<List<Term>>(), start = 0
+  for at in 0..terms.size {
+    // The second word of "and with" belongs to the cut, and not to the next piece's name.
+    continues_cut = 0 < start and start == at and starts_with_joining_word(terms[at..])
+    if continues_cut or is_cut(terms[start..at], terms[at..]) {
+      parts.push(terms[start..at])
+      start = at + 1
+    }
+  }
+
+  parts.push(terms[start..])
+  parts
+}
+
+// A plus always parts pieces. A word such as "with" does between a size and something more.
+fn word_parts(before: [Term], rest: [Term]) -> Bool {
+  if is_plus(rest[0]) { return true }
+  if not starts_with_joining_word(rest) { return false }
+  size = closing_size(before) else return false
+  next = next_piece(rest)
+  attributes.has_name(next)
+    or next.any(term => is_new_size(term, size))
+    or (next.any(is_size) and attributes.states_kind(next.filter(term => not is_size(term))))
+}
+
+// Punctuation also sets off one piece's details, as in "100ml / 3.4oz, spray, Dior".
+fn mark_parts(before: [Term], rest: [Term]) -> Bool {
+  if not is_mark(rest[0]) { return false }
+  detail = up_to_joiner(rest[1..])
+  if detail.is_empty() { return false }
+  size = closing_size(before) else return false
+
+  (had, given) = (attributes.concentration_of(before), attributes.concentration_of(detail))
+  if had is not none and given is not none and had != given {
+    return has_name_or_size(next_piece(rest))
+  }
+
+  if detail.any(term => is_new_size(term, size)) { return true }
+
+  // A piece may open with its size in two units, as in "100ml / 3.4oz Sauvage".
+  has_name_word(detail) and (not detail.any(is_size) or had is not none or has_name_word(before))
+}
+
+// Even after a name, a comma or an "and" parts pieces if each side has its own size. It doesn't in
+// "Rose & Oud 50ml" or in "100ml, 3.4oz".
+fn stands_between_sizes(before: [Term], rest: [Term]) -> Bool {
+  if rest[0].key is not ("," | ";" | "and") { return false }
+  size = before.last_where(is_size)?.measure() else return false
+  if rest.get(1) is some(next) and is_size(next) { return is_new_size(next, size) }
+  rest.any(is_size)
+}
+
+// The same size in another unit isn't new.
+fn is_new_size(term: Term, earlier: Measure) -> Bool {
+  size = term.measure() else return false
+  size.unit == earlier.unit or not attributes.restates(size, earlier)
+}
+
+// The piece's last size, if no word of a name comes after it.
+fn closing_size(piece: [Term]) -> Measure? {
+  at = try piece.find_last_where(is_size)
+  if has_name_word(piece[at..]) { none } else { piece[at].measure() }
+}
+
+// What follows a joiner, as far as the first joiner that comes after a name or a size.
+fn next_piece(rest: [Term]) -> List<Term> {
+  var piece = List<Term>(), at = 1
+  while at < rest.size {
+    detail = up_to_joiner(rest[at..])
+    piece.extend(detail)
+    at += detail.size
+    if has_name_or_size(detail) or (at < rest.size and is_plus(rest[at])) { break }
+    at += 1
+  }
+
+  piece
+}
+
+fn up_to_joiner(terms: [Term]) -> [Term] {
+  for at, term in terms {
+    if is_plus(term) or is_mark(term) or starts_with_joining_word(terms[at..]) {
+      return terms[..at]
+    }
+  }
+
+  terms
+}
+
+fn is_mark(term: Term) -> Bool { term.key is "," | ";" | "/" }
+
+// "w/" is two terms, unless the vocabulary lists it, and "w/o" means the opposite.
+fn starts_with_joining_word(terms: [Term]) -> Bool {
+  if terms[0].key != "w" { return terms[0].key is "with" | "w/" | "and" }
+  terms.get(1)?.key == "/" and terms.get(2)?.key is not some("o" | "out")
+}
+
+fn has_name_or_size(terms: [Term]) -> Bool { has_name_word(terms) or terms.any(is_size) }
+
+// A house doesn't count, since it may only be credited, as in "100ml by Dior".
+fn has_name_word(terms: [Term]) -> Bool {
+  for at, term in terms {
+    if term.sense is :word | :phrase(:unit(_)) and not attributes.is_by_house(terms, at) {
+      return true
+    }
+  }
+
+  false
+}
