@@ -341,3 +341,53 @@ test "a set with two sizes that nothing parts is listed as unclear" {
     expect unclear.int_at("lines.size") == 1 and unclear.text_at("lines.0.code") == "X"
   })
 }
+
+test "a tola's amounts are variants of one family, however they're written" {
+  with_server(() => {
+    _ = upload(
+      stocked + [
+        ("Q1", "Ajmal Musk 1/4th tola"),
+        ("Q2", "Ajmal Musk 1 / 4 tola"),
+        ("Q3", "Ajmal Musk tola (1/4)"),
+        ("T1", "Ajmal Musk half a tola"),
+        ("T2", "Ajmal Musk three quarter tola"),
+        ("T3", "Ajmal Musk tola"),
+        ("T4", "Ajmal Musk تولة ونصف"),
+        ("T5", "Ajmal Musk two tola"),
+      ]
+    )
+
+    family = buyer().get("/families/{family_of("M1")}")
+    expect family.json_at("sizes") == `["3 ml","6 ml","9 ml","12 ml","18 ml","24 ml"]`
+    expect family.int_at("variants.size") == 6 and family.int_at("variants.0.stock.size") == 4
+    for at in 1..=5 {
+      expect family.text_at("variants.{at}.stock.0.code") == "T{at}"
+    }
+  })
+}
+
+test "a tola whose amount has strayed into the name is unclear" {
+  with_server(() => {
+    line = shown_line("Ajmal Musk 1/4 CPO tola")
+    expect line.json_at("choices.bottle.size") == "null" and line.json_at("unclear") == `["size"]`
+  })
+}
+
+test "a number stays in the name if the size has its own amount" {
+  with_server(() => {
+    (description, name, size) = each(
+      ("Ajmal Mukhallat 2000 1/2 tola", "Mukhallat 2000", "6 ml"),
+      ("D&G The One 75ml EDP", "The One", "75 ml"),
+    )
+
+    line = shown_line(description)
+    expect line.text_at("name") == name and line.text_at("choices.bottle.size") == size
+  })
+}
+
+test "a tola's amount is read in a set's pieces" {
+  with_server(() => {
+    expect pieces_of(shown_line("Ajmal Eid Set: Musk 1/4th tola with Rose half a tola"))
+      == ["Musk, oil, null, 3 ml, M1", "Rose, oil, null, 6 ml, not_stocked"]
+  })
+}
