@@ -106,3 +106,73 @@ test "a set's size is unclear just when a piece's is" (sizes: [PieceSize; 3], is
   gaps = reading("Ajmal Set: Musk {a.written} + Rose {b.written} + {last} {c.written}").gaps()
   expect gaps.has(:size) == sizes.any(size => not size.is_clear)
 }
+
+// The rest of this file writes known amounts of tolas, in a bottle and in a set's piece.
+
+const oil_names: [Str] = ["Musk", "Mukhallat 2000", "No 1", "The One", "مسك"]
+
+fn expect_tolas(written: Str, taken: Int, parts: Int) {
+  one_ml: choices.Quantity = 1
+  volume = choices.Volume { ml: (one_ml * (12 * taken)).div(parts, :half_even) }
+  oil = Bottle { form: :oil, concentration: none, volume }
+  for name in oil_names {
+    title = reading("Ajmal {name} 6ml").title
+    single = reading("Ajmal {name} {written}")
+    expect (single.title, single.choices.bottle()) == (title, some(oil))
+    piece = Content { title, bottle: oil }
+    expect reading("Ajmal Set: {name} {written} + {name} {written}").contents == [piece, piece]
+  }
+}
+
+test "every fraction of a tola reads the same in every form, and leaves nothing in the name" {
+  parts = each(2, 3, 4, 8, 16)
+  taken = each(1..parts)
+  if taken.gcd(parts) != 1 { return }
+  for fraction in [
+    "{taken}/{parts}",
+    "{taken} / {parts}",
+    "{taken}/{parts}th",
+    "{taken}/{parts}rd",
+  ] {
+    for (digits, whole) in [(copy fraction, 0), ("2 {fraction}", 2)] {
+      for written in ["{digits} tola", "({digits}) tola", "tola {digits}", "tola ({digits})"] {
+        expect_tolas(written, whole * parts + taken, parts)
+      }
+    }
+
+    expect_tolas("1 and {fraction} tola", parts + taken, parts)
+  }
+}
+
+test "every amount of tolas in words is read, and leaves nothing in the name" {
+  numbers = "one two three four five six seven eight nine ten".words().list()
+  for (fraction, quarters) in [
+    ("quarter", 1),
+    ("half", 2),
+    ("three quarter", 3),
+    ("three quarters", 3),
+  ] {
+    for link in ["", "a", "of a"] { expect_tolas("{fraction} {link} tola", quarters, 4) }
+    for at, number in numbers {
+      expect_tolas("{number} tola", at + 1, 1)
+      for link in ["and", "and a"] {
+        expect_tolas("{number} {link} {fraction} tola", 4 * (at + 1) + quarters, 4)
+      }
+    }
+  }
+
+  expect_tolas("ثمن تولة", 1, 8)
+  for half in ["ونصف", "و نصف"] {
+    expect_tolas("تولة {half}", 3, 2)
+    expect_tolas("٢ تولة {half}", 5, 2)
+  }
+}
+
+test "a tola isn't taken for one while an amount is left in the name" {
+  stray =
+    each("1/4", "1/5th", "2000", ".5", "one", "ten", "eleven", "half", "quarters", "ثمن", "ونصف")
+  oil = each("Musk {stray} CPO tola", "{stray} Musk tola", "Musk tola CPO {stray}")
+  expect reading("Ajmal {oil}").gaps() == [:size]
+  expect reading("Ajmal Set: Rose tola + {oil}").contents.map(piece => piece.is_size_unclear)
+    == [false, true]
+}
