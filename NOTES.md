@@ -21,6 +21,7 @@
 5. A gift set is never linked to a tester, to another set, or to a bottle that it doesn't describe.
 6. The catalog is the draft that a merchandiser reviewed, and only the next commit changes it.
 7. A set has the same pieces and links, whether "+" parts them or one of the joiners below.
+8. An amount of tolas gives the same size and family in each way of writing it that README.md lists.
 
 ## Other rules that a user would notice
 
@@ -33,6 +34,8 @@ Reading a line:
   other, the form is unclear.
 - A size given in two units has to agree within a tenth, and the unit that the vocabulary lists first
   is used. Otherwise the size is unclear. Sizes are kept to four decimal places of a milliliter.
+- A whole number before a fraction ends the name if it's over 4 or follows "No", as in "Mukhallat 2000
+  1/2 tola" or "No 5 tola 1/4". With "and" between them, it's an amount up to 10.
 - A pack such as 3 x 20 ml is a size of its own, and not a gift set.
 - A line is a gift set if it has a word for one, or a "+" after a size.
 - Codes are compared exactly. A list that has a code twice is refused.

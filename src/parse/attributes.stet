@@ -3,6 +3,7 @@ import /src/choices { Bottle, Form, Fragrance, Volume }
 import ./sizes { Measure }
 import ./terms { Term }
 import ./tokens
+import ./tolas
 
 // A fragrance as it's shown, and as it's compared.
 pub data Title { house: Text?, name: Text, fragrance: Fragrance }
@@ -58,8 +59,18 @@ pub fn bottle_of(terms: [Term]) -> Bottle {
   Bottle {
     form: form_of(terms),
     concentration: concentration_of(terms),
-    volume: volume_of(terms.filter_map(term => term.measure())),
+    volume: if has_stray_amount(terms) {
+      none
+    } else {
+      volume_of(terms.filter_map(term => term.measure()))
+    },
   }
+}
+
+// In "Musk 1/4 CPO tola", the tola has no amount of its own, but it may well not mean one.
+fn has_stray_amount(terms: [Term]) -> Bool {
+  terms.any(term => term.measure()?.has_amount == false)
+    and terms.any(term => term.sense is :word and tolas.is_amount_word(term.key))
 }
 
 // A word such as "oil", or a unit such as the tola, overrules the concentration's usual form.

@@ -97,7 +97,7 @@ test "a perfume keeps its details, and an extra may be of its size" {
 
 const fragments: [Str] = [
   "Dior", "Oud", "set", ":", "+", ",", "&", "EDT", "3", "pcs", "x", "ml", "tola", "1/2", "with",
-  "w", "/",
+  "w", "/", "(", ")", "1", "half", "و",
 ]
 
 test "any jumble of a set's words can be read" (picks: List<u8>) {

@@ -1,11 +1,13 @@
 // Reads a size, such as "100ml", "3.4 fl oz", "quarter tola" or "3 x 20 ml".
 import /src/choices { Count, Form, Milliliters, Quantity, Volume }
-import ./tokens { Token }
+import ./amounts { Amount, count_at, one }
+import ./tokens { Token, has_key }
+import ./tolas
 import ./vocabulary { Dictionary, Unit }
 
 // `volume` is none if the amount makes no sense, as in "0 ml" or "50/100 ml". `unit` is the unit's
-// place in the vocabulary, and `form` is the form that it implies.
-pub data Measure { volume: Volume?, unit: Size, form: Form? }
+// place in the vocabulary, and `form` is the form that it implies. "Tola" by itself has no amount.
+pub data Measure { volume: Volume?, unit: Size, form: Form?, has_amount: Bool }
 
 // Returns the size that starts at `start`, and how many tokens it has.
 pub fn measure_at(dictionary: Dictionary, line: [Token], start: Size) -> (Measure, Size)? {
@@ -15,75 +17,63 @@ pub fn measure_at(dictionary: Dictionary, line: [Token], start: Size) -> (Measur
     at += 2
   }
 
-  (amount, amount_length) = amount_at(line, at)
-  at += amount_length
-  (:unit(place), unit_length) = try dictionary.longest_phrase(line[at..]) else return none
-  at += unit_length
-
-  // "Tola" by itself means one, but "ml" or "oz" by itself is no size.
+  Portion { amount, has_amount, place, end } = try portion_at(dictionary, line, at)
   unit = dictionary.units[place]
-  if amount_length == 0 and unit.form != :oil { return none }
+  at = end
 
   if count == 1 and has_key(line, at, "x") and count_at(line, at + 1) is some(trailing) {
-    if dictionary.longest_phrase(line[at + 2..]) is not some((:unit(_), _)) {
+    if unit_at(dictionary, line, at + 2) is none {
       count = trailing
       at += 2
     }
   }
 
   volume = in_milliliters(amount, unit).map(ml => Volume { ml, count })
-  (Measure { volume, unit: place, form: unit.form }, at - start)
+  (Measure { volume, unit: place, form: unit.form, has_amount }, at - start)
 }
 
-pub fn count_at(line: [Token], at: Int) -> Count? { Count.of(try line.get(at)?.key.to_int()) }
+// An amount of the unit at `place` in the vocabulary. `end` is the place of the token after both.
+data Portion { amount: Amount?, has_amount: Bool = true, place: Size, end: Size }
 
-fn has_key(line: [Token], at: Int, key: Str) -> Bool { line.get(at)?.key == key }
+fn portion_at(dictionary: Dictionary, line: [Token], at: Size) -> Portion? {
+  (amount, length) = oil_amount_at(dictionary, line, at) else amounts.amount_at(line, at)
+  (place, end) = try unit_at(dictionary, line, at + length)
+  plain = Portion { amount, has_amount: length > 0, place, end }
 
-// An amount is `value / parts` units, so that a third of a tola is exact.
-data Amount { value: Quantity, parts: Count = 1 }
-
-// Returns the amount at `at` and how many tokens it has. With no tokens, the amount is 1.
-fn amount_at(line: [Token], at: Size) -> (Amount?, Size) {
-  token = line.get(at) else return (Amount { value: 1 }, 0)
-  if mixed_number_at(line, at) is some(mixed) { return (mixed, 2) }
-  if token.kind is :number { return (fraction(token.key) else decimal(token.key), 1) }
-  if parts_named(token.key) is some(parts) { return (Amount { value: 1, parts }, 1) }
-  (Amount { value: 1 }, 0)
-}
-
-table parts_named(word: Str) -> Count? {
-  "one"                       => 1
-  "half" or "نصف" or "نص"     => 2
-  "quarter" or "qtr" or "ربع" => 4
-  else                        => none
-}
-
-// Reads "1 1/2". A larger whole number, or one after "No", ends a name, as in "212 1/2 oz".
-fn mixed_number_at(line: [Token], at: Size) -> Amount? {
-  whole = try count_at(line, at)
-  if whole > 4 or has_key(line, at - 1, "no") { return none }
-  Amount { value, parts } = try fraction(try line.get(at + 1)?.key)
-  Amount { value: value + one * (whole * parts), parts }
-}
-
-const one: Quantity = 1
-
-// Only takes the fractions that sizes come in, since "5/10 ml" is a choice of two sizes.
-fn fraction(number: Str) -> Amount? {
-  (above, below) = number.cut('/')
-  (taken, parts) = (try above.to_int(), try below?.to_int())
-  if parts is not (2 | 3 | 4 | 8 | 16) or not 0 < taken < parts or taken.gcd(parts) != 1 {
-    return none
+  // "Tola" by itself means one, but "ml" or "oz" by itself is no size.
+  if dictionary.units[place].form != :oil {
+    return if length == 0 { none } else { plain }
   }
 
-  Amount { value: one * taken, parts }
+  // The amount may come after the unit, unless it has a unit of its own, as in "tola 1/2 oz".
+  addition = tolas.addition_at(line, end)
+  trailing = addition else tolas.figures_at(line, end) else return plain
+  if unit_at(dictionary, line, trailing.end) is not none { return plain }
+  if length == 0 {
+    total = if addition is none { trailing.amount } else { trailing.amount.plus(1) }
+    return Portion { amount: total, place, end: trailing.end }
+  }
+
+  // The number in "Mukhallat 2000 tola 1/4" ends a name, and that in "2 تولة ونصف" doesn't.
+  if length > 1 or tolas.number_at(line, at) is none { return plain }
+  whole = amounts.whole_at(line, at) else return none
+  if addition is none { return plain }
+  Portion { amount: trailing.amount.plus(whole), place, end: trailing.end }
 }
 
-// The comma of "1,000" marks thousands, and that of "3,4" or "0,125" is a decimal point.
-fn decimal(number: Str) -> Amount? {
-  (whole, rest) = number.cut(',')
-  comma = if rest?.size == 3 and whole != "0" { "" } else { "." }
-  Amount { value: try Quantity.read("0" + number.replace(",", comma)) }
+// Returns an amount that's only read before a unit for oils, and how many tokens it has.
+fn oil_amount_at(dictionary: Dictionary, line: [Token], at: Size) -> (Amount?, Size)? {
+  found = tolas.leading_at(line, at)
+  if found is none and not tolas.is_spaced_fraction(line, at) { return none }
+  end = found?.end else (at + 3)
+  (place, _) = try unit_at(dictionary, line, end)
+  if dictionary.units[place].form == :oil { (found?.amount, end - at) } else { none }
+}
+
+// Returns the unit's place in the vocabulary, and the place of the token after it.
+fn unit_at(dictionary: Dictionary, line: [Token], at: Size) -> (Size, Size)? {
+  (:unit(place), length) = try dictionary.longest_phrase(line[at..]) else return none
+  (place, at + length)
 }
 
 fn in_milliliters(amount: Amount?, unit: Unit) -> Milliliters? {

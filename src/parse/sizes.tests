@@ -27,6 +27,21 @@ test "a number that ends a name isn't part of the size" {
   expect size_in("No 5 100ml") == "100 ml"
 }
 
+test "a fraction after a tola isn't its amount if either has another" {
+  expect size_in(each("tola 1/2 oz", "tola (1/2 oz)", "1 tola 1/4", "1 tola (1/4 x 4)")) == "12 ml"
+  expect size_in("half tola 1/4") == "6 ml"
+}
+
+test "a slash with spaces makes a fraction, unless a name ends before it" {
+  expect size_in(each("1 / 5 tola", "2 / 4 tola")) == "unreadable"
+  expect size_in(each("No 1 / 2 tola", "Mukhallat 2000 / 2 tola")) == "24 ml"
+}
+
+test "the tola's own amounts go for its packs, and not for other units" {
+  expect size_in(each("3 x 1/4th tola", "tola 1/4 x 3", "3 x quarter of a tola")) == "3 x 3 ml"
+  expect size_in(each("two oz", "oz 1/2", "half a ml")) == "none"
+}
+
 test "ounces take their nominal size if they have one" {
   expect size_in(each("3.4oz", "3,40 FL. OZ.")) == "100 ml"
   expect size_in(each("1/2 oz", ".5 oz")) == "14.7868 ml"

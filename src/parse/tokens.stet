@@ -31,6 +31,8 @@ pub fn split(description: Str) -> List<Token> {
 // Spacing doesn't count, so "E.D.P." is "edp", and "Al Haramain" is "Alharamain".
 pub fn key_of(tokens: [Token]) -> Text { tokens.map(token => token.key).join("") }
 
+pub fn has_key(line: [Token], at: Int, key: Str) -> Bool { line.get(at)?.key == key }
+
 fn kind_at(chars: [Char], at: Size) -> Kind? {
   c = chars[at]
   if unicode.is_digit(c) or is_fraction(c) or is_leading_point(chars, at) { return :number }
