@@ -391,3 +391,30 @@ test "a tola's amount is read in a set's pieces" {
       == ["Musk, oil, null, 3 ml, M1", "Rose, oil, null, 6 ml, not_stocked"]
   })
 }
+
+test "a name keeps the house that ends it" {
+  with_server(() => {
+    _ = upload(
+      stocked + [
+        ("D1", "Miss Dior EDP 50ml"),
+        ("D2", "Dior Miss Dior EDP 100ml"),
+        ("C1", "Bleu de Chanel EDP 100ml"),
+      ]
+    )
+
+    expect family_of("D1") == family_of("D2")
+    (code, house, name) = each(("D1", "Dior", "Miss Dior"), ("C1", "Chanel", "Bleu de Chanel"))
+    family = buyer().get("/families/{family_of(code)}")
+    expect family.text_at("house") == house and family.text_at("name") == name
+  })
+}
+
+test "a house in a line's name changes neither its family nor that family's name" {
+  with_server(() => {
+    (description, name) =
+      each(("Sauvage - Dior EDT 60ml", "Sauvage"), ("Sauvage Dior EDT 200ml", "Sauvage Dior"))
+    expect shown_line(description).text_at("name") == name and family_of("X") == family_of("B1")
+    _ = upload([("X", description)])
+    expect buyer().get("/families/{family_of("X")}").text_at("name") == "Sauvage"
+  })
+}
