@@ -41,6 +41,24 @@ test "a name may hold its house, a number or a concentration" {
   expect summary("Ajmal Attar Rose EDP 50ml") == "Ajmal, Attar Rose, spray, Eau de Parfum, 50 ml"
 }
 
+test "a house stays in the name that's shown just when only spaces come before it" {
+  name = each("Miss", "Bleu de", "No 5", "مسك")
+  (house, written) = each(("Dior", "Dior"), ("Dior", "Christian Dior"), ("Ajmal", "أجمل"))
+  spaces: List<Str> = [" ", "   ", "\t", "\u{a0}", " \u{200f}"]
+  breaks: List<Str> = [
+    " by ", " - ", "-", " – ", " ـ ", ", ", ". ", " (", " / ", " | ", " & ", " 50ml ", " EDP ",
+    " tester ",
+  ]
+
+  for gap in spaces + breaks {
+    shown = if spaces.has(gap) { "{name} {written}" } else { "{name}" }
+    expected = Title { house, name: shown, fragrance: fragrance("{house} {name}") }
+    line = "{name}{gap}{written} EDP 50ml"
+    expect reading(line).title == expected
+    expect reading("{line} + pouch").title == expected
+  }
+}
+
 test "flankers, and namesakes from other houses, are other fragrances" {
   expect fragrance("Dior Sauvage EDT")
     != fragrance(each("Dior Eau Sauvage EDT", "Ajmal Sauvage EDT"))
