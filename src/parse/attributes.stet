@@ -20,10 +20,13 @@ pub fn title_of(terms: [Term], usual_house: Text? = none) -> Title {
   house = if house_at is some(at) { terms[at].house() } else { usual_house }
   concentration = concentration_of(terms)
 
-  var words = List<Text>(), key = ""
+  var words = List<Text>(), key = "", is_in_name = false
   for at, term in terms {
-    credits_house = house_at == at or is_by_house(terms, at)
-    if credits_house or not is_part_of_name(term, concentration) { continue }
+    // A line can't tell "Miss Dior" from "Sauvage Dior", so both keep their house.
+    continues_name = is_in_name and term.follows_word
+    credits_house = (house_at == at and not continues_name) or is_by_house(terms, at)
+    is_in_name = not credits_house and is_part_of_name(term, concentration)
+    if not is_in_name { continue }
     words.push(term.text)
 
     // "Dior Miss Dior" and "Miss Dior" have to get the same key.

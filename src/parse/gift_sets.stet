@@ -64,7 +64,9 @@ fn without_piece_count(line: [Term]) -> (List<Term>, Count?) {
   for at in 1..line.size {
     if line[at].key is not ("pc" | "pcs" | "piece" | "pieces" | "قطع") { continue }
     count = Count.of(line[at - 1].key.to_int() else continue) else continue
-    return (line[..at - 1] + line[at + 1..], count)
+    var rest = copy line[at + 1..]
+    if not rest.is_empty() { rest[0].follows_word = false }  // The count came between them.
+    return (line[..at - 1] + rest, count)
   }
 
   (line, none)

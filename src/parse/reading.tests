@@ -46,7 +46,7 @@ test "a house stays in the name that's shown just when only spaces come before i
   (house, written) = each(("Dior", "Dior"), ("Dior", "Christian Dior"), ("Ajmal", "أجمل"))
   spaces: List<Str> = [" ", "   ", "\t", "\u{a0}", " \u{200f}"]
   breaks: List<Str> = [
-    " by ", " - ", "-", " – ", " ـ ", ", ", ". ", " (", " / ", " | ", " & ", " 50ml ", " EDP ",
+    " by ", " - ", "-", " – ", " ـ ", ", ", ". ", " (", " / ", " | ", " 50ml ", " EDP ",
     " tester ",
   ]
 
@@ -57,6 +57,15 @@ test "a house stays in the name that's shown just when only spaces come before i
     expect reading(line).title == expected
     expect reading("{line} + pouch").title == expected
   }
+}
+
+test "an ampersand stays in a name, but a house after it doesn't" {
+  expect reading("Miss & Dior EDP 50ml").title.name == "Miss &"
+}
+
+test "a set's heading keeps the house that ends its name, and not one after its count" {
+  expect summary("Miss Dior 3 pcs Set EDP 50ml") == "Dior, Miss Dior, a set"
+  expect summary("Sauvage 3 pcs Dior Set EDT 50ml") == "Dior, Sauvage, a set"
 }
 
 test "flankers, and namesakes from other houses, are other fragrances" {

@@ -5,8 +5,8 @@ import ./vocabulary { Dictionary, Meaning }
 
 pub type Sense = word | punctuation | phrase(Meaning) | size(Measure)
 
-// `text` and `key` are as in a token.
-pub data Term { sense: Sense, text: Text, key: Text }
+// `text`, `key` and `follows_word` are as in a token.
+pub data Term { sense: Sense, text: Text, key: Text, follows_word: Bool }
 
 pub fn scan(dictionary: Dictionary, description: Str) -> List<Term> {
   line = tokens.split(description)
@@ -18,6 +18,7 @@ pub fn scan(dictionary: Dictionary, description: Str) -> List<Term> {
       sense,
       text: used.map(token => token.text).join(" "),
       key: tokens.key_of(used),
+      follows_word: line[at].follows_word,
     })
 
     at += length

@@ -3,15 +3,17 @@ import unicode
 
 pub type Kind = word | number | symbol
 
-// `text` is the token as it was written, and `key` is what it's compared by.
-pub data Token { kind: Kind, text: Text, key: Text }
+// `text` is the token as it was written, and `key` is what it's compared by. It `follows_word` if
+// nothing but spaces comes between it and a word or a number.
+pub data Token { kind: Kind, text: Text, key: Text, follows_word: Bool }
 
 // Spaces, and punctuation that isn't a symbol, only separate tokens.
 pub fn split(description: Str) -> List<Token> {
   chars = description.char_list().filter(c => not unicode.is_default_ignorable(c))
-  var tokens = List<Token>(), start = 0
+  var tokens = List<Token>(), start = 0, follows_word = false
   while start < chars.size {
     kind = kind_at(chars, start) else {
+      if not chars[start].is_space() { follows_word = false }
       start += 1
       continue
     }
@@ -21,7 +23,9 @@ pub fn split(description: Str) -> List<Token> {
     var text = ""
     for c in chars[start..end] { text.push_char(c) }
     key = fold(text)
-    if not key.is_empty() { tokens.push(Token { kind, text, key }) }
+    is_word = kind is not :symbol and not key.is_empty()
+    if not key.is_empty() { tokens.push(Token { kind, text, key, follows_word }) }
+    follows_word = is_word
     start = end
   }
 
