@@ -9,6 +9,9 @@
 - **How much is a tola?** Shops use 11.66 ml or 12 ml, so the uploaded vocabulary has to say.
 - **After a split, which side gets a code that's new?** The family that was split, unless every line
   of that fragrance was moved out of it. The service doesn't guess why a split was made.
+- **What if two joined lines come to read alike, and are too vague to be duplicates?** Two sets whose
+  "Deo 75ml" has no form are an example. Rules 2 to 4 leave no place for them, so the join stays, and
+  the import gets 409 `lookalikes` until they're split or reworded.
 - **Is "EDT 100ml with Pouch, Deo 75ml" two pieces or three?** Two, as it is with "+" for "with". The
   pouch has no size, so the comma parts nothing, just as "&" doesn't in "3ml with Rose & Oud 6ml".
 

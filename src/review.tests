@@ -1,4 +1,5 @@
 import ./catalog
+import ./importing
 import ./samples { families_in, family_of, import_rows, next_tx }
 import ./state { Lookalikes }
 
@@ -95,6 +96,49 @@ test "lines that may be an oil and a spray can't be joined as duplicates" {
   var state = state_with([("A", "Ajmal Wisal 12ml"), ("B", "Ajmal Wisal 12ml")])
   expect join_families_of(edit state, "A", "B") fails :lookalikes(_)
   expect join_families_of(edit state, "A", "A") fails :nothing_to_join
+}
+
+// Each row has a code, its description, and a wording that reads as an earlier release read that.
+fn state_as_misread(rows: [(Str, Str, Str)]) -> State {
+  var state = state_with(rows.map(((code, _, misread)) => (code, misread)))
+  for (code, description, _) in rows {
+    expect state.items.update(code, item => { item.description = description })
+  }
+
+  state
+}
+
+fn import_again(edit state: State, rows: [(Str, Str, Str)]) -> importing.Report {
+  import_rows(edit state, rows.map(((code, description, _)) => (code, description)))
+}
+
+test "splits and joins survive an import that reads the same lines differently" {
+  rows: List<(Str, Str, Str)> = [
+    ("A", "Ajmal Musk 1/4th tola", "Ajmal Musk 1/4 th 1 tola"),
+    ("B", "Ajmal Musk 1/4th tola", "Ajmal Musk 1/4 th 1 tola"),
+    ("C", "Ajmal Rose half a tola", "Ajmal Rose half a 1 tola"),
+    ("D", "Miss Dior EDP 50ml", "Dior Miss EDP 50ml"),
+    ("E", "Dior Sauvage Set EDT 100ml / Deo 75ml", "Dior Sauvage Set EDT 100ml Deo 75ml"),
+  ]
+
+  var state = state_as_misread(rows)
+  split_off(edit state, ["B"])
+  for code in ["D", "E"] { join_families_of(edit state, "C", code) }
+  report = import_again(edit state, rows)
+  expect report.changed.size == 5 and report.held == ["A", "B", "C"]
+  expect families_in(state) == "A | B | C D E"
+}
+
+test "joined lines that now read alike, and are too vague to be duplicates, hold up the import" {
+  with_plus = "Dior Sauvage Set EDT 100ml + Deo 75ml"
+  rows: List<(Str, Str, Str)> = [
+    ("A", with_plus, with_plus),
+    ("B", "Set Dior Sauvage EDT 100ml / Deo 75ml", "Set Dior Sauvage EDT 100ml Deo 75ml"),
+  ]
+
+  var state = state_as_misread(rows)
+  join_families_of(edit state, "A", "B")
+  expect import_again(edit state, rows) fails Lookalikes { first: "A", second: "B" }
 }
 
 // The rest of this file tries random histories of imports, splits and joins. Lines are written from
