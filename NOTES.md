@@ -14,6 +14,8 @@
   the import gets 409 `lookalikes` until they're split or reworded.
 - **Is "EDT 100ml with Pouch, Deo 75ml" two pieces or three?** Two, as it is with "+" for "with". The
   pouch has no size, so the comma parts nothing, just as "&" doesn't in "3ml with Rose & Oud 6ml".
+- **Is the same size in another unit a new piece if a name follows it?** Not after a slash, as in
+  "100ml / 3.4oz for Men". It is in "EDT 100ml with 3.4oz Gel" and "EDT 100ml, 3.4oz Gel".
 
 ## Rules that must always hold
 

@@ -3,7 +3,7 @@
 import /src/choices { Bottle, BottleOrder, Count, GiftSet, Piece }
 import ./attributes { Title, has_name, states_kind }
 import ./parting
-import ./terms { Term, is_plus, is_size }
+import ./terms { Term, first_size, is_plus, is_size }
 
 // A piece, with its house and name as they're shown. Its size is unclear if it gives sizes that
 // disagree or can't be read, and not if it gives none.
@@ -56,8 +56,6 @@ pub fn read(line: [Term]) -> SetReading {
 
   SetReading { title, contents, gift_set: GiftSet { pieces, stated_count } }
 }
-
-fn first_size(terms: [Term]) -> Size { terms.find_where(is_size) else terms.size }
 
 // Takes "3 pcs" out of the line, so that it doesn't become part of a name.
 fn without_piece_count(line: [Term]) -> (List<Term>, Count?) {

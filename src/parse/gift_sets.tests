@@ -66,6 +66,12 @@ test "a joiner parts nothing within a name, or before more about the same piece"
     == "Dior Sauvage: Dior Sauvage spray 100 ml"
 }
 
+test "a name goes on after a size that's given in two units" {
+  expect summary("Gift Set Dior Sauvage EDT 100ml / 3.4oz for Men + Deo 75ml")
+    == "Dior Sauvage for Men: Dior Sauvage for Men spray 100 ml + Dior Deo ? 75 ml"
+  expect summary("Dior Set: 100ml, 3.4oz Sauvage EDT") == "Dior Sauvage: Dior Sauvage spray 100 ml"
+}
+
 test "the slash of w/o parts nothing" {
   expect read(scanned("Set: Sauvage EDT 100ml {each("w/o", "w/out")} box")).contents.size == 1
 }
@@ -88,6 +94,7 @@ test "a perfume keeps its details, and an extra may be of its size" {
     "100ml, EDT with Gel 100ml",
     "EDT 100ml with 3.4oz Gel",
     "EDT 100ml, 3.4oz Gel",
+    "EDT 100ml / Gel 3.4oz",
     "EDT 100ml and with Gel 100ml",
   )
 

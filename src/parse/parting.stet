@@ -1,7 +1,7 @@
 // Finds where one piece of a gift set ends and the next begins.
 import ./attributes
 import ./sizes { Measure }
-import ./terms { Term, is_plus, is_size }
+import ./terms { Term, first_size, is_plus, is_size }
 
 // There's always a first part, though it may be empty. Words part pieces before punctuation does,
 // so that the EDT of "100ml, EDT with Deo 75ml" stays with its bottle.
@@ -52,8 +52,11 @@ fn mark_parts(before: [Term], rest: [Term]) -> Bool {
 
   if detail.any(term => is_new_size(term, size)) { return true }
 
-  // A piece may open with its size in two units, as in "100ml / 3.4oz Sauvage".
-  has_name_word(detail) and (not detail.any(is_size) or had is not none or has_name_word(before))
+  if has_name_word(detail[..first_size(detail)]) { return true }
+
+  // The same size in another unit opens a piece in "EDT 100ml, 3.4oz Gel", but not in
+  // "EDT 100ml / 3.4oz for Men", or where the piece opens with it, as in "100ml, 3.4oz Sauvage".
+  rest[0].key != "/" and has_name_word(detail) and (had is not none or has_name_word(before))
 }
 
 // Even after a name, a comma or an "and" parts pieces if each side has its own size. It doesn't in
