@@ -43,6 +43,7 @@ Reading a line:
   1/2 tola" or "No 5 tola 1/4". With "and" between them, it's an amount up to 10.
 - A pack such as 3 x 20 ml is a size of its own, and not a gift set.
 - A line is a gift set if it has a word for one, or a "+" after a size.
+- A line is read when it's uploaded, so a new release reads it afresh only at the next upload.
 - Codes are compared exactly. A list that has a code twice is refused.
 
 Families:

@@ -81,6 +81,8 @@ def main():
         upload(typical, MAX_LINES + 1, status=400)
         upload(lambda n: "Oud 1ml" + "+1ml" * 98, status=413)
 
+        upload(lambda n: f"Oud {n} set tola (1 / 4) with Rose half a tola".ljust(400, ","), MAX_LINES // 2)
+
         upload(typical)
         commit_and_check(MAX_LINES // 5 * 2)
 

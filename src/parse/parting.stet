@@ -51,7 +51,6 @@ fn mark_parts(before: [Term], rest: [Term]) -> Bool {
   }
 
   if detail.any(term => is_new_size(term, size)) { return true }
-
   if has_name_word(detail[..first_size(detail)]) { return true }
 
   // The same size in another unit opens a piece in "EDT 100ml, 3.4oz Gel", but not in
