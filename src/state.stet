@@ -96,7 +96,13 @@ pub fn State.item(self, code: Str) -> Item {
   @items.get(code) else panic("the code came from this table")
 }
 
+// It's none if the code isn't on the list.
+pub spec fn State.family_of(self, code: Text) -> Text? { @items.row(code)?.family }
+
 pub fn State.codes_in(self, family: Str) -> List<Text> {
+  claim every code: Text { result.has(code) == (@family_of(code) == family) }
+  claim result.all_distinct(it => it)
+
   @items.all_with_key(it => it.family, family).keys()
 }
 
