@@ -11,6 +11,7 @@ const bottles: [(Str, Str)] = [
   ("oil", "Ajmal Wisal CPO 1 tola"),
   ("spray", "Ajmal Wisal Parfum spray 12ml"),
   ("musk", "Ajmal Musk 3ml"),
+  ("rose", "Ajmal Rose half tola"),
 ]
 
 fn links_of(gift_set: Str) -> Text {
@@ -26,17 +27,24 @@ test "each piece links to its own bottle" {
     == "oil, spray, musk"
 }
 
-test "a piece isn't linked to a tester, a pack, a set, another form or another house" {
+test "a piece isn't linked to a tester, a pack, a set, or another form, concentration or house" {
   gift_set = each(
     "Dior Sauvage EDT 60ml set",
     "Dior Sauvage EDT 20ml set",
     "Dior Sauvage EDT 200ml set",
     "Dior Sauvage oil 10ml set",
+    "Dior Sauvage EDP 10ml set",
     "Ajmal Musk spray 3ml set",
     "Ajmal Sauvage EDT 10ml set",
   )
 
   expect links_of(gift_set) == "not_stocked"
+}
+
+test "a piece that gives no form is linked to a bottle of any form, or of none" {
+  expect links_of("Ajmal Musk 3ml set") == "musk"
+  expect links_of("Dior Sauvage 10ml set") == "mini"
+  expect links_of("Ajmal Rose 6ml set") == "rose"
 }
 
 test "a piece that could be several bottles isn't linked to any" {

@@ -58,12 +58,27 @@ pub State is store.Tables
 
 pub const database = saved_state.Database<State>.new()
 
+// A house, name, size, form, concentration and family. The bottles with one key are one variant.
+pub type ShelfKey = (Text, Text, Int, Text, (Int, Text), Text)
+
+// Only the bottles that a set may hold are on the shelf.
+pub fn Item.shelf_key(self) -> ShelfKey? {
+  Bottle { form, concentration, volume } = try @reading.choices.bottle()
+  Volume { ml, count } = try volume
+  if @reading.choices.is_tester or count > 1 { return none }
+  Fragrance { house, name } = @reading.title.fragrance
+  (house, name, ml.units, form?.name else "", concentration_key(concentration), @family)
+}
+
+pub fn concentration_key(concentration: Text?) -> (Int, Text) {
+  if concentration is some(name) { (1, name) } else { (0, "") }
+}
+
 pub data ItemIndexes {
   family: store.Index<Text>,
   lookalike: store.Index<(Text, [u8; 32])>,
 
-  // The bottles that a set may hold, by house, name, size, form, concentration and family.
-  shelf: store.Index<(Text, Text, Int, Text, Text, Text)>,
+  shelf: store.Index<ShelfKey>,
 }
 
 ItemIndexes is store.Indexes<Text, Item> {
@@ -76,11 +91,7 @@ ItemIndexes is store.Indexes<Text, Item> {
       @lookalike.add_unique((item.family, sha256.sha256(bytes.encode(choices))))
     }
 
-    Bottle { form, concentration, volume } = choices.bottle() else return
-    if not choices.is_tester and volume is some(Volume { ml, count: 1 }) {
-      Fragrance { house, name } = item.reading.title.fragrance
-      @shelf.add((house, name, ml.units, form?.name else "", concentration else "", item.family))
-    }
+    if item.shelf_key() is some(key) { @shelf.add(key) }
   }
 }
 
