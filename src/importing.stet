@@ -1,10 +1,10 @@
-// Replaces the stock list, and finds each of its codes a family.
+// Replaces the stock list.
 import json { Json }
 import server/saved_state { Tx }
-import ./choices { Choices }
-import ./parse/reading { Reading }
-import ./state { Item, Lookalikes, Product, State, family_named_for, product_of }
+import ./placing { are_pinned_together, look_alike, only_adds_families }
+import ./state { Item, State, product_of }
 import ./stock_list { Entry }
+import ./validity { belongs_in, is_valid, keeps_lookalikes_apart, places_each_code }
 
 // The codes that an import made a difference to. Those in `held` now read as another product, but
 // stay where a merchandiser put them.
@@ -17,14 +17,17 @@ pub data Report {
 
 pub Report is Json
 
-// The code that has each indefinite set of choices in each family.
-type Taken = Map<(Text, Choices), Text>
-
-// The code is stored as it was read, and if it's pinned to a family, it's in that one.
+// The code is stored as it was read, in the family where it belongs. If it has no pin, only a
+// lookalike can keep it out of its product's family.
 spec fn is_placed(state: State, code: Text, entry: Entry) -> Bool {
   item = state.items.row(code) else return false
-  item.reading == entry.reading
-    and (state.pins.row(code) is none or state.pins.row(code) == item.family)
+  home = state.homes.row(product_of(entry.reading))
+  item.description == entry.description
+    and item.reading == entry.reading
+    and belongs_in(state, code, entry.reading, item.family)
+    and (state.pins.row(code) is not none or item.family == home or any other: Text {
+      state.look_alike(code, other) and state.family_of(other) == home
+    })
 }
 
 pub fn replace_stock(edit state: State, edit tx: Tx, stock: Map<Text, Entry>) -> Report {
@@ -38,19 +41,54 @@ pub fn replace_stock(edit state: State, edit tx: Tx, stock: Map<Text, Entry>) ->
   }
 
   claim identical(state.pins, old state.pins)
+  claim only_adds_families(old state, state)
 
-  var report = Report { withdrawn: withdraw_unlisted(edit state, stock) }, taken = Taken()
-  codes = placing_order(state, stock)
-  for at, code in codes {
-    invariant every done in codes[..at] { is_placed(state, done, stock[done]) }
-
-    Entry { description, reading } = stock[code]
-    family = state.pins.get(code) else propose(edit state, edit tx, taken, code, reading)
-    if not reading.choices.is_definite()
-        and taken.put((family, reading.choices), code) is some(first) {
-      fail Lookalikes { first, second: code }
+  // A list is refused just when a merchandiser has put two of its lookalikes together.
+  claim if is_valid(old state) {
+    fails == any a: Text {
+      any b: Text {
+        look_alike(stock, a, b) and are_pinned_together(old state, a, b)
+      }
     }
+  }
 
+  claim if succeeds and is_valid(old state) { is_valid(state) }
+
+  families = placing.choose_families(edit state, edit tx, stock)
+  report = store_lines(edit state, stock, families)
+  prove every a: Text {
+    every b: Text { state.look_alike(a, b) == look_alike(stock, a, b) }
+  }
+
+  prove every code: Text { state.family_of(code) == families.get(code) }
+  prove every code, entry in stock { is_placed(state, code, entry) }
+  prove keeps_lookalikes_apart(state)
+  prove places_each_code(state)
+  report
+}
+
+fn store_lines(edit state: State, stock: Map<Text, Entry>, families: Map<Text, Text>) -> Report {
+  proved require every code: Text { families.has(code) == stock.has(code) }
+  claim every code: Text {
+    if stock.get(code) is some(Entry { description, reading }) {
+      state.items.row(code) == Item { description, reading, family: families[code] }
+    } else {
+      state.items.row(code) is none
+    }
+  }
+
+  // The report names just the codes that are new, and just those that are gone.
+  claim every code: Text {
+    result.added.has(code) == (stock.has(code) and (old state).items.row(code) is none)
+  }
+
+  claim every code: Text {
+    result.withdrawn.has(code) == (not stock.has(code) and (old state).items.row(code) is not none)
+  }
+
+  var report = Report { withdrawn: withdraw_unlisted(edit state, stock) }
+  for code, family in families {
+    Entry { description, reading } = stock[code]
     (was, item) = (state.items.get(code), Item { description, reading, family })
     if was == item { continue }
     report.record(code, was, item, state.pins.has(code))
@@ -61,10 +99,24 @@ pub fn replace_stock(edit state: State, edit tx: Tx, stock: Map<Text, Entry>) ->
 }
 
 fn withdraw_unlisted(edit state: State, stock: Map<Text, Entry>) -> List<Text> {
-  claim every code: Text { stock.has(code) or state.items.row(code) is none }
+  claim every code: Text {
+    state.items.row(code) == if stock.has(code) { (old state).items.row(code) } else { none }
+  }
+
+  claim every code: Text {
+    result.has(code) == (not stock.has(code) and (old state).items.row(code) is not none)
+  }
 
   unlisted = state.items.keys_in(:all).filter(code => not stock.has(code))
-  for code in unlisted { state.items.remove(code) }
+  for at, code in unlisted {
+    invariant every other: Text {
+      state.items.row(other)
+        == if unlisted[..at].has(other) { none } else { (old state).items.row(other) }
+    }
+
+    state.items.remove(code)
+  }
+
   unlisted
 }
 
@@ -72,44 +124,4 @@ fn Report.record(edit self, code: Str, was: Item?, item: Item, is_pinned: Bool) 
   earlier = was else return @added.push(code)
   @changed.push(code)
   if is_pinned and product_of(earlier.reading) != product_of(item.reading) { @held.push(code) }
-}
-
-// Pinned and settled codes come first, so that a new lookalike can't push one out of its family.
-fn placing_order(state: State, stock: Map<Text, Entry>) -> List<Text> {
-  claim every code: Text { result.has(code) == stock.has(code) }
-
-  var pinned = List<Text>(), settled = List<Text>(), others = List<Text>()
-  for code, entry in stock {
-    if state.pins.has(code) {
-      pinned.push(code)
-    } else if is_settled(state, code, entry.reading) {
-      settled.push(code)
-    } else {
-      others.push(code)
-    }
-  }
-
-  pinned + settled + others
-}
-
-// Whether the code is already in its product's family, with the same choices.
-fn is_settled(state: State, code: Str, reading: Reading) -> Bool {
-  item = state.items.get(code) else return false
-  item.reading.choices == reading.choices and state.homes.get(product_of(reading)) == item.family
-}
-
-// A line goes to its product's family. If a lookalike is there already, it gets one to itself.
-fn propose(edit state: State, edit tx: Tx, taken: Taken, code: Str, reading: Reading) -> Text {
-  product = product_of(reading)
-  home = home_of(edit state, edit tx, product, reading)
-  if not taken.has((home, reading.choices)) { return home }
-  home_of(edit state, edit tx, Product { ..product, kind: "only {code}" }, reading)
-}
-
-fn home_of(edit state: State, edit tx: Tx, product: Product, reading: Reading) -> Text {
-  if state.homes.get(product) is some(home) { return home }
-  id = tx.new_id()
-  state.families.insert(id, family_named_for(reading))
-  state.homes.insert(product, id)
-  id
 }

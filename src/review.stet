@@ -108,13 +108,6 @@ spec fn is_in_any(state: State, code: Text, families: [Text]) -> Bool {
   state.family_of(code) is some(family) and families.has(family)
 }
 
-spec fn look_alike(state: State, a: Text, b: Text) -> Bool {
-  (some(first), some(second)) = (state.items.row(a), state.items.row(b)) else return false
-  a != b
-    and first.reading.choices == second.reading.choices
-    and not first.reading.choices.is_definite()
-}
-
 // Moves everything in the `others` to `family`, and removes them.
 pub fn join(edit state: State, family: Str, others: [Text]) {
   spec before = old state
@@ -127,7 +120,7 @@ pub fn join(edit state: State, family: Str, others: [Text]) {
       and every id in all { has_codes(before, id) }
       and every a: Text {
         every b: Text {
-          not (is_in_any(before, a, all) and is_in_any(before, b, all) and look_alike(before, a, b))
+          not (is_in_any(before, a, all) and is_in_any(before, b, all) and before.look_alike(a, b))
         }
       })
 
@@ -163,7 +156,7 @@ pub fn join(edit state: State, family: Str, others: [Text]) {
   if lookalikes_among(state, listed) is some(pair) {
     prove is_in_any(before, pair.first, all)
       and is_in_any(before, pair.second, all)
-      and look_alike(before, pair.first, pair.second)
+      and before.look_alike(pair.first, pair.second)
     fail Refusal.lookalikes(pair)
   }
 
@@ -214,12 +207,12 @@ pub fn rename(edit state: State, family: Str, name: Str) {
 
 fn lookalikes_among(state: State, codes: [Text]) -> Lookalikes? {
   claim if result is some(Lookalikes { first, second }) and codes.all_distinct(it => it) {
-    codes.has(first) and codes.has(second) and look_alike(state, first, second)
+    codes.has(first) and codes.has(second) and state.look_alike(first, second)
   }
 
   claim if result is none {
     every a in codes {
-      every b in codes { not look_alike(state, a, b) }
+      every b in codes { not state.look_alike(a, b) }
     }
   }
 

@@ -51,6 +51,14 @@ test "an import that would make two pinned lines look alike is refused" {
   ]) fails Lookalikes { first: "A", second: "C" }
 }
 
+test "a new lookalike of a pinned line is set apart, and doesn't hold up the import" {
+  vague = "Ajmal Wisal 12ml"
+  var state = state_with([("B", vague), wisal[2]])
+  split_off(edit state, ["C"])
+  _ = import_rows(edit state, [("A", vague), ("B", vague), wisal[2], ("D", vague)])
+  expect families_in(state) == "A | B | C | D"
+}
+
 test "a split takes some of the family's own codes, and leaves some" {
   var state = state_with(wisal + [("M", "Ajmal Musk 1 tola")])
   expect split_off(edit state, ["A", "B", "C"]) fails :one_sided

@@ -30,6 +30,16 @@ pub fn product_of(reading: Reading) -> Product {
   Product { house: reading.title.fragrance.house, name: reading.title.fragrance.name, kind }
 }
 
+// Lines are one product just when they have the same fragrance, and are both sets or neither.
+pub proof fn products_go_by_fragrance(a: Reading, b: Reading) {
+  claim (product_of(a) == product_of(b))
+    == (a.title.fragrance == b.title.fragrance
+      and (a.choices.packaging is :gift_set(_)) == (b.choices.packaging is :gift_set(_)))
+}
+
+// The product is that of a line which has been set apart, and has this code.
+pub spec fn Product.is_only(self, code: Text) -> Bool { @kind == "only {code}" }
+
 // Two lines whose choices are the same, but not definite. In one family they would be taken for
 // duplicates, though one may be an oil and the other a spray.
 pub data Lookalikes { first: Text, second: Text }
@@ -109,6 +119,13 @@ pub fn State.item(self, code: Str) -> Item {
 
 // It's none if the code isn't on the list.
 pub spec fn State.family_of(self, code: Text) -> Text? { @items.row(code)?.family }
+
+pub spec fn State.look_alike(self, a: Text, b: Text) -> Bool {
+  (some(first), some(second)) = (@items.row(a), @items.row(b)) else return false
+  a != b
+    and first.reading.choices == second.reading.choices
+    and not first.reading.choices.is_definite()
+}
 
 pub fn State.codes_in(self, family: Str) -> List<Text> {
   claim every code: Text { result.has(code) == (@family_of(code) == family) }
