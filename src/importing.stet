@@ -53,6 +53,7 @@ pub fn replace_stock(edit state: State, edit tx: Tx, stock: Map<Text, Entry>) ->
   }
 
   claim if succeeds and is_valid(old state) { is_valid(state) }
+  claim state.is_edit_of(old state)
 
   families = placing.choose_families(edit state, edit tx, stock)
   report = store_lines(edit state, stock, families)
@@ -69,6 +70,7 @@ pub fn replace_stock(edit state: State, edit tx: Tx, stock: Map<Text, Entry>) ->
 
 fn store_lines(edit state: State, stock: Map<Text, Entry>, families: Map<Text, Text>) -> Report {
   proved require every code: Text { families.has(code) == stock.has(code) }
+  claim state.is_edit_of(old state)
   claim every code: Text {
     if stock.get(code) is some(Entry { description, reading }) {
       state.items.row(code) == Item { description, reading, family: families[code] }
@@ -99,6 +101,7 @@ fn store_lines(edit state: State, stock: Map<Text, Entry>, families: Map<Text, T
 }
 
 fn withdraw_unlisted(edit state: State, stock: Map<Text, Entry>) -> List<Text> {
+  claim state.is_edit_of(old state)
   claim every code: Text {
     state.items.row(code) == if stock.has(code) { (old state).items.row(code) } else { none }
   }

@@ -23,9 +23,10 @@ pub spec fn are_pinned_together(state: State, a: Text, b: Text) -> Bool {
 // No family is removed or renamed, and no product changes its family. A product that's new gets a
 // family that's new, and that no other product has.
 pub spec fn only_adds_families(before: State, after: State) -> Bool {
-  every id: Text {
-    before.families.row(id) is none or after.families.row(id) == before.families.row(id)
-  }
+  after.is_edit_of(before)
+    and every id: Text {
+      before.families.row(id) is none or after.families.row(id) == before.families.row(id)
+    }
     and every product: Product {
       before.homes.row(product) is none or after.homes.row(product) == before.homes.row(product)
     }

@@ -1,9 +1,12 @@
 // A merchandiser's changes to the proposed families. Each pins the codes that it's about, so that
 // no import can undo it.
+part proofs/review
+
 import server/saved_state { Tx }
 import server/store
 import ./choices { Choices }
 import ./state { Family, Item, Lookalikes, Product, State, family_named_for, product_of }
+import ./validity { has_sound_routing, is_valid, keeps_lookalikes_apart, places_each_code }
 
 pub type Refusal =
   | no_such_family(Text)
@@ -22,6 +25,10 @@ spec fn is_put_in(before: State, after: State, code: Text, family: Text) -> Bool
 
 spec fn is_left_alone(before: State, after: State, code: Text) -> Bool {
   after.pins.row(code) == before.pins.row(code) and after.items.row(code) == before.items.row(code)
+}
+
+spec fn are_pinned_apart(state: State, a: Text, b: Text) -> Bool {
+  state.pins.row(a) is some(first) and state.pins.row(b) is some(second) and first != second
 }
 
 spec fn is_line_of(state: State, code: Text, product: Product) -> Bool {
@@ -71,6 +78,18 @@ pub fn split(edit state: State, edit tx: Tx, family: Str, codes: [Text], name: T
     }
   }
 
+  // No earlier split is undone.
+  claim if succeeds and is_valid(before) {
+    every a: Text {
+      every b: Text {
+        if are_pinned_apart(before, a, b) { are_pinned_apart(state, a, b) }
+      }
+    }
+  }
+
+  claim if succeeds and is_valid(before) { is_valid(state) }
+  claim state.is_edit_of(before)
+
   members = listed_codes(state, family)
   for code in codes {
     if state.items.get(code)?.family != family { fail Refusal.not_in_family(code) }
@@ -92,6 +111,9 @@ pub fn split(edit state: State, edit tx: Tx, family: Str, codes: [Text], name: T
   rehome(edit state, moved.keys().filter(product => state.homes.get(product) == family), id)
   pin_all(edit state, staying, family)
   pin_all(edit state, codes, id)
+  prove if is_valid(before) { has_sound_routing(state) }
+  prove if is_valid(before) { places_each_code(state) }
+  prove if is_valid(before) { keeps_lookalikes_apart(state) }
   id
 }
 
@@ -108,6 +130,42 @@ spec fn is_in_any(state: State, code: Text, families: [Text]) -> Bool {
   state.family_of(code) is some(family) and families.has(family)
 }
 
+spec fn is_pinned_to_any(state: State, code: Text, families: [Text]) -> Bool {
+  state.pins.row(code) is some(family) and families.has(family)
+}
+
+// The codes of `all` the families are pinned to the one that's kept, even if they're withdrawn. No
+// other code is moved, and no other pin changes. The new lines of their products will follow, and
+// the other families are gone.
+spec fn is_joined(before: State, after: State, kept: Text, all: [Text]) -> Bool {
+  every code: Text {
+    if place_of(before, code) is some(place) and all.has(place) {
+      is_put_in(before, after, code, kept)
+    } else {
+      is_left_alone(before, after, code)
+    }
+  }
+    and every product: Product {
+      if before.homes.row(product) is some(home) and all.has(home) {
+        after.homes.row(product) == kept
+      } else {
+        after.homes.row(product) == before.homes.row(product)
+      }
+    }
+    and every id: Text {
+      after.families.row(id)
+        == if id != kept and all.has(id) { none } else { before.families.row(id) }
+    }
+}
+
+spec fn has_lookalikes(state: State, families: [Text]) -> Bool {
+  any a: Text {
+    any b: Text {
+      is_in_any(state, a, families) and is_in_any(state, b, families) and state.look_alike(a, b)
+    }
+  }
+}
+
 // Moves everything in the `others` to `family`, and removes them.
 pub fn join(edit state: State, family: Str, others: [Text]) {
   spec before = old state
@@ -118,39 +176,30 @@ pub fn join(edit state: State, family: Str, others: [Text]) {
   claim succeeds
     == (any other in others { other != family }
       and every id in all { has_codes(before, id) }
-      and every a: Text {
-        every b: Text {
-          not (is_in_any(before, a, all) and is_in_any(before, b, all) and before.look_alike(a, b))
+      and not has_lookalikes(before, all))
+
+  claim if succeeds { is_joined(before, state, family, all) }
+
+  // No earlier split is undone, unless both of its sides are named.
+  claim if succeeds and is_valid(before) {
+    every a: Text {
+      every b: Text {
+        if are_pinned_apart(before, a, b) {
+          are_pinned_apart(state, a, b)
+            or (is_pinned_to_any(before, a, all) and is_pinned_to_any(before, b, all))
         }
-      })
-
-  // The codes of all these families are pinned to the one that's kept, even if they're withdrawn.
-  // No other code is moved, and no other pin changes.
-  claim if succeeds {
-    every code: Text {
-      if place_of(before, code) is some(place) and all.has(place) {
-        is_put_in(before, state, code, family)
-      } else {
-        is_left_alone(before, state, code)
       }
     }
   }
 
-  // The new lines of their products will follow, and no others.
-  claim if succeeds {
-    every product: Product {
-      if before.homes.row(product) is some(home) and others.has(home) {
-        state.homes.row(product) == family
-      } else {
-        state.homes.row(product) == before.homes.row(product)
-      }
-    }
-  }
+  claim if succeeds and is_valid(before) { is_valid(state) }
+  claim state.is_edit_of(before)
 
   joined = Set.of(others.filter(other => other != family))
+  prove every id: Text { all.has(id) == (id == family or joined.has(id)) }
   listed = listed_in_any(state, [family] + joined.keys())
   if joined.is_empty() { fail Refusal.nothing_to_join }
-  prove every id: Text { all.has(id) == (id == family or joined.has(id)) }
+  prove every id in all { has_codes(before, id) }
   prove every code: Text { listed.has(code) == is_in_any(before, code, all) }
   prove listed.all_distinct(it => it)
   if lookalikes_among(state, listed) is some(pair) {
@@ -160,17 +209,28 @@ pub fn join(edit state: State, family: Str, others: [Text]) {
     fail Refusal.lookalikes(pair)
   }
 
+  prove not has_lookalikes(before, all)
+
   // Withdrawn codes that are pinned there come along, as do their products' future lines.
   withdrawn = keys_leading_to(state.pins, joined).filter(code => not state.items.has(code))
   rehome(edit state, keys_leading_to(state.homes, joined), family)
   for other in joined { state.families.remove(other) }
+  prove state.is_edit_of(before)
   prove every code: Text {
     withdrawn.has(code)
       == (before.items.row(code) is none and before.pins.row(code) is some(pin) and joined.has(pin))
   }
 
   prove every code: Text { is_left_alone(before, state, code) }
+  prove every id: Text {
+    state.families.row(id) == if joined.has(id) { none } else { before.families.row(id) }
+  }
+
   pin_all(edit state, listed + withdrawn, family)
+  prove is_joined(before, state, family, all)
+  prove if is_valid(before) { is_valid(state) } by {
+    joining_keeps_validity(before, state, family, all)
+  }
 }
 
 fn listed_in_any(state: State, families: [Text]) -> List<Text> {
@@ -266,6 +326,7 @@ fn rehome(edit state: State, products: [Product], family: Str) {
 }
 
 fn pin_all(edit state: State, codes: [Text], family: Str) {
+  claim state.is_edit_of(old state)
   claim every code: Text {
     if codes.has(code) {
       is_put_in(old state, state, code, family)

@@ -8,6 +8,7 @@ import ./catalog { Commit }
 import ./choices { Bottle, Fragrance, Volume }
 import ./parse/reading { Reading }
 import ./roles
+import ./validity { is_valid }
 import ./views { FamilyView }
 
 // A code on the current stock list. It names its family, so it can't be in two.
@@ -120,6 +121,11 @@ pub fn State.item(self, code: Str) -> Item {
 // It's none if the code isn't on the list.
 pub spec fn State.family_of(self, code: Text) -> Text? { @items.row(code)?.family }
 
+// The draft's tables were edited and not replaced, so `add_to_change` sees each change to them.
+pub spec fn State.is_edit_of(self, before: State) -> Bool {
+  @items.has_same_origin(before.items) and @families.has_same_origin(before.families)
+}
+
 pub spec fn State.look_alike(self, a: Text, b: Text) -> Bool {
   (some(first), some(second)) = (@items.row(a), @items.row(b)) else return false
   a != b
@@ -167,7 +173,21 @@ pub State is saved_state.Stored {
       or (last_commit == before.last_commit
         and committed.all_changes(before.catalog, (_, was, now) => was == now))
     tx.guard_rule("the catalog changes only when a merchandiser commits the draft", keeps_catalog)
+
+    // These are proved for every route.
+    if not tx.skips_proof {
+      proved require if is_valid(before) { is_valid(after) }
+
+      // No two drafts have the same revision, so a commit that names one gets what was reviewed.
+      proved require revision > before.revision
+        or (revision == before.revision and has_same_draft(before, after))
+    }
   }
+}
+
+spec fn has_same_draft(a: State, b: State) -> Bool {
+  every code: Text { a.items.row(code) == b.items.row(code) }
+    and every id: Text { a.families.row(id) == b.families.row(id) }
 }
 
 fn State.obeys_pin(self, code: Str) -> Bool {

@@ -1,0 +1,43 @@
+part of review
+
+proof fn joining_keeps_validity(before: State, after: State, kept: Text, all: [Text]) {
+  require is_valid(before), is_joined(before, after, kept, all), all.has(kept)
+  require every id in all { has_codes(before, id) }
+  require not has_lookalikes(before, all)
+  claim is_valid(after)
+
+  prove every code: Text {
+    if before.pins.row(code) is not none { after.pins.row(code) is not none }
+  }
+
+  // A family that's kept for one code has no other, so joining it pins that code.
+  prove every own: Product {
+    every code: Text {
+      if own.is_only(code) and after.pins.row(code) is none and before.homes.row(own) is some(id) {
+        every other: Text { before.family_of(other) != id or other == code }
+      }
+    }
+  }
+
+  prove every own: Product {
+    every code: Text {
+      if own.is_only(code) and after.pins.row(code) is none and before.homes.row(own) is some(id) {
+        not all.has(id)
+      }
+    }
+  }
+
+  prove before.families.row(kept) is not none
+  prove has_sound_routing(after)
+  prove places_each_code(after)
+  prove every a: Text {
+    every b: Text { after.look_alike(a, b) == before.look_alike(a, b) }
+  }
+
+  prove every code: Text {
+    after.family_of(code)
+      == if is_in_any(before, code, all) { some(kept) } else { before.family_of(code) }
+  }
+
+  prove keeps_lookalikes_apart(after)
+}
