@@ -34,6 +34,8 @@ Reading a line:
 
 - Whatever isn't in the vocabulary is the fragrance's name, including "for men" and an unknown house.
   Misspelled or translated names aren't matched. A merchandiser joins those.
+- Lines or pieces that are shown with the same house and name are the same fragrance, whatever came
+  between the words, as in "Oud Al Haramain" and "Oud Al (Haramain)".
 - Of two concentrations, the last counts, and the first is part of the name.
 - "Oil", "spray" or a unit with a form overrules the concentration's form. If they contradict each
   other, the form is unclear.

@@ -295,6 +295,18 @@ test "a set's link follows a split, and is ambiguous once duplicates are split a
   })
 }
 
+test "two sets that would be shown alike are one variant" {
+  with_server(() => {
+    _ = upload([
+      ("A", "Ajmal Eid Set: Musk 1 tola + Haramain Oud Al Haramain 1 tola"),
+      ("B", "Ajmal Eid Set: Musk 1 tola + Haramain Oud Al (Haramain) 1 tola"),
+    ])
+
+    family = buyer().get("/families/{family_of("A")}")
+    expect family.int_at("variants.size") == 1 and family.int_at("variants.0.stock.size") == 2
+  })
+}
+
 const stocked: [(Str, Str)] = [("B1", "Dior Sauvage EDT 100ml"), ("M1", "Ajmal Musk 1/4 tola")]
 
 // Uploads a line with the code X, beside those that are `stocked`, and returns how it's shown.

@@ -1,15 +1,16 @@
 // Works out one bottle's house, name, form, concentration and size from the terms that describe it.
 import /src/choices { Bottle, Form, Fragrance, Volume }
 import ./sizes { Measure }
-import ./terms { Term }
+import ./terms { Term, scan }
 import ./tokens
 import ./tolas
+import ./vocabulary { Dictionary }
 
 // A fragrance as it's shown, and as it's compared.
 pub data Title { house: Text?, name: Text, fragrance: Fragrance }
 
 // `usual_house` applies if the terms name none.
-pub fn title_of(terms: [Term], usual_house: Text? = none) -> Title {
+pub fn title_of(dictionary: Dictionary, terms: [Term], usual_house: Text? = none) -> Title {
   // A house comes first, or else after the name, as in "Miss Dior by Dior".
   house_at = if terms.first()?.house() is not none {
     some(0)
@@ -20,24 +21,36 @@ pub fn title_of(terms: [Term], usual_house: Text? = none) -> Title {
   house = if house_at is some(at) { terms[at].house() } else { usual_house }
   concentration = concentration_of(terms)
 
-  var words = List<Text>(), key = "", is_in_name = false
+  var words = List<Term>(), is_in_name = false, is_unbroken = true
   for at, term in terms {
     // A line can't tell "Miss Dior" from "Sauvage Dior", so both keep their house.
     continues_name = is_in_name and term.follows_word
     credits_house = (house_at == at and not continues_name) or is_by_house(terms, at)
     is_in_name = not credits_house and is_part_of_name(term, concentration)
     if not is_in_name { continue }
-    words.push(term.text)
+    if not words.is_empty() and not continues_name { is_unbroken = false }
+    words.push(term)
+  }
 
-    // "Dior Miss Dior" and "Miss Dior" have to get the same key.
-    if house is none or term.house() != house { key += term.key }
+  // "Oud Al (Haramain)" is shown as "Oud Al Haramain", so it has to be compared as that is.
+  name = words.map(word => word.text).join(" ")
+  if not is_unbroken and house is not none { words = scan(dictionary, name) }
+
+  // "Dior Miss Dior" and "Miss Dior" have to get the same key.
+  var key = ""
+  for word in words {
+    if house is none or word.house() != house { key += word.key }
   }
 
   fragrance = Fragrance { house: tokens.key_of(tokens.split(house else "")), name: key }
-  Title { house, name: if words.is_empty() { house else "" } else { words.join(" ") }, fragrance }
+  Title { house, name: if name.is_empty() { house else "" } else { name }, fragrance }
 }
 
-pub fn has_name(terms: [Term]) -> Bool { not title_of(terms).name.is_empty() }
+// A house by itself is a name, as in "Chloé EDP".
+pub fn has_name(terms: [Term]) -> Bool {
+  concentration = concentration_of(terms)
+  terms.any(term => is_part_of_name(term, concentration))
+}
 
 pub fn is_by_house(terms: [Term], at: Size) -> Bool {
   terms[at].key == "by" and terms.get(at + 1)?.house() is not none

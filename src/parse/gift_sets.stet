@@ -4,6 +4,7 @@ import /src/choices { Bottle, BottleOrder, Count, GiftSet, Piece }
 import ./attributes { Title, has_name, states_kind }
 import ./parting
 import ./terms { Term, first_size, is_plus, is_size }
+import ./vocabulary { Dictionary }
 
 // A piece, with its house and name as they're shown. Its size is unclear if it gives sizes that
 // disagree or can't be read, and not if it gives none.
@@ -18,18 +19,18 @@ pub fn is_set(line: [Term]) -> Bool {
   line.any(term => term.sense is :phrase(:gift_set)) or line[first_size(line)..].any(is_plus)
 }
 
-pub fn read(line: [Term]) -> SetReading {
+pub fn read(dictionary: Dictionary, line: [Term]) -> SetReading {
   (terms, stated_count) = without_piece_count(line)
   heading = terms[..heading_length(terms)]
   parts = parting.split_pieces(terms[heading.size..])
 
   // In "Sauvage EDT Set 100ml + 10ml", the heading describes the first piece and not all of them.
   is_heading_apart = has_name(parts[0])
-  heading_title = attributes.title_of(heading)
+  heading_title = attributes.title_of(dictionary, heading)
   is_heading_named = is_heading_apart and not heading_title.fragrance.name.is_empty()
   usual = attributes.bottle_of(if is_heading_apart { heading } else { heading[..0] })
   opening = if is_heading_apart { parts[0] } else { heading + parts[0] }
-  first = content_of(opening, attributes.title_of(opening, heading_title.house), usual)
+  first = content_of(opening, attributes.title_of(dictionary, opening, heading_title.house), usual)
 
   // In "Sauvage Set: Shower Gel 50ml + EDT 100ml", the EDT is Sauvage and not more shower gel.
   leads_with_extra = is_heading_named and not states_kind(parts[0])
@@ -37,7 +38,7 @@ pub fn read(line: [Term]) -> SetReading {
   var contents: List<Content> = [first]
   for part in parts[1..] {
     if has_name(part) {
-      own_title = attributes.title_of(part, heading_title.house else first.title.house)
+      own_title = attributes.title_of(dictionary, part, heading_title.house else first.title.house)
       contents.push(content_of(part, own_title, usual))
     } else if leads_with_extra and states_kind(part) {
       contents.push(content_of(part, heading_title, usual))
@@ -49,7 +50,7 @@ pub fn read(line: [Term]) -> SetReading {
   // The pieces are sorted, so that the order they were written in isn't a choice.
   pieces = contents.map(content => content.piece()).sorted_by(sort_key)
   title = if is_heading_named {
-    attributes.title_of(heading, first.title.house)
+    attributes.title_of(dictionary, heading, first.title.house)
   } else {
     first.title
   }

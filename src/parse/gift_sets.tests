@@ -1,9 +1,10 @@
 import /src/samples { gulf_dictionary }
 
 fn scanned(description: Str) -> List<Term> { terms.scan(gulf_dictionary(), description) }
+fn read_set(description: Str) -> SetReading { read(gulf_dictionary(), scanned(description)) }
 
 fn summary(description: Str) -> Text {
-  SetReading { title, contents, .. } = read(scanned(description))
+  SetReading { title, contents, .. } = read_set(description)
   pieces = contents.map((Content { title: own, bottle, .. }) => {
     "{own.house else "?"} {own.name} {bottle.form?.name else "?"} {bottle.volume?.label() else "?"}"
   })
@@ -48,11 +49,11 @@ test "a set that lists nothing has one piece, of no known size" {
 }
 
 test "sets differ by their pieces and their count, and not by their order" {
-  plain = read(scanned("Ajmal Set: Oud 1 tola + Musk 1/2 tola")).gift_set
-  expect read(scanned("Ajmal Set: Musk oil 6ml + Oud oil 12ml")).gift_set == plain
+  plain = read_set("Ajmal Set: Oud 1 tola + Musk 1/2 tola").gift_set
+  expect read_set("Ajmal Set: Musk oil 6ml + Oud oil 12ml").gift_set == plain
   other =
     each("Ajmal Set: Oud 1 tola + Musk spray 6ml", "Ajmal 3pc Set: Oud 1 tola + Musk 1/2 tola")
-  expect read(scanned(other)).gift_set != plain
+  expect read_set(other).gift_set != plain
 }
 
 test "a joiner parts nothing within a name, or before more about the same piece" {
@@ -73,7 +74,7 @@ test "a name goes on after a size that's given in two units" {
 }
 
 test "the slash of w/o parts nothing" {
-  expect read(scanned("Set: Sauvage EDT 100ml {each("w/o", "w/out")} box")).contents.size == 1
+  expect read_set("Set: Sauvage EDT 100ml {each("w/o", "w/out")} box").contents.size == 1
 }
 
 test "a comma between two sizes parts pieces, even after a name or before a concentration" {
@@ -109,7 +110,7 @@ const fragments: [Str] = [
 
 test "any jumble of a set's words can be read" (picks: List<u8>) {
   description = picks.map(pick => fragments[pick % fragments.size]).join(" ")
-  expect not read(scanned(description)).contents.is_empty()
+  expect not read_set(description).contents.is_empty()
 }
 
 // The rest of this file writes sets from known pieces, and expects to read those pieces back.

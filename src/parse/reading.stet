@@ -17,13 +17,13 @@ pub fn read(dictionary: Dictionary, code: Str, description: Str) -> Reading {
   line = terms.scan(dictionary, description)
   is_tester = line.any(term => term.sense is :phrase(:tester))
   if gift_sets.is_set(line) {
-    SetReading { title, contents, gift_set } = gift_sets.read(line)
+    SetReading { title, contents, gift_set } = gift_sets.read(dictionary, line)
     choices = Choices { is_tester, packaging: :gift_set(gift_set) }
     return Reading { title: title_or_code(title, code), choices, contents }
   }
 
   choices = Choices { is_tester, packaging: :bottle(attributes.bottle_of(line)) }
-  Reading { title: title_or_code(attributes.title_of(line), code), choices }
+  Reading { title: title_or_code(attributes.title_of(dictionary, line), code), choices }
 }
 
 // Lines with neither a house nor a name aren't known to be related, so each is named by its code.

@@ -32,6 +32,36 @@ test "one bottle reads the same however it's written" {
   expect other.title.fragrance == plain.title.fragrance and other.choices == plain.choices
 }
 
+test "a house's words are still the house if something that isn't shown comes between them" {
+  (plain, broken) = each(
+    ("Haramain Oud Al Haramain 1 tola", "Haramain Oud Al (Haramain) 1 tola"),
+    ("Dior Homme Christian Dior EDT 10ml", "Dior Homme Christian EDT Dior 10ml"),
+    ("Dior Homme C D EDT 10ml", "Dior Homme C 10ml D EDT"),
+  )
+
+  expect reading(plain).title == reading(broken).title
+}
+
+// The proof that two sets are shown differently takes this for granted.
+test "lines and pieces that are shown with the same house and name are the same fragrance" {
+  words = ["Al", "Haramain", "Christian", "Dior", "C", "D", "&", "G", "Oud"]
+  gaps = [" ", "-", " (", " by ", " EDT ", " 5ml ", " tester ", " 2 pcs "]
+  (dictionary, house) = (gulf_dictionary(), each("", "Haramain", "Dior", "D&G"))
+  var seen = Map<(Text?, Text), Fragrance>()
+  for first in words {
+    for second in words {
+      for gap in gaps {
+        line = "{house} {first}{gap}{second}"
+        gift_set = read(dictionary, "A1", "Set: Rose 1ml + {line}")
+        for title in gift_set.contents.map(piece => piece.title)
+            + [read(dictionary, "A1", line).title] {
+          expect seen.get_or_insert((title.house, title.name), title.fragrance) == title.fragrance
+        }
+      }
+    }
+  }
+}
+
 test "a name may hold its house, a number or a concentration" {
   expect summary("Miss Dior by Dior EDP 50ml") == "Dior, Miss Dior, spray, Eau de Parfum, 50 ml"
   expect fragrance("Dior Miss Dior EDP") == fragrance("Miss Dior EDT")
