@@ -25,7 +25,13 @@ pub fn variants_of(members: [Member]) -> List<Variant> {
     }
   }
 
-  // No code is repeated.
+  // No variant is empty, and no code is lost or repeated.
+  claim every variant in result { variant.codes.size > 0 }
+  claim every code: Text {
+    result.sum(variant => variant.codes.count(it => it == code))
+      == members.count(member => member.code == code)
+  }
+
   claim result.sum(variant => variant.codes.size) == members.size
 
   var codes = Map<Choices, List<Text>>()

@@ -45,13 +45,25 @@ pub data LineView {
 
 pub LineView is Json { writes_null = true }
 
+pub spec fn FamilyView.times_listed(self, code: Text) -> Int {
+  @variants.sum(variant => variant.stock.count(line => line.code == code))
+}
+
 // Returns none if none of the family's codes is on the current list.
 pub fn of_family(state: State, id: Str, family: Family) -> FamilyView? {
-  var members =
-    state.codes_in(id).map(code => Member { code, choices: state.item(code).reading.choices })
+  claim (result is none) == every code: Text { state.family_of(code) != id }
+  claim if result is some(view) {
+    view.id == id and view.house == family.house and view.name == family.name
+  }
+
+  // It lists each of the family's codes once, and no other.
+  claim if result is some(view) {
+    every code: Text { view.times_listed(code) == Int(state.family_of(code) == id) }
+  }
+
+  members = members_of(state, id)
   if members.is_empty() { return none }
 
-  members.sort_by(member => variants.shelf_order(member.choices))
   bottles = members.filter_map(member => member.choices.bottle())
   volumes =
     bottles.filter_map(bottle => bottle.volume).sorted_by(volume => (volume.count, volume.ml))
@@ -61,8 +73,37 @@ pub fn of_family(state: State, id: Str, family: Family) -> FamilyView? {
     name: family.name,
     sizes: Set.of(volumes.map(volume => volume.label())).keys(),
     concentrations: Set.of(bottles.filter_map(bottle => bottle.concentration)).keys().sorted(),
-    variants: variants.variants_of(members).map(variant => of_variant(state, variant)),
+    variants: variants_in(state, members),
   }
+}
+
+fn members_of(state: State, id: Str) -> List<Member> {
+  claim every member in result {
+    state.family_of(member.code) == id
+      and state.items.row(member.code)?.reading.choices == member.choices
+  }
+
+  claim every code: Text {
+    result.count(member => member.code == code) == Int(state.family_of(code) == id)
+  }
+
+  codes = state.codes_in(id)
+  prove every code: Text { codes.count(it => it == code) == Int(codes.has(code)) }
+  members = codes.map(code => Member { code, choices: state.item(code).reading.choices })
+  prove every code: Text {
+    members.count(member => member.code == code) == codes.count(it => it == code)
+  }
+
+  members.sorted_by(member => variants.shelf_order(member.choices))
+}
+
+fn variants_in(state: State, members: [Member]) -> List<VariantView> {
+  claim every code: Text {
+    result.sum(variant => variant.stock.count(line => line.code == code))
+      == members.count(member => member.code == code)
+  }
+
+  variants.variants_of(members).map(variant => of_variant(state, variant))
 }
 
 pub fn of_line(state: State, code: Str, item: Item) -> LineView {
@@ -78,6 +119,10 @@ pub fn of_line(state: State, code: Str, item: Item) -> LineView {
 }
 
 fn of_variant(state: State, variant: Variant) -> VariantView {
+  claim every code: Text {
+    result.stock.count(line => line.code == code) == variant.codes.count(it => it == code)
+  }
+
   VariantView {
     choices: of_choices(state, state.item(variant.codes[0])),
     stock: variant.codes.map(code => StockView { code, description: state.item(code).description }),
