@@ -168,11 +168,21 @@ pub State is saved_state.Stored {
 
     tx.guard_rule("a pinned code is in the family that it's pinned to", obeys_pins)
 
-    is_commit = tx.role >= roles.merchandiser and last_commit?.revision == revision
-    keeps_catalog = is_commit
-      or (last_commit == before.last_commit
-        and committed.all_changes(before.catalog, (_, was, now) => was == now))
-    tx.guard_rule("the catalog changes only when a merchandiser commits the draft", keeps_catalog)
+    keeps_catalog = last_commit == before.last_commit
+      and committed.all_changes(before.catalog, (_, was, now) => was == now)
+    is_commit = tx.role >= roles.merchandiser
+      and last_commit is some(commit)
+      and (commit.revision, commit.by, commit.at) == (revision, tx.user_id, tx.now)
+    tx.guard_rule(
+      "the catalog changes only when a merchandiser commits the draft",
+      keeps_catalog or is_commit,
+    )
+
+    // A commit's snapshot is taken before its change starts, so no proof ties the two together.
+    tx.guard_rule(
+      "a commit has each code once, in its family",
+      keeps_catalog or after.has_each_code_in_catalog(),
+    )
 
     // These are proved for every route.
     if not tx.skips_proof {
@@ -188,6 +198,19 @@ pub State is saved_state.Stored {
 spec fn has_same_draft(a: State, b: State) -> Bool {
   every code: Text { a.items.row(code) == b.items.row(code) }
     and every id: Text { a.families.row(id) == b.families.row(id) }
+}
+
+fn State.has_each_code_in_catalog(self) -> Bool {
+  var seen = Set<Text>()
+  for row in @catalog.all() {
+    family = row.value()
+    for line in family.variants.flat_map(variant => variant.stock) {
+      if @items.get(line.code)?.family != family.id or seen.has(line.code) { return false }
+      seen.add(line.code)
+    }
+  }
+
+  seen.size == @items.size()
 }
 
 fn State.obeys_pin(self, code: Str) -> Bool {
