@@ -1,5 +1,6 @@
 // Commits the draft as the catalog.
 import json { Json }
+import ./faithful { shows_variants }
 import ./state { State }
 import ./validity { is_valid }
 import ./views { FamilyView }
@@ -20,6 +21,7 @@ spec fn lists_each_code_once(families: [FamilyView], state: State) -> Bool {
 pub fn snapshot(state: State) -> Snapshot {
   claim result.revision == state.revision
   claim if is_valid(state) { lists_each_code_once(result.families, state) }
+  claim every family in result.families { shows_variants(state, family.variants) }
 
   var families = List<FamilyView>()
   ids = ids_by_name(state)

@@ -13,8 +13,16 @@ pub type Count = Int where 1 <= it <= 1_000
 // `count` is more than 1 for a pack of refills, such as 3 x 20 ml.
 pub data Volume { ml: Milliliters, count: Count = 1 }
 
+fn ml_label(ml: Milliliters) -> Text { "{ml.text().without_trailing_zeros()} ml" }
+
+pub spec fn Volume.is_labeled(self, label: Text) -> Bool {
+  if @count == 1 { label == ml_label(@ml) } else { label == "{@count} x {ml_label(@ml)}" }
+}
+
 pub fn Volume.label(self) -> Text {
-  bottle = "{@ml.text().without_trailing_zeros()} ml"
+  claim @is_labeled(result)
+
+  bottle = ml_label(@ml)
   if @count == 1 { bottle } else { "{@count} x {bottle}" }
 }
 

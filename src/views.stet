@@ -1,6 +1,9 @@
 // Families and stock lines, as clients see them.
 import json { Json }
 import ./choices { Bottle, Form, Quantity }
+import ./faithful {
+  choices_of, shows_bottle, shows_choices, shows_piece, shows_variant, shows_variants,
+}
 import ./links
 import ./parse/gift_sets { Content }
 import ./parse/reading { Gap }
@@ -61,6 +64,8 @@ pub fn of_family(state: State, id: Str, family: Family) -> FamilyView? {
     every code: Text { view.times_listed(code) == Int(state.family_of(code) == id) }
   }
 
+  claim if result is some(view) { shows_variants(state, view.variants) }
+
   members = members_of(state, id)
   if members.is_empty() { return none }
 
@@ -98,6 +103,11 @@ fn members_of(state: State, id: Str) -> List<Member> {
 }
 
 fn variants_in(state: State, members: [Member]) -> List<VariantView> {
+  proved require every member in members {
+    state.items.row(member.code)?.reading.choices == member.choices
+  }
+
+  claim shows_variants(state, result)
   claim every code: Text {
     result.sum(variant => variant.stock.count(line => line.code == code))
       == members.count(member => member.code == code)
@@ -119,6 +129,11 @@ pub fn of_line(state: State, code: Str, item: Item) -> LineView {
 }
 
 fn of_variant(state: State, variant: Variant) -> VariantView {
+  proved require every code in variant.codes {
+    state.items.row(code)?.reading.choices == variant.choices
+  }
+
+  claim shows_variant(state, result) and choices_of(state, result) == variant.choices
   claim every code: Text {
     result.stock.count(line => line.code == code) == variant.codes.count(it => it == code)
   }
@@ -130,6 +145,8 @@ fn of_variant(state: State, variant: Variant) -> VariantView {
 }
 
 fn of_choices(state: State, item: Item) -> ChoicesView {
+  claim shows_choices(state, result, item.reading)
+
   is_tester = item.reading.choices.is_tester
   match item.reading.choices.packaging {
     :bottle(bottle) => ChoicesView { is_tester, bottle: of_bottle(bottle) }
@@ -141,6 +158,8 @@ fn of_choices(state: State, item: Item) -> ChoicesView {
 }
 
 fn of_piece(state: State, content: Content) -> PieceView {
+  claim shows_piece(state, result, content)
+
   PieceView {
     house: content.title.house,
     name: content.title.name,
@@ -150,6 +169,8 @@ fn of_piece(state: State, content: Content) -> PieceView {
 }
 
 fn of_bottle(bottle: Bottle) -> BottleView {
+  claim shows_bottle(result, bottle)
+
   Bottle { form, concentration, volume } = bottle
   BottleView { form, concentration, size: volume?.label(), ml: volume?.ml }
 }
