@@ -4,7 +4,8 @@ import ./links
 import ./parse/gift_sets { Content }
 import ./parse/reading { Reading }
 import ./state { Item, State }
-import ./views { BottleView, ChoicesView, PieceView, VariantView }
+import ./validity { is_valid }
+import ./views { BottleView, ChoicesView, PieceView, StockView, VariantView }
 
 // Each variant shows its own lines, and no two have lines with the same choices.
 pub spec fn shows_variants(state: State, variants: [VariantView]) -> Bool {
@@ -62,4 +63,95 @@ pub spec fn shows_bottle(view: BottleView, bottle: Bottle) -> Bool {
       (none, none) => true
       else => false
     }
+}
+
+// Pieces that are shown with the same house and name were read as the same fragrance. That's up to
+// the parser, and is only tested.
+pub spec fn names_tell_fragrance(a: Reading, b: Reading) -> Bool {
+  every one in a.contents {
+    every other in b.contents {
+      if one.title.house == other.title.house and one.title.name == other.title.name {
+        one.title.fragrance == other.title.fragrance
+      }
+    }
+  }
+}
+
+// No two variants of a family are shown with the same choices.
+pub proof fn variants_are_shown_differently(
+  state: State,
+  variants: [VariantView],
+  i: Size,
+  j: Size,
+) {
+  require is_valid(state), shows_variants(state, variants), i < j < variants.size
+  claim if first_item(state, variants[i]) is some(a)
+      and first_item(state, variants[j]) is some(b)
+      and names_tell_fragrance(a.reading, b.reading) {
+    variants[i].choices != variants[j].choices
+  }
+
+  if first_item(state, variants[i]) is some(a)
+      and first_item(state, variants[j]) is some(b)
+      and names_tell_fragrance(a.reading, b.reading)
+      and variants[i].choices == variants[j].choices {
+    view_tells_choices(state, variants[i].choices, a.reading, b.reading)
+  }
+}
+
+// Two codes share a variant only if they're both testers or neither, and both sets or neither, and
+// each bottle or piece of theirs is known to be an oil or known to be a spray.
+pub proof fn duplicates_are_known_alike(
+  state: State,
+  variant: VariantView,
+  a: StockView,
+  b: StockView,
+) {
+  require is_valid(state), shows_variant(state, variant)
+  require variant.stock.has(a),
+    variant.stock.has(b),
+    a.code != b.code,
+    state.family_of(a.code) == state.family_of(b.code)
+  claim state.items.row(a.code)?.reading.choices is some(choices)
+    and state.items.row(b.code)?.reading.choices == choices
+    and match choices.packaging {
+      :bottle(bottle) => bottle.form is not none
+      :gift_set(gift_set) => every piece in gift_set.pieces { piece.bottle.form is not none }
+    }
+
+  prove not state.look_alike(a.code, b.code)
+}
+
+proof fn view_tells_choices(state: State, view: ChoicesView, a: Reading, b: Reading) {
+  require shows_choices(state, view, a), shows_choices(state, view, b)
+  require a.is_coherent(), b.is_coherent(), names_tell_fragrance(a, b)
+  claim a.choices == b.choices
+
+  if view.bottle is some(shown)
+      and a.choices.packaging is :bottle(one)
+      and b.choices.packaging is :bottle(other) {
+    view_tells_bottle(shown, one, other)
+  }
+
+  if view.gift_set is some(shown) {
+    prove every at in 0..shown.contents.size {
+      a.contents[at].piece() == b.contents[at].piece()
+    } by {
+      view_tells_bottle(shown.contents[at].bottle, a.contents[at].bottle, b.contents[at].bottle)
+    }
+
+    prove identical(
+      a.contents.map(content => content.piece()),
+      b.contents.map(content => content.piece()),
+    )
+  }
+}
+
+proof fn view_tells_bottle(view: BottleView, a: Bottle, b: Bottle) {
+  require shows_bottle(view, a), shows_bottle(view, b)
+  claim a == b
+
+  if a.volume is some(one) and b.volume is some(other) {
+    distinct_ints_print_differently(one.count, other.count)
+  }
 }

@@ -18,7 +18,8 @@ pub type Lines = List<Line> where 1 <= it.size <= 20_000
 // A piece takes about as much to store as a line, and one line can list a hundred.
 const max_pieces = 20_000
 
-pub data Entry { description: Text, reading: Reading }
+pub type Entry { pub readonly description: Text, pub readonly reading: Reading }
+  claim @reading.is_coherent()
 
 pub type BadList = repeated_code(Text) | too_many_pieces
 

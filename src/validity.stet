@@ -3,7 +3,10 @@ import ./parse/reading { Reading }
 import ./state { Product, State, product_of }
 
 pub spec fn is_valid(state: State) -> Bool {
-  has_sound_routing(state) and places_each_code(state) and keeps_lookalikes_apart(state)
+  has_sound_routing(state)
+    and places_each_code(state)
+    and keeps_lookalikes_apart(state)
+    and every code: Text { state.items.row(code)?.reading.is_coherent() != false }
 }
 
 // The pins and the homes lead to families that exist. A family that was made to set a code apart is

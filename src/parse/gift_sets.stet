@@ -20,6 +20,8 @@ pub fn is_set(line: [Term]) -> Bool {
 }
 
 pub fn read(dictionary: Dictionary, line: [Term]) -> SetReading {
+  claim result.gift_set.pieces == in_order(result.contents.map(content => content.piece()))
+
   (terms, stated_count) = without_piece_count(line)
   heading = terms[..heading_length(terms)]
   parts = parting.split_pieces(terms[heading.size..])
@@ -47,8 +49,7 @@ pub fn read(dictionary: Dictionary, line: [Term]) -> SetReading {
     }
   }
 
-  // The pieces are sorted, so that the order they were written in isn't a choice.
-  pieces = contents.map(content => content.piece()).sorted_by(sort_key)
+  pieces = in_order(contents.map(content => content.piece()))
   title = if is_heading_named {
     attributes.title_of(dictionary, heading, first.title.house)
   } else {
@@ -88,6 +89,9 @@ fn bottle_like(terms: [Term], usual: Bottle) -> Bottle {
   own = attributes.bottle_of(terms)
   if states_kind(terms) { own } else { Bottle { ..usual, volume: own.volume } }
 }
+
+// The pieces are sorted, so that the order they were written in isn't a choice.
+pub fn in_order(pieces: [Piece]) -> List<Piece> { pieces.sorted_by(sort_key) }
 
 fn sort_key(piece: Piece) -> (Text, Text, BottleOrder) {
   (piece.fragrance.house, piece.fragrance.name, piece.bottle.sort_key())

@@ -13,7 +13,15 @@ pub Gap is Json
 // `contents` has a gift set's pieces, in the order that they were written.
 pub data Reading { title: Title, choices: Choices, contents: List<Content> = [] }
 
+// A set is compared by just the pieces that it's shown with.
+pub spec fn Reading.is_coherent(self) -> Bool {
+  :gift_set(gift_set) = @choices.packaging else return true
+  gift_set.pieces == gift_sets.in_order(@contents.map(content => content.piece()))
+}
+
 pub fn read(dictionary: Dictionary, code: Str, description: Str) -> Reading {
+  claim result.is_coherent()
+
   line = terms.scan(dictionary, description)
   is_tester = line.any(term => term.sense is :phrase(:tester))
   if gift_sets.is_set(line) {
