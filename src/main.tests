@@ -177,6 +177,63 @@ test "when two families are joined to each other at once, one join wins" {
   })
 }
 
+fn split_off(family: Str, code: Str) -> Reply {
+  merchandiser().post("/families/{family}/split", json.object().put("codes", [code]).finish())
+}
+
+test "two splits that race an import both last, and no code is lost" {
+  with_server(() => {
+    _ = upload(sauvage)
+    (family, longer) = (family_of("S1"), sauvage + [("S4", "Dior Sauvage EDT 200ml")])
+    replies = simulate(only: [], () => tasks.map_index(3, i => match i {
+      0 => split_off(family, "S2")
+      1 => split_off(family, "S3")
+      else => upload(longer)
+    }))
+
+    expect replies.map(reply => reply.status()) == [201, 201, 200]
+    expect upload(longer.reversed()).int_at("changed.size") == 0
+    expect ["S1", "S2", "S3", "S4"].map(family_of)
+      == [family, replies[0].text_at("id"), replies[1].text_at("id"), family]
+    expect commit(revision()).int_at("family_count") == 3
+  })
+}
+
+test "whatever fails, a split that was confirmed survives the next import, and none is half made" {
+  with_server(() => {
+    _ = upload(sauvage)
+    family = family_of("S1")
+    (split, _) = simulate(() => (split_off(family, "S2"), upload(sauvage[..2])))
+
+    expect upload(sauvage).status() == 200
+    expect family_of("S1") == family and family_of("S3") == family
+    is_split = family_of("S2") != family
+    expect buyer().get("/families").int_at("families.size") == 1 + Int(is_split)
+    if split.end is :status(201) { expect family_of("S2") == split.text_at("id") }
+  })
+}
+
+test "a split, a join or a rename that's refused says why, and changes nothing" {
+  with_server(() => {
+    vague = [("A", "Ajmal Wisal 12ml"), ("B", "Ajmal Wisal 12ml")]
+    _ = upload([("N5", "Chanel No 5 EDP 50ml")])
+    withdrawn = family_of("N5")
+    _ = upload(sauvage + vague)
+    (family, draft) = (family_of("S1"), buyer().get("/families").body)
+    (refused, status, error) = match each(0..6) {
+      0 => (split_off(family, "A"), 409, "not_in_family")
+      1 => (split_off(family_of("A"), "A"), 409, "one_sided")
+      2 => (join(family, family), 400, "nothing_to_join")
+      3 => (join(family_of("A"), family_of("B")), 409, "lookalikes")
+      4 => (join(family, withdrawn), 404, "not_found")
+      else => (merchandiser().patch("/families/{withdrawn}", `{"name":"Five"}`), 404, "not_found")
+    }
+
+    expect refused.status() == status and refused.text_at("error") == error
+    expect buyer().get("/families").body == draft
+  })
+}
+
 fn revision() -> Int { buyer().get("/families").int_at("revision") }
 
 fn commit(reviewed: Int) -> Reply {
@@ -199,6 +256,20 @@ test "the catalog is the committed draft, until the next commit" {
     expect families_at("/catalog") == reviewed
     expect commit(revision()).status() == 201
     expect families_at("/catalog") == families_at("/families")
+  })
+}
+
+test "the catalog comes in pages, and keeps its links when the draft loses their bottles" {
+  with_server(() => {
+    _ = upload(sauvage + [gift_set])
+    _ = commit(revision())
+    _ = upload([gift_set])
+    first = buyer().get("/catalog?limit=1")
+    second = buyer().get("/catalog?limit=1&from={first.text_at("next")}")
+    link = "families.0.variants.0.choices.gift_set.contents.0.link"
+    expect first.int_at("families.size") == 1 and second.json_at("next") == "null"
+    expect second.text_at("{link}.code") == "S1"
+    expect second.text_at("{link}.family") == first.text_at("families.0.id")
   })
 }
 

@@ -29,6 +29,15 @@ pub fn read(dictionary: Dictionary, lines: [Line]) -> Map<Text, Entry> {
     result.size == lines.size and every line in lines { result.has(line.code) }
   }
 
+  // Each code gets its own line's description, and what was read from that.
+  claim if succeeds {
+    every line in lines {
+      result.get(line.code) is some(entry)
+        and entry.description == line.description
+        and entry.reading == reading.read(dictionary, line.code, line.description)
+    }
+  }
+
   var stock = Map<Text, Entry>(), pieces = 0
   for Line { code, description } in lines {
     if stock.has(code) { fail BadList.repeated_code(code) }
