@@ -51,6 +51,8 @@ test "a bad upload is refused whole, and the reply says what's wrong" {
 
     ambiguous = buyer().put("/stock", upload_body(sauvage).replace(`"CPO"`, `"C.D."`))
     expect ambiguous.status() == 400 and ambiguous.json_at("about") == `["C.D."]`
+    blank = buyer().put("/stock", upload_body(sauvage).replace(`"CPO"`, `"--"`))
+    expect blank.status() == 400 and blank.text_at("error") == "blank_phrase"
     expect buyer().put("/stock", upload_body(sauvage).replace("S2", "S2 ")).text_at("field")
       == "lines[1].code"
     expect upload(sauvage).int_at("added.size") == 3

@@ -73,6 +73,12 @@ test "a name goes on after a size that's given in two units" {
   expect summary("Dior Set: 100ml, 3.4oz Sauvage EDT") == "Dior Sauvage: Dior Sauvage spray 100 ml"
 }
 
+test "the same size in another unit is a new piece if it has a concentration of its own" {
+  contents = read_set("Set Sauvage EDT 100ml with EDP 3.4oz").contents
+  expect contents.map(piece => piece.bottle.concentration else "?")
+    == ["Eau de Toilette", "Eau de Parfum"]
+}
+
 test "the slash of w/o parts nothing" {
   expect read_set("Set: Sauvage EDT 100ml {each("w/o", "w/out")} box").contents.size == 1
 }

@@ -225,6 +225,11 @@ test "every amount of tolas in words is read, and leaves nothing in the name" {
   }
 }
 
+test "a whole number before \"and\" is an amount up to ten" {
+  expect_tolas("10 and 1/2 tola", 21, 2)
+  expect reading("Ajmal Musk 11 and 1/2 tola").choices == reading("Ajmal Musk 1/2 tola").choices
+}
+
 test "a tola isn't taken for one while an amount is left in the name" {
   stray =
     each("1/4", "1/5th", "2000", ".5", "one", "ten", "eleven", "half", "quarters", "ثمن", "ونصف")
