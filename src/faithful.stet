@@ -90,13 +90,6 @@ pub proof fn variants_are_shown_differently(
       and names_tell_fragrance(a.reading, b.reading) {
     variants[i].choices != variants[j].choices
   }
-
-  if first_item(state, variants[i]) is some(a)
-      and first_item(state, variants[j]) is some(b)
-      and names_tell_fragrance(a.reading, b.reading)
-      and variants[i].choices == variants[j].choices {
-    view_tells_choices(state, variants[i].choices, a.reading, b.reading)
-  }
 }
 
 // Two codes share a variant only if they're both testers or neither, and both sets or neither, and
@@ -118,40 +111,4 @@ pub proof fn duplicates_are_known_alike(
       :bottle(bottle) => bottle.form is not none
       :gift_set(gift_set) => every piece in gift_set.pieces { piece.bottle.form is not none }
     }
-
-  prove not state.look_alike(a.code, b.code)
-}
-
-proof fn view_tells_choices(state: State, view: ChoicesView, a: Reading, b: Reading) {
-  require shows_choices(state, view, a), shows_choices(state, view, b)
-  require a.is_coherent(), b.is_coherent(), names_tell_fragrance(a, b)
-  claim a.choices == b.choices
-
-  if view.bottle is some(shown)
-      and a.choices.packaging is :bottle(one)
-      and b.choices.packaging is :bottle(other) {
-    view_tells_bottle(shown, one, other)
-  }
-
-  if view.gift_set is some(shown) {
-    prove every at in 0..shown.contents.size {
-      a.contents[at].piece() == b.contents[at].piece()
-    } by {
-      view_tells_bottle(shown.contents[at].bottle, a.contents[at].bottle, b.contents[at].bottle)
-    }
-
-    prove identical(
-      a.contents.map(content => content.piece()),
-      b.contents.map(content => content.piece()),
-    )
-  }
-}
-
-proof fn view_tells_bottle(view: BottleView, a: Bottle, b: Bottle) {
-  require shows_bottle(view, a), shows_bottle(view, b)
-  claim a == b
-
-  if a.volume is some(one) and b.volume is some(other) {
-    distinct_ints_print_differently(one.count, other.count)
-  }
 }

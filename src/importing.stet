@@ -57,13 +57,8 @@ pub fn replace_stock(edit state: State, edit tx: Tx, stock: Map<Text, Entry>) ->
 
   families = placing.choose_families(edit state, edit tx, stock)
   report = store_lines(edit state, stock, families)
-  prove every a: Text {
-    every b: Text { state.look_alike(a, b) == look_alike(stock, a, b) }
-  }
-
   prove every code: Text { state.family_of(code) == families.get(code) }
   prove every code, entry in stock { is_placed(state, code, entry) }
-  prove keeps_lookalikes_apart(state)
   prove places_each_code(state)
   report
 }

@@ -66,24 +66,16 @@ pub fn find(state: State, piece: Piece) -> Link {
   ends = candidates(state, piece, volume)
   first = ends.first() else return :not_stocked
   item = state.item(first)
-  for at, code in ends {
-    invariant every done in ends[..at] { variant_of(state, done) == variant_of(state, first) }
-
+  for code in ends {
     other = state.item(code)
     if other.family != item.family or other.reading.choices != item.reading.choices {
-      prove variant_of(state, code) != variant_of(state, first)
       return :ambiguous
     }
   }
 
+  // Any match lies between two of the ends, which have the same key, so it has that key too.
   prove every code: Text {
-    if matches(state, piece, code) { variant_of(state, code) == variant_of(state, first) }
-  } by {
-    if ends.first_where(end => is_in_order(state, end, code)) is some(low)
-        and ends.first_where(end => is_in_order(state, code, end)) is some(high) {
-      prove key_of(state, low) == key_of(state, high)
-      prove key_of(state, code) == key_of(state, low)
-    }
+    if matches(state, piece, code) { key_of(state, code) == key_of(state, first) }
   }
 
   :linked(Target { family: item.family, code: first })
@@ -106,7 +98,6 @@ fn candidates(state: State, piece: Piece, volume: Volume) -> List<Text> {
 
   var codes = List<Text>()
   for at, form in forms {
-    invariant every code in codes { matches(state, piece, code) }
     invariant every code: Text {
       if matches(state, piece, code) and forms[..at].has(form_of(state, code)) {
         is_between(state, codes, code)

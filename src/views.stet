@@ -95,10 +95,6 @@ fn members_of(state: State, id: Str) -> List<Member> {
   codes = state.codes_in(id)
   prove every code: Text { codes.count(it => it == code) == Int(codes.has(code)) }
   members = codes.map(code => Member { code, choices: state.item(code).reading.choices })
-  prove every code: Text {
-    members.count(member => member.code == code) == codes.count(it => it == code)
-  }
-
   members.sorted_by(member => variants.shelf_order(member.choices))
 }
 

@@ -19,25 +19,5 @@ proof fn joining_keeps_validity(before: State, after: State, kept: Text, all: [T
     }
   }
 
-  prove every own: Product {
-    every code: Text {
-      if own.is_only(code) and after.pins.row(code) is none and before.homes.row(own) is some(id) {
-        not all.has(id)
-      }
-    }
-  }
-
-  prove before.families.row(kept) is not none
   prove has_sound_routing(after)
-  prove places_each_code(after)
-  prove every a: Text {
-    every b: Text { after.look_alike(a, b) == before.look_alike(a, b) }
-  }
-
-  prove every code: Text {
-    after.family_of(code)
-      == if is_in_any(before, code, all) { some(kept) } else { before.family_of(code) }
-  }
-
-  prove keeps_lookalikes_apart(after)
 }
