@@ -22,6 +22,11 @@ pub fn snapshot(state: State) -> Snapshot {
   claim result.revision == state.revision
   claim if is_valid(state) { lists_each_code_once(result.families, state) }
   claim every family in result.families { shows_variants(state, family.variants) }
+  claim every family in result.families {
+    state.families.row(family.id) is some(row)
+      and row.house == family.house
+      and row.name == family.name
+  }
 
   var families = List<FamilyView>()
   ids = ids_by_name(state)
