@@ -20,7 +20,7 @@
 ## Rules that must always hold
 
 1. Every stock code on the list belongs to exactly one family.
-2. No two variants in a family have identical choices.
+2. No two variants in a family have identical choices, or are shown with identical ones.
 3. Oils, sprays, testers and gift sets are never treated as duplicates of one another.
 4. What a merchandiser has split or joined stays that way, whatever is imported later.
 5. A gift set is never linked to a tester, to another set, or to a bottle that it doesn't describe.
