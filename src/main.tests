@@ -503,3 +503,15 @@ test "a house in a line's name changes neither its family nor that family's name
     expect buyer().get("/families/{family_of("X")}").text_at("name") == "Sauvage"
   })
 }
+
+test "a whole number before \"and a half\" neither stops the upload nor is lost" {
+  with_server(() => {
+    (description, name, size) = each(
+      ("Ajmal Oud 000 and 1/2 tola", "Oud 000 and", "6 ml"),
+      ("Ajmal Musk ٥ تولة ونصف", "Musk", "66 ml"),
+    )
+
+    line = shown_line(description)
+    expect line.text_at("name") == name and line.text_at("choices.bottle.size") == size
+  })
+}
