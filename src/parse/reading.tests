@@ -230,6 +230,20 @@ test "a whole number before \"and\" is an amount up to ten" {
   expect reading("Ajmal Musk 11 and 1/2 tola").choices == reading("Ajmal Musk 1/2 tola").choices
 }
 
+test "any number before \"and a half\" is an amount just when it's 1 to 10" (far: u32) {
+  for whole in List.filled_by(13, n => u32(n)) + [far] {
+    for (rest, halves) in [("and 1/2 tola", 1), ("and a half tola", 1), ("تولة ونصف", 3)] {
+      if 1 <= whole <= 10 {
+        expect_tolas("{whole} {rest}", 2 * Int(whole) + 1, 2)
+      } else {
+        line = reading("Ajmal Musk {whole} {rest}")
+        expect line.title.name.starts_with("Musk {whole}")
+        expect line.choices.bottle()?.volume?.label() == "{6 * halves} ml"
+      }
+    }
+  }
+}
+
 test "a tola isn't taken for one while an amount is left in the name" {
   stray =
     each("1/4", "1/5th", "2000", ".5", "one", "ten", "eleven", "half", "quarters", "ثمن", "ونصف")
