@@ -42,7 +42,7 @@ Reading a line:
 - A size given in two units has to agree within a tenth, and the unit that the vocabulary lists first
   is used. Otherwise the size is unclear. Sizes are kept to four decimal places of a milliliter.
 - A whole number before a fraction ends the name if it's over 4 or follows "No", as in "Mukhallat 2000
-  1/2 tola" or "No 5 tola 1/4". With "and" between them, it's an amount up to 10.
+  1/2 tola" or "No 5 tola 1/4". With "and" or "و" between them, it's an amount if it's 1 to 10.
 - A pack such as 3 x 20 ml is a size of its own, and not a gift set.
 - A line is a gift set if it has a word for one, or a "+" after a size.
 - A line is read when it's uploaded, so a new release reads it afresh only at the next upload.

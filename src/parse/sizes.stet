@@ -56,8 +56,12 @@ fn portion_at(dictionary: Dictionary, line: [Token], at: Size) -> Portion? {
 
   // The number in "Mukhallat 2000 tola 1/4" ends a name, and that in "2 تولة ونصف" doesn't.
   if length > 1 or tolas.number_at(line, at) is none { return plain }
-  whole = amounts.whole_at(line, at) else return none
-  if addition is none { return plain }
+  if addition is none {
+    return if amounts.whole_at(line, at) is none { none } else { plain }
+  }
+
+  if line[at].kind is :word { return none }  // as in "The One تولة ونصف"
+  whole = try tolas.whole_before_and(line, at)
   Portion { amount: trailing.amount.plus(whole), place, end: trailing.end }
 }
 

@@ -77,11 +77,16 @@ fn mixed_number_at(line: [Token], at: Size) -> Found? {
   Found { amount: amount.plus(whole), end }
 }
 
-// Reads "one and a half" or "1 and 1/2". A number over ten, or one after "No", ends a name.
-fn sum_at(line: [Token], at: Size) -> Found? {
-  if not has_key(line, at + 1, "and") or follows_no(line, at) { return none }
+// The whole number before "and a half". Any but 1 to 10, or one after "No", ends a name.
+pub fn whole_before_and(line: [Token], at: Size) -> Count? {
   whole = try number_at(line, at)
-  if whole > 10 { return none }
+  if 1 <= whole <= 10 and not follows_no(line, at) { whole } else { none }
+}
+
+// Reads "one and a half" or "1 and 1/2".
+fn sum_at(line: [Token], at: Size) -> Found? {
+  if not has_key(line, at + 1, "and") { return none }
+  whole = try whole_before_and(line, at)
   next = if line.get(at + 2)?.key is some("a" | "one") { at + 3 } else { at + 2 }
   Found { amount, end } = try (fraction_at(line, next) else fraction_words_at(line, next))
   Found { amount: amount.plus(whole), end }
