@@ -515,3 +515,16 @@ test "a whole number before \"and a half\" neither stops the upload nor is lost"
     expect line.text_at("name") == name and line.text_at("choices.bottle.size") == size
   })
 }
+
+test "a house that's credited twice, or follows a word for a tester, isn't shown in the name" {
+  with_server(() => {
+    (description, house, name) = each(
+      ("Dior Homme by Christian Dior EDT 100ml", "Dior", "Homme"),
+      ("Tester Dior Miss Dior EDP 50ml", "Dior", "Miss Dior"),
+      ("Tester Ajmal Chloe Rose EDP 50ml", "Ajmal", "Chloe Rose"),
+    )
+
+    line = shown_line(description)
+    expect line.text_at("house") == house and line.text_at("name") == name
+  })
+}
