@@ -83,9 +83,27 @@ test "a house stays in the name that's shown just when only spaces come before i
   for gap in spaces + breaks {
     shown = if spaces.has(gap) { "{name} {written}" } else { "{name}" }
     expected = Title { house, name: shown, fragrance: fragrance("{house} {name}") }
-    line = "{name}{gap}{written} EDP 50ml"
-    expect reading(line).title == expected
-    expect reading("{line} + pouch").title == expected
+    for opening in ["", house] {
+      line = "{opening} {name}{gap}{written} EDP 50ml"
+      expect reading(line).title == expected
+      expect reading("{line} + pouch").title == expected
+    }
+  }
+}
+
+test "a line has the same house and name, whichever end its details are at" {
+  words = ["", "Dior", "Chloe", "Rose", "- Ajmal", "by Dior"]
+  (dictionary, detail) =
+    (gulf_dictionary(), each("Tester", "(T)", "50ml", "EDP", "oil", "new pack"))
+  for first in words {
+    for second in words {
+      for third in words {
+        name = "{first} {second} {third}"
+        for line in ["{detail} {name}", "{name} {detail}"] {
+          expect read(dictionary, "A1", line).title == read(dictionary, "A1", name).title
+        }
+      }
+    }
   }
 }
 
