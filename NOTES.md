@@ -36,6 +36,7 @@ Reading a line:
   Misspelled or translated names aren't matched. A merchandiser joins those.
 - Lines or pieces that are shown with the same house and name are the same fragrance, whatever came
   between the words, as in "Oud Al Haramain" and "Oud Al (Haramain)".
+- A line's house is the one that comes before its name, or else the last that it names.
 - Of two concentrations, the last counts, and the first is part of the name.
 - "Oil", "spray" or a unit with a form overrules the concentration's form. If they contradict each
   other, the form is unclear.

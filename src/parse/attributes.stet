@@ -11,21 +11,24 @@ pub data Title { house: Text?, name: Text, fragrance: Fragrance }
 
 // `usual_house` applies if the terms name none.
 pub fn title_of(dictionary: Dictionary, terms: [Term], usual_house: Text? = none) -> Title {
-  // A house comes first, or else after the name, as in "Miss Dior by Dior".
-  house_at = if terms.first()?.house() is not none {
-    some(0)
+  concentration = concentration_of(terms)
+
+  // A house comes before the name, or else after it, as in "Miss Dior by Dior".
+  opening = terms.find_where(term => is_part_of_name(term, concentration))
+  house_at = if opening is some(at) and terms[at].house() is not none {
+    opening
   } else {
     terms.find_last_where(term => term.house() is not none)
   }
 
   house = if house_at is some(at) { terms[at].house() } else { usual_house }
-  concentration = concentration_of(terms)
 
   var words = List<Term>(), is_in_name = false, is_unbroken = true
   for at, term in terms {
     // A line can't tell "Miss Dior" from "Sauvage Dior", so both keep their house.
     continues_name = is_in_name and term.follows_word
-    credits_house = (house_at == at and not continues_name) or is_by_house(terms, at)
+    is_own_house = house_at == at or repeats_house(dictionary, words, term, house)
+    credits_house = (is_own_house and not continues_name) or is_by_house(terms, at)
     is_in_name = not credits_house and is_part_of_name(term, concentration)
     if not is_in_name { continue }
     if not words.is_empty() and not continues_name { is_unbroken = false }
@@ -44,6 +47,14 @@ pub fn title_of(dictionary: Dictionary, terms: [Term], usual_house: Text? = none
 
   fragrance = Fragrance { house: tokens.key_of(tokens.split(house else "")), name: key }
   Title { house, name: if name.is_empty() { house else "" } else { name }, fragrance }
+}
+
+// Whether `term` gives the whole house again after a name, as that of "Oud Al (Haramain)" doesn't.
+fn repeats_house(dictionary: Dictionary, name: [Term], term: Term, house: Text?) -> Bool {
+  last = name.last() else return false
+  house is not none
+    and term.house() == house
+    and scan(dictionary, "{last.text} {term.text}").size > 1
 }
 
 // A house by itself is a name, as in "Chloé EDP".
