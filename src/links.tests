@@ -12,6 +12,10 @@ const bottles: [(Str, Str)] = [
   ("spray", "Ajmal Wisal Parfum spray 12ml"),
   ("musk", "Ajmal Musk 3ml"),
   ("rose", "Ajmal Rose half tola"),
+  ("Chloé", "Chloe EDP 50ml"),
+  ("Chloé mini", "Chloe EDP 5ml"),
+  ("Nomade", "Chloe Nomade EDP 50ml"),
+  ("Nomade mini", "Chloe Nomade EDP 5ml"),
 ]
 
 fn links_of(gift_set: Str) -> Text {
@@ -50,4 +54,14 @@ test "a piece that gives no form is linked to a bottle of any form, or of none" 
 test "a piece that could be several bottles isn't linked to any" {
   expect links_of(each("Ajmal Wisal 12ml set", "Dior Sauvage spray 100ml set")) == "ambiguous"
   expect links_of("Dior Sauvage EDT 10ml + pouch") == "mini, no_size"
+}
+
+test "a set that credits Chloé isn't linked to the fragrance called Chloé" {
+  gift_set = each(
+    "Nomade Gift Set by Chloe EDP 50ml + 5ml",
+    "Nomade Gift Set EDP 50ml - Chloe + 5ml",
+    "Nomade Gift Set EDP 50ml + 5ml - CHLOE",
+  )
+
+  expect links_of(gift_set) == "Nomade, Nomade mini"
 }
