@@ -109,6 +109,32 @@ test "a perfume keeps its details, and an extra may be of its size" {
     == "Dior Sauvage: Dior Sauvage spray 100 ml + Dior Gel ? 100 ml"
 }
 
+test "a set reads the same, wherever its house is credited" {
+  words = each(
+    ["Nomade", "Gift Set", "EDP", "50ml", "+ 5ml", "with Attar 3ml"],
+    ["Nomade", "EDP", "Set:", "50ml", "+ 5ml", "+ 3ml"],
+    ["Set Nomade", "EDP", "spray", "50ml", "& EDT", "5ml"],
+  )
+
+  plain = summary("Chloe {words.join(" ")}")
+  for at in 1..=words.size {
+    (before, after) = (words[..at].join(" "), words[at..].join(" "))
+    for credit in ["by Chloe", "- CHLOE", "(Chloé)"] {
+      // Where a piece starts, only "by" tells a credit from a piece that's called Chloé.
+      if before.trim_suffix(":").ends_with("Set") and credit != "by Chloe" { continue }
+      expect summary("{before} {credit} {after}") == plain
+      expect summary("Chloe {before} {credit} {after}") == plain
+    }
+  }
+}
+
+test "a house names a piece if nothing sets it off, or if it isn't the set's house" {
+  expect summary("Chloe Duo Set: Nomade EDP 50ml + {each("Chloe EDP 5ml", "5ml Chloe EDP")}")
+    == "Chloé Duo: Chloé Nomade spray 50 ml + Chloé Chloé spray 5 ml"
+  expect summary("Dior Sauvage Set EDT 100ml + EDP 5ml by Chloe")
+    == "Dior Sauvage: Dior Sauvage spray 100 ml + Chloé Chloé spray 5 ml"
+}
+
 const fragments: [Str] = [
   "Dior", "Oud", "set", ":", "+", ",", "&", "EDT", "3", "pcs", "x", "ml", "tola", "1/2", "with",
   "w", "/", "(", ")", "1", "half", "و",
