@@ -1,7 +1,7 @@
 // Works out one bottle's house, name, form, concentration and size from the terms that describe it.
 import /src/choices { Bottle, Form, Fragrance, Volume }
 import ./sizes { Measure }
-import ./terms { Term, scan }
+import ./terms { Term, is_size, scan }
 import ./tokens
 import ./tolas
 import ./vocabulary { Dictionary }
@@ -63,7 +63,25 @@ pub fn has_name(terms: [Term]) -> Bool {
   terms.any(term => is_part_of_name(term, concentration))
 }
 
-pub fn is_by_house(terms: [Term], at: Size) -> Bool {
+// A house doesn't count, since it may only be credited, as in "100ml by Dior".
+pub fn has_name_word(terms: [Term]) -> Bool {
+  for at, term in terms {
+    if term.sense is :word | :phrase(:unit(_)) and not is_by_house(terms, at) { return true }
+  }
+
+  false
+}
+
+// The house of terms that credit one and have no name, as "by Chloé EDP" and "5ml - Chloé" do.
+pub fn credited_house(terms: [Term]) -> Text? {
+  if has_name_word(terms) { return none }
+  at = try terms.find_where(term => term.house() is not none)
+  before = terms[..at]
+  is_set_off = not terms[at].follows_word and (before.any(is_size) or states_kind(before))
+  if is_set_off or before.last()?.key == "by" { terms[at].house() } else { none }
+}
+
+fn is_by_house(terms: [Term], at: Size) -> Bool {
   terms[at].key == "by" and terms.get(at + 1)?.house() is not none
 }
 

@@ -1,7 +1,7 @@
 // Reads a gift set, such as "Ajmal Eid Set: Dahn Al Oudh 1/4 tola + Wisal EDP 50ml". That has a
 // heading, up to the colon, and then its pieces.
 import /src/choices { Bottle, BottleOrder, Count, GiftSet, Piece }
-import ./attributes { Title, has_name, states_kind }
+import ./attributes { Title, credited_house, has_name, states_kind }
 import ./parting
 import ./terms { Term, first_size, is_plus, is_size }
 import ./vocabulary { Dictionary }
@@ -26,20 +26,22 @@ pub fn read(dictionary: Dictionary, line: [Term]) -> SetReading {
   heading = terms[..heading_length(terms)]
   parts = parting.split_pieces(terms[heading.size..])
 
-  // In "Sauvage EDT Set 100ml + 10ml", the heading describes the first piece and not all of them.
-  is_heading_apart = has_name(parts[0])
   heading_title = attributes.title_of(dictionary, heading)
+  house = heading_title.house else parts.filter_map(part => credited_house(part)).first()
+
+  // In "Sauvage EDT Set 100ml + 10ml", the heading describes the first piece and not all of them.
+  is_heading_apart = has_own_name(parts[0], house)
   is_heading_named = is_heading_apart and not heading_title.fragrance.name.is_empty()
   usual = attributes.bottle_of(if is_heading_apart { heading } else { heading[..0] })
   opening = if is_heading_apart { parts[0] } else { heading + parts[0] }
-  first = content_of(opening, attributes.title_of(dictionary, opening, heading_title.house), usual)
+  first = content_of(opening, attributes.title_of(dictionary, opening, house), usual)
 
   // In "Sauvage Set: Shower Gel 50ml + EDT 100ml", the EDT is Sauvage and not more shower gel.
   leads_with_extra = is_heading_named and not states_kind(parts[0])
 
   var contents: List<Content> = [first]
   for part in parts[1..] {
-    if has_name(part) {
+    if has_own_name(part, first.title.house) {
       own_title = attributes.title_of(dictionary, part, heading_title.house else first.title.house)
       contents.push(content_of(part, own_title, usual))
     } else if leads_with_extra and states_kind(part) {
@@ -57,6 +59,11 @@ pub fn read(dictionary: Dictionary, line: [Term]) -> SetReading {
   }
 
   SetReading { title, contents, gift_set: GiftSet { pieces, stated_count } }
+}
+
+// The last piece of "Nomade Set 50ml + 5ml by Chloé" is Nomade, and not the fragrance called Chloé.
+fn has_own_name(part: [Term], house: Text?) -> Bool {
+  has_name(part) and (house is none or credited_house(part) != house)
 }
 
 // Takes "3 pcs" out of the line, so that it doesn't become part of a name.

@@ -1,5 +1,5 @@
 // Finds where one piece of a gift set ends and the next begins.
-import ./attributes
+import ./attributes { has_name_word }
 import ./sizes { Measure }
 import ./terms { Term, first_size, is_plus, is_size }
 
@@ -112,14 +112,3 @@ fn starts_with_joining_word(terms: [Term]) -> Bool {
 }
 
 fn has_name_or_size(terms: [Term]) -> Bool { has_name_word(terms) or terms.any(is_size) }
-
-// A house doesn't count, since it may only be credited, as in "100ml by Dior".
-fn has_name_word(terms: [Term]) -> Bool {
-  for at, term in terms {
-    if term.sense is :word | :phrase(:unit(_)) and not attributes.is_by_house(terms, at) {
-      return true
-    }
-  }
-
-  false
-}
