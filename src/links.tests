@@ -65,3 +65,12 @@ test "a set that credits Chloé isn't linked to the fragrance called Chloé" {
 
   expect links_of(gift_set) == "Nomade, Nomade mini"
 }
+
+test "a piece that says \"spray\" isn't linked to another concentration than its set's" {
+  expect links_of("Dior Sauvage EDP 100ml + 10ml spray") == "EDP, not_stocked"
+  expect links_of("Dior EDP Set: Sauvage spray 10ml") == "not_stocked"
+}
+
+test "a piece of a set of oils isn't linked to a spray" {
+  expect links_of("Ajmal Oil Set: Wisal Parfum 12ml") == "not_stocked"
+}
