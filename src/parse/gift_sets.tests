@@ -135,6 +135,34 @@ test "a house names a piece if nothing sets it off, or if it isn't the set's hou
     == "Dior Sauvage: Dior Sauvage spray 100 ml + Chloé Chloé spray 5 ml"
 }
 
+test "a piece is the same if it repeats some of what its set says" {
+  (kind, repeats) = each(
+    ("EDT", "EDT|spray|EDT vapo"),
+    ("Parfum spray", "Parfum|spray|Parfum spray"),
+    ("Parfum oil", "Parfum|Parfum oil"),
+  )
+
+  for repeat in repeats.split('|') {
+    for opening in ["Oud {kind} 50ml +", "Oud {kind} Set 50ml with", "Eid {kind} Set: Oud"] {
+      expect read_set("{opening} 10ml {repeat}") == read_set("{opening} 10ml")
+    }
+  }
+}
+
+test "a piece of another kind takes nothing from its set, and an oil takes no concentration" {
+  (kind, own) = each(
+    ("EDP", "oil"),
+    ("EDP", "Parfum"),
+    ("EDP", "oil spray"),
+    ("Attar", "spray"),
+    ("Attar", "oil"),
+    ("oil", "Parfum"),
+  )
+
+  expect read_set("Oud {kind} 50ml + {own} 10ml").contents[1]
+    == read_set("Set Oud {own} 10ml").contents[0]
+}
+
 const fragments: [Str] = [
   "Dior", "Oud", "set", ":", "+", ",", "&", "EDT", "3", "pcs", "x", "ml", "tola", "1/2", "with",
   "w", "/", "(", ")", "1", "half", "و",
