@@ -72,6 +72,8 @@ Gift sets:
   as in "100ml, EDT with Deo 75ml". In "100ml, EDT, Deo 75ml" the first comma does.
 - A piece with no name is the heading's fragrance, or more of the first piece. A credit to the set's
   house isn't a name, after "by" or as in "5ml - Chloé". In "Chloé 5ml" and "5ml Chloé" it is.
+- A piece takes the form and concentration that it leaves out from the heading, or from the first
+  piece if it's more of that, unless it gives others. One that says it's an oil takes neither.
 - A set's size is unclear if a piece has sizes that disagree or can't be read, but not if it has none.
 - A piece is linked only if just one variant matches it. Otherwise its link's status is
   `not_stocked`, `ambiguous` or `no_size`. Neither that nor an unclear line stops a commit.

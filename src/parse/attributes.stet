@@ -133,8 +133,10 @@ fn form_of(terms: [Term]) -> Form? {
 }
 
 pub fn states_kind(terms: [Term]) -> Bool {
-  terms.any(term => term.concentration() is not none or stated_form(term) is not none)
+  concentration_of(terms) is not none or states_form(terms)
 }
+
+pub fn states_form(terms: [Term]) -> Bool { terms.any(term => stated_form(term) is not none) }
 
 fn stated_form(term: Term) -> Form? {
   if term.sense is :phrase(:form(form)) { form } else { term.measure()?.form }

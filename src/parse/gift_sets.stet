@@ -47,7 +47,10 @@ pub fn read(dictionary: Dictionary, line: [Term]) -> SetReading {
     } else if leads_with_extra and states_kind(part) {
       contents.push(content_of(part, heading_title, usual))
     } else if part.any(is_size) or states_kind(part) {
-      contents.push(content_of(part, first.title, first.bottle))
+      // The Parfum of "Oud 1 tola + Parfum 50ml" needn't be an oil.
+      given = attributes.concentration_of(part)
+      is_like_first = given is none or given == first.bottle.concentration
+      contents.push(content_of(part, first.title, if is_like_first { first.bottle } else { usual }))
     }
   }
 
@@ -91,10 +94,17 @@ fn content_of(terms: [Term], title: Title, usual: Bottle) -> Content {
   Content { title, bottle, is_size_unclear: bottle.volume is none and terms.any(is_size) }
 }
 
-// A piece that gives neither a form nor a concentration has those of `usual`.
+// A piece takes what it leaves out from `usual`, unless it's of another kind. One that's said to be
+// an oil takes no concentration, since its bottle may well give none.
 fn bottle_like(terms: [Term], usual: Bottle) -> Bottle {
   own = attributes.bottle_of(terms)
-  if states_kind(terms) { own } else { Bottle { ..usual, volume: own.volume } }
+  concentration = own.concentration else usual.concentration
+  if usual.concentration is not none and usual.concentration != concentration { return own }
+  if not attributes.states_form(terms) {
+    return Bottle { ..own, form: own.form else usual.form, concentration }
+  }
+
+  if own.form == :spray and usual.form != :oil { Bottle { ..own, concentration } } else { own }
 }
 
 // The pieces are sorted, so that the order they were written in isn't a choice.
