@@ -528,3 +528,10 @@ test "a house that's credited twice, or follows a word for a tester, isn't shown
     expect line.text_at("house") == house and line.text_at("name") == name
   })
 }
+
+test "a size that starts with a decimal point keeps it" {
+  with_server(() => {
+    description = each("Ajmal Musk-.25 tola", "Ajmal Musk\u{a0}.25 tola", "Ajmal Musk ٫٢٥ تولة")
+    expect shown_line(description).text_at("choices.bottle.size") == "3 ml"
+  })
+}
