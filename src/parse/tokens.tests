@@ -11,6 +11,20 @@ test "a point is a decimal point only where it's written as one" {
   expect keys("No.5 .25 oz") == "no 5 .25 oz"
 }
 
+test "a number's zero may be left out after any space, dash or joiner, or a pack's count" {
+  spaces = List.filled_by(0x3001, code => Char.of(u32(code)) else 'a').filter(c => c.is_space())
+  gaps = (spaces + "-–—+&,،;:/([×".char_list()).map(c => "{c}") + [" 3x", " 3 X"]
+  for gap in gaps {
+    for (zero, rest) in [("0", ".25"), ("٠", "٫٢٥")] {
+      expect keys("Musk{gap}{rest} tola") == keys("Musk{gap}{zero}{rest} tola").replace("0.", ".")
+    }
+  }
+}
+
+test "a point that ends a word, a bracket or a row of points isn't a decimal point" {
+  expect keys("{each("EDT", "Onyx", "X", "(T)", "[M]", "Oud..", "مسك")}.50ml").ends_with(" 50 ml")
+}
+
 test "case, accents, apostrophes and spacing don't count" {
   expect key_of(split("HERMÈS J’Adore E.D.P.")) == key_of(split("hermes j adore edp"))
   expect keys("D&G") == "d and g"
