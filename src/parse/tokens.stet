@@ -40,7 +40,7 @@ pub fn has_key(line: [Token], at: Int, key: Str) -> Bool { line.get(at)?.key == 
 fn kind_at(chars: [Char], at: Size) -> Kind? {
   c = chars[at]
   if unicode.is_digit(c) or is_fraction(c) or is_leading_point(chars, at) { return :number }
-  if c is '+' | '&' | ',' | '،' | ';' | ':' | '/' | '(' | ')' | '×' { return :symbol }
+  if is_symbol(c) { return :symbol }
   if unicode.is_letter(c) or unicode.category(c) is :letter_number { :word } else { none }
 }
 
@@ -56,12 +56,26 @@ fn continues(kind: Kind, chars: [Char], at: Size) -> Bool {
   }
 }
 
-// The point of ".5 oz" is part of the number, and that of "No.5" isn't.
+// The point of ".5 oz" or "3x.5 oz" is part of the number, and that of "No.5" or "(T).5" isn't.
 fn is_leading_point(chars: [Char], at: Size) -> Bool {
-  chars[at] == '.' and is_digit_at(chars, at + 1) and (at == 0 or chars[at - 1] is ' ' | '(' | '/')
+  if chars[at] is not ('.' | '٫') or not is_digit_at(chars, at + 1) { return false }
+  before = chars.get(at - 1) else return true
+  if before is 'x' | 'X' {
+    return chars[..at - 1].last_where(c => not c.is_space()) is some(count)
+      and unicode.is_digit(count)
+  }
+
+  before.is_space()
+    or (is_symbol(before) and before != ')')
+    or unicode.category(before) is :dash_punctuation | :open_punctuation
 }
 
 fn is_digit_at(chars: [Char], at: Int) -> Bool { chars.get(at) is some(c) and unicode.is_digit(c) }
+
+fn is_symbol(c: Char) -> Bool {
+  c is '+' | '&' | ',' | '،' | ';' | ':' | '/' | '(' | ')' | '×'
+}
+
 fn is_fraction(c: Char) -> Bool { c is '¼'..='¾' | '⅐'..='⅞' }
 fn is_mark(c: Char) -> Bool { unicode.category(c) is :nonspacing_mark }
 fn is_apostrophe(c: Char) -> Bool { c is '\'' | '’' | '`' }
