@@ -74,3 +74,7 @@ test "a piece that says \"spray\" isn't linked to another concentration than its
 test "a piece of a set of oils isn't linked to a spray" {
   expect links_of("Ajmal Oil Set: Wisal Parfum 12ml") == "not_stocked"
 }
+
+test "an Arabic semicolon parts pieces" {
+  expect links_of("Dior Sauvage Set EDT 100ml؛ Deo 100ml") == "EDT, not_stocked"
+}

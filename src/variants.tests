@@ -28,3 +28,7 @@ test "an oil, a spray, their testers, a pack and a set of one size are all diffe
 
   expect grouped(lines) == "0 1 2 3 4 5"
 }
+
+test "a set with a full-width plus isn't a duplicate of its bottle" {
+  expect grouped(["Oud EDP 50ml", "Oud EDP 50ml＋50ml", "Oud EDP 50ml + 50ml"]) == "0 1=2"
+}
