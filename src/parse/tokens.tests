@@ -35,6 +35,18 @@ test "Arabic digits and spellings are evened out" {
   expect keys("أجمل") == keys("اجمل")
 }
 
+test "a character counts the same in its full-width, Arabic or mathematical form" {
+  wide = List.filled_by(94, n => {
+    (Char(u8(0x21 + n)), Char.of(u32(0xff01 + n)) else panic("it's a character"))
+  })
+
+  for (plain, other) in wide + [(';', '؛'), ('/', '\u{2215}'), ('/', '\u{2044}')] {
+    for (before, after) in [("ml", "Deo"), ("1", "4"), ("1 ", " 4"), ("Musk ", "5")] {
+      expect keys("{before}{other}{after}") == keys("{before}{plain}{after}")
+    }
+  }
+}
+
 test "any text can be split, and no token is empty" (text: Text) {
   expect split(text).all(token => not token.key.is_empty() and not token.text.is_empty())
 }
