@@ -46,6 +46,7 @@ Reading a line:
   1/2 tola" or "No 5 tola 1/4". With "and" or "و" between them, it's an amount if it's 1 to 10.
 - A point starts a number after a space, a dash, a joiner, an opening bracket or "3x", as in
   "Musk-.25 tola". After a word it doesn't, so "EDT.50ml" is 50 ml.
+- Arabic commas and semicolons, and full-width characters, count as their plain ones.
 - A pack such as 3 x 20 ml is a size of its own, and not a gift set.
 - A line is a gift set if it has a word for one, or a "+" after a size.
 - A line is read when it's uploaded, so a new release reads it afresh only at the next upload.

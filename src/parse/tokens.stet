@@ -9,7 +9,7 @@ pub data Token { kind: Kind, text: Text, key: Text, follows_word: Bool }
 
 // Spaces, and punctuation that isn't a symbol, only separate tokens.
 pub fn split(description: Str) -> List<Token> {
-  chars = description.char_list().filter(c => not unicode.is_default_ignorable(c))
+  chars = description.char_list().filter(c => not unicode.is_default_ignorable(c)).map(plain)
   var tokens = List<Token>(), start = 0, follows_word = false
   while start < chars.size {
     kind = kind_at(chars, start) else {
@@ -37,6 +37,16 @@ pub fn key_of(tokens: [Token]) -> Text { tokens.map(token => token.key).join("")
 
 pub fn has_key(line: [Token], at: Int, key: Str) -> Bool { line.get(at)?.key == key }
 
+// The ASCII character that a full-width, Arabic or mathematical one stands for.
+fn plain(c: Char) -> Char {
+  match c {
+    '！'..='～' => Char(u8(Int(c) - 0xfee0))
+    '؛' => ';'
+    '\u{2044}' | '\u{2215}' => '/'
+    else => c
+  }
+}
+
 fn kind_at(chars: [Char], at: Size) -> Kind? {
   c = chars[at]
   if unicode.is_digit(c) or is_fraction(c) or is_leading_point(chars, at) { return :number }
@@ -50,8 +60,7 @@ fn continues(kind: Kind, chars: [Char], at: Size) -> Bool {
   match kind {
     :word => unicode.is_letter(c) or is_mark(c) or is_apostrophe(c) or c == '°'
     :number => not is_fraction(chars[at - 1])
-      and (unicode.is_digit(c)
-        or (c is '.' | ',' | '٫' | '/' | '\u{2044}' and is_digit_at(chars, at + 1)))
+      and (unicode.is_digit(c) or (c is '.' | ',' | '٫' | '/' and is_digit_at(chars, at + 1)))
     :symbol => false
   }
 }
