@@ -78,3 +78,13 @@ test "a piece of a set of oils isn't linked to a spray" {
 test "an Arabic semicolon parts pieces" {
   expect links_of("Dior Sauvage Set EDT 100ml؛ Deo 100ml") == "EDT, not_stocked"
 }
+
+test "a joining word that parts nothing doesn't cost a set its link" {
+  gift_set = each(
+    "Dior Sauvage Gift Set with EDT 100ml",
+    "Dior Sauvage EDT 100ml with gift box",
+    "Set Dior Sauvage EDT 100ml with 3.4oz",
+  )
+
+  expect links_of(gift_set) == "EDT"
+}
