@@ -226,3 +226,20 @@ test "a set's pieces are read back, whatever parts them" (
 
   expect summary(description) == expected
 }
+
+test "a joiner changes nothing beside a word for a set, or between a size and no new piece" {
+  (before, after) = each(
+    ("Dior Sauvage Gift Set", "EDT 100ml + Deo 75ml"),
+    ("Ajmal Eid 2 pcs Set", "Rose & Oud 3ml + Musk 3ml"),
+    ("Dior Sauvage EDT", "gift box 100ml"),
+    ("Dior Sauvage EDT 100ml", "gift box"),
+    ("Set Dior Sauvage EDT 100ml", "3.4oz"),
+    ("Set Dior Sauvage EDT 100ml", "spray + 10ml"),
+    ("Set Dior Sauvage EDT 100ml + Deo 75ml", ""),
+  )
+
+  for joiner in Joiner.all {
+    if joiner is :plus { continue }  // It always parts pieces.
+    expect read_set("{before}{joiner.written}{after}") == read_set("{before} {after}")
+  }
+}
