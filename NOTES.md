@@ -73,6 +73,8 @@ Gift sets:
 - "And", "&", a comma or a semicolon also parts two pieces that each have a size, even after a name.
 - Where a concentration has a joiner on each side, a word parts the pieces rather than punctuation,
   as in "100ml, EDT with Deo 75ml". In "100ml, EDT, Deo 75ml" the first comma does.
+- "With", "w/", "and" or "&" is dropped if it parts nothing after a size, or is beside a word for a
+  set. A first piece called "With Love" needs a colon before it.
 - A piece with no name is the heading's fragrance, or more of the first piece. A credit to the set's
   house isn't a name, after "by" or as in "5ml - Chloé". In "Chloé 5ml" and "5ml Chloé" it is.
 - A piece takes the form and concentration that it leaves out from the heading, or from the first

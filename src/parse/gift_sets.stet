@@ -22,7 +22,8 @@ pub fn is_set(line: [Term]) -> Bool {
 pub fn read(dictionary: Dictionary, line: [Term]) -> SetReading {
   claim result.gift_set.pieces == in_order(result.contents.map(content => content.piece()))
 
-  (terms, stated_count) = without_piece_count(line)
+  (uncounted, stated_count) = without_piece_count(line)
+  terms = parting.without_joiners_at_set_word(uncounted)
   heading = terms[..heading_length(terms)]
   parts = parting.split_pieces(terms[heading.size..])
 

@@ -234,6 +234,7 @@ test "a joiner changes nothing beside a word for a set, or between a size and no
     ("Dior Sauvage EDT", "gift box 100ml"),
     ("Dior Sauvage EDT 100ml", "gift box"),
     ("Set Dior Sauvage EDT 100ml", "3.4oz"),
+    ("Set Dior Sauvage EDT 100ml", "(3.4oz)"),
     ("Set Dior Sauvage EDT 100ml", "spray + 10ml"),
     ("Set Dior Sauvage EDT 100ml + Deo 75ml", ""),
   )

@@ -6,9 +6,36 @@ import ./terms { Term, first_size, is_plus, is_size }
 // There's always a first part, though it may be empty. Words part pieces before punctuation does,
 // so that the EDT of "100ml, EDT with Deo 75ml" stays with its bottle.
 pub fn split_pieces(terms: [Term]) -> List<List<Term>> {
-  split(terms, word_parts).flat_map(part => {
+  parts = split(terms, word_parts).flat_map(part => {
     split(part, (before, rest) => stands_between_sizes(before, rest) or mark_parts(before, rest))
   })
+
+  // The "with" of "100ml with 3.4oz" parts nothing, but it's no word of a name either.
+  parts.map(part => without_joining_words(part, (before, _) => closing_size(before) is not none))
+}
+
+// Takes the "with" out of "Gift Set with EDT 100ml" and "EDT with gift box". After a size, it may
+// part pieces.
+pub fn without_joiners_at_set_word(line: [Term]) -> List<Term> {
+  opening = line[..first_size(line)]
+  kept = without_joining_words(opening, (before, rest) => {
+    before.last_where(term => not is_mark(term))?.sense is some(:phrase(:gift_set))
+      or rest[1..].first_where(term => not is_mark(term))?.sense is some(:phrase(:gift_set))
+  })
+
+  kept + line[opening.size..]
+}
+
+// `is_idle` is given the terms that were kept so far, and the rest, which starts with the word.
+fn without_joining_words(terms: [Term], is_idle: fn([Term], [Term]) -> Bool) -> List<Term> {
+  var kept = List<Term>()
+  for at, term in terms {
+    if not (starts_with_joining_word(terms[at..]) and is_idle(kept, terms[at..])) {
+      kept.push(term)
+    }
+  }
+
+  kept
 }
 
 // `is_cut` is given the piece so far, and the rest, which starts with the term to cut at.
@@ -59,12 +86,16 @@ fn mark_parts(before: [Term], rest: [Term]) -> Bool {
 }
 
 // Even after a name, a comma or an "and" parts pieces if each side has its own size. It doesn't in
-// "Rose & Oud 50ml" or in "100ml, 3.4oz".
+// "Rose & Oud 50ml" or in "100ml, (3.4oz)".
 fn stands_between_sizes(before: [Term], rest: [Term]) -> Bool {
   if rest[0].key is not ("," | ";" | "and") { return false }
   size = before.last_where(is_size)?.measure() else return false
-  if rest.get(1) is some(next) and is_size(next) { return is_new_size(next, size) }
-  rest.any(is_size)
+  for at, next in rest {
+    if next.sense is :punctuation or starts_with_joining_word(rest[at..]) { continue }
+    return if is_size(next) { is_new_size(next, size) } else { rest.any(is_size) }
+  }
+
+  false
 }
 
 // The same size in another unit isn't new.
