@@ -535,3 +535,10 @@ test "a size that starts with a decimal point keeps it" {
     expect shown_line(description).text_at("choices.bottle.size") == "3 ml"
   })
 }
+
+test "a tola after a number word that isn't read is unclear" {
+  with_server(() => {
+    line = shown_line("Ajmal Musk {each("ثلث تولة", "ثلاثة أرباع تولة", "fifteen tola")}")
+    expect line.json_at("choices.bottle.size") == "null" and line.json_at("unclear") == `["size"]`
+  })
+}
