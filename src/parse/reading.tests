@@ -270,3 +270,19 @@ test "a tola isn't taken for one while an amount is left in the name" {
   expect reading("Ajmal Set: Rose tola + {oil}").contents.map(piece => piece.is_size_unclear)
     == [false, true]
 }
+
+test "no number or fraction in English or Arabic words is taken for one tola" {
+  words = each(
+    "two three four five six seven eight nine ten eleven twelve thirteen fourteen fifteen sixteen",
+    "seventeen eighteen nineteen twenty thirty forty fifty sixty seventy eighty ninety hundred",
+    "half third thirds quarter quarters eighth eighths sixteenth sixteenths",
+    "اثنان اثنين ثلاث ثلاثة أربع أربعة خمس خمسة ست ستة سبع سبعة ثمان ثماني ثمانية تسع تسعة عشر عشرة",
+    "نصف ثلث ثلثا ثلثي ثلثين ربع أرباع ثمن أثمان",
+  )
+
+  for word in words.words() {
+    for size in ["{word} tola", "{word} تولة", "تولة و{word}"] {
+      expect reading("Ajmal Musk {size}").choices.bottle()?.volume?.label() != "12 ml"
+    }
+  }
+}
