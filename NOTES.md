@@ -44,6 +44,7 @@ Reading a line:
   is used. Otherwise the size is unclear. Sizes are kept to four decimal places of a milliliter.
 - A whole number before a fraction ends the name if it's over 4 or follows "No", as in "Mukhallat 2000
   1/2 tola" or "No 5 tola 1/4". With "and" or "و" between them, it's an amount if it's 1 to 10.
+- The number words that make a bare "tola" unclear go up to a hundred in English and ten in Arabic.
 - A point starts a number after a space, a dash, a joiner, an opening bracket or "3x", as in
   "Musk-.25 tola". After a word it doesn't, so "EDT.50ml" is 50 ml.
 - Arabic commas and semicolons, and full-width characters, count as their plain ones.

@@ -49,11 +49,21 @@ pub fn is_spaced_fraction(line: [Token], at: Size) -> Bool {
 
 // Whether a word that's left in a name may have been meant as an amount.
 pub fn is_amount_word(key: Str) -> Bool {
-  key.bytes.any(byte => byte.is_digit())
-    or number_named(key) is not none
-    or parts_named(key.trim_prefix("و")) is not none
-    or key is "quarters" | "third" | "eighth" | "sixteenth" | "eleven" | "twelve" | "twenty"
+  word = key.trim_prefix("و")
+  word.bytes.any(byte => byte.is_digit())
+    or number_named(word) is not none
+    or parts_named(word) is not none
+    or unread_amounts.has(word)
 }
+
+// Numbers and fractions that aren't read as amounts, spelled as a token's key is.
+const unread_amounts: [Str] = [
+  "eleven", "twelve", "thirteen", "fourteen", "fifteen", "sixteen", "seventeen", "eighteen",
+  "nineteen", "twenty", "thirty", "forty", "fifty", "sixty", "seventy", "eighty", "ninety",
+  "hundred", "third", "thirds", "quarters", "eighth", "eighths", "sixteenth", "sixteenths", "اثنان",
+  "اثنين", "ثلاث", "ثلاثه", "اربع", "اربعه", "خمس", "خمسه", "ست", "سته", "سبع", "سبعه", "ثمان",
+  "ثماني", "ثمانيه", "تسع", "تسعه", "عشر", "عشره", "ثلث", "ثلثا", "ثلثي", "ثلثين", "ارباع", "اثمان",
+]
 
 // Reads "1/4", "1 / 4" or "1/4th".
 fn fraction_at(line: [Token], at: Size) -> Found? {
