@@ -30,6 +30,16 @@ spec fn is_placed(state: State, code: Text, entry: Entry) -> Bool {
     })
 }
 
+// The report names just the codes that are new, and just those that are gone.
+spec fn is_report_of(before: State, stock: Map<Text, Entry>, report: Report) -> Bool {
+  every code: Text {
+    report.added.has(code) == (stock.has(code) and before.items.row(code) is none)
+  }
+    and every code: Text {
+      report.withdrawn.has(code) == (not stock.has(code) and before.items.row(code) is not none)
+    }
+}
+
 pub fn replace_stock(edit state: State, edit tx: Tx, stock: Map<Text, Entry>) -> Report {
   // Every code on the list is placed, no other code is left, and no pin changes.
   claim if succeeds {
@@ -42,6 +52,8 @@ pub fn replace_stock(edit state: State, edit tx: Tx, stock: Map<Text, Entry>) ->
 
   claim identical(state.pins, old state.pins)
   claim only_adds_families(old state, state)
+
+  claim if succeeds { is_report_of(old state, stock, result) }
 
   // A list is refused just when a merchandiser has put two of its lookalikes together.
   claim if is_valid(old state) {
@@ -74,14 +86,7 @@ fn store_lines(edit state: State, stock: Map<Text, Entry>, families: Map<Text, T
     }
   }
 
-  // The report names just the codes that are new, and just those that are gone.
-  claim every code: Text {
-    result.added.has(code) == (stock.has(code) and (old state).items.row(code) is none)
-  }
-
-  claim every code: Text {
-    result.withdrawn.has(code) == (not stock.has(code) and (old state).items.row(code) is not none)
-  }
+  claim is_report_of(old state, stock, result)
 
   var report = Report { withdrawn: withdraw_unlisted(edit state, stock) }
   for code, family in families {
@@ -119,6 +124,11 @@ fn withdraw_unlisted(edit state: State, stock: Map<Text, Entry>) -> List<Text> {
 }
 
 fn Report.record(edit self, code: Str, was: Item?, item: Item, is_pinned: Bool) {
+  claim @withdrawn == old @withdrawn
+  claim every other: Text {
+    @added.has(other) == ((old @added).has(other) or (other == code and was is none))
+  }
+
   earlier = was else return @added.push(code)
   @changed.push(code)
   if is_pinned and product_of(earlier.reading) != product_of(item.reading) { @held.push(code) }
