@@ -3,7 +3,8 @@
 ## Open questions
 
 - **Is an upload the whole stock list, or additions to it?** It's taken as the whole list. A code
-  that it leaves out is withdrawn from the draft, and goes back to its family if it's listed again.
+  that it leaves out is withdrawn from the draft, and goes back to its family if it's listed again,
+  unless a lookalike has taken its place.
 - **What becomes of two codes for the same product?** They are taken as duplicates, and share one
   variant that lists both codes. Neither is dropped.
 - **How much is a tola?** Shops use 11.66 ml or 12 ml, so the uploaded vocabulary has to say.
@@ -16,6 +17,32 @@
   pouch has no size, so the comma parts nothing, just as "&" doesn't in "3ml with Rose & Oud 6ml".
 - **Is the same size in another unit a new piece if a name follows it?** Not after a slash, as in
   "100ml / 3.4oz for Men". It is in "EDT 100ml with 3.4oz Gel" and "EDT 100ml, 3.4oz Gel".
+- **Can one piece of a set be a tester?** A word for a tester marks the whole set, and its pieces
+  link to retail bottles. So "EDT 100ml tester + EDP 10ml" and "EDT 100ml + tester EDP 10ml" are
+  duplicates. The alternative is to mark pieces, and to say what a last "tester" applies to.
+- **Should a lookalike stay apart while the other is withdrawn?** It takes the other's place, even if
+  its own family was renamed "Oud Oil", and the other is set apart on its return. A merchandiser
+  can't split what's already apart, but a rename could be made to pin.
+- **What if a returning code looks like one that was pinned to its family meanwhile?** The import
+  gets 409 `lookalikes`, though nobody joined them. If the family has one code, it can't be split,
+  and a line has to be reworded. The alternative is to set the returning code apart.
+- **Should a family follow a corrected vocabulary?** Its house never changes. When a missing house is
+  added, pinned codes stay in a family with no house, and the rest go to a new one, without any
+  rename. A join mends that, but nothing mends a family's "Chloe" to "Chloé".
+- **Is a size that's given twice in one unit two bottles?** If nothing parts them it's one, and isn't
+  unclear. So "EDT 100ml / 100ml" is a duplicate of "EDT 100ml", and "Set EDT 100ml Gel 100ml" has
+  one piece. Arabic "و" and "مع" part nothing. The alternative is to list such lines as unclear.
+- **Should the vocabulary list a set's extras and filler words?** Without that, the EDT is named "Deo"
+  in "Sauvage Set: Deo Spray 150ml + EDT 100ml", and "for Men" or "of 2" if that follows "Set". It
+  isn't linked, and isn't unclear. Nor is "Set EDT 100ml with Attar", which is one piece, an oil.
+- **Is a house that follows a set's last named piece the set's?** It's just that piece's, so "Sauvage
+  Set EDT 100ml + Deo 75ml - Dior" has no house and no link, and is unclear.
+- **Does punctuation grade an oil?** It doesn't count, so "Oud A+" and "Oud A" can be duplicates.
+- **Is "Musk 1/4 tola" the same as "Musk CPO 1/4 tola"?** They're two variants, since only one gives
+  a concentration.
+- **Should more ways of writing a size be read, or be unclear?** These are neither: `1\4 tola` is 4
+  tolas, "1 / 2 oz" is 2 oz, `3*20ml` is 20 ml, "100+10ml" is 10 ml, and "No 5,100ml" is 5,100 ml.
+- **May a withdrawn family ever be forgotten?** None is, so each new name adds to the data for good.
 
 ## Rules that must always hold
 
@@ -51,7 +78,8 @@ Reading a line:
 - A pack such as 3 x 20 ml is a size of its own, and not a gift set.
 - A line is a gift set if it has a word for one, or a "+" after a size.
 - A line is read when it's uploaded, so a new release reads it afresh only at the next upload.
-- Codes are compared exactly. A list that has a code twice is refused.
+- Codes are compared exactly. A list that has a code twice is refused. A code such as "..", or one
+  with a line break, is in the lists, but `GET /stock/:code` gets 400 for it.
 
 Families:
 
