@@ -542,3 +542,47 @@ test "a tola after a number word that isn't read is unclear" {
     expect line.json_at("choices.bottle.size") == "null" and line.json_at("unclear") == `["size"]`
   })
 }
+
+// The codes of each variant in the family of `code`, as in "A=B", sorted.
+fn variants_beside(code: Str) -> List<Text> {
+  family = buyer().get("/families/{family_of(code)}")
+  variants = List.filled_by(family.int_at("variants.size"), at => {
+    stock = "variants.{at}.stock"
+    List.filled_by(family.int_at("{stock}.size"), n => family.text_at("{stock}.{n}.code")).join("=")
+  })
+
+  variants.sorted()
+}
+
+test "each piece of a set is a tester or not, and a tester isn't linked" {
+  with_server(() => {
+    _ = upload([
+      ("B1", "Dior Sauvage EDT 100ml"),
+      ("B2", "Dior Sauvage EDP 10ml"),
+      ("S1", "Dior Sauvage EDT 100ml tester + EDP 10ml"),
+      ("S2", "Dior Sauvage EDT 100ml + tester EDP 10ml"),
+      ("S3", "Dior Sauvage EDT 100ml + EDP 10ml tester"),
+      ("S4", "Tester Dior Sauvage EDT 100ml + EDP 10ml"),
+      ("S5", "Dior Sauvage Tester Set EDT 100ml + EDP 10ml"),
+      ("S6", "Dior Sauvage EDT 100ml + EDP 10ml"),
+    ])
+
+    expect buyer().get("/families/{family_of("S1")}").text_at("name") == "Sauvage Gift Set"
+    expect variants_beside("S1") == ["S1", "S2=S3", "S4=S5", "S6"]
+    for (code, links) in [
+      ("S1", ["tester", "B2"]),
+      ("S2", ["B1", "tester"]),
+      ("S3", ["B1", "tester"]),
+      ("S4", ["tester", "tester"]),
+      ("S5", ["tester", "tester"]),
+      ("S6", ["B1", "B2"]),
+    ] {
+      line = buyer().get("/stock/{code}")
+      expect line.json_at("choices.is_tester") == "{code != "S6"}"
+      for at, link in links {
+        expect pieces_of(line)[at].ends_with(", {link}")
+        expect line.json_at("choices.gift_set.contents.{at}.is_tester") == "{link == "tester"}"
+      }
+    }
+  })
+}
