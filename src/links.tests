@@ -1,4 +1,6 @@
-import ./samples { import_rows }
+import sim
+import ./parse/reading
+import ./samples { gulf_dictionary, import_rows }
 
 const bottles: [(Str, Str)] = [
   ("EDT", "Dior Sauvage EDT 100ml"),
@@ -87,4 +89,56 @@ test "a joining word that parts nothing doesn't cost a set its link" {
   )
 
   expect links_of(gift_set) == "EDT"
+}
+
+// The rest of this file writes sets whose testers are known. A "#" stands for a word for a tester.
+
+// `code` is the bottle that the piece is, if it isn't a tester.
+table Spray | kind: Str | size: Str | code: Str {
+  large     | "EDT"     | "100ml"   | "EDT"
+  strong    | "EDP"     | "100ml"   | "EDP"
+  small     | "EDT"     | "10ml"    | "mini"
+}
+
+table Mark | piece: Str {
+  unmarked | "KIND SIZE"
+  first    | "# KIND SIZE"
+  within   | "KIND # SIZE"
+  last     | "KIND SIZE #"
+}
+
+table Layout | line: Str                         | marks_all: Bool {
+  set_first  | "Dior Sauvage Set PIECES"         | false
+  set_last   | "Dior Sauvage PIECES, gift box"   | false
+  opening    | "# Dior Sauvage PIECES, gift box" | true
+  in_heading | "Dior # Sauvage Set PIECES"       | true
+  at_colon   | "Dior Sauvage Set #: PIECES"      | true
+  before_set | "Dior Sauvage PIECES # Gift Set"  | true
+}
+
+test "two sets are duplicates just when they have the same testers, and no tester is linked" (
+  sprays: [Spray; 3],
+  layouts: [Layout; 2],
+  marks: [[Mark; 3]; 2],
+) {
+  word = sim.one_of(["tester", "(T)", "(Tester)", "تستر"])
+  joiner = sim.one_of([" + ", " with ", " & ", ", ", " / "])
+  var choices = List<Choices>(), goods = List<List<(Text, Bool)>>()
+  for side, layout in layouts {
+    var pieces = List<Text>(), held = List<(Text, Bool)>()
+    for at, spray in if side == 0 { copy sprays[..] } else { sprays.reversed() } {
+      mark = marks[side][at]
+      pieces.push(mark.piece.replace("KIND", spray.kind).replace("SIZE", spray.size))
+      held.push((spray.code, layout.marks_all or mark is not :unmarked))
+    }
+
+    line = layout.line.replace("PIECES", pieces.join(joiner)).replace("#", word)
+    expect links_of(line)
+      == held.map(((code, is_tester)) => if is_tester { "tester" } else { copy code }).join(", ")
+    choices.push(reading.read(gulf_dictionary(), "set", line).choices)
+    expect choices[side].is_tester == held.any(((_, is_tester)) => is_tester)
+    goods.push(held.sorted())
+  }
+
+  expect (choices[0] == choices[1]) == (goods[0] == goods[1])
 }
