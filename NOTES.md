@@ -17,9 +17,6 @@
   pouch has no size, so the comma parts nothing, just as "&" doesn't in "3ml with Rose & Oud 6ml".
 - **Is the same size in another unit a new piece if a name follows it?** Not after a slash, as in
   "100ml / 3.4oz for Men". It is in "EDT 100ml with 3.4oz Gel" and "EDT 100ml, 3.4oz Gel".
-- **Can one piece of a set be a tester?** A word for a tester marks the whole set, and its pieces
-  link to retail bottles. So "EDT 100ml tester + EDP 10ml" and "EDT 100ml + tester EDP 10ml" are
-  duplicates. The alternative is to mark pieces, and to say what a last "tester" applies to.
 - **Should a lookalike stay apart while the other is withdrawn?** It takes the other's place, even if
   its own family was renamed "Oud Oil", and the other is set apart on its return. A merchandiser
   can't split what's already apart, but a rename could be made to pin.
@@ -43,6 +40,8 @@
 - **Should more ways of writing a size be read, or be unclear?** These are neither: `1\4 tola` is 4
   tolas, "1 / 2 oz" is 2 oz, `3*20ml` is 20 ml, "100+10ml" is 10 ml, and "No 5,100ml" is 5,100 ml.
 - **May a withdrawn family ever be forgotten?** None is, so each new name adds to the data for good.
+- **What does "EDT 100ml + tester" hold?** A retail bottle, and a tester of it with no size. After
+  another joiner, as in "Set EDT 100ml, tester", the word parts nothing and marks the bottle.
 
 ## Rules that must always hold
 
@@ -54,6 +53,8 @@
 6. The catalog is the draft that a merchandiser reviewed, and only the next commit changes it.
 7. A set has the same pieces and links, whether "+" parts them or one of the joiners below.
 8. An amount of tolas gives the same size and family in each way of writing it that README.md lists.
+9. Two sets that differ in which pieces are testers are never duplicates, and a tester piece is never
+   linked.
 
 ## Other rules that a user would notice
 
@@ -101,7 +102,10 @@ Gift sets:
   same size in another unit is no new piece, nor is a house after punctuation, and "w/o" isn't "w/".
 - "And", "&", a comma or a semicolon also parts two pieces that each have a size, even after a name.
 - Where a concentration has a joiner on each side, a word parts the pieces rather than punctuation,
-  as in "100ml, EDT with Deo 75ml". In "100ml, EDT, Deo 75ml" the first comma does.
+  as in "100ml, EDT with Deo 75ml". In "100ml, EDT, Deo 75ml" the first comma does. The same goes
+  for a word for a tester.
+- A word for a tester still opens a line after punctuation or ignored words, and still comes straight
+  before a word for a set if it's in brackets.
 - "With", "w/", "and" or "&" is dropped if it parts nothing after a size, or is beside a word for a
   set. A first piece called "With Love" needs a colon before it.
 - A piece with no name is the heading's fragrance, or more of the first piece. A credit to the set's
@@ -110,4 +114,4 @@ Gift sets:
   piece if it's more of that, unless it gives others. One that says it's an oil takes neither.
 - A set's size is unclear if a piece has sizes that disagree or can't be read, but not if it has none.
 - A piece is linked only if just one variant matches it. Otherwise its link's status is
-  `not_stocked`, `ambiguous` or `no_size`. Neither that nor an unclear line stops a commit.
+  `not_stocked`, `ambiguous`, `no_size` or `tester`. Neither that nor an unclear line stops a commit.

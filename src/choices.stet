@@ -44,13 +44,14 @@ pub fn Bottle.sort_key(self) -> BottleOrder {
 // A house and a name, both with their spelling evened out. An unknown house is "".
 pub data Fragrance { house: Text, name: Text }
 
-pub data Piece { fragrance: Fragrance, bottle: Bottle }
+pub data Piece { fragrance: Fragrance, bottle: Bottle, is_tester: Bool = false }
 
 // `stated_count` is the 3 of "3 pcs", which may count pieces that the line doesn't list.
 pub data GiftSet { pieces: List<Piece>, stated_count: Count? }
 
 pub type Packaging = bottle(Bottle) | gift_set(GiftSet)
 
+// A set is a tester if any of its pieces is.
 pub data Choices { is_tester: Bool, packaging: Packaging }
 pub Choices is Bytes
 

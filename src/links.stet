@@ -8,7 +8,7 @@ import ./state { ShelfKey, State, concentration_key }
 // `code` is one of the codes of the variant that the piece is.
 pub data Target { family: Text, code: Text }
 
-pub type Link = linked(Target) | not_stocked | ambiguous | no_size
+pub type Link = linked(Target) | not_stocked | ambiguous | no_size | tester
 pub Link is Json { tag = :member("status") }
 
 // The code is a listed bottle that the piece describes. A piece of "2 x 10ml" is two of the 10 ml
@@ -28,7 +28,8 @@ spec fn variant_of(state: State, code: Text) -> (Text, Choices)? {
 }
 
 pub fn find(state: State, piece: Piece) -> Link {
-  claim (result is :no_size) == (piece.bottle.volume is none)
+  claim (result is :tester) == piece.is_tester
+  claim (result is :no_size) == (piece.bottle.volume is none and not piece.is_tester)
 
   // A piece is said not to be stocked only if no listed line matches it.
   claim if result is :not_stocked {
@@ -62,6 +63,7 @@ pub fn find(state: State, piece: Piece) -> Link {
       and (piece.bottle.form is none or choices.bottle()?.form == piece.bottle.form)
   }
 
+  if piece.is_tester { return :tester }
   volume = piece.bottle.volume else return :no_size
   ends = candidates(state, piece, volume)
   first = ends.first() else return :not_stocked

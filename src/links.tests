@@ -91,6 +91,18 @@ test "a joining word that parts nothing doesn't cost a set its link" {
   expect links_of(gift_set) == "EDT"
 }
 
+test "a tester with no size is still a tester, even if nothing else is said of it" {
+  expect links_of("Dior Sauvage EDT 100ml + {each("Deo tester", "tester EDP", "tester")}")
+    == "EDT, tester"
+  expect links_of("Dior Sauvage Set tester") == "tester"
+}
+
+test "a tester opens a line after punctuation or ignored words, but not after a house" {
+  pieces = "Sauvage EDT 100ml + 10ml"
+  expect links_of("{each("*Tester*", "New pack, tester")} Dior {pieces}") == "tester, tester"
+  expect links_of("Dior Tester {pieces}") == "tester, mini"
+}
+
 // The rest of this file writes sets whose testers are known. A "#" stands for a word for a tester.
 
 // `code` is the bottle that the piece is, if it isn't a tester.

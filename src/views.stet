@@ -14,7 +14,14 @@ import ./variants { Member, Variant }
 pub data BottleView { form: Form?, concentration: Text?, size: Text?, ml: Quantity? }
 pub BottleView is Json { writes_null = true }
 
-pub data PieceView { house: Text?, name: Text, bottle: BottleView, link: links.Link }
+pub data PieceView {
+  house: Text?,
+  name: Text,
+  is_tester: Bool = false,
+  bottle: BottleView,
+  link: links.Link,
+}
+
 pub PieceView is Json { writes_null = true }
 
 pub data SetView { stated_count: Int?, contents: List<PieceView> }
@@ -159,6 +166,7 @@ fn of_piece(state: State, content: Content) -> PieceView {
   PieceView {
     house: content.title.house,
     name: content.title.name,
+    is_tester: content.is_tester,
     bottle: of_bottle(content.bottle),
     link: links.find(state, content.piece()),
   }

@@ -3,14 +3,21 @@
 import /src/choices { Bottle, BottleOrder, Count, GiftSet, Piece }
 import ./attributes { Title, credited_house, has_name, states_kind }
 import ./parting
-import ./terms { Term, first_size, is_plus, is_size }
+import ./terms { Term, first_size, is_plus, is_size, is_tester_word }
 import ./vocabulary { Dictionary }
 
 // A piece, with its house and name as they're shown. Its size is unclear if it gives sizes that
 // disagree or can't be read, and not if it gives none.
-pub data Content { title: Title, bottle: Bottle, is_size_unclear: Bool = false }
+pub data Content {
+  title: Title,
+  bottle: Bottle,
+  is_size_unclear: Bool = false,
+  is_tester: Bool = false,
+}
 
-pub fn Content.piece(self) -> Piece { Piece { fragrance: @title.fragrance, bottle: @bottle } }
+pub fn Content.piece(self) -> Piece {
+  Piece { fragrance: @title.fragrance, bottle: @bottle, is_tester: @is_tester }
+}
 
 pub data SetReading { title: Title, contents: List<Content>, gift_set: GiftSet }
 
@@ -47,12 +54,16 @@ pub fn read(dictionary: Dictionary, line: [Term]) -> SetReading {
       contents.push(content_of(part, own_title, usual))
     } else if leads_with_extra and states_kind(part) {
       contents.push(content_of(part, heading_title, usual))
-    } else if part.any(is_size) or states_kind(part) {
+    } else if part.any(is_size) or states_kind(part) or part.any(is_tester_word) {
       // The Parfum of "Oud 1 tola + Parfum 50ml" needn't be an oil.
       given = attributes.concentration_of(part)
       is_like_first = given is none or given == first.bottle.concentration
       contents.push(content_of(part, first.title, if is_like_first { first.bottle } else { usual }))
     }
+  }
+
+  if is_all_testers(line, heading) {
+    for edit content in contents { content.is_tester = true }
   }
 
   pieces = in_order(contents.map(content => content.piece()))
@@ -63,6 +74,19 @@ pub fn read(dictionary: Dictionary, line: [Term]) -> SetReading {
   }
 
   SetReading { title, contents, gift_set: GiftSet { pieces, stated_count } }
+}
+
+// A word for a tester marks every piece if it opens the line, stands in the heading, or comes
+// straight before a word for a set. It may be in brackets.
+fn is_all_testers(line: [Term], heading: [Term]) -> Bool {
+  opening = line.find_where(term => term.sense is not (:punctuation | :phrase(:ignored)))
+  for at, term in line {
+    if not is_tester_word(term) { continue }
+    next = line[at + 1..].first_where(later => later.key != ")")
+    if opening == at or next?.sense is some(:phrase(:gift_set)) { return true }
+  }
+
+  heading.any(is_tester_word)
 }
 
 // The last piece of "Nomade Set 50ml + 5ml by Chloé" is Nomade, and not the fragrance called Chloé.
@@ -92,7 +116,12 @@ fn heading_length(terms: [Term]) -> Size {
 
 fn content_of(terms: [Term], title: Title, usual: Bottle) -> Content {
   bottle = bottle_like(terms, usual)
-  Content { title, bottle, is_size_unclear: bottle.volume is none and terms.any(is_size) }
+  Content {
+    title,
+    bottle,
+    is_size_unclear: bottle.volume is none and terms.any(is_size),
+    is_tester: terms.any(is_tester_word),
+  }
 }
 
 // A piece takes what it leaves out from `usual`, unless it's of another kind. One that's said to be
@@ -111,6 +140,6 @@ fn bottle_like(terms: [Term], usual: Bottle) -> Bottle {
 // The pieces are sorted, so that the order they were written in isn't a choice.
 pub fn in_order(pieces: [Piece]) -> List<Piece> { pieces.sorted_by(sort_key) }
 
-fn sort_key(piece: Piece) -> (Text, Text, BottleOrder) {
-  (piece.fragrance.house, piece.fragrance.name, piece.bottle.sort_key())
+fn sort_key(piece: Piece) -> (Text, Text, BottleOrder, Bool) {
+  (piece.fragrance.house, piece.fragrance.name, piece.bottle.sort_key(), piece.is_tester)
 }

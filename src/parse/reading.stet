@@ -3,7 +3,7 @@ import json { Json }
 import /src/choices { Bottle, Choices, Fragrance }
 import ./attributes { Title }
 import ./gift_sets { Content, SetReading }
-import ./terms
+import ./terms { is_tester_word }
 import ./vocabulary { Dictionary }
 
 // What a line doesn't make clear, for a person to look into.
@@ -21,15 +21,19 @@ pub spec fn Reading.is_coherent(self) -> Bool {
 
 pub fn read(dictionary: Dictionary, code: Str, description: Str) -> Reading {
   claim result.is_coherent()
+  claim if result.choices.is_set() {
+    result.choices.is_tester == any content in result.contents { content.is_tester }
+  }
 
   line = terms.scan(dictionary, description)
-  is_tester = line.any(term => term.sense is :phrase(:tester))
   if gift_sets.is_set(line) {
     SetReading { title, contents, gift_set } = gift_sets.read(dictionary, line)
+    is_tester = contents.any(content => content.is_tester)
     choices = Choices { is_tester, packaging: :gift_set(gift_set) }
     return Reading { title: title_or_code(title, code), choices, contents }
   }
 
+  is_tester = line.any(is_tester_word)
   choices = Choices { is_tester, packaging: :bottle(attributes.bottle_of(line)) }
   Reading { title: title_or_code(attributes.title_of(dictionary, line), code), choices }
 }

@@ -41,6 +41,7 @@ fn sense_at(dictionary: Dictionary, line: [Token], at: Size) -> (Sense, Size) {
 
 pub fn is_plus(term: Term) -> Bool { term.key == "+" }
 pub fn is_size(term: Term) -> Bool { term.sense is :size(_) }
+pub fn is_tester_word(term: Term) -> Bool { term.sense is :phrase(:tester) }
 pub fn first_size(terms: [Term]) -> Size { terms.find_where(is_size) else terms.size }
 
 pub fn Term.house(self) -> Text? {
