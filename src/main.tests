@@ -586,3 +586,32 @@ test "each piece of a set is a tester or not, and a tester isn't linked" {
     }
   })
 }
+
+test "each grade of an oud is a fragrance of its own" {
+  with_server(() => {
+    _ = upload([
+      ("G1", "Ajmal Oud A 1 tola"),
+      ("G2", "Ajmal Oud A+ 1 tola"),
+      ("G3", "Ajmal Oud A++ 1 tola"),
+      ("G4", "Ajmal Oud 1 tola a+"),
+      ("M1", "Ajmal Musk 1/4 tola"),
+      ("S1", "Ajmal Eid Set: Oud A+ 1 tola + Musk 1/4 tola"),
+    ])
+
+    expect each_family("/families", "name")
+      == ["Eid Gift Set", "Musk", "Oud A", "Oud A+", "Oud A++"]
+    expect variants_beside("G2") == ["G2=G4"]
+    expect buyer().get("/stock/G4").text_at("choices.bottle.size") == "12 ml"
+    expect pieces_of(buyer().get("/stock/S1"))
+      == ["Oud A+, oil, null, 12 ml, G2", "Musk, oil, null, 3 ml, M1"]
+  })
+}
+
+// One field of each family in the draft or the catalog, in order.
+fn each_family(path: Str, field: Str) -> List<Text> {
+  page = buyer().get(path)
+  List.filled_by(
+    page.int_at("families.size"),
+    at => page.json_at("families.{at}.{field}").replace(`"`, ""),
+  )
+}
