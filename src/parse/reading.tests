@@ -123,6 +123,47 @@ test "flankers, and namesakes from other houses, are other fragrances" {
   expect fragrance("D&G The One (M)") != fragrance("D&G The One (W)")
 }
 
+test "every grade is shown, tells fragrances apart, and changes nothing else" {
+  line = each(
+    "Ajmal Oud # 1 tola",
+    "Ajmal Oud 1 tola #",
+    "Oud (#), 1 tola - Ajmal",
+    "Ajmal Eid Set: Oud # 1 tola + Musk 3ml",
+    "Ajmal Eid Set: 1 tola Oud # + Musk 3ml",
+    "Ajmal Eid Set: 1 tola Oud #, Musk 3ml",
+  )
+
+  plain = reading(line.replace("#", "Royal"))
+  var seen = Set<Fragrance>()
+  for letters in ["A", "aa", "AAA", "b"] {
+    for count in 0..=3 {
+      grade = letters + "+".repeat(count)
+      graded = reading(line.replace("#", grade))
+      title = graded.contents.first()?.title else graded.title
+      expect title.name == "Oud {grade}" and not seen.has(title.fragrance)
+      seen.add(title.fragrance)
+      expect graded.choices.bottle() == plain.choices.bottle()
+      expect graded.contents.map(piece => piece.bottle) == plain.contents.map(piece => piece.bottle)
+    }
+  }
+}
+
+test "a plus is no grade after a space or another word, or before a letter or a digit" {
+  pieces = each(
+    "A + Musk",
+    "C+ Musk",
+    "AAAA+ Musk",
+    "Ana+ Musk",
+    "A+Musk",
+    "A++Musk",
+    "B+3ml",
+    "A+½ tola",
+    "A+مسك",
+  )
+  line = "Ajmal 1 tola Oud {pieces}"
+  expect reading(line).contents.size == 2 and reading(line) == reading(line.replace("+", " + "))
+}
+
 test "what a line says of its form overrules its concentration" {
   expect reading(each("Oud EDP oil 12ml", "Oud EDP 1 tola", "Oud Parfum 1 tola")).choices
       .bottle()?.form
