@@ -34,7 +34,6 @@
   isn't linked, and isn't unclear. Nor is "Set EDT 100ml with Attar", which is one piece, an oil.
 - **Is a house that follows a set's last named piece the set's?** It's just that piece's, so "Sauvage
   Set EDT 100ml + Deo 75ml - Dior" has no house and no link, and is unclear.
-- **Does punctuation grade an oil?** It doesn't count, so "Oud A+" and "Oud A" can be duplicates.
 - **Is "Musk 1/4 tola" the same as "Musk CPO 1/4 tola"?** They're two variants, since only one gives
   a concentration.
 - **Should more ways of writing a size be read, or be unclear?** These are neither: `1\4 tola` is 4

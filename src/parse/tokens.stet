@@ -22,7 +22,14 @@ pub fn split(description: Str) -> List<Token> {
     while end < chars.size and continues(kind, chars, end) { end += 1 }
     var text = ""
     for c in chars[start..end] { text.push_char(c) }
-    key = fold(text)
+    var key = fold(text)
+    if key is "a" | "aa" | "aaa" | "b" {
+      signs = grade_signs(chars[end..])
+      text += signs
+      key += signs
+      end += signs.size
+    }
+
     is_word = kind is not :symbol and not key.is_empty()
     if not key.is_empty() { tokens.push(Token { kind, text, key, follows_word }) }
     follows_word = is_word
@@ -63,6 +70,14 @@ fn continues(kind: Kind, chars: [Char], at: Size) -> Bool {
       and (unicode.is_digit(c) or (c is '.' | ',' | '٫' | '/' and is_digit_at(chars, at + 1)))
     :symbol => false
   }
+}
+
+// The plus signs that end a grade such as "A++". Those of "A+Musk" or "A+3ml" part pieces instead.
+fn grade_signs(rest: [Char]) -> Text {
+  count = rest.find_where(c => c != '+') else rest.size
+  is_joiner = rest.get(count) is some(next)
+    and (unicode.is_letter(next) or unicode.is_digit(next) or is_fraction(next))
+  if is_joiner { "" } else { "+".repeat(count) }
 }
 
 // The point of ".5 oz" or "3x.5 oz" is part of the number, and that of "No.5" or "(T).5" isn't.
