@@ -615,3 +615,23 @@ fn each_family(path: Str, field: Str) -> List<Text> {
     at => page.json_at("families.{at}.{field}").replace(`"`, ""),
   )
 }
+
+test "a backslash makes a fraction, and an asterisk makes a pack" {
+  with_server(() => {
+    _ = upload([
+      ("M1", "Ajmal Musk 1/4 tola"),
+      ("M2", `Ajmal Musk 1\4 tola`),
+      ("M3", `Ajmal Musk 1 1\2 tola`),
+      ("P1", "Dior Sauvage EDT 3*20ml"),
+      ("P2", "Dior Sauvage EDT 20ml * 3"),
+      ("P3", "Dior Sauvage EDT 3x20ml"),
+      ("B1", "Dior Sauvage EDT 100ml*"),
+    ])
+
+    expect variants_beside("M1") == ["M1=M2", "M3"]
+    expect variants_beside("P1") == ["B1", "P1=P2=P3"]
+    expect ["M2", "M3", "P1", "B1"].map(
+      code => buyer().get("/stock/{code}").text_at("choices.bottle.size")
+    ) == ["3 ml", "18 ml", "3 x 20 ml", "100 ml"]
+  })
+}
