@@ -207,6 +207,52 @@ test "any text can be read, and gets a name" (description: Text) {
   expect not reading(description).title.name.is_empty()
 }
 
+test "a backslash between digits reads as a slash" {
+  line =
+    each("Musk # tola", "Musk 2 #th tola", "Musk tola (#)", "Oud EDP # oz", "Set Oud 5ml x #ml")
+  numbers = ["1", "2", "3", "4", "16", "50", "١", "٤"]
+  for above in numbers {
+    for below in numbers {
+      for slash in ["/", " / "] {
+        plain = line.replace("#", "{above}{slash}{below}")
+        expect reading(plain.replace("/", `\`)) == reading(plain)
+      }
+    }
+  }
+}
+
+fn has_pack(line: Reading) -> Bool {
+  bottles = if line.choices.bottle() is some(bottle) {
+    [bottle]
+  } else {
+    line.contents.map(piece => piece.bottle)
+  }
+
+  bottles.any(bottle => bottle.volume is some(volume) and volume.count > 1)
+}
+
+test "an asterisk makes a pack wherever an x does, and is otherwise like a dash" {
+  sides = [
+    "", "3", "No 5", "2000", "20ml", "ml", "3.4 fl oz", "1/4 tola", "tola 1/4", "half a tola",
+    "Rose", "Dior", "tester",
+  ]
+  opening = each("Oud EDP", "Set: Musk 5ml + Oud")
+  for before in sides {
+    for after in sides {
+      with_x = reading("{opening} {before} x {after}")
+      expected = if has_pack(with_x) { with_x } else { reading("{opening} {before} - {after}") }
+      for asterisk in ["*", " * ", "* ", "＊"] {
+        expect reading("{opening} {before}{asterisk}{after}") == expected
+      }
+    }
+  }
+}
+
+test "a pack's size may start with a point, and a row of asterisks makes no pack" {
+  expect reading("Musk 3*.25 tola") == reading("Musk 3x.25 tola")
+  expect reading("Oud 212 *** 100ml") == reading("Oud 212 100ml")
+}
+
 table PieceSize | written: Str    | is_clear: Bool {
   missing       | ""              | true
   single        | "50ml"          | true
