@@ -72,7 +72,7 @@ Reading a line:
 - A whole number before a fraction ends the name if it's over 4 or follows "No", as in "Mukhallat 2000
   1/2 tola" or "No 5 tola 1/4". With "and" or "و" between them, it's an amount if it's 1 to 10.
 - The number words that make a bare "tola" unclear go up to a hundred in English and ten in Arabic.
-- A point starts a number after a space, a dash, a joiner, an opening bracket or "3x", as in
+- A point starts a number after a space, a dash, a joiner, an opening bracket, "3x" or `3*`, as in
   "Musk-.25 tola". After a word it doesn't, so "EDT.50ml" is 50 ml.
 - Arabic commas and semicolons, and full-width characters, count as their plain ones.
 - A pack such as 3 x 20 ml is a size of its own, and not a gift set.

@@ -1,7 +1,7 @@
 // Reads a size, such as "100ml", "3.4 fl oz", "quarter tola" or "3 x 20 ml".
 import /src/choices { Count, Form, Milliliters, Quantity, Volume }
 import ./amounts { Amount, count_at, one }
-import ./tokens { Token, has_key }
+import ./tokens { Token }
 import ./tolas
 import ./vocabulary { Dictionary, Unit }
 
@@ -11,25 +11,34 @@ pub data Measure { volume: Volume?, unit: Size, form: Form?, has_amount: Bool }
 
 // Returns the size that starts at `start`, and how many tokens it has.
 pub fn measure_at(dictionary: Dictionary, line: [Token], start: Size) -> (Measure, Size)? {
-  var at = start, count: Count = 1
-  if count_at(line, at) is some(leading) and has_key(line, at + 1, "x") {
-    count = leading
-    at += 2
-  }
-
-  Portion { amount, has_amount, place, end } = try portion_at(dictionary, line, at)
+  (leading, portion) =
+    pack_at(dictionary, line, start) else (1, try portion_at(dictionary, line, start))
+  Portion { amount, has_amount, place, end } = portion
   unit = dictionary.units[place]
-  at = end
+  var at = end, count: Count = leading
 
-  if count == 1 and has_key(line, at, "x") and count_at(line, at + 1) is some(trailing) {
-    if unit_at(dictionary, line, at + 2) is none {
+  if count == 1
+      and after_times(line, end) is some(next)
+      and count_at(line, next) is some(trailing) {
+    if unit_at(dictionary, line, next + 1) is none {
       count = trailing
-      at += 2
+      at = next + 1
     }
   }
 
   volume = in_milliliters(amount, unit).map(ml => Volume { ml, count })
   (Measure { volume, unit: place, form: unit.form, has_amount }, at - start)
+}
+
+// Reads "3 x 20 ml" or "3*20ml".
+fn pack_at(dictionary: Dictionary, line: [Token], at: Size) -> (Count, Portion)? {
+  (try count_at(line, at), try portion_at(dictionary, line, try after_times(line, at + 1)))
+}
+
+// The place of the token after the "x" at `at`, or after an asterisk just before `at`.
+fn after_times(line: [Token], at: Size) -> Size? {
+  token = try line.get(at)
+  if token.key == "x" { at + 1 } else if token.follows_asterisk { at } else { none }
 }
 
 // An amount of the unit at `place` in the vocabulary. `end` is the place of the token after both.

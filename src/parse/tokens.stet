@@ -4,16 +4,18 @@ import unicode
 pub type Kind = word | number | symbol
 
 // `text` is the token as it was written, and `key` is what it's compared by. It `follows_word` if
-// nothing but spaces comes between it and a word or a number.
-pub data Token { kind: Kind, text: Text, key: Text, follows_word: Bool }
+// nothing but spaces comes between it and a word or a number. An asterisk is no token, since it
+// only means something in a pack, so `follows_asterisk` says that there's just one before this.
+pub data Token { kind: Kind, text: Text, key: Text, follows_word: Bool, follows_asterisk: Bool }
 
 // Spaces, and punctuation that isn't a symbol, only separate tokens.
 pub fn split(description: Str) -> List<Token> {
-  chars = description.char_list().filter(c => not unicode.is_default_ignorable(c)).map(plain)
-  var tokens = List<Token>(), start = 0, follows_word = false
+  chars = plain_chars(description)
+  var tokens = List<Token>(), start = 0, follows_word = false, asterisks = 0
   while start < chars.size {
     kind = kind_at(chars, start) else {
       if not chars[start].is_space() { follows_word = false }
+      if chars[start] == '*' { asterisks += 1 }
       start += 1
       continue
     }
@@ -31,8 +33,12 @@ pub fn split(description: Str) -> List<Token> {
     }
 
     is_word = kind is not :symbol and not key.is_empty()
-    if not key.is_empty() { tokens.push(Token { kind, text, key, follows_word }) }
+    if not key.is_empty() {
+      tokens.push(Token { kind, text, key, follows_word, follows_asterisk: asterisks == 1 })
+    }
+
     follows_word = is_word
+    asterisks = 0
     start = end
   }
 
@@ -43,6 +49,18 @@ pub fn split(description: Str) -> List<Token> {
 pub fn key_of(tokens: [Token]) -> Text { tokens.map(token => token.key).join("") }
 
 pub fn has_key(line: [Token], at: Int, key: Str) -> Bool { line.get(at)?.key == key }
+
+// A backslash between digits stands for a slash, with or without spaces.
+fn plain_chars(description: Str) -> List<Char> {
+  var chars = description.char_list().filter(c => not unicode.is_default_ignorable(c)).map(plain)
+  for at in 0..chars.size {
+    if chars[at] == '\\' and ends_with_digit(chars[..at]) and starts_with_digit(chars[at + 1..]) {
+      chars[at] = '/'
+    }
+  }
+
+  chars
+}
 
 // The ASCII character that a full-width, Arabic or mathematical one stands for.
 fn plain(c: Char) -> Char {
@@ -84,17 +102,22 @@ fn grade_signs(rest: [Char]) -> Text {
 fn is_leading_point(chars: [Char], at: Size) -> Bool {
   if chars[at] is not ('.' | '٫') or not is_digit_at(chars, at + 1) { return false }
   before = chars.get(at - 1) else return true
-  if before is 'x' | 'X' {
-    return chars[..at - 1].last_where(c => not c.is_space()) is some(count)
-      and unicode.is_digit(count)
-  }
-
+  if before is 'x' | 'X' | '*' { return ends_with_digit(chars[..at - 1]) }
   before.is_space()
     or (is_symbol(before) and before != ')')
     or unicode.category(before) is :dash_punctuation | :open_punctuation
 }
 
 fn is_digit_at(chars: [Char], at: Int) -> Bool { chars.get(at) is some(c) and unicode.is_digit(c) }
+
+// These two look past spaces.
+fn starts_with_digit(chars: [Char]) -> Bool {
+  chars.first_where(c => not c.is_space()) is some(first) and unicode.is_digit(first)
+}
+
+fn ends_with_digit(chars: [Char]) -> Bool {
+  chars.last_where(c => not c.is_space()) is some(last) and unicode.is_digit(last)
+}
 
 fn is_symbol(c: Char) -> Bool {
   c is '+' | '&' | ',' | '،' | ';' | ':' | '/' | '(' | ')' | '×'
