@@ -635,3 +635,36 @@ test "a backslash makes a fraction, and an asterisk makes a pack" {
     ) == ["3 ml", "18 ml", "3 x 20 ml", "100 ml"]
   })
 }
+
+test "a size that can't be settled is left out, and listed as unclear" {
+  with_server(() => {
+    for (description, path) in [
+      ("Dior Sauvage EDT 100+10ml", "bottle"),
+      ("Chanel EDP No 5,100ml", "bottle"),
+      ("Dior Sauvage EDT 1 / 2 oz", "bottle"),
+      ("Dior Sauvage Set EDT 100+10ml", "gift_set.contents.1.bottle"),
+      ("Dior Sauvage Set EDT 100ml Gel 100ml", "gift_set.contents.0.bottle"),
+    ] {
+      line = shown_line(description)
+      expect line.json_at("choices.{path}.size") == "null" and line.json_at("unclear") == `["size"]`
+    }
+  })
+}
+
+test "a size that only resembles an unsettled one is clear" {
+  with_server(() => {
+    for (description, name, size) in [
+      ("Chanel EDP No 5, 100ml", "No 5", "100 ml"),
+      ("Chanel EDP No 5 / 100ml", "No 5", "100 ml"),
+      ("Ajmal Musk CPO 1,000ml", "Musk", "1000 ml"),
+      ("Ajmal Musk 1 / 2 tola", "Musk", "6 ml"),
+    ] {
+      line = shown_line(description)
+      expect line.text_at("name") == name and line.text_at("choices.bottle.size") == size
+      expect line.json_at("unclear") == "[]"
+    }
+
+    line = shown_line("Dior Sauvage Set EDT 100ml 3.4oz + 10ml")
+    expect pieces_of(line).size == 2 and line.json_at("unclear") == "[]"
+  })
+}
