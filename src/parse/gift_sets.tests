@@ -163,6 +163,13 @@ test "a piece of another kind takes nothing from its set, and an oil takes no co
     == read_set("Set Oud {own} 10ml").contents[0]
 }
 
+test "a plus parts pieces as a comma does, if the number before it ends a piece that has a size" {
+  first = each("3ml Mukhallat 2000", "3ml Oud No 5", "Oud 3ml x 2", "Oud tola 1/4")
+  with_plus = read_set("Ajmal Set: {first} + 6ml Rose")
+  expect with_plus == read_set("Ajmal Set: {first}, 6ml Rose")
+  expect with_plus.contents[1].bottle.volume?.label() == "6 ml"
+}
+
 const fragments: [Str] = [
   "Dior", "Oud", "set", ":", "+", ",", "&", "EDT", "3", "pcs", "x", "ml", "tola", "1/2", "with",
   "w", "/", "(", ")", "1", "half", "و",

@@ -253,13 +253,56 @@ test "a pack's size may start with a point, and a row of asterisks makes no pack
   expect reading("Oud 212 *** 100ml") == reading("Oud 212 100ml")
 }
 
-table PieceSize | written: Str    | is_clear: Bool {
-  missing       | ""              | true
-  single        | "50ml"          | true
-  restated      | "100ml / 3.4oz" | true
-  two_sizes     | "100ml 75ml"    | false
-  two_units     | "50ml (3.4oz)"  | false
-  unreadable    | "50/100ml"      | false
+// The size is left out and listed as unclear, both in a bottle and in a set's last piece.
+fn expect_unsettled(size: Str) {
+  bottle = reading("Ajmal Oud EDP {size}")
+  expect bottle.choices.bottle() is some(Bottle { volume: none, .. }) and bottle.gaps() == [:size]
+  gift_set = reading("Ajmal Set: Musk 5ml + Oud EDP {size}")
+  expect gift_set.contents.filter_map(piece => piece.bottle.volume?.label()) == ["5 ml"]
+  expect gift_set.gaps() == [:size]
+}
+
+test "no size is settled after a number with no unit and a plus" {
+  for number in ["100", "3.4", "1/4", "½", "١٠٠", "No 5", "100+50"] {
+    for size in ["10ml", ".5 oz", "1/4 tola", "half tola", "3x10ml", "30ml / 1oz"] {
+      for plus in ["+", " + "] { expect_unsettled("{number}{plus}{size}") }
+    }
+  }
+}
+
+test "no amount with a comma is settled straight after No" (number: u8, amount: u16) {
+  for no in ["No ", "no.", "N°"] {
+    for unit in ["ml", " oz", " tola", "ml x 3"] { expect_unsettled("{no}{number},{amount}{unit}") }
+  }
+}
+
+test "a spaced fraction is unsettled before another unit just when it's read for tolas" {
+  name = each("Oud", "Oud No")
+  for taken in 1..=16 {
+    for parts in 1..=16 {
+      amount = "{name} {taken} / {parts}"
+      in_tolas = reading("{amount} tola")
+      is_fraction = in_tolas.title.name == name and not in_tolas.gaps().has(:size)
+      for unit in ["oz", "ml"] {
+        if is_fraction {
+          expect_unsettled("{amount} {unit}")
+        } else {
+          expect reading("{amount} {unit}").choices == reading("{parts} {unit}").choices
+        }
+      }
+    }
+  }
+}
+
+table PieceSize | written: Str        | is_clear: Bool {
+  missing       | ""                  | true
+  single        | "50ml"              | true
+  restated      | "100ml / 3.4oz"     | true
+  two_sizes     | "100ml 75ml"        | false
+  two_units     | "50ml (3.4oz)"      | false
+  repeated      | "100ml Gel 100ml"   | false
+  two_of_three  | "100ml 3.4oz 3.4oz" | false
+  unreadable    | "50/100ml"          | false
 }
 
 test "a set's size is unclear just when a piece's is" (sizes: [PieceSize; 3], is_last_named: Bool) {
