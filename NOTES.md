@@ -26,9 +26,6 @@
 - **Should a family follow a corrected vocabulary?** Its house never changes. When a missing house is
   added, pinned codes stay in a family with no house, and the rest go to a new one, without any
   rename. A join mends that, but nothing mends a family's "Chloe" to "Chloé".
-- **Is a size that's given twice in one unit two bottles?** If nothing parts them it's one, and isn't
-  unclear. So "EDT 100ml / 100ml" is a duplicate of "EDT 100ml", and "Set EDT 100ml Gel 100ml" has
-  one piece. Arabic "و" and "مع" part nothing. The alternative is to list such lines as unclear.
 - **Should the vocabulary list a set's extras and filler words?** Without that, the EDT is named "Deo"
   in "Sauvage Set: Deo Spray 150ml + EDT 100ml", and "for Men" or "of 2" if that follows "Set". It
   isn't linked, and isn't unclear. Nor is "Set EDT 100ml with Attar", which is one piece, an oil.
@@ -36,11 +33,11 @@
   Set EDT 100ml + Deo 75ml - Dior" has no house and no link, and is unclear.
 - **Is "Musk 1/4 tola" the same as "Musk CPO 1/4 tola"?** They're two variants, since only one gives
   a concentration.
-- **Should more ways of writing a size be read, or be unclear?** These are neither: `1\4 tola` is 4
-  tolas, "1 / 2 oz" is 2 oz, `3*20ml` is 20 ml, "100+10ml" is 10 ml, and "No 5,100ml" is 5,100 ml.
 - **May a withdrawn family ever be forgotten?** None is, so each new name adds to the data for good.
 - **What does "EDT 100ml + tester" hold?** A retail bottle, and a tester of it with no size. After
   another joiner, as in "Set EDT 100ml, tester", the word parts nothing and marks the bottle.
+- **Is the 6 ml of "Set: 3ml Mukhallat 2000 + 6ml Rose" unclear, as in "100+10ml"?** No. A comma would
+  part those pieces and keep that size, so by rule 7 a "+" does too.
 
 ## Rules that must always hold
 
@@ -111,6 +108,6 @@ Gift sets:
   house isn't a name, after "by" or as in "5ml - Chloé". In "Chloé 5ml" and "5ml Chloé" it is.
 - A piece takes the form and concentration that it leaves out from the heading, or from the first
   piece if it's more of that, unless it gives others. One that says it's an oil takes neither.
-- A set's size is unclear if a piece has sizes that disagree or can't be read, but not if it has none.
+- A set's size is unclear if a piece has sizes that can't be read or settled, but not if it has none.
 - A piece is linked only if just one variant matches it. Otherwise its link's status is
   `not_stocked`, `ambiguous`, `no_size` or `tester`. Neither that nor an unclear line stops a commit.

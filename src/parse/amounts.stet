@@ -16,6 +16,9 @@ pub fn count_at(line: [Token], at: Int) -> Count? { Count.of(try line.get(at)?.k
 // Returns the amount at `at` and how many tokens it has. With no tokens, the amount is 1.
 pub fn amount_at(line: [Token], at: Size) -> (Amount?, Size) {
   token = line.get(at) else return (Amount { value: 1 }, 0)
+
+  // The comma of "No 5,100ml" may end the name.
+  if token.kind is :number and token.key.has(',') and follows_no(line, at) { return (none, 1) }
   if mixed_number_at(line, at) is some(mixed) { return (mixed, 2) }
   if token.kind is :number { return (fraction(token.key) else decimal(token.key), 1) }
   if parts_named(token.key) is some(parts) { return (Amount { value: 1, parts }, 1) }

@@ -1,7 +1,7 @@
 // Works out one bottle's house, name, form, concentration and size from the terms that describe it.
 import /src/choices { Bottle, Form, Fragrance, Volume }
 import ./sizes { Measure }
-import ./terms { Term, is_size, scan }
+import ./terms { Term, is_plus, is_size, is_sum, scan }
 import ./tokens
 import ./tolas
 import ./vocabulary { Dictionary }
@@ -104,7 +104,7 @@ pub fn bottle_of(terms: [Term]) -> Bottle {
   Bottle {
     form: form_of(terms),
     concentration: concentration_of(terms),
-    volume: if has_stray_amount(terms) {
+    volume: if has_stray_amount(terms) or has_sum(terms) {
       none
     } else {
       volume_of(terms.filter_map(term => term.measure()))
@@ -116,6 +116,11 @@ pub fn bottle_of(terms: [Term]) -> Bottle {
 fn has_stray_amount(terms: [Term]) -> Bool {
   terms.any(term => term.measure()?.has_amount == false)
     and terms.any(term => term.sense is :word and tolas.is_amount_word(term.key))
+}
+
+// A bottle has no plus after its first size, so only its last plus can have a size after it.
+fn has_sum(terms: [Term]) -> Bool {
+  terms.find_last_where(is_plus) is some(at) and is_sum(terms[..at], terms[at + 1..])
 }
 
 // A word such as "oil", or a unit such as the tola, overrules the concentration's usual form.

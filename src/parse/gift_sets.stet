@@ -3,11 +3,11 @@
 import /src/choices { Bottle, BottleOrder, Count, GiftSet, Piece }
 import ./attributes { Title, credited_house, has_name, states_kind }
 import ./parting
-import ./terms { Term, first_size, is_plus, is_size, is_tester_word }
+import ./terms { Term, first_size, is_plus, is_size, is_sum, is_tester_word }
 import ./vocabulary { Dictionary }
 
 // A piece, with its house and name as they're shown. Its size is unclear if it gives sizes that
-// disagree or can't be read, and not if it gives none.
+// can't be read or settled, and not if it gives none.
 pub data Content {
   title: Title,
   bottle: Bottle,
@@ -32,7 +32,7 @@ pub fn read(dictionary: Dictionary, line: [Term]) -> SetReading {
   (uncounted, stated_count) = without_piece_count(line)
   terms = parting.without_joiners_at_set_word(uncounted)
   heading = terms[..heading_length(terms)]
-  parts = parting.split_pieces(terms[heading.size..])
+  parts = without_sums(parting.split_pieces(terms[heading.size..]))
 
   heading_title = attributes.title_of(dictionary, heading)
   house = heading_title.house else parts.filter_map(part => credited_house(part)).first()
@@ -114,8 +114,25 @@ fn heading_length(terms: [Term]) -> Size {
   if last is some(at) { at + 1 } else { 0 }
 }
 
+// The plus of "100+10ml" parts two pieces, and neither has a known size.
+fn without_sums(take parts: List<List<Term>>) -> List<List<Term>> {
+  for at in 1..parts.size {
+    if not is_sum(parts[at - 1], parts[at]) { continue }
+    if edit parts[at][0].sense is :size(measure) { measure.volume = none }
+  }
+
+  parts
+}
+
+// "EDT 100ml Gel 100ml" may be two pieces that nothing parts.
+fn repeats_unit(piece: [Term]) -> Bool {
+  units = piece.filter_map(term => term.measure()?.unit)
+  Set.of(units).size < units.size
+}
+
 fn content_of(terms: [Term], title: Title, usual: Bottle) -> Content {
-  bottle = bottle_like(terms, usual)
+  var bottle = bottle_like(terms, usual)
+  if repeats_unit(terms) { bottle.volume = none }
   Content {
     title,
     bottle,

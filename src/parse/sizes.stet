@@ -74,13 +74,16 @@ fn portion_at(dictionary: Dictionary, line: [Token], at: Size) -> Portion? {
   Portion { amount: trailing.amount.plus(whole), place, end: trailing.end }
 }
 
-// Returns an amount that's only read before a unit for oils, and how many tokens it has.
+// Returns an amount that's only read before a unit for oils, and how many tokens it has. Before
+// another unit, a spaced fraction has no known amount, since "1 / 2 oz" may be a choice of sizes.
 fn oil_amount_at(dictionary: Dictionary, line: [Token], at: Size) -> (Amount?, Size)? {
   found = tolas.leading_at(line, at)
   if found is none and not tolas.is_spaced_fraction(line, at) { return none }
   end = found?.end else (at + 3)
   (place, _) = try unit_at(dictionary, line, end)
-  if dictionary.units[place].form == :oil { (found?.amount, end - at) } else { none }
+  if dictionary.units[place].form == :oil { return (found?.amount, end - at) }
+  is_spaced = found is not none and line[at..end].any(token => token.key == "/")
+  if is_spaced { (none, end - at) } else { none }
 }
 
 // Returns the unit's place in the vocabulary, and the place of the token after it.

@@ -44,6 +44,16 @@ pub fn is_size(term: Term) -> Bool { term.sense is :size(_) }
 pub fn is_tester_word(term: Term) -> Bool { term.sense is :phrase(:tester) }
 pub fn first_size(terms: [Term]) -> Size { terms.find_where(is_size) else terms.size }
 
+// Whether a plus between these makes a sum such as "100+10ml", whose size can't be settled. The
+// number in "3ml Mukhallat 2000 + 6ml" only ends a name, since its piece has a size.
+pub fn is_sum(before: [Term], after: [Term]) -> Bool {
+  (some(number), some(size)) = (before.last(), after.first()) else return false
+  number.sense is :word
+    and number.key.bytes.any(byte => byte.is_digit())
+    and is_size(size)
+    and not before.any(is_size)
+}
+
 pub fn Term.house(self) -> Text? {
   if @sense is :phrase(:house(name)) { name } else { none }
 }
