@@ -668,3 +668,30 @@ test "a size that only resembles an unsettled one is clear" {
     expect pieces_of(line).size == 2 and line.json_at("unclear") == "[]"
   })
 }
+
+test "a lookalike keeps its own family, whichever of the two is withdrawn or returns" {
+  with_server(() => {
+    a = ("A", "Ajmal Oud 12ml")
+    b = ("B", "Ajmal Oud 12ml")
+    _ = upload([a, b])
+    expected = Map.of_pairs([("A", (family_of("A"), "Oud")), ("B", (family_of("B"), "Oud Oil"))])
+    _ = merchandiser().patch("/families/{family_of("B")}", `{"name":"Oud Oil"}`)
+    lists: List<List<(Str, Str)>> = [[b], [a, b], [a], [b], [a, b]]
+    for at, rows in lists {
+      if at == 3 {
+        kill()
+        start([])
+      }
+
+      expect upload(rows).int_at("changed.size") == 0
+      for (code, _) in rows {
+        id = family_of(code)
+        expect id == expected[code].0
+          and buyer().get("/families/{id}").text_at("name") == expected[code].1
+      }
+    }
+
+    _ = upload([a, ("B", "Ajmal Oud Oil 12ml")])
+    expect family_of("B") == expected["A"].0 and variants_beside("A") == ["A", "B"]
+  })
+}
