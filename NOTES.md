@@ -17,9 +17,6 @@
   pouch has no size, so the comma parts nothing, just as "&" doesn't in "3ml with Rose & Oud 6ml".
 - **Is the same size in another unit a new piece if a name follows it?** Not after a slash, as in
   "100ml / 3.4oz for Men". It is in "EDT 100ml with 3.4oz Gel" and "EDT 100ml, 3.4oz Gel".
-- **Should a lookalike stay apart while the other is withdrawn?** It takes the other's place, even if
-  its own family was renamed "Oud Oil", and the other is set apart on its return. A merchandiser
-  can't split what's already apart, but a rename could be made to pin.
 - **What if a returning code looks like one that was pinned to its family meanwhile?** The import
   gets 409 `lookalikes`, though nobody joined them. If the family has one code, it can't be split,
   and a line has to be reworded. The alternative is to set the returning code apart.
@@ -38,6 +35,8 @@
   another joiner, as in "Set EDT 100ml, tester", the word parts nothing and marks the bottle.
 - **Is the 6 ml of "Set: 3ml Mukhallat 2000 + 6ml Rose" unclear, as in "100+10ml"?** No. A comma would
   part those pieces and keep that size, so by rule 7 a "+" does too.
+- **Where does a code return to, if an earlier release set it apart and withdrew it?** That release
+  didn't save how it read, so any vague line of the same fragrance takes it back to its own family.
 
 ## Rules that must always hold
 
@@ -51,6 +50,7 @@
 8. An amount of tolas gives the same size and family in each way of writing it that README.md lists.
 9. Two sets that differ in which pieces are testers are never duplicates, and a tester piece is never
    linked.
+10. A code that was set apart never changes family because another is withdrawn or returns.
 
 ## Other rules that a user would notice
 
@@ -84,6 +84,8 @@ Families:
   whose name ends in "Gift Set".
 - Lines are duplicates only if they give a size and a form, and for a spray a concentration. Every
   piece of a set has to. Of vaguer lines that look the same, the newer gets a family to itself.
+- A code that was set apart keeps that family, even while it's withdrawn, until it's joined or listed
+  with another fragrance or other choices. Respelling its line doesn't move it.
 - A join or an import that would force two such lines into one family gets 409 `lookalikes`. Reword
   one of the lines, or split them.
 - A join makes duplicates of lines with the same choices, even if their names differ.

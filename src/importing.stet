@@ -1,8 +1,11 @@
 // Replaces the stock list.
 import json { Json }
 import server/saved_state { Tx }
-import ./placing { are_pinned_together, look_alike, only_adds_families }
-import ./state { Item, State, product_of }
+import ./parse/reading { Reading }
+import ./placing {
+  are_pinned_together, is_apart_in, is_own_family, look_alike, may_stay_in, only_adds_families,
+}
+import ./state { Item, Place, State, own_product, product_of }
 import ./stock_list { Entry }
 import ./validity { belongs_in, is_valid, keeps_lookalikes_apart, places_each_code }
 
@@ -17,17 +20,39 @@ pub data Report {
 
 pub Report is Json
 
-// The code is stored as it was read, in the family where it belongs. If it has no pin, only a
-// lookalike can keep it out of its product's family.
-spec fn is_placed(state: State, code: Text, entry: Entry) -> Bool {
+// The code is stored as it was read, in the family where it belongs. If it has no pin, it's only
+// out of its product's family if it stays apart, or a lookalike is there.
+spec fn is_placed(before: State, state: State, code: Text, entry: Entry) -> Bool {
   item = state.items.row(code) else return false
   home = state.homes.row(product_of(entry.reading))
   item.description == entry.description
     and item.reading == entry.reading
     and belongs_in(state, code, entry.reading, item.family)
-    and (state.pins.row(code) is not none or item.family == home or any other: Text {
-      state.look_alike(code, other) and state.family_of(other) == home
-    })
+    and (state.pins.row(code) is not none
+      or item.family == home
+      or may_stay_in(before, code, entry.reading, item.family)
+      or any other: Text {
+        state.look_alike(code, other) and state.family_of(other) == home
+      })
+}
+
+// A code that was set apart stays so, in the same family, unless the list has it read differently.
+// That holds whatever else is listed, and even while it's withdrawn.
+spec fn keeps_own_families(before: State, after: State, stock: Map<Text, Entry>) -> Bool {
+  every code: Text {
+    every was: Reading {
+      every family: Text {
+        if is_apart_in(before, code, was, family) and not is_reworded(stock, code, was) {
+          is_apart_in(after, code, was, family)
+        }
+      }
+    }
+  }
+}
+
+spec fn is_reworded(stock: Map<Text, Entry>, code: Text, was: Reading) -> Bool {
+  stock.get(code) is some(Entry { reading, .. })
+    and (product_of(reading) != product_of(was) or reading.choices != was.choices)
 }
 
 // The report names just the codes that are new, and just those that are gone.
@@ -43,7 +68,7 @@ spec fn is_report_of(before: State, stock: Map<Text, Entry>, report: Report) -> 
 pub fn replace_stock(edit state: State, edit tx: Tx, stock: Map<Text, Entry>) -> Report {
   // Every code on the list is placed, no other code is left, and no pin changes.
   claim if succeeds {
-    every code, entry in stock { is_placed(state, code, entry) }
+    every code, entry in stock { is_placed(old state, state, code, entry) }
   }
 
   claim if succeeds {
@@ -53,6 +78,7 @@ pub fn replace_stock(edit state: State, edit tx: Tx, stock: Map<Text, Entry>) ->
   claim identical(state.pins, old state.pins)
   claim only_adds_families(old state, state)
 
+  claim if succeeds { keeps_own_families(old state, state, stock) }
   claim if succeeds { is_report_of(old state, stock, result) }
 
   // A list is refused just when a merchandiser has put two of its lookalikes together.
@@ -68,11 +94,55 @@ pub fn replace_stock(edit state: State, edit tx: Tx, stock: Map<Text, Entry>) ->
   claim state.is_edit_of(old state)
 
   families = placing.choose_families(edit state, edit tx, stock)
+  record_former_places(edit state, stock)
   report = store_lines(edit state, stock, families)
   prove every code: Text { state.family_of(code) == families.get(code) }
-  prove every code, entry in stock { is_placed(state, code, entry) }
+  prove every code, entry in stock { is_placed(old state, state, code, entry) }
   prove places_each_code(state)
+  prove every code, entry in stock {
+    every was: Reading {
+      every family: Text {
+        if is_apart_in(old state, code, was, family) and not is_reworded(stock, code, was) {
+          is_apart_in(old state, code, entry.reading, family) and state.family_of(code) == family
+        }
+      }
+    }
+  }
+
+  prove every code: Text {
+    every was: Reading {
+      every family: Text {
+        if is_apart_in(old state, code, was, family) and not stock.has(code) {
+          state.former_places.row(code) == Place { family, choices: was.choices }
+        }
+      }
+    }
+  }
+
   report
+}
+
+fn record_former_places(edit state: State, stock: Map<Text, Entry>) {
+  claim every code: Text {
+    state.items.row(code) is not none
+      or state.former_places.row(code) == (old state).former_places.row(code)
+  }
+
+  claim every code: Text {
+    if state.items.row(code) is some(item)
+        and not stock.has(code)
+        and is_own_family(state, code, item.reading, item.family) {
+      state.former_places.row(code) == item.place()
+    }
+  }
+
+  for row in state.items.all() {
+    (code, item) = (row.key(), row.value())
+    if stock.get(code)?.reading == item.reading { continue }
+    if state.former_places.has(code) or state.homes.has(own_product(code, item.reading)) {
+      state.former_places.put(code, item.place())
+    }
+  }
 }
 
 fn store_lines(edit state: State, stock: Map<Text, Entry>, families: Map<Text, Text>) -> Report {

@@ -41,6 +41,19 @@ test "of two lines that may be an oil and a spray, the newer is set apart until 
   expect families_in(state) == "A B"
 }
 
+test "a code that an earlier release set apart keeps its family, even if it was withdrawn then" {
+  rows: List<(Str, Str)> = [("A", "Ajmal Oud 12ml"), ("B", "Ajmal Oud 12ml")]
+  var state = State {}
+  _ = import_rows(edit state, rows)
+  own = family_of(state, "B")
+  _ = import_rows(edit state, rows[..each(1, 2)])
+  state.former_places.clear()
+
+  _ = import_rows(edit state, rows[..1])
+  _ = import_rows(edit state, rows[1..])
+  expect family_of(state, "B") == own
+}
+
 // The rest of this file compares histories of uploads with a plain model of where each code goes.
 
 // Wordings with the same `fragrance` and `goods` read the same.

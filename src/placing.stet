@@ -2,7 +2,7 @@
 import server/saved_state { Tx }
 import ./choices { Choices }
 import ./parse/reading { Reading }
-import ./state { Lookalikes, Product, State, family_named_for, product_of }
+import ./state { Lookalikes, Place, Product, State, family_named_for, own_product, product_of }
 import ./stock_list { Entry }
 import ./validity { belongs_in, has_sound_routing }
 
@@ -18,6 +18,41 @@ pub spec fn look_alike(stock: Map<Text, Entry>, a: Text, b: Text) -> Bool {
 
 pub spec fn are_pinned_together(state: State, a: Text, b: Text) -> Bool {
   state.pins.row(a) is not none and state.pins.row(a) == state.pins.row(b)
+}
+
+// The family was made to set this code apart from the others of its fragrance.
+pub spec fn is_own_family(state: State, code: Text, reading: Reading, family: Text) -> Bool {
+  any own: Product {
+    own.is_only(code)
+      and own.house == reading.title.fragrance.house
+      and own.name == reading.title.fragrance.name
+      and state.homes.row(own) == family
+  }
+}
+
+spec fn last_place(state: State, code: Text) -> Place? {
+  state.items.row(code)?.place() else state.former_places.row(code)
+}
+
+// The code is set apart in this family with a line that reads like this, or was when it was
+// withdrawn.
+pub spec fn is_apart_in(state: State, code: Text, reading: Reading, family: Text) -> Bool {
+  state.pins.row(code) is none
+    and match state.items.row(code) {
+      some(item) => item.reading.title.fragrance == reading.title.fragrance
+      none => state.former_places.row(code) is not none
+    }
+    and may_stay_in(state, code, reading, family)
+}
+
+// It's the code's own family, and the code isn't known to have left it or to have had other
+// choices.
+pub spec fn may_stay_in(state: State, code: Text, reading: Reading, family: Text) -> Bool {
+  not reading.choices.is_definite()
+    and is_own_family(state, code, reading, family)
+    and if last_place(state, code) is some(last) {
+      last == Place { family, choices: reading.choices }
+    }
 }
 
 // No family is removed or renamed, and no product changes its family. A product that's new gets a
@@ -41,9 +76,10 @@ pub spec fn only_adds_families(before: State, after: State) -> Bool {
     }
 }
 
-// The code's family is one where it belongs. If it has no pin, only a lookalike can keep it out of
-// its product's family.
+// The code's family is one where it belongs. If it has no pin, it's only out of its product's
+// family if it stays apart, or a lookalike is there.
 spec fn is_chosen_well(
+  before: State,
   state: State,
   stock: Map<Text, Entry>,
   chosen: Map<Text, Text>,
@@ -54,6 +90,7 @@ spec fn is_chosen_well(
   belongs_in(state, code, entry.reading, family)
     and (state.pins.row(code) is not none
       or family == home
+      or may_stay_in(before, code, entry.reading, family)
       or (home is not none
         and any other: Text { look_alike(stock, code, other) and chosen.get(other) == home }))
 }
@@ -66,13 +103,21 @@ pub fn choose_families(edit state: State, edit tx: Tx, stock: Map<Text, Entry>) 
   }
 
   claim if succeeds {
-    every code, _ in result { is_chosen_well(state, stock, result, code) }
+    every code, _ in result { is_chosen_well(before, state, stock, result, code) }
   }
 
   claim if succeeds {
     every a: Text {
       every b: Text {
         if look_alike(stock, a, b) { result.get(a) != result.get(b) }
+      }
+    }
+  }
+
+  claim if succeeds {
+    every code, entry in stock {
+      every family: Text {
+        if is_apart_in(before, code, entry.reading, family) { result.get(code) == family }
       }
     }
   }
@@ -90,11 +135,16 @@ pub fn choose_families(edit state: State, edit tx: Tx, stock: Map<Text, Entry>) 
 
   var chosen = Map<Text, Text>(), taken = Taken()
   codes = placing_order(state, stock)
+  apart = staying_apart(state, stock)
   for at, code in codes {
     invariant only_adds_families(before, state)
     invariant if has_sound_routing(before) { has_sound_routing(state) }
     invariant every done: Text { chosen.has(done) == codes[..at].has(done) }
-    invariant every done, _ in chosen { is_chosen_well(state, stock, chosen, done) }
+    invariant every done, _ in chosen { is_chosen_well(before, state, stock, chosen, done) }
+    invariant every done, family in chosen {
+      if state.pins.row(done) is none and apart.get(done) is some(own) { family == own }
+    }
+
     invariant every key, done in taken {
       chosen.get(done) == key.0
         and stock.get(done)?.reading.choices == key.1
@@ -109,19 +159,21 @@ pub fn choose_families(edit state: State, edit tx: Tx, stock: Map<Text, Entry>) 
 
     reading = stock[code].reading
     prove not chosen.has(code)
-    family = state.pins.get(code) else propose(edit state, edit tx, taken, code, reading)
-    prove every done, _ in chosen { is_chosen_well(state, stock, chosen, done) }
+    family = state.pins.get(code)
+      else apart.get(code)
+      else propose(edit state, edit tx, taken, code, reading)
+    prove every done, _ in chosen { is_chosen_well(before, state, stock, chosen, done) }
     if not reading.choices.is_definite()
         and taken.put((family, reading.choices), code) is some(first) {
       prove look_alike(stock, first, code)
-      prove is_chosen_well(state, stock, chosen, first)
+      prove is_chosen_well(before, state, stock, chosen, first)
       prove if has_sound_routing(before) { state.pins.row(code) is not none }
       prove if has_sound_routing(before) { are_pinned_together(before, first, code) }
       fail Lookalikes { first, second: code }
     }
 
     chosen[code] = family
-    prove is_chosen_well(state, stock, chosen, code)
+    prove is_chosen_well(before, state, stock, chosen, code)
   }
 
   chosen
@@ -157,6 +209,36 @@ fn is_settled(state: State, code: Str, reading: Reading) -> Bool {
   item.reading.choices == reading.choices and state.homes.get(product_of(reading)) == item.family
 }
 
+// The codes that were set apart and still read the same, with their own families.
+fn staying_apart(state: State, stock: Map<Text, Entry>) -> Map<Text, Text> {
+  claim every code: Text {
+    every family: Text {
+      (result.get(code) == family)
+        == (stock.get(code) is some(entry) and may_stay_in(state, code, entry.reading, family))
+    }
+  }
+
+  var apart = Map<Text, Text>()
+  for code, entry in stock {
+    if kept_family(state, code, entry.reading) is some(family) { apart[code] = family }
+  }
+
+  apart
+}
+
+fn kept_family(state: State, code: Str, reading: Reading) -> Text? {
+  claim every family: Text {
+    (result == family) == may_stay_in(state, code, reading, family)
+  }
+
+  if reading.choices.is_definite() { return none }
+  family = try state.homes.get(own_product(code, reading))
+
+  // Earlier releases saved no place for a code that they withdrew.
+  last = state.items.get(code)?.place() else state.former_places.get(code) else return family
+  if last == (Place { family, choices: reading.choices }) { family } else { none }
+}
+
 // A line goes to its product's family. If a lookalike is there already, it gets one to itself.
 fn propose(edit state: State, edit tx: Tx, taken: Taken, code: Str, reading: Reading) -> Text {
   claim only_adds_families(old state, state)
@@ -168,10 +250,9 @@ fn propose(edit state: State, edit tx: Tx, taken: Taken, code: Str, reading: Rea
       result == home
     }
 
-  product = product_of(reading)
-  home = home_of(edit state, edit tx, product, reading)
+  home = home_of(edit state, edit tx, product_of(reading), reading)
   if not taken.has((home, reading.choices)) { return home }
-  home_of(edit state, edit tx, Product { ..product, kind: "only {code}" }, reading)
+  home_of(edit state, edit tx, own_product(code, reading), reading)
 }
 
 fn home_of(edit state: State, edit tx: Tx, product: Product, reading: Reading) -> Text {

@@ -5,7 +5,7 @@ import text_search
 import server/saved_state { Tx }
 import server/store
 import ./catalog { Commit }
-import ./choices { Bottle, Fragrance, Volume }
+import ./choices { Bottle, Choices, Fragrance, Volume }
 import ./parse/reading { Reading }
 import ./roles
 import ./validity { is_valid }
@@ -13,6 +13,11 @@ import ./views { FamilyView }
 
 // A code on the current stock list. It names its family, so it can't be in two.
 pub data Item { description: Text, reading: Reading, family: Text }
+
+// The family that a code is in, and the choices that it has there.
+pub data Place { family: Text, choices: Choices }
+
+pub fn Item.place(self) -> Place { Place { family: @family, choices: @reading.choices } }
 
 pub data Family { house: Text?, name: Text }
 
@@ -38,6 +43,11 @@ pub proof fn products_go_by_fragrance(a: Reading, b: Reading) {
       and (a.choices.packaging is :gift_set(_)) == (b.choices.packaging is :gift_set(_)))
 }
 
+// The product that a line has once it's set apart.
+pub fn own_product(code: Str, reading: Reading) -> Product {
+  Product { ..product_of(reading), kind: "only {code}" }
+}
+
 // The product is that of a line which has been set apart, and has this code.
 pub spec fn Product.is_only(self, code: Text) -> Bool { @kind == "only {code}" }
 
@@ -56,6 +66,10 @@ pub type State {
 
   // The id of the family that a merchandiser put each code in. A withdrawn code keeps its pin.
   pub pins: store.Table<Text, Text> = store.Table(),
+
+  // Where each code that has ever been set apart was, when it was last withdrawn or read
+  // differently.
+  pub former_places: store.Table<Text, Place> = store.Table(),
 
   // The items and the families are the draft, and this counts the changes to them.
   pub revision: Int = 0,
@@ -150,7 +164,16 @@ pub State is saved_state.Stored {
 
   fn rules(before: State, after: State, edit tx: Tx) {
     // A new table won't compile until it's listed here.
-    State { items, families, homes: _, pins, revision, catalog: committed, last_commit } = after
+    State {
+      items,
+      families,
+      homes: _,
+      pins,
+      former_places: _,
+      revision,
+      catalog: committed,
+      last_commit,
+    } = after
 
     has_family = items.all_new_values(before.items, item => item.family, id => families.has(id))
       and families.all_changes(before.families, (id, _, _) => {
