@@ -695,3 +695,38 @@ test "a lookalike keeps its own family, whichever of the two is withdrawn or ret
     expect family_of("B") == expected["A"].0 and variants_beside("A") == ["A", "B"]
   })
 }
+
+test "a corrected or added house reaches the draft, and then the catalog" {
+  with_server(() => {
+    body = upload_body([
+      ("A", "Lattafa Khamrah EDP 100ml"),
+      ("B", "Lattafa Khamrah CPO 20ml"),
+      ("C", "Chloe Nomade EDP 50ml"),
+    ])
+
+    _ = buyer().put("/stock", body.replace("Chloé", "Chloe"))
+    _ = merchandiser()
+      .post("/families/{family_of("B")}/split", `{"codes":["B"],"name":"Khamrah Oil"}`)
+    expect commit(revision()).status() == 201
+    ids = [family_of("C"), family_of("B"), family_of("A")]
+
+    _ = buyer().put("/stock", body.replace(`"houses":[`, `"houses":[{"name":"Lattafa"},`))
+    expect each_family("/families", "id") == ids and ["C", "B", "A"].map(family_of) == ids
+    expect each_family("/families", "house") == ["Chloé", "Lattafa", "Lattafa"]
+    expect each_family("/families", "name") == ["Nomade", "Khamrah Oil", "Lattafa Khamrah"]
+    expect each_family("/catalog", "house") == ["null", "null", "Chloe"]
+    expect commit(revision()).status() == 201
+    expect families_at("/catalog") == families_at("/families")
+  })
+}
+
+test "a family of two houses keeps its own" {
+  with_server(() => {
+    rows: List<(Str, Str)> = [("A", "Dior Sauvage EDT 100ml"), ("B", "Chanel Sauvage EDT 60ml")]
+    _ = upload(rows)
+    expect join(family_of("A"), family_of("B")).status() == 200
+    joined = revision()
+    _ = upload(rows)
+    expect each_family("/families", "house") == ["Dior"] and revision() == joined
+  })
+}
