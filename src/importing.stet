@@ -55,6 +55,32 @@ spec fn is_reworded(stock: Map<Text, Entry>, code: Text, was: Reading) -> Bool {
     and (product_of(reading) != product_of(was) or reading.choices != was.choices)
 }
 
+// The family has listed lines, and they all have this house.
+spec fn is_house_of_lines(state: State, id: Text, house: Text) -> Bool {
+  any code: Text { state.family_of(code) == id } and every code: Text {
+    if state.items.row(code) is some(item) and item.family == id {
+      item.reading.title.house == house
+    }
+  }
+}
+
+// A family shows the house that all of its lines have, and any other keeps what it had.
+spec fn houses_follow_lines(before: State, after: State) -> Bool {
+  every id: Text {
+    every house: Text {
+      if after.families.row(id) is some(family) and is_house_of_lines(after, id, house) {
+        family.house == house
+      }
+    }
+  }
+    and every id: Text {
+      if before.families.row(id) is some(was) and after.families.row(id) is some(family) {
+        family.house == was.house
+          or (family.house is some(house) and is_house_of_lines(after, id, house))
+      }
+    }
+}
+
 // The report names just the codes that are new, and just those that are gone.
 spec fn is_report_of(before: State, stock: Map<Text, Entry>, report: Report) -> Bool {
   every code: Text {
@@ -79,6 +105,7 @@ pub fn replace_stock(edit state: State, edit tx: Tx, stock: Map<Text, Entry>) ->
   claim only_adds_families(old state, state)
 
   claim if succeeds { keeps_own_families(old state, state, stock) }
+  claim if succeeds { houses_follow_lines(old state, state) }
   claim if succeeds { is_report_of(old state, stock, result) }
 
   // A list is refused just when a merchandiser has put two of its lookalikes together.

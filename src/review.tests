@@ -106,6 +106,19 @@ test "lines that may be an oil and a spray can't be joined as duplicates" {
   expect join_families_of(edit state, "A", "A") fails :nothing_to_join
 }
 
+test "a family takes a house just when all of its listed lines have it" {
+  var state = state_with([("A", "Ajmal Oud 1 tola"), ("B", "Ajmal Musk 2 tola")])
+  join_families_of(edit state, "A", "B")
+  id = family_of(state, "A")
+  houses = [each("", "Ajmal", "Chloé"), each("", "Ajmal", "Chloé")]
+  listed = houses[..each(0..=2)]
+  rows = List.filled_by(listed.size, at => (["A", "B"][at], "{listed[at]} Oud {at + 1} tola"))
+  _ = import_rows(edit state, rows.map(row => (row.0, row.1[..])))
+  is_chloe = not listed.is_empty() and listed.all(house => house == "Chloé")
+  expect state.families.get(id)
+    == Family { house: if is_chloe { "Chloé" } else { "Ajmal" }, name: "Oud" }
+}
+
 // Each row has a code, its description, and a wording that reads as an earlier release read that.
 fn state_as_misread(rows: [(Str, Str, Str)]) -> State {
   var state = state_with(rows.map(((code, _, misread)) => (code, misread)))
