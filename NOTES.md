@@ -20,9 +20,6 @@
 - **What if a returning code looks like one that was pinned to its family meanwhile?** The import
   gets 409 `lookalikes`, though nobody joined them. If the family has one code, it can't be split,
   and a line has to be reworded. The alternative is to set the returning code apart.
-- **Should a family follow a corrected vocabulary?** Its house never changes. When a missing house is
-  added, pinned codes stay in a family with no house, and the rest go to a new one, without any
-  rename. A join mends that, but nothing mends a family's "Chloe" to "Chloé".
 - **Should the vocabulary list a set's extras and filler words?** Without that, the EDT is named "Deo"
   in "Sauvage Set: Deo Spray 150ml + EDT 100ml", and "for Men" or "of 2" if that follows "Set". It
   isn't linked, and isn't unclear. Nor is "Set EDT 100ml with Attar", which is one piece, an oil.
@@ -92,6 +89,9 @@ Families:
 - A split or a join pins every listed code in the families that it touches. Only another split or
   join moves a pinned code, even if it's reworded. After a join, new lines of either name come along.
 - A family keeps its id and its name through imports. One with no listed codes isn't shown.
+- After an upload, a family whose listed lines all have the same house shows it as the vocabulary now
+  writes it, and sorts by it. Any other keeps what it has, as does one whose lines have no house.
+- When a missing house is added, pinned codes stay, and the rest go to a new family, without any rename.
 
 Gift sets:
 

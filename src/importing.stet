@@ -1,9 +1,11 @@
 // Replaces the stock list.
 import json { Json }
 import server/saved_state { Tx }
+import ./houses { houses_follow_lines }
 import ./parse/reading { Reading }
 import ./placing {
-  are_pinned_together, is_apart_in, is_own_family, look_alike, may_stay_in, only_adds_families,
+  are_pinned_together, is_apart_in, is_own_family, keeps_names_and_homes, look_alike, may_stay_in,
+  only_adds_families,
 }
 import ./state { Item, Place, State, own_product, product_of }
 import ./stock_list { Entry }
@@ -55,32 +57,6 @@ spec fn is_reworded(stock: Map<Text, Entry>, code: Text, was: Reading) -> Bool {
     and (product_of(reading) != product_of(was) or reading.choices != was.choices)
 }
 
-// The family has listed lines, and they all have this house.
-spec fn is_house_of_lines(state: State, id: Text, house: Text) -> Bool {
-  any code: Text { state.family_of(code) == id } and every code: Text {
-    if state.items.row(code) is some(item) and item.family == id {
-      item.reading.title.house == house
-    }
-  }
-}
-
-// A family shows the house that all of its lines have, and any other keeps what it had.
-spec fn houses_follow_lines(before: State, after: State) -> Bool {
-  every id: Text {
-    every house: Text {
-      if after.families.row(id) is some(family) and is_house_of_lines(after, id, house) {
-        family.house == house
-      }
-    }
-  }
-    and every id: Text {
-      if before.families.row(id) is some(was) and after.families.row(id) is some(family) {
-        family.house == was.house
-          or (family.house is some(house) and is_house_of_lines(after, id, house))
-      }
-    }
-}
-
 // The report names just the codes that are new, and just those that are gone.
 spec fn is_report_of(before: State, stock: Map<Text, Entry>, report: Report) -> Bool {
   every code: Text {
@@ -102,7 +78,8 @@ pub fn replace_stock(edit state: State, edit tx: Tx, stock: Map<Text, Entry>) ->
   }
 
   claim identical(state.pins, old state.pins)
-  claim only_adds_families(old state, state)
+  claim keeps_names_and_homes(old state, state)
+  claim if fails { only_adds_families(old state, state) }
 
   claim if succeeds { keeps_own_families(old state, state, stock) }
   claim if succeeds { houses_follow_lines(old state, state) }
@@ -123,6 +100,7 @@ pub fn replace_stock(edit state: State, edit tx: Tx, stock: Map<Text, Entry>) ->
   families = placing.choose_families(edit state, edit tx, stock)
   record_former_places(edit state, stock)
   report = store_lines(edit state, stock, families)
+  houses.update(edit state)
   prove every code: Text { state.family_of(code) == families.get(code) }
   prove every code, entry in stock { is_placed(old state, state, code, entry) }
   prove places_each_code(state)

@@ -57,10 +57,11 @@ pub spec fn may_stay_in(state: State, code: Text, reading: Reading, family: Text
 
 // No family is removed or renamed, and no product changes its family. A product that's new gets a
 // family that's new, and that no other product has.
-pub spec fn only_adds_families(before: State, after: State) -> Bool {
+pub spec fn keeps_names_and_homes(before: State, after: State) -> Bool {
   after.is_edit_of(before)
     and every id: Text {
-      before.families.row(id) is none or after.families.row(id) == before.families.row(id)
+      before.families.row(id) is none
+        or after.families.row(id)?.name == before.families.row(id)?.name
     }
     and every product: Product {
       before.homes.row(product) is none or after.homes.row(product) == before.homes.row(product)
@@ -74,6 +75,12 @@ pub spec fn only_adds_families(before: State, after: State) -> Bool {
           }
       }
     }
+}
+
+pub spec fn only_adds_families(before: State, after: State) -> Bool {
+  keeps_names_and_homes(before, after) and every id: Text {
+    before.families.row(id) is none or after.families.row(id) == before.families.row(id)
+  }
 }
 
 // The code's family is one where it belongs. If it has no pin, it's only out of its product's
