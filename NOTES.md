@@ -2,38 +2,15 @@
 
 ## Open questions
 
-- **Is an upload the whole stock list, or additions to it?** It's taken as the whole list. A code
-  that it leaves out is withdrawn from the draft, and goes back to its family if it's listed again,
-  unless a lookalike has taken its place.
-- **What becomes of two codes for the same product?** They are taken as duplicates, and share one
-  variant that lists both codes. Neither is dropped.
-- **How much is a tola?** Shops use 11.66 ml or 12 ml, so the uploaded vocabulary has to say.
-- **After a split, which side gets a code that's new?** The family that was split, unless every line
-  of that fragrance was moved out of it. The service doesn't guess why a split was made.
-- **What if two joined lines come to read alike, and are too vague to be duplicates?** Two sets whose
-  "Deo 75ml" has no form are an example. Rules 2 to 4 leave no place for them, so the join stays, and
-  the import gets 409 `lookalikes` until they're split or reworded.
-- **Is "EDT 100ml with Pouch, Deo 75ml" two pieces or three?** Two, as it is with "+" for "with". The
-  pouch has no size, so the comma parts nothing, just as "&" doesn't in "3ml with Rose & Oud 6ml".
-- **Is the same size in another unit a new piece if a name follows it?** Not after a slash, as in
-  "100ml / 3.4oz for Men". It is in "EDT 100ml with 3.4oz Gel" and "EDT 100ml, 3.4oz Gel".
-- **What if a returning code looks like one that was pinned to its family meanwhile?** The import
-  gets 409 `lookalikes`, though nobody joined them. If the family has one code, it can't be split,
-  and a line has to be reworded. The alternative is to set the returning code apart.
-- **Should the vocabulary list a set's extras and filler words?** Without that, the EDT is named "Deo"
-  in "Sauvage Set: Deo Spray 150ml + EDT 100ml", and "for Men" or "of 2" if that follows "Set". It
-  isn't linked, and isn't unclear. Nor is "Set EDT 100ml with Attar", which is one piece, an oil.
-- **Is a house that follows a set's last named piece the set's?** It's just that piece's, so "Sauvage
-  Set EDT 100ml + Deo 75ml - Dior" has no house and no link, and is unclear.
-- **Is "Musk 1/4 tola" the same as "Musk CPO 1/4 tola"?** They're two variants, since only one gives
-  a concentration.
-- **May a withdrawn family ever be forgotten?** None is, so each new name adds to the data for good.
 - **What does "EDT 100ml + tester" hold?** A retail bottle, and a tester of it with no size. After
   another joiner, as in "Set EDT 100ml, tester", the word parts nothing and marks the bottle.
 - **Is the 6 ml of "Set: 3ml Mukhallat 2000 + 6ml Rose" unclear, as in "100+10ml"?** No. A comma would
   part those pieces and keep that size, so by rule 7 a "+" does too.
 - **Where does a code return to, if an earlier release set it apart and withdrew it?** That release
   didn't save how it read, so any vague line of the same fragrance takes it back to its own family.
+- **Should an "&" in a name part pieces, if the size comes first?** It does in "3ml Rose & Oud, 6ml
+  Amber", which holds "Rose" and "Oud Amber", though not with "+" for the comma. That falls short of
+  rule 7, but the line can't be told from "3ml Rose & Oud 6ml" by the joiners' rules below.
 
 ## Rules that must always hold
 
@@ -63,6 +40,7 @@ Reading a line:
   other, the form is unclear.
 - A size given in two units has to agree within a tenth, and the unit that the vocabulary lists first
   is used. Otherwise the size is unclear. Sizes are kept to four decimal places of a milliliter.
+- A tola has the size that the vocabulary gives it, since shops use 11.66 ml or 12 ml.
 - A whole number before a fraction ends the name if it's over 4 or follows "No", as in "Mukhallat 2000
   1/2 tola" or "No 5 tola 1/4". With "and" or "و" between them, it's an amount if it's 1 to 10.
 - The number words that make a bare "tola" unclear go up to a hundred in English and ten in Arabic.
@@ -83,12 +61,19 @@ Families:
   piece of a set has to. Of vaguer lines that look the same, the newer gets a family to itself.
 - A code that was set apart keeps that family, even while it's withdrawn, until it's joined or listed
   with another fragrance or other choices. Respelling its line doesn't move it.
-- A join or an import that would force two such lines into one family gets 409 `lookalikes`. Reword
-  one of the lines, or split them.
+- A join or an import that would force two such lines into one family gets 409 `lookalikes`. An import
+  never overrules a pin, even that of a returning code.
+- Duplicates share one variant, which lists all of their codes. "Musk 1/4 tola" and "Musk CPO 1/4 tola"
+  are two variants, since only one gives a concentration.
+- A code that an upload leaves out is withdrawn. It goes back to its family if it's listed again,
+  unless a lookalike has taken its place.
+- After a split, a new code goes to the family that was split, unless every line of that fragrance
+  was moved out of it.
 - A join makes duplicates of lines with the same choices, even if their names differ.
 - A split or a join pins every listed code in the families that it touches. Only another split or
   join moves a pinned code, even if it's reworded. After a join, new lines of either name come along.
-- A family keeps its id and its name through imports. One with no listed codes isn't shown.
+- A family keeps its id and its name through imports. One with no listed codes isn't shown, but is
+  never forgotten.
 - After an upload, a family whose listed lines all have the same house shows it as the vocabulary now
   writes it, and sorts by it. Any other keeps what it has, as does one whose lines have no house.
 - When a missing house is added, pinned codes stay, and the rest go to a new family, without any rename.
@@ -99,6 +84,10 @@ Gift sets:
   piece's size with no word of a name between, and what follows has a name or a size of its own. The
   same size in another unit is no new piece, nor is a house after punctuation, and "w/o" isn't "w/".
 - "And", "&", a comma or a semicolon also parts two pieces that each have a size, even after a name.
+- "EDT 100ml with Pouch, Deo 75ml" is two pieces, since the pouch has no size. Arabic "و" and "مع" part
+  nothing, and "Set EDT 100ml with Attar" is one piece, an oil.
+- The same size in another unit is a new piece if a name follows it, as in "EDT 100ml, 3.4oz Gel", but
+  not after a slash, as in "100ml / 3.4oz for Men".
 - Where a concentration has a joiner on each side, a word parts the pieces rather than punctuation,
   as in "100ml, EDT with Deo 75ml". In "100ml, EDT, Deo 75ml" the first comma does. The same goes
   for a word for a tester.
@@ -108,6 +97,10 @@ Gift sets:
   set. A first piece called "With Love" needs a colon before it.
 - A piece with no name is the heading's fragrance, or more of the first piece. A credit to the set's
   house isn't a name, after "by" or as in "5ml - Chloé". In "Chloé 5ml" and "5ml Chloé" it is.
+- The vocabulary has no extras or filler words. So the EDT is named "Deo" in "Sauvage Set: Deo Spray
+  150ml + EDT 100ml", and "for Men" or "of 2" if that follows "Set". It isn't linked, or unclear.
+- A house after a set's last named piece is just that piece's, so "Sauvage Set EDT 100ml + Deo 75ml -
+  Dior" has no house and no link, and is unclear.
 - A piece takes the form and concentration that it leaves out from the heading, or from the first
   piece if it's more of that, unless it gives others. One that says it's an oil takes neither.
 - A set's size is unclear if a piece has sizes that can't be read or settled, but not if it has none.

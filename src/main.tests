@@ -730,3 +730,25 @@ test "a family of two houses keeps its own" {
     expect each_family("/families", "house") == ["Dior"] and revision() == joined
   })
 }
+
+test "an import never overrules a pin for a returning lookalike, but a rewording and a split get past it" {
+  with_server(() => {
+    a = ("A", "Ajmal Oud 12ml")
+    b = ("B", "Ajmal Oud 12ml")
+    c = ("C", "Ajmal Oud EDP 50ml")
+    d = ("D", "Ajmal Oud EDP 100ml")
+    _ = upload([a, c])
+    _ = split_off(family_of("C"), "C")
+    _ = upload([b, c, d])
+    _ = split_off(family_of("D"), "D")
+    draft = buyer().get("/families").body
+    refused = upload([a, b, c, d])
+    expect refused.status() == 409 and refused.text_at("error") == "lookalikes"
+    expect refused.json_at("about") == `["A","B"]` and buyer().get("/families").body == draft
+
+    expect upload([("A", "Ajmal Oud Oil 12ml"), b, c, d]).status() == 200
+    expect family_of("A") == family_of("B")
+    expect split_off(family_of("A"), "A").status() == 201
+    expect upload([a, b, c, d]).status() == 200 and family_of("A") != family_of("B")
+  })
+}

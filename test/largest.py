@@ -83,6 +83,13 @@ def main():
 
         upload(lambda n: f"Oud {n} set tola (1 / 4) with Rose half a tola".ljust(400, ","), MAX_LINES // 2)
 
+        # All but one line are set apart, withdrawn, and listed again.
+        upload(lambda n: "Maison 1 Oud 12ml")
+        apart = commit_and_check(MAX_LINES)
+        upload(lambda n: "Maison 1 Oud 12ml", 1)
+        assert upload(lambda n: "Maison 1 Oud 12ml")["changed"] == []
+        assert all_pages("/families", "families") == apart
+
         upload(typical)
         commit_and_check(MAX_LINES // 5 * 2)
 
