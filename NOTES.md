@@ -10,7 +10,7 @@
   didn't save how it read, so any vague line of the same fragrance takes it back to its own family.
 - **Should an "&" in a name part pieces, if the size comes first?** It does in "3ml Rose & Oud, 6ml
   Amber", which holds "Rose" and "Oud Amber", though not with "+" for the comma. That falls short of
-  rule 7, but the line can't be told from "3ml Rose & Oud 6ml" by the joiners' rules below.
+  rule 7. The alternative is to let the comma part them first.
 
 ## Rules that must always hold
 
@@ -48,7 +48,7 @@ Reading a line:
   "Musk-.25 tola". After a word it doesn't, so "EDT.50ml" is 50 ml.
 - Arabic commas and semicolons, and full-width characters, count as their plain ones.
 - A pack such as 3 x 20 ml is a size of its own, and not a gift set.
-- A line is a gift set if it has a word for one, or a "+" after a size.
+- A line is a gift set if it has a word for one, or a "+" after a size that isn't a grade's.
 - A line is read when it's uploaded, so a new release reads it afresh only at the next upload.
 - Codes are compared exactly. A list that has a code twice is refused. A code such as "..", or one
   with a line break, is in the lists, but `GET /stock/:code` gets 400 for it.
