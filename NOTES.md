@@ -2,15 +2,12 @@
 
 ## Open questions
 
-- **What does "EDT 100ml + tester" hold?** A retail bottle, and a tester of it with no size. After
-  another joiner, as in "Set EDT 100ml, tester", the word parts nothing and marks the bottle.
-- **Is the 6 ml of "Set: 3ml Mukhallat 2000 + 6ml Rose" unclear, as in "100+10ml"?** No. A comma would
-  part those pieces and keep that size, so by rule 7 a "+" does too.
-- **Where does a code return to, if an earlier release set it apart and withdrew it?** That release
-  didn't save how it read, so any vague line of the same fragrance takes it back to its own family.
-- **Should an "&" in a name part pieces, if the size comes first?** It does in "3ml Rose & Oud, 6ml
-  Amber", which holds "Rose" and "Oud Amber", though not with "+" for the comma. That falls short of
-  rule 7. The alternative is to let the comma part them first.
+- **Is a line with no gender "of a different gender" from one that has one?** No. Spacing doesn't count
+  in a name, so "SauvageMen", which has no mark, is placed and linked with an unlisted "Sauvage Men".
+- **Does the 10 ml of "Eid Set (W): Musk EDP 50ml + 10ml" take the mark?** Yes, since it has no name. So
+  it's "Musk Women", though the 50 ml is plain "Musk". The alternative is to follow the first piece.
+- **Should a later "and" or "&" part pieces before one in a name, as a comma does?** It doesn't, so "3ml
+  Rose & Oud and 6ml Amber" holds "Rose" and "Oud and Amber". That falls short of rule 7.
 
 ## Rules that must always hold
 
@@ -25,15 +22,18 @@
 9. Two sets that differ in which pieces are testers are never duplicates, and a tester piece is never
    linked.
 10. A code that was set apart never changes family because another is withdrawn or returns.
+11. Lines of different genders never share a family unless a merchandiser's split or join holds them
+    there, and a piece is never linked to a bottle of another gender.
+12. Which alias or mark led to a listed fragrance changes no family, variant or link.
 
 ## Other rules that a user would notice
 
 Reading a line:
 
-- Whatever isn't in the vocabulary is the fragrance's name, including "for men" and an unknown house.
-  Misspelled or translated names aren't matched. A merchandiser joins those.
-- Lines or pieces that are shown with the same house and name are the same fragrance, whatever came
-  between the words, as in "Oud Al Haramain" and "Oud Al (Haramain)".
+- Whatever isn't in the vocabulary is the fragrance's name, including an unknown house or gender.
+  A misspelled or translated name is matched only if it's listed. A merchandiser joins the others.
+- Lines or pieces that are shown with the same house, name and gender are the same fragrance, whatever
+  came between the words, as in "Oud Al Haramain" and "Oud Al (Haramain)".
 - A line's house is the one that comes before its name, or else the last that it names.
 - Of two concentrations, the last counts, and the first is part of the name.
 - "Oil", "spray" or a unit with a form overrules the concentration's form. If they contradict each
@@ -53,6 +53,22 @@ Reading a line:
 - Codes are compared exactly. A list that has a code twice is refused. A code such as "..", or one
   with a line break, is in the lists, but `GET /stock/:code` gets 400 for it.
 
+Genders and listed fragrances:
+
+- A gender's phrase, anywhere in a line, is a mark, and is taken out of the name. A marked line that
+  isn't listed gets its gender's name at the end of its own, and isn't the plain fragrance.
+- A bottle or a piece with marks of two genders keeps them in its name, has no gender, matches nothing,
+  and is unclear.
+- A line matches the entries of its house whose name or alias is its whole name, with marks left out of
+  both. If it's marked, it's the match with its gender. If not, it's the only match, or else the one
+  that has its name, marks and all. It takes that entry's name and gender.
+- A line that has matches, but is none of them, is unlisted and unclear.
+- An upload gets 400 for an entry with an unknown house or gender, or a mark of another gender, and for
+  two entries that a line couldn't tell apart.
+- If a set's marks are of one gender, it goes to the set's name, and to each piece that has that name
+  or none, holds a mark, or matches an entry of that gender. Otherwise each mark goes just to its piece.
+- A mark is never a piece, or a piece's name.
+
 Families:
 
 - A fragrance's oils, sprays and testers are proposed as one family, and its gift sets as another,
@@ -60,7 +76,8 @@ Families:
 - Lines are duplicates only if they give a size and a form, and for a spray a concentration. Every
   piece of a set has to. Of vaguer lines that look the same, the newer gets a family to itself.
 - A code that was set apart keeps that family, even while it's withdrawn, until it's joined or listed
-  with another fragrance or other choices. Respelling its line doesn't move it.
+  with another fragrance or other choices. Respelling its line doesn't move it. If an earlier release
+  withdrew it without saving how it read, any vague line of the same fragrance takes it back there.
 - A join or an import that would force two such lines into one family gets 409 `lookalikes`. An import
   never overrules a pin, even that of a returning code.
 - Duplicates share one variant, which lists all of their codes. "Musk 1/4 tola" and "Musk CPO 1/4 tola"
@@ -84,6 +101,10 @@ Gift sets:
   piece's size with no word of a name between, and what follows has a name or a size of its own. The
   same size in another unit is no new piece, nor is a house after punctuation, and "w/o" isn't "w/".
 - "And", "&", a comma or a semicolon also parts two pieces that each have a size, even after a name.
+  A comma or a semicolon parts them first, so "3ml Rose & Oud, 6ml Amber" holds "Rose & Oud".
+- The 6 ml of "Set: 3ml Mukhallat 2000 + 6ml Rose" is clear, as it is after a comma.
+- "EDT 100ml + tester" is a retail bottle, and a tester of it with no size. After another joiner, as
+  in "Set EDT 100ml, tester", the word parts nothing and marks the bottle.
 - "EDT 100ml with Pouch, Deo 75ml" is two pieces, since the pouch has no size. Arabic "و" and "مع" part
   nothing, and "Set EDT 100ml with Attar" is one piece, an oil.
 - The same size in another unit is a new piece if a name follows it, as in "EDT 100ml, 3.4oz Gel", but
@@ -98,7 +119,7 @@ Gift sets:
 - A piece with no name is the heading's fragrance, or more of the first piece. A credit to the set's
   house isn't a name, after "by" or as in "5ml - Chloé". In "Chloé 5ml" and "5ml Chloé" it is.
 - The vocabulary has no extras or filler words. So the EDT is named "Deo" in "Sauvage Set: Deo Spray
-  150ml + EDT 100ml", and "for Men" or "of 2" if that follows "Set". It isn't linked, or unclear.
+  150ml + EDT 100ml", and "of 2" if that follows "Set". It isn't linked, or unclear.
 - A house after a set's last named piece is just that piece's, so "Sauvage Set EDT 100ml + Deo 75ml -
   Dior" has no house and no link, and is unclear.
 - A piece takes the form and concentration that it leaves out from the heading, or from the first
