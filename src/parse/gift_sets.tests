@@ -89,6 +89,21 @@ test "a comma between two sizes parts pieces, even after a name or before a conc
   expect summary("Set: Musk 6ml, Attar, 3ml") == summary("Set: Musk 6ml + Attar, 3ml")
 }
 
+test "a comma parts pieces before an ampersand in a name does" {
+  pieces = each("3ml Rose & Oud# 6ml Amber", "3ml Rose and Oud & Musk# Amber & Iris 6ml")
+  expect read_set("Ajmal Set: {pieces.replace("#", each(",", ";", ", and"))}")
+    == read_set("Ajmal Set: {pieces.replace("#", " +")}")
+  expect summary("Ajmal Set: 3ml Rose & Oud, 6ml Amber")
+    == "Ajmal Rose & Oud: Ajmal Rose & Oud ? 3 ml + Ajmal Amber ? 6 ml"
+}
+
+test "an ampersand still parts pieces if a size comes before the comma, or the comma parts nothing" {
+  expect summary("Ajmal Set: 3ml Rose & {each("3ml Oud", "Oud 3ml")}, 6ml Amber")
+    == "Ajmal Rose: Ajmal Rose ? 3 ml + Ajmal Oud ? 3 ml + Ajmal Amber ? 6 ml"
+  expect summary("Ajmal Set: 100ml Rose & Deo, 3.4oz")
+    == "Ajmal Rose: Ajmal Rose ? 100 ml + Ajmal Deo ? 100 ml"
+}
+
 test "a concentration between two joiners opens a piece, unless a slash ties it to one that has none" {
   expect summary("Ajmal Wisal Set: EDP, 50ml{each(Joiner.all).written}Attar, 3ml")
     == "Ajmal Wisal: Ajmal Wisal spray 50 ml + Ajmal Wisal oil 3 ml"

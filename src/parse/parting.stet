@@ -92,10 +92,18 @@ fn stands_between_sizes(before: [Term], rest: [Term]) -> Bool {
   size = before.last_where(is_size)?.measure() else return false
   for at, next in rest {
     if next.sense is :punctuation or starts_with_joining_word(rest[at..]) { continue }
-    return if is_size(next) { is_new_size(next, size) } else { rest.any(is_size) }
+    if is_size(next) { return is_new_size(next, size) }
+    return rest.any(is_size)
+      and not (rest[0].key == "and" and comma_parts_first(before, rest[at..]))
   }
 
   false
+}
+
+// The "&" of "3ml Rose & Oud, 6ml Amber" is in a name, since the next size is past the comma.
+fn comma_parts_first(before: [Term], after: [Term]) -> Bool {
+  after[..first_size(after)].find_where(term => term.key is "," | ";") is some(at)
+    and stands_between_sizes(before, after[at..])
 }
 
 // The same size in another unit isn't new.
