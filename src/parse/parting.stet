@@ -7,7 +7,10 @@ import ./terms { Term, first_size, is_plus, is_size }
 // so that the EDT of "100ml, EDT with Deo 75ml" stays with its bottle.
 pub fn split_pieces(terms: [Term]) -> List<List<Term>> {
   parts = split(terms, word_parts).flat_map(part => {
-    split(part, (before, rest) => stands_between_sizes(before, rest) or mark_parts(before, rest))
+    split(
+      part,
+      (before, rest) => stands_between_sizes(before, rest) or separator_parts(before, rest),
+    )
   })
 
   // The "with" of "100ml with 3.4oz" parts nothing, but it's no word of a name either.
@@ -19,8 +22,8 @@ pub fn split_pieces(terms: [Term]) -> List<List<Term>> {
 pub fn without_joiners_at_set_word(line: [Term]) -> List<Term> {
   opening = line[..first_size(line)]
   kept = without_joining_words(opening, (before, rest) => {
-    before.last_where(term => not is_mark(term))?.sense is some(:phrase(:gift_set))
-      or rest[1..].first_where(term => not is_mark(term))?.sense is some(:phrase(:gift_set))
+    before.last_where(term => not is_separator(term))?.sense is some(:phrase(:gift_set))
+      or rest[1..].first_where(term => not is_separator(term))?.sense is some(:phrase(:gift_set))
   })
 
   kept + line[opening.size..]
@@ -66,8 +69,8 @@ fn word_parts(before: [Term], rest: [Term]) -> Bool {
 }
 
 // Punctuation also sets off one piece's details, as in "100ml / 3.4oz, spray, Dior".
-fn mark_parts(before: [Term], rest: [Term]) -> Bool {
-  if not is_mark(rest[0]) { return false }
+fn separator_parts(before: [Term], rest: [Term]) -> Bool {
+  if not is_separator(rest[0]) { return false }
   detail = up_to_joiner(rest[1..])
   if detail.is_empty() { return false }
   size = closing_size(before) else return false
@@ -134,7 +137,7 @@ fn next_piece(rest: [Term]) -> List<Term> {
 
 fn up_to_joiner(terms: [Term]) -> [Term] {
   for at, term in terms {
-    if is_plus(term) or is_mark(term) or starts_with_joining_word(terms[at..]) {
+    if is_plus(term) or is_separator(term) or starts_with_joining_word(terms[at..]) {
       return terms[..at]
     }
   }
@@ -142,7 +145,7 @@ fn up_to_joiner(terms: [Term]) -> [Term] {
   terms
 }
 
-fn is_mark(term: Term) -> Bool { term.key is "," | ";" | "/" }
+fn is_separator(term: Term) -> Bool { term.key is "," | ";" | "/" }
 
 // "w/" is two terms, unless the vocabulary lists it, and "w/o" means the opposite.
 fn starts_with_joining_word(terms: [Term]) -> Bool {
