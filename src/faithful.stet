@@ -50,6 +50,7 @@ pub spec fn shows_choices(state: State, view: ChoicesView, reading: Reading) -> 
 pub spec fn shows_piece(state: State, view: PieceView, content: Content) -> Bool {
   view.house == content.title.house
     and view.name == content.title.name
+    and view.gender == content.title.gender
     and view.is_tester == content.is_tester
     and shows_bottle(view.bottle, content.bottle)
     and view.link == links.find(state, content.piece())

@@ -4,7 +4,8 @@ import tasks
 import server/access_test { Customer }
 import server/request_search
 import server/scenarios { Reply, TestClient, anonymous, as_user, kill, power_loss, start }
-import ./samples { gulf_vocabulary, lines_of }
+import ./parse/vocabulary { Vocabulary }
+import ./samples { full_vocabulary, gulf_vocabulary, lines_of }
 
 with scenarios
 
@@ -23,8 +24,8 @@ fn merchandiser() -> TestClient {
   as_user("mona").with_header("authorization", "Bearer [REDACTED]")
 }
 
-fn upload_body(rows: [(Str, Str)]) -> Text {
-  json.object().put("vocabulary", gulf_vocabulary()).put("lines", lines_of(rows)).finish()
+fn upload_body(rows: [(Str, Str)], vocabulary: Vocabulary = gulf_vocabulary()) -> Text {
+  json.object().put("vocabulary", vocabulary).put("lines", lines_of(rows)).finish()
 }
 
 fn upload(rows: [(Str, Str)]) -> Reply { buyer().put("/stock", upload_body(rows)) }
@@ -750,5 +751,29 @@ test "an import never overrules a pin for a returning lookalike, but a rewording
     expect family_of("A") == family_of("B")
     expect split_off(family_of("A"), "A").status() == 201
     expect upload([a, b, c, d]).status() == 200 and family_of("A") != family_of("B")
+  })
+}
+
+fn upload_with_lists(rows: [(Str, Str)]) -> Reply {
+  buyer().put("/stock", upload_body(rows, full_vocabulary()))
+}
+
+test "a line shows its gender, and a family those of its lines, in the draft and the catalog" {
+  with_server(() => {
+    _ = upload_with_lists([
+      ("A", "Ajmal Wisal (W) EDP 50ml"),
+      ("B", "Ajmal Wisal for Him EDP 50ml"),
+      ("C", "Ajmal Wisal EDP 50ml"),
+    ])
+
+    expect ["A", "B", "C"].map(code => buyer().get("/stock/{code}").json_at("gender"))
+      == [`"Women"`, `"Men"`, "null"]
+    expect each_family("/families", "name") == ["Wisal", "Wisal Men", "Wisal Women"]
+    expect each_family("/families", "genders") == ["[]", "[Men]", "[Women]"]
+
+    expect join(family_of("A"), family_of("B")).json_at("genders") == `["Men","Women"]`
+    expect variants_beside("A") == ["A=B"]
+    expect commit(revision()).status() == 201
+    expect each_family("/catalog", "genders") == ["[]", "[Men,Women]"]
   })
 }

@@ -3,7 +3,7 @@ import json
 import tasks
 import server/saved_state
 import ./importing { Report }
-import ./parse/vocabulary { Dictionary, Vocabulary }
+import ./parse/vocabulary { Dictionary, Gender, House, Vocabulary }
 import ./state { State }
 import ./stock_list { Line }
 
@@ -14,6 +14,19 @@ pub fn gulf_vocabulary() -> Vocabulary {
 }
 
 pub fn gulf_dictionary() -> Dictionary { Dictionary(gulf_vocabulary()) }
+
+// The example, with one more house and the optional lists.
+pub fn full_vocabulary() -> Vocabulary {
+  var vocabulary = gulf_vocabulary()
+  vocabulary.houses.push(House { name: "Rasasi" })
+  vocabulary.genders = [
+    Gender { name: "Men", aliases: ["(M)", "for Men", "for Him", "Pour Homme", "رجالي"] },
+    Gender { name: "Women", aliases: ["(W)", "for Women", "for Her"] },
+    Gender { name: "Unisex", aliases: ["(U)"] },
+  ]
+
+  vocabulary
+}
 
 const vocabulary_json: [u8] = embed "../examples/vocabulary.json"
 

@@ -17,6 +17,7 @@ pub BottleView is Json { writes_null = true }
 pub data PieceView {
   house: Text?,
   name: Text,
+  gender: Text? = none,
   is_tester: Bool = false,
   bottle: BottleView,
   link: links.Link,
@@ -36,6 +37,7 @@ pub data FamilyView {
   id: Text,
   house: Text?,
   name: Text,
+  genders: List<Text> = [],
   sizes: List<Text>,
   concentrations: List<Text>,
   variants: List<VariantView>,
@@ -49,6 +51,7 @@ pub data LineView {
   family: Text,
   house: Text?,
   name: Text,
+  gender: Text?,
   choices: ChoicesView,
   unclear: List<Gap>,
 }
@@ -83,6 +86,7 @@ pub fn of_family(state: State, id: Str, family: Family) -> FamilyView? {
     id,
     house: family.house,
     name: family.name,
+    genders: genders_among(state, members),
     sizes: Set.of(volumes.map(volume => volume.label())).keys(),
     concentrations: Set.of(bottles.filter_map(bottle => bottle.concentration)).keys().sorted(),
     variants: variants_in(state, members),
@@ -103,6 +107,10 @@ fn members_of(state: State, id: Str) -> List<Member> {
   prove every code: Text { codes.count(it => it == code) == Int(codes.has(code)) }
   members = codes.map(code => Member { code, choices: state.item(code).reading.choices })
   members.sorted_by(member => variants.shelf_order(member.choices))
+}
+
+fn genders_among(state: State, members: [Member]) -> List<Text> {
+  Set.of(members.filter_map(member => state.item(member.code).reading.title.gender)).keys().sorted()
 }
 
 fn variants_in(state: State, members: [Member]) -> List<VariantView> {
@@ -126,6 +134,7 @@ pub fn of_line(state: State, code: Str, item: Item) -> LineView {
     family: item.family,
     house: item.reading.title.house,
     name: item.reading.title.name,
+    gender: item.reading.title.gender,
     choices: of_choices(state, item),
     unclear: item.reading.gaps(),
   }
@@ -166,6 +175,7 @@ fn of_piece(state: State, content: Content) -> PieceView {
   PieceView {
     house: content.title.house,
     name: content.title.name,
+    gender: content.title.gender,
     is_tester: content.is_tester,
     bottle: of_bottle(content.bottle),
     link: links.find(state, content.piece()),

@@ -7,9 +7,15 @@ import ./tolas
 import ./vocabulary { Dictionary }
 
 // A fragrance as it's shown, and as it's compared.
-pub data Title { house: Text?, name: Text, fragrance: Fragrance }
+pub data Title {
+  house: Text?,
+  name: Text,
+  fragrance: Fragrance,
+  gender: Text? = none,
+  is_gender_unclear: Bool = false,
+}
 
-// `usual_house` applies if the terms name none.
+// The title as it's written, without its marks. `usual_house` applies if the terms name none.
 pub fn title_of(dictionary: Dictionary, terms: [Term], usual_house: Text? = none) -> Title {
   concentration = concentration_of(terms)
 
@@ -89,7 +95,8 @@ fn is_part_of_name(term: Term, concentration: Text?) -> Bool {
   match term.sense {
     :word | :phrase(:house(_) | :unit(_)) => true
     :phrase(:concentration(name, _)) => concentration != name
-    :phrase(:form(_) | :tester | :gift_set | :ignored) | :punctuation | :size(_) => false
+    :phrase(:gender(_) | :form(_) | :tester | :gift_set | :ignored) | :punctuation | :size(_) =>
+      false
   }
 }
 

@@ -3,11 +3,12 @@ import json { Json }
 import /src/choices { Bottle, Choices, Fragrance }
 import ./attributes { Title }
 import ./gift_sets { Content, SetReading }
+import ./naming
 import ./terms { is_tester_word }
 import ./vocabulary { Dictionary }
 
 // What a line doesn't make clear, for a person to look into.
-pub type Gap = house | form | concentration | size
+pub type Gap = house | form | concentration | size | gender
 pub Gap is Json
 
 // `contents` has a gift set's pieces, in the order that they were written.
@@ -35,22 +36,27 @@ pub fn read(dictionary: Dictionary, code: Str, description: Str) -> Reading {
 
   is_tester = line.any(is_tester_word)
   choices = Choices { is_tester, packaging: :bottle(attributes.bottle_of(line)) }
-  Reading { title: title_or_code(attributes.title_of(dictionary, line), code), choices }
+  title = naming.by_own_marks(dictionary, attributes.title_of(dictionary, line), line)
+  Reading { title: title_or_code(title, code), choices }
 }
 
 // Lines with neither a house nor a name aren't known to be related, so each is named by its code.
 fn title_or_code(take title: Title, code: Str) -> Title {
   if not title.name.is_empty() { return title }
-  Title { house: none, name: code, fragrance: Fragrance { house: "", name: "#{code}" } }
+  name = if title.gender is some(gender) { "{code} {gender}" } else { code }
+  Title { ..title, name, fragrance: Fragrance { house: "", name: "#{code}" } }
 }
 
 pub fn Reading.gaps(self) -> List<Gap> {
   var gaps = List<Gap>()
   if @title.house is none { gaps.push(:house) }
   if @contents.any(content => content.is_size_unclear) { gaps.push(:size) }
-  bottle = @choices.bottle() else return gaps
-  if bottle.form is none { gaps.push(:form) }
-  if bottle.concentration is none and bottle.form != :oil { gaps.push(:concentration) }
-  if bottle.volume is none { gaps.push(:size) }
+  if @choices.bottle() is some(bottle) {
+    if bottle.form is none { gaps.push(:form) }
+    if bottle.concentration is none and bottle.form != :oil { gaps.push(:concentration) }
+    if bottle.volume is none { gaps.push(:size) }
+  }
+
+  if @title.is_gender_unclear { gaps.push(:gender) }
   gaps
 }

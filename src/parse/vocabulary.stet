@@ -7,6 +7,9 @@ pub type Phrase = Text where 1 <= it.size <= 100
 
 pub data House { name: Phrase, aliases: List<Phrase> = [] }
 
+// A gender's name or alias, in a line, is called a mark.
+pub data Gender { name: Phrase, aliases: List<Phrase> = [] }
+
 // `form` is left out for one that comes in both forms, as Parfum may.
 pub data Concentration { name: Phrase, form: Form? = none, aliases: List<Phrase> = [] }
 
@@ -27,6 +30,7 @@ pub data Vocabulary {
   houses: List<House>,
   concentrations: List<Concentration>,
   units: List<Unit>,
+  genders: List<Gender> = [],
   tester_words: List<Phrase> = ["tester", "testeur", "tstr", "tst", "(T)", "تستر"],
   set_words: List<Phrase> = ["set", "gift set", "gift box", "coffret", "طقم"],
   oil_words: List<Phrase> = ["oil", "زيت"],
@@ -41,6 +45,7 @@ pub type Meaning =
   | house(Text)
   | concentration(name: Text, form: Form?)
   | unit(Size)
+  | gender(Text)
   | form(Form)
   | tester
   | gift_set
@@ -69,12 +74,16 @@ pub fn Dictionary.new(vocabulary: Vocabulary) -> Dictionary {
     define(edit meanings, unit.aliases + [unit.name], :unit(place))
   }
 
+  for gender in vocabulary.genders {
+    define(edit meanings, gender.aliases + [gender.name], :gender(gender.name))
+  }
+
   define_words(edit meanings, vocabulary)
   Dictionary { keys: meanings.keys().sorted(), meanings, units: vocabulary.units }
 }
 
 // The word lists have defaults that the buyer may not know of, so they give way to a house, a
-// concentration or a unit that's spelled the same, such as a concentration called "Oil".
+// concentration, a unit or a gender that's spelled the same, such as a concentration called "Oil".
 fn define_words(edit meanings: Map<Text, Meaning>, vocabulary: Vocabulary) {
   var words = Map<Text, Meaning>()
   define(edit words, vocabulary.tester_words, :tester)

@@ -1,4 +1,4 @@
-import /src/samples { gulf_dictionary, gulf_vocabulary }
+import /src/samples { full_vocabulary, gulf_dictionary, gulf_vocabulary }
 
 fn phrase_at(text: Str) -> (Meaning, Size)? { gulf_dictionary().longest_phrase(tokens.split(text)) }
 
@@ -34,4 +34,15 @@ test "a concentration may be spelled like one of the default words" {
   vocabulary.concentrations.push(Concentration { name: "Oil", form: :oil })
   expect Dictionary(vocabulary).longest_phrase(tokens.split("oil"))
     == (:concentration("Oil", :oil), 1)
+}
+
+test "a gender's phrases clash as a house's do, and a default word gives way to one" {
+  var vocabulary = full_vocabulary()
+  for taken in ["EDT", "CD", "ml", "for her"] {
+    vocabulary.genders[2].aliases = [taken]
+    expect Dictionary(vocabulary) fails :two_meanings(_)
+  }
+
+  vocabulary.genders[2].aliases = ["(T)"]
+  expect Dictionary(vocabulary).longest_phrase(tokens.split("(t)")) == (:gender("Unisex"), 3)
 }
