@@ -1,7 +1,7 @@
 // Works out one bottle's house, name, form, concentration and size from the terms that describe it.
 import /src/choices { Bottle, Form, Fragrance, Volume }
 import ./sizes { Measure }
-import ./terms { Term, is_plus, is_size, is_sum, scan }
+import ./terms { Term, is_mark, is_plus, is_size, is_sum, scan }
 import ./tokens
 import ./tolas
 import ./vocabulary { Dictionary }
@@ -83,7 +83,10 @@ pub fn credited_house(terms: [Term]) -> Text? {
   if has_name_word(terms) { return none }
   at = try terms.find_where(term => term.house() is not none)
   before = terms[..at]
-  is_set_off = not terms[at].follows_word and (before.any(is_size) or states_kind(before))
+
+  // A mark sets a house off whether or not it ends in a bracket.
+  is_apart = not terms[at].follows_word or before.last_items(1).any(is_mark)
+  is_set_off = is_apart and (before.any(is_size) or states_kind(before))
   if is_set_off or before.last()?.key == "by" { terms[at].house() } else { none }
 }
 

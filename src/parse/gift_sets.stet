@@ -2,8 +2,9 @@
 // heading, up to the colon, and then its pieces.
 import /src/choices { Bottle, BottleOrder, Count, GiftSet, Piece }
 import ./attributes { Title, credited_house, has_name, states_kind }
+import ./naming
 import ./parting
-import ./terms { Term, first_size, is_plus, is_size, is_sum, is_tester_word }
+import ./terms { Term, first_size, genders_in, is_mark, is_plus, is_size, is_sum, is_tester_word }
 import ./vocabulary { Dictionary }
 
 // A piece, with its house and name as they're shown. Its size is unclear if it gives sizes that
@@ -26,6 +27,9 @@ pub fn is_set(line: [Term]) -> Bool {
   line.any(term => term.sense is :phrase(:gift_set)) or line[first_size(line)..].any(is_plus)
 }
 
+// A piece before its gender is settled, with the terms that its marks stand in.
+data PlainPiece { content: Content, terms: List<Term>, has_own_name: Bool }
+
 pub fn read(dictionary: Dictionary, line: [Term]) -> SetReading {
   claim result.gift_set.pieces == in_order(result.contents.map(content => content.piece()))
 
@@ -47,42 +51,76 @@ pub fn read(dictionary: Dictionary, line: [Term]) -> SetReading {
   // In "Sauvage Set: Shower Gel 50ml + EDT 100ml", the EDT is Sauvage and not more shower gel.
   leads_with_extra = is_heading_named and not states_kind(parts[0])
 
-  var contents: List<Content> = [first]
+  // The heading's marks give way to the first piece's own.
+  marks = if parts[0].any(is_mark) { parts[0] } else { opening }
+  var found: List<PlainPiece> = [
+    PlainPiece { content: first, terms: marks, has_own_name: is_heading_apart },
+  ]
+
   for part in parts[1..] {
-    if has_own_name(part, first.title.house) {
+    is_named = has_own_name(part, first.title.house)
+    content = if is_named {
       own_title = attributes.title_of(dictionary, part, heading_title.house else first.title.house)
-      contents.push(content_of(part, own_title, usual))
+      content_of(part, own_title, usual)
     } else if leads_with_extra and states_kind(part) {
-      contents.push(content_of(part, heading_title, usual))
+      content_of(part, heading_title, usual)
     } else if part.any(is_size) or states_kind(part) or part.any(is_tester_word) {
       // The Parfum of "Oud 1 tola + Parfum 50ml" needn't be an oil.
       given = attributes.concentration_of(part)
       is_like_first = given is none or given == first.bottle.concentration
-      contents.push(content_of(part, first.title, if is_like_first { first.bottle } else { usual }))
+      content_of(part, first.title, if is_like_first { first.bottle } else { usual })
+    } else {
+      continue
     }
+
+    found.push(PlainPiece { content, terms: part, has_own_name: is_named })
   }
+
+  plain = if is_heading_named {
+    attributes.title_of(dictionary, heading, first.title.house)
+  } else {
+    first.title
+  }
+
+  // A "w/" that parts pieces is in none of these, so it's no mark even if "W" is one.
+  genders = genders_in(heading + parts.join([]))
+  gender = if genders.size == 1 { genders.first() } else { none }
+  var contents = found.map(piece => {
+    Content { ..piece.content, title: piece_title(dictionary, piece, plain, gender) }
+  })
 
   if is_all_testers(line, heading) {
     for edit content in contents { content.is_tester = true }
   }
 
   pieces = in_order(contents.map(content => content.piece()))
-  title = if is_heading_named {
-    attributes.title_of(dictionary, heading, first.title.house)
-  } else {
-    first.title
-  }
-
+  title = naming.settle(dictionary, plain, gender)
   SetReading { title, contents, gift_set: GiftSet { pieces, stated_count } }
 }
 
+// `set_title` has no marks, and the set has a `gender` if all of its marks are of one.
+fn piece_title(
+  dictionary: Dictionary,
+  piece: PlainPiece,
+  set_title: Title,
+  gender: Text?,
+) -> Title {
+  plain = piece.content.title
+  if gender is not none and (not piece.has_own_name or plain.fragrance == set_title.fragrance) {
+    naming.settle(dictionary, plain, gender)
+  } else {
+    naming.by_own_marks(dictionary, plain, piece.terms)
+  }
+}
+
 // A word for a tester marks every piece if it opens the line, stands in the heading, or comes
-// straight before a word for a set. It may be in brackets.
+// straight before a word for a set. It may be in brackets, and marks don't count.
 fn is_all_testers(line: [Term], heading: [Term]) -> Bool {
-  opening = line.find_where(term => term.sense is not (:punctuation | :phrase(:ignored)))
+  opening =
+    line.find_where(term => term.sense is not (:punctuation | :phrase(:ignored | :gender(_))))
   for at, term in line {
     if not is_tester_word(term) { continue }
-    next = line[at + 1..].first_where(later => later.key != ")")
+    next = line[at + 1..].first_where(later => later.key != ")" and not is_mark(later))
     if opening == at or next?.sense is some(:phrase(:gift_set)) { return true }
   }
 
@@ -118,7 +156,8 @@ fn heading_length(terms: [Term]) -> Size {
 fn without_sums(take parts: List<List<Term>>) -> List<List<Term>> {
   for at in 1..parts.size {
     if not is_sum(parts[at - 1], parts[at]) { continue }
-    if edit parts[at][0].sense is :size(measure) { measure.volume = none }
+    size_at = first_size(parts[at])
+    if edit parts[at][size_at].sense is :size(measure) { measure.volume = none }
   }
 
   parts

@@ -1,4 +1,6 @@
 import /src/samples { full_vocabulary, gulf_dictionary }
+import /src/choices { Bottle }
+import ./gift_sets { Content }
 import ./reading { Reading }
 
 fn read(description: Str) -> Reading {
@@ -14,7 +16,11 @@ fn Title.summary(self) -> Text {
   "{@name} ({@gender else "none"}{if @is_gender_unclear { "?" } else { "" }})"
 }
 
-fn summary(description: Str) -> Text { read(description).title.summary() }
+fn summary(description: Str) -> Text {
+  Reading { title, contents, .. } = read(description)
+  if contents.is_empty() { return title.summary() }
+  "{title.summary()}: {contents.map(piece => piece.title.summary()).join(" + ")}"
+}
 
 const marks_for_men: [Str] = ["Men", "(M)", "(MEN)", "for Him", "(for men)", "pour-homme", "رجالي"]
 
@@ -57,4 +63,89 @@ test "a mark isn't a name by itself" {
 
 test "a mark doesn't settle a sum" {
   expect read("Ajmal Oud EDP {each("100 (M) + 10ml", "100 + for Men 10ml")}").gaps() == [:size]
+}
+
+test "a set's one gender goes to its name, and to each piece with that name or none" {
+  line = each(
+    "Ajmal Wisal (W) Set: Deo 75ml + Wisal EDP 50ml + EDP 10ml",
+    "Ajmal Wisal Set for Her: Deo 75ml + Wisal EDP 50ml + EDP 10ml",
+    "Ajmal Wisal Set: Deo 75ml + Wisal EDP 50ml + EDP 10ml Women",
+    "Ajmal Wisal Set: Deo 75ml + (W) + Wisal EDP 50ml + EDP 10ml",
+  )
+
+  expect summary(line)
+    == "Wisal Women (Women): Deo (none) + Wisal Women (Women) + Wisal Women (Women)"
+}
+
+test "another piece takes the set's gender if it holds a mark" {
+  expect summary("Ajmal Eid Set: Musk 3ml + Rose 3ml (W) + Oud 3ml")
+    == "Eid Women (Women): Musk (none) + Rose Women (Women) + Oud (none)"
+  expect summary("Ajmal Eid Set (W): Musk EDP 50ml + 10ml")
+    == "Eid Women (Women): Musk (none) + Musk Women (Women)"
+}
+
+test "with several genders, each mark goes just to the piece that it stands in" {
+  line = each(
+    "Ajmal Wisal (M) Set EDP 50ml + 10ml + Wisal (W) 50ml",
+    "Ajmal Wisal Set (U): (M) Wisal EDP 50ml, 10ml with 50ml for Her",
+    "Ajmal Wisal Set for Him & for Her: EDP 50ml (M) + 10ml + 50ml (W)",
+  )
+
+  expect summary(line) == "Wisal (none): Wisal Men (Men) + Wisal (none) + Wisal Women (Women)"
+  expect read(line).gaps() == []
+}
+
+test "a piece with marks of two genders keeps them, and makes its set unclear" {
+  line = "Ajmal Wisal Set EDP 50ml + {each("Wisal Men Women 10ml", "10ml Men Women")}"
+  expect summary(line) == "Wisal (none): Wisal (none) + Wisal Men Women (none?)"
+  expect read(line).gaps() == [:gender]
+}
+
+test "the w/ that parts pieces is no mark" {
+  var vocabulary = full_vocabulary()
+  vocabulary.genders[1].aliases.push("W")
+  line = "Ajmal Wisal {each("", "W", "Men")} Set EDP 50ml # Deo 75ml"
+  expect reading.read(Dictionary(vocabulary), "A1", line.replace("#", "w/"))
+    == reading.read(Dictionary(vocabulary), "A1", line.replace("#", "+"))
+}
+
+const fragments: [Str] = [
+  "Oud", "Rose", "by Dior", "set", ":", "+", ",", "&", "/", "with", "w/", "(", ")", "EDT", "oil",
+  "tester", "100ml", "3.4oz", "10ml", "212",
+]
+
+// All that's read of a set but its genders.
+fn Reading.outline(self) -> List<(Text?, Text, Bottle, Bool)> {
+  @contents.map((Content { title, bottle, is_tester, .. }) => {
+    (title.house, title.name.trim_suffix(" Men"), bottle, is_tester)
+  })
+}
+
+test "a mark, wherever it stands, changes nothing of a set but genders" (
+  picks: List<u8>,
+  place: u8,
+) {
+  words = picks.map(pick => fragments[pick % fragments.size])
+  at = place % (words.size + 1)
+  (before, after) = ("Ajmal {words[..at].join(" ")}", "{words[at..].join(" ")} set")
+  for mark in ["Men", "(M)", "(for Him)"] {
+    marked = read("{before} {mark} {after}")
+    expect marked.outline() == read("{before} - {after}").outline() and marked.title.gender == "Men"
+  }
+}
+
+test "a mark doesn't come between words that are read together" {
+  line = each(
+    "# Tester Ajmal Oud EDP 50ml + 10ml",
+    "Ajmal Oud EDP 50ml + 10ml Tester # Set",
+    "Ajmal Oud Set # with EDP 50ml",
+    "Ajmal Oud EDP with # gift box 50ml",
+    "Ajmal Oud EDP 50ml and # with Deo 75ml set",
+    "Ajmal Oud Set EDP 100ml, # 3.4oz",
+    "Chloe Nomade Set EDP 50ml + 5ml # Chloe",
+  )
+
+  for mark in marks_for_men {
+    expect read(line.replace("#", mark)).outline() == read(line.replace("#", "-")).outline()
+  }
 }

@@ -1,7 +1,7 @@
 // Finds where one piece of a gift set ends and the next begins.
 import ./attributes { has_name_word }
 import ./sizes { Measure }
-import ./terms { Term, first_size, is_plus, is_size }
+import ./terms { Term, first_size, is_mark, is_plus, is_size }
 
 // There's always a first part, though it may be empty. Words part pieces before punctuation does,
 // so that the EDT of "100ml, EDT with Deo 75ml" stays with its bottle.
@@ -22,8 +22,8 @@ pub fn split_pieces(terms: [Term]) -> List<List<Term>> {
 pub fn without_joiners_at_set_word(line: [Term]) -> List<Term> {
   opening = line[..first_size(line)]
   kept = without_joining_words(opening, (before, rest) => {
-    before.last_where(term => not is_separator(term))?.sense is some(:phrase(:gift_set))
-      or rest[1..].first_where(term => not is_separator(term))?.sense is some(:phrase(:gift_set))
+    before.last_where(is_significant)?.sense is some(:phrase(:gift_set))
+      or rest[1..].first_where(is_significant)?.sense is some(:phrase(:gift_set))
   })
 
   kept + line[opening.size..]
@@ -46,7 +46,8 @@ fn split(terms: [Term], is_cut: fn([Term], [Term]) -> Bool) -> List<List<Term>> 
   var parts = List<List<Term>>(), start = 0
   for at in 0..terms.size {
     // The second word of "and with" belongs to the cut, and not to the next piece's name.
-    continues_cut = 0 < start and start == at and starts_with_joining_word(terms[at..])
+    continues_cut =
+      0 < start and terms[start..at].all(is_mark) and starts_with_joining_word(terms[at..])
     if continues_cut or is_cut(terms[start..at], terms[at..]) {
       parts.push(terms[start..at])
       start = at + 1
@@ -94,7 +95,10 @@ fn stands_between_sizes(before: [Term], rest: [Term]) -> Bool {
   if rest[0].key is not ("," | ";" | "and") { return false }
   size = before.last_where(is_size)?.measure() else return false
   for at, next in rest {
-    if next.sense is :punctuation or starts_with_joining_word(rest[at..]) { continue }
+    if next.sense is :punctuation or is_mark(next) or starts_with_joining_word(rest[at..]) {
+      continue
+    }
+
     if is_size(next) { return is_new_size(next, size) }
     return rest.any(is_size)
       and not (rest[0].key == "and" and comma_parts_first(before, rest[at..]))
@@ -146,6 +150,7 @@ fn up_to_joiner(terms: [Term]) -> [Term] {
 }
 
 fn is_separator(term: Term) -> Bool { term.key is "," | ";" | "/" }
+fn is_significant(term: Term) -> Bool { not is_separator(term) and not is_mark(term) }
 
 // "w/" is two terms, unless the vocabulary lists it, and "w/o" means the opposite.
 fn starts_with_joining_word(terms: [Term]) -> Bool {

@@ -57,6 +57,9 @@ pub fn Reading.gaps(self) -> List<Gap> {
     if bottle.volume is none { gaps.push(:size) }
   }
 
-  if @title.is_gender_unclear { gaps.push(:gender) }
+  if @title.is_gender_unclear or @contents.any(content => content.title.is_gender_unclear) {
+    gaps.push(:gender)
+  }
+
   gaps
 }
