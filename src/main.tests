@@ -5,7 +5,7 @@ import server/access_test { Customer }
 import server/request_search
 import server/scenarios { Reply, TestClient, anonymous, as_user, kill, power_loss, start }
 import ./parse/vocabulary { Vocabulary }
-import ./samples { full_vocabulary, gulf_vocabulary, lines_of }
+import ./samples { full_vocabulary, gulf_vocabulary, lines_of, listed, vocabulary_with }
 
 with scenarios
 
@@ -775,5 +775,32 @@ test "a line shows its gender, and a family those of its lines, in the draft and
     expect variants_beside("A") == ["A=B"]
     expect commit(revision()).status() == 201
     expect each_family("/catalog", "genders") == ["[]", "[Men,Women]"]
+  })
+}
+
+test "a bad entry is refused, and changes nothing" {
+  with_server(() => {
+    expect upload_with_lists(sauvage).status() == 200
+    before = revision()
+    for (entry, error, about) in [
+      (listed("Lattafa", "Khamrah", none), "bad_fragrance", "Khamrah"),
+      (listed("Dior", "Dune", "Kids"), "bad_fragrance", "Dune"),
+      (listed("Dior", "Dune Pour Homme", "Women"), "bad_fragrance", "Dune Pour Homme"),
+      (listed("Dior", "Dune Pour Homme", none), "bad_fragrance", "Dune Pour Homme"),
+      (listed("Dior", "SAUVAGE", "Women"), "two_meanings", "SAUVAGE"),
+      (listed("Dior", "Fahrenheit", "Men", ["Savage"]), "two_meanings", "Savage"),
+      (listed("Rasasi", "Hawas", "Men"), "two_meanings", "Hawas"),
+    ] {
+      refused = buyer().put("/stock", upload_body(stocked, vocabulary_with([entry])))
+      expect refused.status() == 400 and refused.text_at("error") == error
+      expect refused.json_at("about") == json.encode([about])
+    }
+
+    clash = buyer().put("/stock", upload_body(stocked, full_vocabulary()).replace("(U)", "EDT"))
+    expect clash.status() == 400 and clash.text_at("error") == "two_meanings"
+    expect revision() == before
+
+    namesake = vocabulary_with([listed("Chanel", "Savage", "Men")])
+    expect buyer().put("/stock", upload_body(stocked, namesake)).status() == 200
   })
 }

@@ -3,7 +3,7 @@ import json
 import tasks
 import server/saved_state
 import ./importing { Report }
-import ./parse/vocabulary { Dictionary, Gender, House, Vocabulary }
+import ./parse/vocabulary { Dictionary, Gender, House, ListedFragrance, Phrase, Vocabulary }
 import ./state { State }
 import ./stock_list { Line }
 
@@ -25,6 +25,25 @@ pub fn full_vocabulary() -> Vocabulary {
     Gender { name: "Unisex", aliases: ["(U)"] },
   ]
 
+  vocabulary.fragrances = [
+    listed("Dior", "Sauvage", "Men", ["Savage", "سوفاج"]),
+    listed("Rasasi", "Hawas for Him", "Men"),
+    listed("Rasasi", "Hawas for Her", "Women"),
+    listed("Dolce & Gabbana", "Light Blue", "Women"),
+    listed("Dolce & Gabbana", "Light Blue Pour Homme", "Men"),
+    listed("Ajmal", "Dahn Al Oudh", none, ["Dehn Al Oud", "دهن العود"]),
+  ]
+
+  vocabulary
+}
+
+pub fn listed(house: Str, name: Str, gender: Text?, aliases: List<Phrase> = []) -> ListedFragrance {
+  ListedFragrance { house, name, gender, aliases }
+}
+
+pub fn vocabulary_with(entries: [ListedFragrance]) -> Vocabulary {
+  var vocabulary = full_vocabulary()
+  vocabulary.fragrances.extend(entries)
   vocabulary
 }
 

@@ -25,6 +25,12 @@ pub fn of_phrase(problem: BadPhrase) -> Error {
   match problem {
     :blank(phrase) => refusal(400, "blank_phrase", "A phrase has no letters or digits.", [phrase])
     :two_meanings(phrase) => refusal(400, "two_meanings", "A phrase has two meanings.", [phrase])
+    :bad_fragrance(name) => refusal(
+      400,
+      "bad_fragrance",
+      "A fragrance has an unknown house or gender, or a mark that isn't its gender.",
+      [name],
+    )
   }
 }
 

@@ -2,9 +2,8 @@
 import /src/choices { Bottle, Form, Fragrance, Volume }
 import ./sizes { Measure }
 import ./terms { Term, is_mark, is_plus, is_size, is_sum, scan }
-import ./tokens
 import ./tolas
-import ./vocabulary { Dictionary }
+import ./vocabulary { Dictionary, key_of }
 
 // A fragrance as it's shown, and as it's compared.
 pub data Title {
@@ -44,15 +43,30 @@ pub fn title_of(dictionary: Dictionary, terms: [Term], usual_house: Text? = none
   // "Oud Al (Haramain)" is shown as "Oud Al Haramain", so it has to be compared as that is.
   name = words.map(word => word.text).join(" ")
   if not is_unbroken and house is not none { words = scan(dictionary, name) }
+  fragrance = fragrance_of(words, house)
+  Title { house, name: if name.is_empty() { house else "" } else { name }, fragrance }
+}
 
-  // "Dior Miss Dior" and "Miss Dior" have to get the same key.
+// How a name in the vocabulary is compared, without its marks. It gives no details of a bottle, so
+// the Parfum of "Le Parfum" is one of its words.
+pub fn fragrance_called(dictionary: Dictionary, name: [Term], house: Text?) -> Fragrance {
+  var words = List<Text>()
+  for at, term in name {
+    if term.sense is :punctuation | :phrase(:gender(_) | :ignored) { continue }
+    if not is_by_house(name, at) { words.push(term.text) }
+  }
+
+  fragrance_of(scan(dictionary, words.join(" ")), house)
+}
+
+// "Dior Miss Dior" and "Miss Dior" have to get the same key.
+fn fragrance_of(words: [Term], house: Text?) -> Fragrance {
   var key = ""
   for word in words {
     if house is none or word.house() != house { key += word.key }
   }
 
-  fragrance = Fragrance { house: tokens.key_of(tokens.split(house else "")), name: key }
-  Title { house, name: if name.is_empty() { house else "" } else { name }, fragrance }
+  Fragrance { house: key_of(house else ""), name: key }
 }
 
 // Whether `term` gives the whole house again after a name, as that of "Oud Al (Haramain)" doesn't.

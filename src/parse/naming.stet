@@ -1,5 +1,6 @@
 // Settles the name and the gender of a bottle, a set or a piece, from its title and its marks.
 import ./attributes { Title }
+import ./fragrances
 import ./terms { Term, genders_in, is_mark, scan, with_marks_as_words }
 import ./vocabulary { Dictionary }
 
@@ -18,9 +19,14 @@ pub fn by_own_marks(dictionary: Dictionary, plain: Title, terms: [Term]) -> Titl
   Title { ..kept, is_gender_unclear: true }
 }
 
+// Returns the title of the listed fragrance that this is, or else its own, with its gender.
 pub fn settle(dictionary: Dictionary, plain: Title, mark: Text?) -> Title {
-  gender = mark else return plain
-  ending = ending_with(plain, scan(dictionary, gender))
+  matches = dictionary.listing.matches(plain.fragrance)
+  if fragrances.choose(matches, plain.fragrance, mark) is some(entry) { return entry }
+
+  unlisted = Title { ..plain, is_gender_unclear: not matches.is_empty() }
+  gender = mark else return unlisted
+  ending = ending_with(unlisted, scan(dictionary, gender))
   Title { ..ending, name: if plain.name.is_empty() { "" } else { "{plain.name} {gender}" }, gender }
 }
 

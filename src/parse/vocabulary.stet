@@ -1,6 +1,7 @@
 // The buyer's vocabulary, and a dictionary that finds its phrases in a description.
 import json { Json }
 import /src/choices { Form, Milliliters, Quantity }
+import ./fragrances { Listing }
 import ./tokens { Token }
 
 pub type Phrase = Text where 1 <= it.size <= 100
@@ -26,11 +27,20 @@ pub data Unit {
   nominal: NominalSizes = [],
 }
 
+// `house` and `gender` each give the name of one in the vocabulary.
+pub data ListedFragrance {
+  house: Text,
+  name: Phrase,
+  aliases: List<Phrase> = [],
+  gender: Text? = none,
+}
+
 pub data Vocabulary {
   houses: List<House>,
   concentrations: List<Concentration>,
   units: List<Unit>,
   genders: List<Gender> = [],
+  fragrances: List<ListedFragrance> = [],
   tester_words: List<Phrase> = ["tester", "testeur", "tstr", "tst", "(T)", "تستر"],
   set_words: List<Phrase> = ["set", "gift set", "gift box", "coffret", "طقم"],
   oil_words: List<Phrase> = ["oil", "زيت"],
@@ -51,13 +61,14 @@ pub type Meaning =
   | gift_set
   | ignored
 
-pub type BadPhrase = blank(Text) | two_meanings(Text)
+pub type BadPhrase = blank(Text) | two_meanings(Text) | bad_fragrance(Text)
 
 // `keys` is sorted, so that a search can stop once no phrase starts with what it has read.
 pub type Dictionary {
   meanings: Map<Text, Meaning>,
   keys: List<Text>,
   pub readonly units: List<Unit>,
+  pub readonly listing: Listing = Listing.empty(),
 }
 
 pub fn Dictionary.new(vocabulary: Vocabulary) -> Dictionary {
@@ -79,7 +90,11 @@ pub fn Dictionary.new(vocabulary: Vocabulary) -> Dictionary {
   }
 
   define_words(edit meanings, vocabulary)
-  Dictionary { keys: meanings.keys().sorted(), meanings, units: vocabulary.units }
+
+  // The other phrases have to be known first, to find the houses and marks in a fragrance's name.
+  var dictionary = Dictionary { keys: meanings.keys().sorted(), meanings, units: vocabulary.units }
+  dictionary.listing = Listing(dictionary, vocabulary.fragrances)
+  dictionary
 }
 
 // The word lists have defaults that the buyer may not know of, so they give way to a house, a
@@ -96,13 +111,17 @@ fn define_words(edit meanings: Map<Text, Meaning>, vocabulary: Vocabulary) {
   }
 }
 
+pub fn key_of(phrase: Str) -> Text { tokens.key_of(tokens.split(phrase)) }
+
 fn define(edit meanings: Map<Text, Meaning>, phrases: [Phrase], meaning: Meaning) {
   for phrase in phrases {
-    key = tokens.key_of(tokens.split(phrase))
+    key = key_of(phrase)
     if key.is_empty() { fail BadPhrase.blank(phrase) }
     if meanings.get_or_insert(key, meaning) != meaning { fail BadPhrase.two_meanings(phrase) }
   }
 }
+
+pub fn Dictionary.meaning_of(self, phrase: Str) -> Meaning? { @meanings.get(key_of(phrase)) }
 
 // Returns the meaning of the longest phrase that `rest` starts with, and how many tokens it has.
 pub fn Dictionary.longest_phrase(self, rest: [Token]) -> (Meaning, Size)? {

@@ -1,0 +1,78 @@
+// The fragrances that the vocabulary lists, and which of them a line is.
+import /src/choices { Fragrance }
+import ./attributes { Title, fragrance_called }
+import ./terms { genders_in, scan, with_marks_as_words }
+import ./vocabulary { BadPhrase, Dictionary, ListedFragrance, key_of }
+
+// An entry is kept as the title that its lines take. `entries` goes by its name, marks and all, and
+// `by_plain_name` by its name and each alias, without marks.
+pub type Listing {
+  entries: Map<Fragrance, Title> = Map(),
+  by_plain_name: Map<Fragrance, List<Title>> = Map(),
+}
+
+pub fn Listing.empty() -> Listing { Listing {} }
+
+pub fn Listing.new(dictionary: Dictionary, fragrances: [ListedFragrance]) -> Listing {
+  var listing = Listing {}
+  for listed in fragrances {
+    entry = entry_of(dictionary, listed)
+    names = plain_names(dictionary, listed, entry)
+    if listing.entries.put(entry.fragrance, entry) is not none {
+      fail BadPhrase.two_meanings(listed.name)
+    }
+
+    for plain, phrase in names {
+      edit matches = listing.by_plain_name.get_or_insert(plain, [])
+      if matches.any(other => other.gender == entry.gender) { fail BadPhrase.two_meanings(phrase) }
+      matches.push(entry)
+    }
+  }
+
+  listing
+}
+
+// It's compared as a line with its name would be if there were no genders, so that such a line
+// keeps its family when the lists are added.
+fn entry_of(dictionary: Dictionary, listed: ListedFragrance) -> Title {
+  unknown = BadPhrase.bad_fragrance(listed.name)
+  some(:house(house)) = dictionary.meaning_of(listed.house) else fail unknown
+  if key_of(house) != key_of(listed.house) { fail unknown }
+  words = with_marks_as_words(scan(dictionary, listed.name))
+  entry = Title { house, name: listed.name, fragrance: fragrance_called(dictionary, words, house) }
+
+  given = listed.gender else return entry
+  some(:gender(gender)) = dictionary.meaning_of(given) else fail unknown
+  if key_of(gender) != key_of(given) { fail unknown }
+  Title { ..entry, gender }
+}
+
+// The entry's name and aliases without their marks, each with a phrase that it came from.
+fn plain_names(
+  dictionary: Dictionary,
+  listed: ListedFragrance,
+  entry: Title,
+) -> Map<Fragrance, Text> {
+  var names = Map<Fragrance, Text>()
+  for phrase in listed.aliases + [listed.name] {
+    words = scan(dictionary, phrase)
+    if words.all(word => word.sense is :punctuation) { fail BadPhrase.blank(phrase) }
+    if genders_in(words).any(gender => entry.gender != gender) {
+      fail BadPhrase.bad_fragrance(listed.name)
+    }
+
+    names[fragrance_called(dictionary, words, entry.house)] = phrase
+  }
+
+  names
+}
+
+// The entries that a line matches, given its house and its name without marks.
+pub fn Listing.matches(self, plain: Fragrance) -> [Title] { @by_plain_name.get(plain) else [] }
+
+// Which of its matches a line is, if any.
+pub fn choose(matches: [Title], plain: Fragrance, mark: Text?) -> Title? {
+  if mark is not none { return matches.first_where(entry => entry.gender == mark) }
+  if matches.size == 1 { return matches[0] }
+  matches.first_where(entry => entry.fragrance == plain)
+}
