@@ -804,3 +804,117 @@ test "a bad entry is refused, and changes nothing" {
     expect buyer().put("/stock", upload_body(stocked, namesake)).status() == 200
   })
 }
+
+// The name of the code's family, and the gender of its line.
+fn placed(code: Str) -> Text {
+  line = buyer().get("/stock/{code}")
+  name = buyer().get("/families/{line.text_at("family")}").text_at("name")
+  "{name}, {line.json_at("gender").replace(`"`, "")}"
+}
+
+// Each unclear line's code and what it leaves unclear, as in "A [house]".
+fn unclear_lines() -> List<Text> {
+  page = buyer().get("/stock?unclear=true")
+  List.filled_by(page.int_at("lines.size"), at => {
+    "{page.text_at("lines.{at}.code")} {page.json_at("lines.{at}.unclear").replace(`"`, "")}"
+  })
+}
+
+test "a listed fragrance is one family, however its name and gender are written" {
+  with_server(() => {
+    _ = upload_with_lists([
+      ("A", "Dior Sauvage EDT 100ml"),
+      ("B", "DIOR SAUVAGE (M) EDT 3.4oz"),
+      ("C", "Savage for Men by Dior EDP 60ml"),
+      ("D", "Dior سوفاج رجالي EDT 100ml tester"),
+      ("E", "Dior Sauvage Elixir (M) EDP 60ml"),
+      ("F", "Dior Sauvage Elixir EDP 100ml Pour Homme"),
+      ("G", "Dior Sauvage Elixir EDP 60ml"),
+      ("H", "Chanel Savage EDT 100ml"),
+      ("I", "Savage EDT 100ml"),
+    ])
+
+    expect each_family("/families", "name")
+      == ["Savage", "Savage", "Sauvage", "Sauvage Elixir", "Sauvage Elixir Men"]
+    expect each_family("/families", "genders") == ["[]", "[]", "[Men]", "[]", "[Men]"]
+    expect variants_beside("A") == ["A=B", "C", "D"] and variants_beside("E") == ["E", "F"]
+    expect ["D", "F", "G"].map(placed)
+      == ["Sauvage, Men", "Sauvage Elixir Men, Men", "Sauvage Elixir, null"]
+    expect unclear_lines() == ["I [house]"]
+  })
+}
+
+test "a mark chooses among namesakes, and a line that's none of them is unclear" {
+  with_server(() => {
+    _ = upload_with_lists([
+      ("A", "Rasasi Hawas (M) EDP 100ml"),
+      ("B", "Rasasi Hawas Pour Homme EDP 100ml"),
+      ("C", "Rasasi Hawas EDP 100ml Women"),
+      ("D", "Rasasi Hawas EDP 100ml"),
+      ("E", "D&G Light Blue EDT 100ml"),
+      ("F", "D&G Light Blue (M) EDT 100ml"),
+      ("G", "Dior Sauvage (W) EDT 100ml"),
+      ("H", "Dior Sauvage Men Women EDT 100ml"),
+    ])
+
+    expect each_family("/families", "id").size == 7 and variants_beside("A") == ["A=B"]
+    expect ["A", "C", "D", "E", "F", "G", "H"].map(placed) == [
+      "Hawas for Him, Men",
+      "Hawas for Her, Women",
+      "Hawas, null",
+      "Light Blue, Women",
+      "Light Blue Pour Homme, Men",
+      "Sauvage Women, Women",
+      "Sauvage Men Women, null",
+    ]
+    expect unclear_lines() == ["D [gender]", "G [gender]", "H [gender]"]
+    expect join(family_of("A"), family_of("D")).json_at("genders") == `["Men"]`
+    expect variants_beside("A") == ["A=B=D"]
+  })
+}
+
+test "aliases make duplicates of clear lines, and lookalikes of vague ones" {
+  with_server(() => {
+    _ = upload_with_lists([
+      ("A", "Ajmal Dahn Al Oudh 1/4 tola"),
+      ("B", "أجمل دهن العود ربع تولة"),
+      ("C", "Ajmal Dehn Al Oud EDP 3ml"),
+      ("D", "Ajmal Dahn Al Oudh 12ml"),
+      ("E", "Ajmal Dehn Al Oud 12ml"),
+    ])
+
+    expect ["A", "B", "C", "D", "E"].all(code => placed(code) == "Dahn Al Oudh, null")
+    expect variants_beside("A") == ["A=B", "C", "D"] and variants_beside("E") == ["E"]
+  })
+}
+
+test "when the lists are added, a family under a listed name lasts, and so do pins and the catalog" {
+  with_server(() => {
+    rows: List<(Str, Str)> = [
+      ("A", "Dior Sauvage EDT 100ml"),
+      ("B", "Dior Savage EDT 100ml"),
+      ("C", "Dior Sauvage (M) EDP 60ml"),
+      ("D", "Dior Sauvage (M) CPO 10ml"),
+    ]
+
+    _ = upload(rows)
+    id = family_of("A")
+    _ = merchandiser().patch("/families/{id}", `{"name":"Sauvage Classic"}`)
+    _ = merchandiser()
+      .post("/families/{family_of("D")}/split", `{"codes":["D"],"name":"Sauvage Oil"}`)
+    expect commit(revision()).status() == 201
+
+    longer = rows + [("E", "Dior Savage EDP 100ml")]
+    expect upload_with_lists(longer).json_at("held") == `["C","D"]`
+    expect family_of("A") == id and variants_beside("A") == ["A=B", "E"]
+    expect ["A", "C", "D"].map(placed)
+      == ["Sauvage Classic, Men", "Sauvage M, Men", "Sauvage Oil, Men"]
+    expect each_family("/catalog", "genders") == ["[]", "[]", "[]", "[]"]
+
+    before = revision()
+    kill()
+    start([])
+    expect upload_with_lists(longer).body == `{"added":[],"changed":[],"withdrawn":[],"held":[]}`
+    expect revision() == before
+  })
+}
