@@ -918,3 +918,61 @@ test "when the lists are added, a family under a listed name lasts, and so do pi
     expect revision() == before
   })
 }
+
+// Each piece's name and gender, and its link's code or else its status.
+fn named_pieces(code: Str) -> List<Text> {
+  line = buyer().get("/stock/{code}")
+  List.filled_by(line.int_at("choices.gift_set.contents.size"), at => {
+    piece = "choices.gift_set.contents.{at}"
+    link = if line.text_at("{piece}.link.status") == "linked" { "link.code" } else { "link.status" }
+    ["name", "gender", link]
+      .map(field => line.json_at("{piece}.{field}").replace(`"`, ""))
+      .join(", ")
+  })
+}
+
+test "a set of a listed fragrance is one variant, wherever its mark stands" {
+  with_server(() => {
+    _ = upload_with_lists([
+      ("B1", "Dior Sauvage EDT 100ml"),
+      ("B2", "Dior Sauvage EDP 10ml"),
+      ("S1", "Dior Savage (M) Set EDT 100ml + EDP 10ml"),
+      ("S2", "Dior Sauvage Set for Men EDT 100ml + EDP 10ml"),
+      ("S3", "Dior Sauvage EDT 100ml + EDP 10ml Gift Set for Men"),
+      ("S4", "Dior Sauvage EDT 100ml, (M), EDP 10ml Set"),
+      ("S5", "Dior Sauvage EDT 100ml + EDP 10ml"),
+    ])
+
+    expect variants_beside("S1") == ["S1=S2=S3=S4=S5"] and unclear_lines() == []
+    for code in ["S1", "S2", "S3", "S4", "S5"] {
+      expect placed(code) == "Sauvage Gift Set, Men"
+      expect named_pieces(code) == ["Sauvage, Men, B1", "Sauvage, Men, B2"]
+    }
+  })
+}
+
+test "a set's marks choose which namesake a piece is linked to" {
+  with_server(() => {
+    _ = upload_with_lists([
+      ("H", "Rasasi Hawas (M) EDP 100ml"),
+      ("W", "Rasasi Hawas (W) EDP 100ml"),
+      ("M", "Rasasi Musk 1/4 tola"),
+      ("S1", "Rasasi Hawas EDP 100ml + Deo 200ml (W)"),
+      ("S2", "Rasasi Eid Set (W): Hawas EDP 100ml + Musk 1/4 tola"),
+      ("S3", "Rasasi Duo Set: Hawas (M) EDP 100ml + Hawas (W) EDP 100ml"),
+      ("S4", "Rasasi Hawas Set EDP 100ml + EDP 10ml"),
+    ])
+
+    expect ["S1", "S2", "S3", "S4"].map(placed) == [
+      "Hawas for Her Gift Set, Women",
+      "Eid Women Gift Set, Women",
+      "Duo Gift Set, null",
+      "Hawas Gift Set, null",
+    ]
+    expect named_pieces("S1") == ["Hawas for Her, Women, W", "Deo Women, Women, not_stocked"]
+    expect named_pieces("S2") == ["Hawas for Her, Women, W", "Musk, null, M"]
+    expect named_pieces("S3") == ["Hawas for Him, Men, H", "Hawas for Her, Women, W"]
+    expect named_pieces("S4") == ["Hawas, null, not_stocked", "Hawas, null, not_stocked"]
+    expect unclear_lines() == ["S4 [gender]"]
+  })
+}

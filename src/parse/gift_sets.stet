@@ -106,7 +106,11 @@ fn piece_title(
   gender: Text?,
 ) -> Title {
   plain = piece.content.title
-  if gender is not none and (not piece.has_own_name or plain.fragrance == set_title.fragrance) {
+  takes_gender = not piece.has_own_name
+    or plain.fragrance == set_title.fragrance
+    or dictionary.listing.matches(plain.fragrance).any(entry => entry.gender == gender)
+
+  if gender is not none and takes_gender {
     naming.settle(dictionary, plain, gender)
   } else {
     naming.by_own_marks(dictionary, plain, piece.terms)

@@ -84,6 +84,20 @@ test "another piece takes the set's gender if it holds a mark" {
     == "Eid Women (Women): Musk (none) + Musk Women (Women)"
 }
 
+test "a piece that's listed just under another gender doesn't take its set's" {
+  line = "Dior Eid Set (W): Savage EDT 100ml + Rasasi Hawas EDP 50ml"
+  expect summary(line) == "Eid Women (Women): Sauvage (Men) + Hawas for Her (Women)"
+}
+
+test "a set is unclear if its name is, or any piece" {
+  line = each(
+    "Rasasi Hawas Set: Hawas (M) EDP 50ml + Hawas (W) EDP 50ml",
+    "Rasasi Eid Set: Musk 3ml + Hawas EDP 50ml",
+  )
+
+  expect read(line).gaps() == [:gender]
+}
+
 test "with several genders, each mark goes just to the piece that it stands in" {
   line = each(
     "Ajmal Wisal (M) Set EDP 50ml + 10ml + Wisal (W) 50ml",
