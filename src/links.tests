@@ -1,6 +1,7 @@
 import sim
 import ./parse/reading
-import ./samples { gulf_dictionary, import_rows }
+import ./parse/vocabulary { Gender }
+import ./samples { family_of, gulf_dictionary, import_rows, listed, vocabulary_with }
 
 const bottles: [(Str, Str)] = [
   ("EDT", "Dior Sauvage EDT 100ml"),
@@ -153,4 +154,32 @@ test "two sets are duplicates just when they have the same testers, and no teste
   }
 
   expect (choices[0] == choices[1]) == (goods[0] == goods[1])
+}
+
+test "genders share no family and no link, even if their names run together alike" {
+  var vocabulary =
+    vocabulary_with([listed("Ajmal", "Gentlemen", "Women"), listed("Ajmal", "Catwomen", "Men")])
+
+  vocabulary.genders.push(Gender { name: "(Men) Kids", aliases: ["(K)"] })
+  vocabulary.genders.push(Gender { name: "Men Kids", aliases: ["(B)"] })
+  var rows = List<(Text, Text)>()
+  for name in ["", "T", "Two", "Wo", "Gentle", "Gentlemen", "Cat", "Catwo", "Catwomen"] {
+    for mark in ["", "(M)", "(W)", "(U)", "(K)", "(B)"] {
+      rows.push(("#{name}{mark}", "Ajmal {name} {mark} EDP 50ml"))
+      rows.push(("#{name}{mark} set", "Ajmal {name} {mark} EDP 50ml set"))
+    }
+  }
+
+  var state = State {}, genders = Map<Text, Text>()
+  _ = import_rows(edit state, rows.map(row => (row.0[..], row.1[..])), vocabulary)
+  for (code, _) in rows {
+    line = state.item(code).reading
+    gender = line.title.gender else continue
+    expect genders.get_or_insert(family_of(state, code), gender) == gender
+    for piece in line.contents {
+      expect piece.title.gender == gender
+      expect find(state, piece.piece()) is :linked(target)
+        and target.family == family_of(state, code.trim_suffix(" set"))
+    }
+  }
 }

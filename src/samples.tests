@@ -59,9 +59,14 @@ pub fn next_tx() -> saved_state.Tx {
   saved_state.fake_tx("someone", Clock.now())
 }
 
-pub fn import_rows(edit state: State, rows: [(Str, Str)]) -> Report {
+pub fn import_rows(
+  edit state: State,
+  rows: [(Str, Str)],
+  vocabulary: Vocabulary = gulf_vocabulary(),
+) -> Report {
   var tx = next_tx()
-  importing.replace_stock(edit state, edit tx, stock_list.read(gulf_dictionary(), lines_of(rows)))
+  stock = stock_list.read(Dictionary(vocabulary), lines_of(rows))
+  importing.replace_stock(edit state, edit tx, stock)
 }
 
 pub fn family_of(state: State, code: Str) -> Text {

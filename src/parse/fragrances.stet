@@ -2,20 +2,26 @@
 import /src/choices { Fragrance }
 import ./attributes { Title, fragrance_called }
 import ./terms { genders_in, scan, with_marks_as_words }
-import ./vocabulary { BadPhrase, Dictionary, ListedFragrance, key_of }
+import ./vocabulary { BadPhrase, Dictionary, ListedFragrance, Vocabulary, key_of }
 
 // An entry is kept as the title that its lines take. `entries` goes by its name, marks and all, and
-// `by_plain_name` by its name and each alias, without marks.
+// `by_plain_name` by its name and each alias, without marks. `endings` has what each gender adds
+// to the key of a name that isn't listed.
 pub type Listing {
   entries: Map<Fragrance, Title> = Map(),
   by_plain_name: Map<Fragrance, List<Title>> = Map(),
+  endings: Map<Text, Text> = Map(),
 }
 
 pub fn Listing.empty() -> Listing { Listing {} }
 
-pub fn Listing.new(dictionary: Dictionary, fragrances: [ListedFragrance]) -> Listing {
+pub fn Listing.new(dictionary: Dictionary, vocabulary: Vocabulary) -> Listing {
   var listing = Listing {}
-  for listed in fragrances {
+  for gender in vocabulary.genders {
+    listing.endings[gender.name] = as_written(dictionary, gender.name, none).name
+  }
+
+  for listed in vocabulary.fragrances {
     entry = entry_of(dictionary, listed)
     names = plain_names(dictionary, listed, entry)
     if listing.entries.put(entry.fragrance, entry) is not none {
@@ -32,14 +38,16 @@ pub fn Listing.new(dictionary: Dictionary, fragrances: [ListedFragrance]) -> Lis
   listing
 }
 
-// It's compared as a line with its name would be if there were no genders, so that such a line
-// keeps its family when the lists are added.
+// A name is compared, marks and all, as it was before there were genders, so it keeps its family.
+fn as_written(dictionary: Dictionary, name: Str, house: Text?) -> Fragrance {
+  fragrance_called(dictionary, with_marks_as_words(scan(dictionary, name)), house)
+}
+
 fn entry_of(dictionary: Dictionary, listed: ListedFragrance) -> Title {
   unknown = BadPhrase.bad_fragrance(listed.name)
   some(:house(house)) = dictionary.meaning_of(listed.house) else fail unknown
   if key_of(house) != key_of(listed.house) { fail unknown }
-  words = with_marks_as_words(scan(dictionary, listed.name))
-  entry = Title { house, name: listed.name, fragrance: fragrance_called(dictionary, words, house) }
+  entry = Title { house, name: listed.name, fragrance: as_written(dictionary, listed.name, house) }
 
   given = listed.gender else return entry
   some(:gender(gender)) = dictionary.meaning_of(given) else fail unknown
@@ -75,4 +83,25 @@ pub fn choose(matches: [Title], plain: Fragrance, mark: Text?) -> Title? {
   if mark is not none { return matches.first_where(entry => entry.gender == mark) }
   if matches.size == 1 { return matches[0] }
   matches.first_where(entry => entry.fragrance == plain)
+}
+
+// The fragrance of a marked line that isn't listed. Spacing doesn't count, so "Two Men" would be
+// "T Women". A key is therefore kept for one gender, and any other gets a key that no name has.
+pub fn Listing.with_gender(self, plain: Fragrance, gender: Str) -> Fragrance {
+  named = Fragrance { ..plain, name: plain.name + @endings[gender] }
+  if @owner_of(named) == gender {
+    named
+  } else {
+    Fragrance { ..named, name: "{named.name}#{gender}" }
+  }
+}
+
+// The gender of the entry with this key, or else the one with the longest name that ends it.
+fn Listing.owner_of(self, fragrance: Fragrance) -> Text? {
+  if @entries.get(fragrance) is some(entry) { return entry.gender }
+  fitting = @endings.filter_map((gender, ending) => {
+    if fragrance.name.ends_with(ending) { some((copy gender, ending.size)) } else { none }
+  })
+
+  fitting.max_by(((_, size)) => size)?.0
 }

@@ -1,7 +1,7 @@
 // Settles the name and the gender of a bottle, a set or a piece, from its title and its marks.
 import ./attributes { Title }
 import ./fragrances
-import ./terms { Term, genders_in, is_mark, scan, with_marks_as_words }
+import ./terms { Term, genders_in, is_mark, with_marks_as_words }
 import ./vocabulary { Dictionary }
 
 // `plain` is the title without marks, and `terms` describe the bottle or the piece.
@@ -26,12 +26,15 @@ pub fn settle(dictionary: Dictionary, plain: Title, mark: Text?) -> Title {
 
   unlisted = Title { ..plain, is_gender_unclear: not matches.is_empty() }
   gender = mark else return unlisted
-  ending = ending_with(unlisted, scan(dictionary, gender))
-  Title { ..ending, name: if plain.name.is_empty() { "" } else { "{plain.name} {gender}" }, gender }
+  Title {
+    ..unlisted,
+    name: if plain.name.is_empty() { "" } else { "{plain.name} {gender}" },
+    fragrance: dictionary.listing.with_gender(plain.fragrance, gender),
+    gender,
+  }
 }
 
 fn ending_with(take title: Title, marks: [Term]) -> Title {
-  if title.name.is_empty() { return title }
   for word in with_marks_as_words(marks) {
     if word.sense is :punctuation { continue }
     title.name += " {word.text}"

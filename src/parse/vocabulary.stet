@@ -93,7 +93,7 @@ pub fn Dictionary.new(vocabulary: Vocabulary) -> Dictionary {
 
   // The other phrases have to be known first, to find the houses and marks in a fragrance's name.
   var dictionary = Dictionary { keys: meanings.keys().sorted(), meanings, units: vocabulary.units }
-  dictionary.listing = Listing(dictionary, vocabulary.fragrances)
+  dictionary.listing = Listing(dictionary, vocabulary)
   dictionary
 }
 
