@@ -1,5 +1,6 @@
 import /src/samples { gulf_dictionary, listed, vocabulary_with }
 import ./reading
+import ./vocabulary { Phrase }
 
 fn title(description: Str, entries: [ListedFragrance]) -> Title {
   reading.read(Dictionary(vocabulary_with(entries)), "A1", "{description} EDP 50ml").title
@@ -60,4 +61,32 @@ test "two entries with no gender can't share an alias" {
   expect title("", [listed("Ajmal", "Oud", none, ["dehn-al-oud"])]) fails :two_meanings(
     "dehn-al-oud"
   )
+}
+
+// Each way of writing one fragrance. A number in a name could be taken for part of a size.
+const spellings: [Str] = [
+  "Mukhallat 2000", "MUKHALLAT-2000 (W)", "for Her The One", "مخلط Women", "Rose & Oud (Women)",
+  "Miss Ajmal",
+]
+
+test "which alias or mark led to an entry changes nothing that's read" {
+  aliases: List<Phrase> = ["The One", "مخلط", "Rose and Oud", "Miss Ajmal for Women"]
+  dictionary = Dictionary(vocabulary_with([listed("Ajmal", "Mukhallat 2000", "Women", aliases)]))
+  line = each(
+    "Ajmal # EDP 50ml",
+    "EDP 50ml tester # by Ajmal",
+    "Ajmal # CPO tola",
+    "Ajmal # + 10ml",
+    "Ajmal # Set CPO tola + 3ml",
+    "Ajmal # Set: Deo 75ml + EDP 50ml",
+    "Ajmal Set: # + 6ml Musk",
+    "Ajmal Eid Set (W): 3ml #, 6ml Musk",
+    "Ajmal Eid Set (W): Musk 3ml + # + 6ml Amber + # CPO tola",
+  )
+
+  expected = reading.read(dictionary, "A1", line.replace("#", "مخلط"))
+  expect expected.title.gender == "Women"
+  for spelling in spellings {
+    expect reading.read(dictionary, "A1", line.replace("#", spelling)) == expected
+  }
 }

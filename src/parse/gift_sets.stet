@@ -36,7 +36,7 @@ pub fn read(dictionary: Dictionary, line: [Term]) -> SetReading {
   (uncounted, stated_count) = without_piece_count(line)
   terms = parting.without_joiners_at_set_word(uncounted)
   heading = terms[..heading_length(terms)]
-  parts = without_sums(parting.split_pieces(terms[heading.size..]))
+  parts = parting.split_pieces(terms[heading.size..])
 
   heading_title = attributes.title_of(dictionary, heading)
   house = heading_title.house else parts.filter_map(part => credited_house(part)).first()
@@ -46,7 +46,7 @@ pub fn read(dictionary: Dictionary, line: [Term]) -> SetReading {
   is_heading_named = is_heading_apart and not heading_title.fragrance.name.is_empty()
   usual = attributes.bottle_of(if is_heading_apart { heading } else { heading[..0] })
   opening = if is_heading_apart { parts[0] } else { heading + parts[0] }
-  first = content_of(opening, attributes.title_of(dictionary, opening, house), usual)
+  first = content_of(dictionary, opening, attributes.title_of(dictionary, opening, house), usual)
 
   // In "Sauvage Set: Shower Gel 50ml + EDT 100ml", the EDT is Sauvage and not more shower gel.
   leads_with_extra = is_heading_named and not states_kind(parts[0])
@@ -57,18 +57,20 @@ pub fn read(dictionary: Dictionary, line: [Term]) -> SetReading {
     PlainPiece { content: first, terms: marks, has_own_name: is_heading_apart },
   ]
 
-  for part in parts[1..] {
+  for at in 1..parts.size {
+    before = naming.details(dictionary, found[found.size - 1].content.title, parts[at - 1])
+    part = without_sum(before, parts[at])
     is_named = has_own_name(part, first.title.house)
     content = if is_named {
       own_title = attributes.title_of(dictionary, part, heading_title.house else first.title.house)
-      content_of(part, own_title, usual)
+      content_of(dictionary, part, own_title, usual)
     } else if leads_with_extra and states_kind(part) {
-      content_of(part, heading_title, usual)
+      content_of(dictionary, part, heading_title, usual)
     } else if part.any(is_size) or states_kind(part) or part.any(is_tester_word) {
       // The Parfum of "Oud 1 tola + Parfum 50ml" needn't be an oil.
       given = attributes.concentration_of(part)
       is_like_first = given is none or given == first.bottle.concentration
-      content_of(part, first.title, if is_like_first { first.bottle } else { usual })
+      content_of(dictionary, part, first.title, if is_like_first { first.bottle } else { usual })
     } else {
       continue
     }
@@ -157,14 +159,11 @@ fn heading_length(terms: [Term]) -> Size {
 }
 
 // The plus of "100+10ml" parts two pieces, and neither has a known size.
-fn without_sums(take parts: List<List<Term>>) -> List<List<Term>> {
-  for at in 1..parts.size {
-    if not is_sum(parts[at - 1], parts[at]) { continue }
-    size_at = first_size(parts[at])
-    if edit parts[at][size_at].sense is :size(measure) { measure.volume = none }
-  }
-
-  parts
+fn without_sum(before: [Term], take part: List<Term>) -> List<Term> {
+  if not is_sum(before, part) { return part }
+  at = first_size(part)
+  if edit part[at].sense is :size(measure) { measure.volume = none }
+  part
 }
 
 // "EDT 100ml Gel 100ml" may be two pieces that nothing parts.
@@ -173,8 +172,8 @@ fn repeats_unit(piece: [Term]) -> Bool {
   Set.of(units).size < units.size
 }
 
-fn content_of(terms: [Term], title: Title, usual: Bottle) -> Content {
-  var bottle = bottle_like(terms, usual)
+fn content_of(dictionary: Dictionary, terms: [Term], title: Title, usual: Bottle) -> Content {
+  var bottle = bottle_like(naming.details(dictionary, title, terms), usual)
   if repeats_unit(terms) { bottle.volume = none }
   Content {
     title,

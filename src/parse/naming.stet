@@ -34,6 +34,13 @@ pub fn settle(dictionary: Dictionary, plain: Title, mark: Text?) -> Title {
   }
 }
 
+// The terms that may bear on a size. The number in a name that's listed, such as "Mukhallat 2000",
+// is known not to, so that line gets the size that it would with any alias.
+pub fn details(dictionary: Dictionary, plain: Title, terms: [Term]) -> List<Term> {
+  is_known = not dictionary.listing.matches(plain.fragrance).is_empty()
+  terms.filter(term => not (is_known and term.sense is :word))
+}
+
 fn ending_with(take title: Title, marks: [Term]) -> Title {
   for word in with_marks_as_words(marks) {
     if word.sense is :punctuation { continue }

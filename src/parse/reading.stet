@@ -35,9 +35,10 @@ pub fn read(dictionary: Dictionary, code: Str, description: Str) -> Reading {
   }
 
   is_tester = line.any(is_tester_word)
-  choices = Choices { is_tester, packaging: :bottle(attributes.bottle_of(line)) }
-  title = naming.by_own_marks(dictionary, attributes.title_of(dictionary, line), line)
-  Reading { title: title_or_code(title, code), choices }
+  plain = attributes.title_of(dictionary, line)
+  bottle = attributes.bottle_of(naming.details(dictionary, plain, line))
+  choices = Choices { is_tester, packaging: :bottle(bottle) }
+  Reading { title: title_or_code(naming.by_own_marks(dictionary, plain, line), code), choices }
 }
 
 // Lines with neither a house nor a name aren't known to be related, so each is named by its code.
