@@ -37,7 +37,30 @@ pub fn read(dictionary: Dictionary, line: [Term]) -> SetReading {
   terms = parting.without_joiners_at_set_word(uncounted)
   heading = terms[..heading_length(terms)]
   parts = parting.split_pieces(terms[heading.size..])
+  (plain, found) = read_plainly(dictionary, heading, parts)
 
+  // A "w/" that parts pieces is in none of these, so it's no mark even if "W" is one.
+  genders = genders_in(heading + parts.join([]))
+  gender = if genders.size == 1 { genders.first() } else { none }
+  var contents = found.map(piece => {
+    Content { ..piece.content, title: piece_title(dictionary, piece, plain, gender) }
+  })
+
+  if is_all_testers(line, heading) {
+    for edit content in contents { content.is_tester = true }
+  }
+
+  pieces = in_order(contents.map(content => content.piece()))
+  title = naming.settle(dictionary, plain, gender)
+  SetReading { title, contents, gift_set: GiftSet { pieces, stated_count } }
+}
+
+// Returns the set's title and its pieces, with their names as they're written, without marks.
+fn read_plainly(
+  dictionary: Dictionary,
+  heading: [Term],
+  parts: [List<Term>],
+) -> (Title, List<PlainPiece>) {
   heading_title = attributes.title_of(dictionary, heading)
   house = heading_title.house else parts.filter_map(part => credited_house(part)).first()
 
@@ -78,26 +101,13 @@ pub fn read(dictionary: Dictionary, line: [Term]) -> SetReading {
     found.push(PlainPiece { content, terms: part, has_own_name: is_named })
   }
 
-  plain = if is_heading_named {
+  title = if is_heading_named {
     attributes.title_of(dictionary, heading, first.title.house)
   } else {
     first.title
   }
 
-  // A "w/" that parts pieces is in none of these, so it's no mark even if "W" is one.
-  genders = genders_in(heading + parts.join([]))
-  gender = if genders.size == 1 { genders.first() } else { none }
-  var contents = found.map(piece => {
-    Content { ..piece.content, title: piece_title(dictionary, piece, plain, gender) }
-  })
-
-  if is_all_testers(line, heading) {
-    for edit content in contents { content.is_tester = true }
-  }
-
-  pieces = in_order(contents.map(content => content.piece()))
-  title = naming.settle(dictionary, plain, gender)
-  SetReading { title, contents, gift_set: GiftSet { pieces, stated_count } }
+  (title, found)
 }
 
 // `set_title` has no marks, and the set has a `gender` if all of its marks are of one.
