@@ -15,6 +15,19 @@ VOCABULARY = {
     "units": [{"name": "ml", "ml": 1}, {"name": "tola", "ml": 12, "form": "oil"}],
 }
 
+WITH_LISTS = VOCABULARY | {
+    "genders": [{"name": "Men", "aliases": ["(M)", "for Him"]}, {"name": "Women", "aliases": ["(W)", "for Her"]}],
+    "fragrances": [
+        {
+            "house": f"Maison {n // 10}",
+            "name": f"Mukhallat {n // 2} Gold {['for Him', 'for Her'][n % 2]}",
+            "gender": ["Men", "Women"][n % 2],
+            "aliases": [f"Mukhalat {n // 2} Gold", f"مخلط {n // 2} ذهبي", f"Oud {n // 2} {'Al Oud ' * 12}"],
+        }
+        for n in range(10_000)
+    ],
+}
+
 
 def start():
     tokens = {"BUYER_TOKENS": "badr:token-of-the-buyer", "MERCHANDISER_TOKENS": f"mona:{TOKEN}"}
@@ -52,9 +65,9 @@ def code(n):
     return f"{n:064}"
 
 
-def upload(describe, count=MAX_LINES, status=200):
+def upload(describe, count=MAX_LINES, status=200, vocabulary=VOCABULARY):
     lines = [{"code": code(n), "description": describe(n)} for n in range(count)]
-    return call("PUT", "/stock", {"vocabulary": VOCABULARY, "lines": lines}, status)
+    return call("PUT", "/stock", {"vocabulary": vocabulary, "lines": lines}, status)
 
 
 def commit_and_check(family_count):
@@ -69,6 +82,14 @@ def commit_and_check(family_count):
 def typical(n):
     endings = ["EDP 100ml", "EDP 50ml", "EDP 100ml tester", "1/4 tola", "set EDP 50ml + oil 3ml"]
     return f"Maison {n // 10} Mukhallat {n // 5} Gold {endings[n % 5]}"
+
+
+def marked(n):
+    """Each of the 10,000 listed fragrances has a bottle and a set, under two of its aliases."""
+    house, number, mark = f"Maison {n // 20}", n // 4, ["(M)", "Women"][n // 2 % 2]
+    if n % 2 == 0:
+        return f"{house} مخلط {number} ذهبي EDP 50ml {mark}"
+    return f"{house} Oud {number} {'Al Oud ' * 12} set EDP 50ml {f'{mark} ' * 45}"
 
 
 def longest(n):
@@ -92,6 +113,15 @@ def main():
 
         upload(typical)
         commit_and_check(MAX_LINES // 5 * 2)
+
+        upload(marked, vocabulary=WITH_LISTS)
+        families = commit_and_check(MAX_LINES)
+        genders = {family["id"]: family["genders"] for family in families}
+        sets = [family for family in families if family["name"].endswith(" Gift Set")]
+        assert len(sets) == MAX_LINES // 2 and all_pages("/stock", "lines")[3]["name"] == "Mukhallat 0 Gold for Her"
+        for family in sets:
+            [piece] = family["variants"][0]["choices"]["gift_set"]["contents"]
+            assert family["genders"] == [piece["gender"]] == genders[piece["link"]["family"]]
 
         # Each line is as long as can be, and has a family to itself.
         upload(longest)
