@@ -67,12 +67,14 @@ pub spec fn shows_bottle(view: BottleView, bottle: Bottle) -> Bool {
     }
 }
 
-// Pieces that are shown with the same house and name were read as the same fragrance. That's up to
-// the parser, and is only tested.
+// Pieces that are shown with the same house, name and gender were read as the same fragrance.
+// That's up to the parser, and is only tested.
 pub spec fn names_tell_fragrance(a: Reading, b: Reading) -> Bool {
   every one in a.contents {
     every other in b.contents {
-      if one.title.house == other.title.house and one.title.name == other.title.name {
+      if one.title.house == other.title.house
+          and one.title.name == other.title.name
+          and one.title.gender == other.title.gender {
         one.title.fragrance == other.title.fragrance
       }
     }

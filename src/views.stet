@@ -76,6 +76,15 @@ pub fn of_family(state: State, id: Str, family: Family) -> FamilyView? {
 
   claim if result is some(view) { shows_variants(state, view.variants) }
 
+  // It lists just the genders that its lines have.
+  claim if result is some(view) {
+    every gender: Text {
+      view.genders.has(gender) == any code: Text {
+        state.family_of(code) == id and state.items.row(code)?.reading.title.gender == gender
+      }
+    }
+  }
+
   members = members_of(state, id)
   if members.is_empty() { return none }
 
@@ -110,6 +119,11 @@ fn members_of(state: State, id: Str) -> List<Member> {
 }
 
 fn genders_among(state: State, members: [Member]) -> List<Text> {
+  claim every gender: Text {
+    result.has(gender)
+      == any member in members { state.items.row(member.code)?.reading.title.gender == gender }
+  }
+
   Set.of(members.filter_map(member => state.item(member.code).reading.title.gender)).keys().sorted()
 }
 

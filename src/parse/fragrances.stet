@@ -80,6 +80,13 @@ pub fn Listing.matches(self, plain: Fragrance) -> [Title] { @by_plain_name.get(p
 
 // Which of its matches a line is, if any.
 pub fn choose(matches: [Title], plain: Fragrance, mark: Text?) -> Title? {
+  spec fits = matches.filter(entry => {
+    if mark is none { matches.size == 1 or entry.fragrance == plain } else { entry.gender == mark }
+  })
+
+  claim (result is none) == fits.is_empty()
+  claim if result is some(entry) { fits.has(entry) }
+
   if mark is not none { return matches.first_where(entry => entry.gender == mark) }
   if matches.size == 1 { return matches[0] }
   matches.first_where(entry => entry.fragrance == plain)

@@ -21,6 +21,9 @@ pub fn by_own_marks(dictionary: Dictionary, plain: Title, terms: [Term]) -> Titl
 
 // Returns the title of the listed fragrance that this is, or else its own, with its gender.
 pub fn settle(dictionary: Dictionary, plain: Title, mark: Text?) -> Title {
+  // Whatever is listed, a marked line is never taken for a fragrance of another gender, or of none.
+  claim mark is none or result.gender == mark
+
   matches = dictionary.listing.matches(plain.fragrance)
   if fragrances.choose(matches, plain.fragrance, mark) is some(entry) { return entry }
 

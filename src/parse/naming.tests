@@ -1,5 +1,5 @@
 import /src/samples { full_vocabulary, gulf_dictionary }
-import /src/choices { Bottle }
+import /src/choices { Bottle, Fragrance }
 import ./gift_sets { Content }
 import ./reading { Reading }
 
@@ -161,5 +161,23 @@ test "a mark doesn't come between words that are read together" {
 
   for mark in marks_for_men {
     expect read(line.replace("#", mark)).outline() == read(line.replace("#", "-")).outline()
+  }
+}
+
+// The proof that two sets are shown differently takes this for granted.
+test "pieces that are shown with the same house, name and gender are the same fragrance" {
+  words = ["", "Hawas", "Two", "T", "for", "Him", "Men", "(M)", "M", "(W)", "Rasasi"]
+  dictionary = Dictionary(full_vocabulary())
+  var seen = Map<(Text?, Text, Text?), Fragrance>()
+  for first in words {
+    for second in words {
+      for last in words.flat_map(word => ["{word}", "({word}", "EDT {word}"]) {
+        line = "Rasasi Set: Rose 1ml + {first} {second} {last} 5ml"
+        for Content { title, .. } in reading.read(dictionary, "A1", line).contents {
+          shown = (title.house, title.name, title.gender)
+          expect seen.get_or_insert(shown, title.fragrance) == title.fragrance
+        }
+      }
+    }
   }
 }
