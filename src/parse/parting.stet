@@ -94,23 +94,30 @@ fn separator_parts(before: [Term], rest: [Term]) -> Bool {
 fn stands_between_sizes(before: [Term], rest: [Term]) -> Bool {
   if rest[0].key is not ("," | ";" | "and") { return false }
   size = before.last_where(is_size)?.measure() else return false
-  for at, next in rest {
-    if next.sense is :punctuation or is_mark(next) or starts_with_joining_word(rest[at..]) {
-      continue
-    }
-
-    if is_size(next) { return is_new_size(next, size) }
-    return rest.any(is_size)
-      and not (rest[0].key == "and" and comma_parts_first(before, rest[at..]))
-  }
-
-  false
+  next = past_joiners(rest)
+  has_own_size(next, size) and not (rest[0].key == "and" and comma_parts_first(next, size))
 }
 
 // The "&" of "3ml Rose & Oud, 6ml Amber" is in a name, since the next size is past the comma.
-fn comma_parts_first(before: [Term], after: [Term]) -> Bool {
-  after[..first_size(after)].find_where(term => term.key is "," | ";") is some(at)
-    and stands_between_sizes(before, after[at..])
+fn comma_parts_first(next: [Term], earlier: Measure) -> Bool {
+  next[..first_size(next)].find_where(term => term.key is "," | ";") is some(at)
+    and has_own_size(past_joiners(next[at..]), earlier)
+}
+
+fn has_own_size(next: [Term], earlier: Measure) -> Bool {
+  first = next.first() else return false
+  if is_size(first) { is_new_size(first, earlier) } else { next.any(is_size) }
+}
+
+// Also skips other punctuation, and marks.
+fn past_joiners(rest: [Term]) -> [Term] {
+  for at, term in rest {
+    if not (term.sense is :punctuation or is_mark(term) or starts_with_joining_word(rest[at..])) {
+      return rest[at..]
+    }
+  }
+
+  rest[rest.size..]
 }
 
 // The same size in another unit isn't new.
