@@ -37,7 +37,7 @@ pub fn read(dictionary: Dictionary, line: [Term]) -> SetReading {
   terms = parting.without_joiners_at_set_word(uncounted)
   heading = terms[..heading_length(terms)]
   parts = parting.split_pieces(terms[heading.size..])
-  (plain, found) = read_plainly(dictionary, heading, parts)
+  (plain, found) = read_plainly(dictionary, heading, parts[first_piece(heading, parts)..])
 
   // A "w/" that parts pieces is in none of these, so it's no mark even if "W" is one.
   genders = genders_in(heading + parts.join([]))
@@ -166,6 +166,14 @@ fn heading_length(terms: [Term]) -> Size {
   opening = terms[..terms.find_where(term => is_size(term) or is_plus(term)) else terms.size]
   last = opening.find_last_where(term => term.key == ":" or term.sense is :phrase(:gift_set))
   if last is some(at) { at + 1 } else { 0 }
+}
+
+// The mark of "Eid Set: (W) + Musk 3ml" is no piece. In "Wisal EDP Set (W) + Musk 3ml" it's just
+// all that follows the heading, which describes one.
+fn first_piece(heading: [Term], parts: [List<Term>]) -> Size {
+  ends_with_set_word = heading.last()?.sense is some(:phrase(:gift_set))
+  if ends_with_set_word or parts[0].is_empty() { return 0 }
+  parts.find_where(part => not part.all(is_mark)) else 0
 }
 
 // The plus of "100+10ml" parts two pieces, and neither has a known size.

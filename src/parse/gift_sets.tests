@@ -118,6 +118,7 @@ test "a perfume keeps its details, and an extra may be of its size" {
     "EDT 100ml, 3.4oz Gel",
     "EDT 100ml / Gel 3.4oz",
     "EDT 100ml and with Gel 100ml",
+    "EDT 100ml w/ and Gel 100ml",
   )
 
   expect summary("Dior Sauvage Set {pieces}")

@@ -70,7 +70,8 @@ test "a set's one gender goes to its name, and to each piece with that name or n
     "Ajmal Wisal (W) Set: Deo 75ml + Wisal EDP 50ml + EDP 10ml",
     "Ajmal Wisal Set for Her: Deo 75ml + Wisal EDP 50ml + EDP 10ml",
     "Ajmal Wisal Set: Deo 75ml + Wisal EDP 50ml + EDP 10ml Women",
-    "Ajmal Wisal Set: Deo 75ml + (W) + Wisal EDP 50ml + EDP 10ml",
+    "Ajmal Wisal Set: Deo 75ml + Wisal EDP 50ml + (W) + EDP 10ml",
+    "Ajmal Wisal Set: (W) + Deo 75ml + Wisal EDP 50ml + EDP 10ml",
   )
 
   expect summary(line)
@@ -109,6 +110,23 @@ test "with several genders, each mark goes just to the piece that it stands in" 
   expect read(line).gaps() == []
 }
 
+test "a mark between two joiners stands in the piece before it, whichever they are" {
+  line = "Rasasi Duo Set: Hawas EDP 100ml#(M)#Hawas EDP 100ml#for Her"
+  expect summary(line.replace("#", each(" + ", ", ", "; ", " / ", " with ", " w/ ", " & ")))
+    == "Duo (none): Hawas for Him (Men) + Hawas for Her (Women)"
+}
+
+test "a plus parts pieces before a comma does, on either side of a mark" {
+  pieces = each("Hawas 100ml, (M) + Hawas 100ml, (W)", "(M), Hawas 100ml + (W), Hawas 100ml")
+  expect summary("Rasasi Duo Set: {pieces}")
+    == "Duo (none): Hawas for Him (Men) + Hawas for Her (Women)"
+}
+
+test "a mark before the first piece is no piece" {
+  line = each("(W) + Ajmal Wisal EDP 50ml + Deo 75ml", "Ajmal Wisal EDP Set (W) + Deo 75ml")
+  expect summary(line) == "Wisal Women (Women): Wisal Women (Women) + Deo (none)"
+}
+
 test "a piece with marks of two genders keeps them, and makes its set unclear" {
   line = "Ajmal Wisal Set EDP 50ml + {each("Wisal Men Women 10ml", "10ml Men Women")}"
   expect summary(line) == "Wisal (none): Wisal (none) + Wisal Men Women (none?)"
@@ -142,6 +160,13 @@ test "a mark, wherever it stands, changes nothing of a set but genders" (
   words = picks.map(pick => fragments[pick % fragments.size])
   at = place % (words.size + 1)
   (before, after) = ("Ajmal {words[..at].join(" ")}", "{words[at..].join(" ")} set")
+
+  // Without the mark, these would leave an empty first piece or empty brackets, where it leaves
+  // none.
+  if words.join(" ").contains(": +") or (before.ends_with("(") and after.starts_with(")")) {
+    return
+  }
+
   for mark in ["Men", "(M)", "(for Him)"] {
     marked = read("{before} {mark} {after}")
     expect marked.outline() == read("{before} - {after}").outline() and marked.title.gender == "Men"

@@ -6,15 +6,34 @@ import ./terms { Term, first_size, is_mark, is_plus, is_size }
 // There's always a first part, though it may be empty. Words part pieces before punctuation does,
 // so that the EDT of "100ml, EDT with Deo 75ml" stays with its bottle.
 pub fn split_pieces(terms: [Term]) -> List<List<Term>> {
-  parts = split(terms, word_parts).flat_map(part => {
-    split(
-      part,
-      (before, rest) => stands_between_sizes(before, rest) or separator_parts(before, rest),
-    )
+  by_words = with_marks_moved_back(split(terms, word_parts), rest => rest.all(is_separator))
+  parts = by_words.flat_map(part => {
+    cut = split(part, (before, rest) => {
+      stands_between_sizes(before, rest) or separator_parts(before, rest)
+    })
+
+    with_marks_moved_back(cut, rest => up_to_joiner(rest).is_empty())
   })
 
   // The "with" of "100ml with 3.4oz" parts nothing, but it's no word of a name either.
   parts.map(part => without_joining_words(part, (before, _) => closing_size(before) is not none))
+}
+
+// A mark between two joiners, as in "100ml, (M), Deo 75ml", stands in the piece before it,
+// whichever they are. `is_alone` is given the rest of a part that opens with marks.
+fn with_marks_moved_back(
+  take parts: List<List<Term>>,
+  is_alone: fn([Term]) -> Bool,
+) -> List<List<Term>> {
+  for at in reverse 1..parts.size {
+    count = parts[at].find_where(term => not is_mark(term)) else parts[at].size
+    if count == 0 or not is_alone(parts[at][count..]) { continue }
+    marks = copy parts[at][..count]
+    parts[at].remove_range(0, count)
+    parts[at - 1].append(marks)
+  }
+
+  parts
 }
 
 // Takes the "with" out of "Gift Set with EDT 100ml" and "EDT with gift box". After a size, it may
@@ -45,12 +64,14 @@ fn without_joining_words(terms: [Term], is_idle: fn([Term], [Term]) -> Bool) -> 
 fn split(terms: [Term], is_cut: fn([Term], [Term]) -> Bool) -> List<List<Term>> {
   var parts = List<List<Term>>(), start = 0
   for at in 0..terms.size {
+    if at < start { continue }
+
     // The second word of "and with" belongs to the cut, and not to the next piece's name.
     continues_cut =
       0 < start and terms[start..at].all(is_mark) and starts_with_joining_word(terms[at..])
     if continues_cut or is_cut(terms[start..at], terms[at..]) {
       parts.push(terms[start..at])
-      start = at + 1
+      start = at + if terms[at].key == "w" { 2 } else { 1 }  // "w/" is two terms.
     }
   }
 
