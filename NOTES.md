@@ -67,7 +67,11 @@ Genders and listed fragrances:
   two entries that a line couldn't tell apart.
 - If a set's marks are of one gender, it goes to the set's name, and to each piece that has that name
   or none, holds a mark, or matches an entry of that gender. Otherwise each mark goes just to its piece.
-- A mark is never a piece, or a piece's name.
+- A mark is never a piece, or a piece's name, and doesn't change where pieces part. With a joiner on each
+  side, or after the last, it stands in the piece before, except that in "+ (W), Musk" the "+" parts first.
+- With several genders, a heading's marks go to the first piece if that has no name or mark of its own.
+- A line with just a house or a code for a name gets its gender after that, as in "Chloé Women".
+- Ignored words don't count in an entry's name or alias. `two_meanings` is about the later of the two.
 
 Families:
 
