@@ -2,12 +2,10 @@
 
 ## Open questions
 
-- **Is a line with no gender "of a different gender" from one that has one?** No. Spacing doesn't count
-  in a name, so "SauvageMen", which has no mark, is placed and linked with an unlisted "Sauvage Men".
-- **Does the 10 ml of "Eid Set (W): Musk EDP 50ml + 10ml" take the mark?** Yes, since it has no name. So
-  it's "Musk Women", though the 50 ml is plain "Musk". The alternative is to follow the first piece.
-- **Should a later "and" or "&" part pieces before one in a name, as a comma does?** It doesn't, so "3ml
-  Rose & Oud and 6ml Amber" holds "Rose" and "Oud and Amber". That falls short of rule 7.
+- **What should a family show for two variants that rounding would make alike,** such as "Musk 1/4
+  tola" (2.915 ml) and "Musk Oil 2.9ml"? Rule 2 outranks the rounding, so just those variants show their
+  sizes as they were read, with every piece if they're sets. The alternative is to make them duplicates,
+  which would change what's linked and which lines are set apart.
 
 ## Rules that must always hold
 
@@ -17,7 +15,8 @@
 4. What a merchandiser has split or joined stays that way, whatever is imported later.
 5. A gift set is never linked to a tester, to another set, or to a bottle that it doesn't describe.
 6. The catalog is the draft that a merchandiser reviewed, and only the next commit changes it.
-7. A set has the same pieces and links, whether "+" parts them or one of the joiners below.
+7. A set has the same pieces and links, whether "+" parts them or one of the joiners below, but
+   for the limit on "&" in a name that README.md gives.
 8. An amount of tolas gives the same size and family in each way of writing it that README.md lists.
 9. Two sets that differ in which pieces are testers are never duplicates, and a tester piece is never
    linked.
@@ -25,6 +24,9 @@
 11. Lines of different genders never share a family unless a merchandiser's split or join holds them
     there, and a piece is never linked to a bottle of another gender.
 12. Which alias or mark led to a listed fragrance changes no family, variant or link.
+13. A size that a family shows for a line is never more than 0.05 ml from the size that was read. For a
+    pack, that's what one bottle holds.
+14. A line that's looked up in the stock list shows its sizes exactly as they were read.
 
 ## Other rules that a user would notice
 
@@ -57,6 +59,8 @@ Genders and listed fragrances:
 
 - A gender's phrase, anywhere in a line, is a mark, and is taken out of the name. A marked line that
   isn't listed gets its gender's name at the end of its own, and isn't the plain fragrance.
+- A line with no gender isn't "of a different gender" from one that has one. Spacing doesn't count in a
+  name, so "SauvageMen", which has no mark, is placed and linked with an unlisted "Sauvage Men".
 - A bottle or a piece with marks of two genders keeps them in its name, has no gender, matches nothing,
   and is unclear.
 - A line matches the entries of its house whose name or alias is its whole name, with marks left out of
@@ -67,6 +71,8 @@ Genders and listed fragrances:
   two entries that a line couldn't tell apart.
 - If a set's marks are of one gender, it goes to the set's name, and to each piece that has that name
   or none, holds a mark, or matches an entry of that gender. Otherwise each mark goes just to its piece.
+- In a set whose marks are of one gender, though, a piece with no name or mark of its own that's more of
+  the first piece is the same fragrance as that piece, with its gender or none.
 - A mark is never a piece, or a piece's name, and doesn't change where pieces part. With a joiner on each
   side, or after the last, it stands in the piece before, except that in "+ (W), Musk" the "+" parts first.
 - With several genders, a heading's marks go to the first piece if that has no name or mark of its own.
@@ -84,6 +90,10 @@ Families:
   withdrew it without saving how it read, any vague line of the same fragrance takes it back there.
 - A join or an import that would force two such lines into one family gets 409 `lookalikes`. An import
   never overrules a pin, even that of a returning code.
+- In the draft and the catalog, a family rounds each size of 1 ml or more to one decimal place, and a
+  half goes up. Duplicates, links and the order of variants go by the sizes that were read.
+- Two sets would be alike once rounded even if their pieces are in another order or have other links,
+  since neither is a choice.
 - Duplicates share one variant, which lists all of their codes. "Musk 1/4 tola" and "Musk CPO 1/4 tola"
   are two variants, since only one gives a concentration.
 - A code that an upload leaves out is withdrawn. It goes back to its family if it's listed again,
