@@ -4,7 +4,7 @@ import tasks
 import server/access_test { Customer }
 import server/request_search
 import server/scenarios { Reply, TestClient, anonymous, as_user, kill, power_loss, start }
-import ./parse/vocabulary { Vocabulary }
+import ./parse/vocabulary { Gender, Vocabulary }
 import ./samples { full_vocabulary, gulf_vocabulary, lines_of, listed, vocabulary_with }
 
 with scenarios
@@ -974,5 +974,23 @@ test "a set's marks choose which namesake a piece is linked to" {
     expect named_pieces("S3") == ["Hawas for Him, Men, H", "Hawas for Her, Women, W"]
     expect named_pieces("S4") == ["Hawas, null, not_stocked", "Hawas, null, not_stocked"]
     expect unclear_lines() == ["S4 [gender]"]
+  })
+}
+
+test "more of a set's first piece is linked as that piece is, unless it has a mark" {
+  with_server(() => {
+    var vocabulary = gulf_vocabulary()
+    vocabulary.genders = [Gender { name: "Women", aliases: ["(W)"] }]
+    rows: List<(Str, Str)> = [
+      ("A", "Ajmal Musk EDP 50ml"),
+      ("B", "Ajmal Musk EDP 10ml"),
+      ("S", "Ajmal Eid Set (W): Musk EDP 50ml + 10ml"),
+      ("T", "Ajmal Eid Set: Musk EDP 50ml + 10ml (W)"),
+    ]
+
+    expect buyer().put("/stock", upload_body(rows, vocabulary)).status() == 200
+    expect named_pieces("S") == ["Musk, null, A", "Musk, null, B"]
+    expect named_pieces("T") == ["Musk, null, A", "Musk Women, Women, not_stocked"]
+    expect placed("S") == "Eid Women Gift Set, Women" and variants_beside("S") == ["S", "T"]
   })
 }

@@ -27,8 +27,10 @@ pub fn is_set(line: [Term]) -> Bool {
   line.any(term => term.sense is :phrase(:gift_set)) or line[first_size(line)..].any(is_plus)
 }
 
+type NameSource = itself | heading | first_piece
+
 // A piece before its gender is settled, with the terms that its marks stand in.
-data PlainPiece { content: Content, terms: List<Term>, has_own_name: Bool }
+data PlainPiece { content: Content, terms: List<Term>, named_by: NameSource }
 
 pub fn read(dictionary: Dictionary, line: [Term]) -> SetReading {
   claim result.gift_set.pieces == in_order(result.contents.map(content => content.piece()))
@@ -43,7 +45,11 @@ pub fn read(dictionary: Dictionary, line: [Term]) -> SetReading {
   genders = genders_in(heading + parts.join([]))
   gender = if genders.size == 1 { genders.first() } else { none }
   var contents = found.map(piece => {
-    Content { ..piece.content, title: piece_title(dictionary, piece, plain, gender) }
+    // The 10 ml of "Eid Set (W): Musk EDP 50ml + 10ml" is whichever Musk the 50 ml is.
+    follows_first =
+      gender is not none and piece.named_by is :first_piece and not piece.terms.any(is_mark)
+    title = piece_title(dictionary, if follows_first { found[0] } else { piece }, plain, gender)
+    Content { ..piece.content, title }
   })
 
   if is_all_testers(line, heading) {
@@ -77,28 +83,32 @@ fn read_plainly(
   // The heading's marks give way to the first piece's own.
   marks = if parts[0].any(is_mark) { parts[0] } else { opening }
   var found: List<PlainPiece> = [
-    PlainPiece { content: first, terms: marks, has_own_name: is_heading_apart },
+    PlainPiece {
+      content: first,
+      terms: marks,
+      named_by: if is_heading_apart { :itself } else { :heading },
+    },
   ]
 
   for at in 1..parts.size {
     before = naming.details(dictionary, found[found.size - 1].content.title, parts[at - 1])
     part = without_sum(before, parts[at])
-    is_named = has_own_name(part, first.title.house)
-    content = if is_named {
+    (content, named_by) = if has_own_name(part, first.title.house) {
       own_title = attributes.title_of(dictionary, part, heading_title.house else first.title.house)
-      content_of(dictionary, part, own_title, usual)
+      (content_of(dictionary, part, own_title, usual), NameSource.itself)
     } else if leads_with_extra and states_kind(part) {
-      content_of(dictionary, part, heading_title, usual)
+      (content_of(dictionary, part, heading_title, usual), NameSource.heading)
     } else if part.any(is_size) or states_kind(part) or part.any(is_tester_word) {
       // The Parfum of "Oud 1 tola + Parfum 50ml" needn't be an oil.
       given = attributes.concentration_of(part)
       is_like_first = given is none or given == first.bottle.concentration
-      content_of(dictionary, part, first.title, if is_like_first { first.bottle } else { usual })
+      like = if is_like_first { first.bottle } else { usual }
+      (content_of(dictionary, part, first.title, like), NameSource.first_piece)
     } else {
       continue
     }
 
-    found.push(PlainPiece { content, terms: part, has_own_name: is_named })
+    found.push(PlainPiece { content, terms: part, named_by })
   }
 
   title = if is_heading_named {
@@ -118,7 +128,7 @@ fn piece_title(
   gender: Text?,
 ) -> Title {
   plain = piece.content.title
-  takes_gender = not piece.has_own_name
+  takes_gender = piece.named_by is not :itself
     or plain.fragrance == set_title.fragrance
     or dictionary.listing.matches(plain.fragrance).any(entry => entry.gender == gender)
 

@@ -81,8 +81,31 @@ test "a set's one gender goes to its name, and to each piece with that name or n
 test "another piece takes the set's gender if it holds a mark" {
   expect summary("Ajmal Eid Set: Musk 3ml + Rose 3ml (W) + Oud 3ml")
     == "Eid Women (Women): Musk (none) + Rose Women (Women) + Oud (none)"
-  expect summary("Ajmal Eid Set (W): Musk EDP 50ml + 10ml")
-    == "Eid Women (Women): Musk (none) + Musk Women (Women)"
+  expect summary("Ajmal Eid Set: Musk EDP 50ml + 10ml (W) + 5ml")
+    == "Eid Women (Women): Musk (none) + Musk Women (Women) + Musk (none)"
+}
+
+test "more of the first piece, with no mark of its own, is the same fragrance" {
+  (opening, first) = each(
+    ("Ajmal Eid Set (W): Musk EDP 50ml", "Musk (none)"),
+    ("Ajmal Eid Set: Musk (W) EDP 50ml", "Musk Women (Women)"),
+    ("Ajmal Eid Set: Musk EDP 50ml#(W)", "Musk Women (Women)"),
+    ("Ajmal Wisal Set (W): Deo Spray 50ml", "Deo (none)"),
+    ("Dior Eid Set (W): Savage EDT 50ml", "Sauvage (Men)"),
+    ("Rasasi Eid Set (W): Hawas EDP 50ml", "Hawas for Her (Women)"),
+    ("Rasasi Eid Set (U): Hawas EDP 50ml", "Hawas (none?)"),
+  )
+
+  for joiner in [" + ", ", ", "; ", " / ", " with ", " w/ ", " & "] {
+    pieces = read("{opening}#10ml#Rose 3ml#Parfum 5ml".replace("#", joiner)).contents
+    expect pieces.map(piece => piece.title.summary()) == [first, first, "Rose (none)", first]
+    expect pieces[1].title == pieces[0].title and pieces[3].title == pieces[0].title
+  }
+}
+
+test "a piece that's the heading's fragrance takes the set's gender, and not the first piece's" {
+  expect summary("Ajmal Wisal Set (W): Gel 75ml + EDP 50ml")
+    == "Wisal Women (Women): Gel (none) + Wisal Women (Women)"
 }
 
 test "a piece that's listed just under another gender doesn't take its set's" {
