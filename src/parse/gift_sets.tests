@@ -97,6 +97,12 @@ test "a comma parts pieces before an ampersand in a name does" {
     == "Ajmal Rose & Oud: Ajmal Rose & Oud ? 3 ml + Ajmal Amber ? 6 ml"
 }
 
+// README.md gives this as a limit.
+test "a later \"and\" doesn't part pieces before an ampersand in a name does" {
+  expect summary("Ajmal Eid Set: 3ml Rose & Oud and 6ml Amber")
+    == "Ajmal Eid: Ajmal Rose ? 3 ml + Ajmal Oud and Amber ? 6 ml"
+}
+
 test "an ampersand still parts pieces if a size comes before the comma, or the comma parts nothing" {
   expect summary("Ajmal Set: 3ml Rose & {each("3ml Oud", "Oud 3ml")}, 6ml Amber")
     == "Ajmal Rose: Ajmal Rose ? 3 ml + Ajmal Oud ? 3 ml + Ajmal Amber ? 6 ml"
