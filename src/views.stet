@@ -1,12 +1,13 @@
 // Families and stock lines, as clients see them.
 import json { Json }
-import ./choices { Bottle, Form, Quantity }
+import ./choices { Bottle, Form, Quantity, Volume }
 import ./faithful {
   choices_of, shows_bottle, shows_choices, shows_piece, shows_variant, shows_variants,
 }
 import ./links
 import ./parse/gift_sets { Content }
 import ./parse/reading { Gap }
+import ./rounding { Sizing }
 import ./state { Family, Item, State }
 import ./variants { Member, Variant }
 
@@ -89,16 +90,15 @@ pub fn of_family(state: State, id: Str, family: Family) -> FamilyView? {
   if members.is_empty() { return none }
 
   bottles = members.filter_map(member => member.choices.bottle())
-  volumes =
-    bottles.filter_map(bottle => bottle.volume).sorted_by(volume => (volume.count, volume.ml))
+  (shown, sizes) = variants_in(state, members)
   FamilyView {
     id,
     house: family.house,
     name: family.name,
     genders: genders_among(state, members),
-    sizes: Set.of(volumes.map(volume => volume.label())).keys(),
+    sizes,
     concentrations: Set.of(bottles.filter_map(bottle => bottle.concentration)).keys().sorted(),
-    variants: variants_in(state, members),
+    variants: shown,
   }
 }
 
@@ -127,18 +127,35 @@ fn genders_among(state: State, members: [Member]) -> List<Text> {
   Set.of(members.filter_map(member => state.item(member.code).reading.title.gender)).keys().sorted()
 }
 
-fn variants_in(state: State, members: [Member]) -> List<VariantView> {
+// Returns the variants, and the sizes that they show.
+fn variants_in(state: State, members: [Member]) -> (List<VariantView>, List<Text>) {
   proved require every member in members {
     state.items.row(member.code)?.reading.choices == member.choices
   }
 
-  claim shows_variants(state, result)
+  claim shows_variants(state, result.0)
   claim every code: Text {
-    result.sum(variant => variant.stock.count(line => line.code == code))
+    result.0.sum(variant => variant.stock.count(line => line.code == code))
       == members.count(member => member.code == code)
   }
 
-  variants.variants_of(members).map(variant => of_variant(state, variant))
+  grouped = variants.variants_of(members)
+  sizings = rounding.sizings(
+    grouped.map(variant => rounding.rounded_choices(state.item(variant.codes[0]).reading))
+  )
+  shown = List.filled_by(grouped.size, at => of_variant(state, grouped[at], sizings[at]))
+  (shown, sizes_among(grouped, sizings))
+}
+
+fn sizes_among(grouped: [Variant], sizings: [Sizing]) -> List<Text> {
+  var volumes = List<Volume>()
+  for at, variant in grouped {
+    bottle = variant.choices.bottle() else continue
+    if rounding.sized(bottle, sizings[at]).volume is some(volume) { volumes.push(volume) }
+  }
+
+  volumes.sort_by(volume => (volume.count, volume.ml))
+  Set.of(volumes.map(volume => volume.label())).keys()
 }
 
 pub fn of_line(state: State, code: Str, item: Item) -> LineView {
@@ -149,12 +166,12 @@ pub fn of_line(state: State, code: Str, item: Item) -> LineView {
     house: item.reading.title.house,
     name: item.reading.title.name,
     gender: item.reading.title.gender,
-    choices: of_choices(state, item),
+    choices: of_choices(state, item, :as_read),
     unclear: item.reading.gaps(),
   }
 }
 
-fn of_variant(state: State, variant: Variant) -> VariantView {
+fn of_variant(state: State, variant: Variant, sizing: Sizing) -> VariantView {
   proved require every code in variant.codes {
     state.items.row(code)?.reading.choices == variant.choices
   }
@@ -165,25 +182,25 @@ fn of_variant(state: State, variant: Variant) -> VariantView {
   }
 
   VariantView {
-    choices: of_choices(state, state.item(variant.codes[0])),
+    choices: of_choices(state, state.item(variant.codes[0]), sizing),
     stock: variant.codes.map(code => StockView { code, description: state.item(code).description }),
   }
 }
 
-fn of_choices(state: State, item: Item) -> ChoicesView {
+fn of_choices(state: State, item: Item, sizing: Sizing) -> ChoicesView {
   claim shows_choices(state, result, item.reading)
 
   is_tester = item.reading.choices.is_tester
   match item.reading.choices.packaging {
-    :bottle(bottle) => ChoicesView { is_tester, bottle: of_bottle(bottle) }
+    :bottle(bottle) => ChoicesView { is_tester, bottle: of_bottle(bottle, sizing) }
     :gift_set(gift_set) => {
-      contents = item.reading.contents.map(content => of_piece(state, content))
+      contents = item.reading.contents.map(content => of_piece(state, content, sizing))
       ChoicesView { is_tester, gift_set: SetView { stated_count: gift_set.stated_count, contents } }
     }
   }
 }
 
-fn of_piece(state: State, content: Content) -> PieceView {
+fn of_piece(state: State, content: Content, sizing: Sizing) -> PieceView {
   claim shows_piece(state, result, content)
 
   PieceView {
@@ -191,14 +208,14 @@ fn of_piece(state: State, content: Content) -> PieceView {
     name: content.title.name,
     gender: content.title.gender,
     is_tester: content.is_tester,
-    bottle: of_bottle(content.bottle),
+    bottle: of_bottle(content.bottle, sizing),
     link: links.find(state, content.piece()),
   }
 }
 
-fn of_bottle(bottle: Bottle) -> BottleView {
+fn of_bottle(bottle: Bottle, sizing: Sizing) -> BottleView {
   claim shows_bottle(result, bottle)
 
-  Bottle { form, concentration, volume } = bottle
+  Bottle { form, concentration, volume } = rounding.sized(bottle, sizing)
   BottleView { form, concentration, size: volume?.label(), ml: volume?.ml }
 }
