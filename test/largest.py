@@ -92,6 +92,12 @@ def marked(n):
     return f"{house} Oud {number} {'Al Oud ' * 12} set EDP 50ml {f'{mark} ' * 45}"
 
 
+def close_in_size(n):
+    """Each tenth from 1 to 1,000.9 ml has two lines, which are both oils for every other tenth."""
+    kind = "EDP" if n % 4 == 3 else "oil"
+    return f"Maison 1 Oud {kind} {1 + n // 20}.{n // 2 % 10}{1 + n % 2}ml"
+
+
 def longest(n):
     return f"Maison 1 Oud {n} {'Al Oud ' * 60}"[:385] + " EDP 100ml set."
 
@@ -122,6 +128,17 @@ def main():
         for family in sets:
             [piece] = family["variants"][0]["choices"]["gift_set"]["contents"]
             assert family["genders"] == [piece["gender"]] == genders[piece["link"]["family"]]
+
+        # One family has every line, and half of its variants would be alike if they were rounded.
+        upload(close_in_size)
+        [family] = commit_and_check(1)
+        as_read = {line["code"]: line["choices"]["bottle"]["ml"] for line in all_pages("/stock", "lines")}
+        shown = {variant["stock"][0]["code"]: variant["choices"]["bottle"] for variant in family["variants"]}
+        for n in range(MAX_LINES):
+            ml = as_read[code(n)]
+            assert ml == (100 + n // 2 * 10 + 1 + n % 2) / 100
+            assert shown[code(n)]["ml"] == (ml if n % 4 < 2 else round(ml, 1))
+        assert family["sizes"] == [f"{ml:g} ml" for ml in sorted({bottle["ml"] for bottle in shown.values()})]
 
         # Each line is as long as can be, and has a family to itself.
         upload(longest)
