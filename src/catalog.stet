@@ -1,6 +1,6 @@
 // Commits the draft as the catalog.
 import json { Json }
-import ./faithful { shows_variants }
+import ./faithful { lists_sizes_of, shows_variants }
 import ./state { State }
 import ./validity { is_valid }
 import ./views { FamilyView }
@@ -22,6 +22,7 @@ pub fn snapshot(state: State) -> Snapshot {
   claim result.revision == state.revision
   claim if is_valid(state) { lists_each_code_once(result.families, state) }
   claim every family in result.families { shows_variants(state, family.variants) }
+  claim every family in result.families { lists_sizes_of(family.sizes, family.variants) }
   claim every family in result.families {
     state.families.row(family.id) is some(row)
       and row.house == family.house

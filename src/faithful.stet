@@ -3,16 +3,41 @@ import ./choices { Bottle, Choices }
 import ./links
 import ./parse/gift_sets { Content }
 import ./parse/reading { Reading }
+import ./rounding { Sizing, rounded_choices, rounded_piece, sized }
 import ./state { Item, State }
 import ./validity { is_valid }
 import ./views { BottleView, ChoicesView, PieceView, StockView, VariantView }
 
 // Each variant shows its own lines, and no two have lines with the same choices.
 pub spec fn shows_variants(state: State, variants: [VariantView]) -> Bool {
-  every variant in variants { shows_variant(state, variant) } and every j in 0..variants.size {
-    every i in 0..j {
-      choices_of(state, variants[i]) != choices_of(state, variants[j])
+  every at, variant in variants {
+    shows_variant(state, variant, sizing_at(state, variants, at))
+  }
+    and every j in 0..variants.size {
+      every i in 0..j {
+        choices_of(state, variants[i]) != choices_of(state, variants[j])
+      }
     }
+}
+
+// A variant's sizes are rounded, unless another's choices would then be the same.
+pub spec fn sizing_at(state: State, variants: [VariantView], at: Int) -> Sizing {
+  is_alike = any other in 0..variants.size {
+    other != at
+      and 0 <= at < variants.size
+      and rounded_choices_of(state, variants[other]) == rounded_choices_of(state, variants[at])
+  }
+
+  if is_alike { :as_read } else { :rounded }
+}
+
+pub spec fn rounded_choices_of(state: State, variant: VariantView) -> Choices? {
+  first_item(state, variant).map(item => rounded_choices(item.reading))
+}
+
+pub spec fn lists_sizes_of(sizes: [Text], variants: [VariantView]) -> Bool {
+  every size: Text {
+    sizes.has(size) == any variant in variants { variant.choices.bottle?.size == size }
   }
 }
 
@@ -25,34 +50,39 @@ pub spec fn choices_of(state: State, variant: VariantView) -> Choices? {
 }
 
 // Its lines all have the same choices, which are shown as the first line gives them.
-pub spec fn shows_variant(state: State, variant: VariantView) -> Bool {
+pub spec fn shows_variant(state: State, variant: VariantView, sizing: Sizing) -> Bool {
   first = first_item(state, variant) else return false
-  shows_choices(state, variant.choices, first.reading) and every line in variant.stock {
+  shows_choices(state, variant.choices, first.reading, sizing) and every line in variant.stock {
     state.items.row(line.code) is some(item)
       and item.description == line.description
       and item.reading.choices == first.reading.choices
   }
 }
 
-pub spec fn shows_choices(state: State, view: ChoicesView, reading: Reading) -> Bool {
+pub spec fn shows_choices(
+  state: State,
+  view: ChoicesView,
+  reading: Reading,
+  sizing: Sizing,
+) -> Bool {
   view.is_tester == reading.choices.is_tester
     and match (reading.choices.packaging, view.bottle, view.gift_set) {
-      (:bottle(bottle), some(shown), none) => shows_bottle(shown, bottle)
+      (:bottle(bottle), some(shown), none) => shows_bottle(shown, sized(bottle, sizing))
       (:gift_set(gift_set), none, some(shown)) => shown.stated_count == gift_set.stated_count
         and shown.contents.size == reading.contents.size
         and every at, content in reading.contents {
-          shows_piece(state, shown.contents[at], content)
+          shows_piece(state, shown.contents[at], content, sizing)
         }
       else => false
     }
 }
 
-pub spec fn shows_piece(state: State, view: PieceView, content: Content) -> Bool {
+pub spec fn shows_piece(state: State, view: PieceView, content: Content, sizing: Sizing) -> Bool {
   view.house == content.title.house
     and view.name == content.title.name
     and view.gender == content.title.gender
     and view.is_tester == content.is_tester
-    and shows_bottle(view.bottle, content.bottle)
+    and shows_bottle(view.bottle, sized(content.bottle, sizing))
     and view.link == links.find(state, content.piece())
 }
 
@@ -94,6 +124,84 @@ pub proof fn variants_are_shown_differently(
       and names_tell_fragrance(a.reading, b.reading) {
     variants[i].choices != variants[j].choices
   }
+
+  a = first_item(state, variants[i]) else return
+  b = first_item(state, variants[j]) else return
+  view = variants[i].choices
+  if view == variants[j].choices and names_tell_fragrance(a.reading, b.reading) {
+    shown_alike(
+      state,
+      view,
+      a.reading,
+      sizing_at(state, variants, i),
+      b.reading,
+      sizing_at(state, variants, j),
+    )
+    prove sizing_at(state, variants, i) is :as_read and sizing_at(state, variants, j) is :as_read
+  }
+}
+
+// Two lines that are shown alike are alike once rounded, and the same if neither was rounded.
+proof fn shown_alike(
+  state: State,
+  view: ChoicesView,
+  a: Reading,
+  a_sizing: Sizing,
+  b: Reading,
+  b_sizing: Sizing,
+) {
+  require shows_choices(state, view, a, a_sizing), shows_choices(state, view, b, b_sizing)
+  require a.is_coherent(), b.is_coherent(), names_tell_fragrance(a, b)
+  claim rounded_choices(a) == rounded_choices(b)
+  claim if a_sizing is :as_read and b_sizing is :as_read { a.choices == b.choices }
+
+  if view.gift_set is none { return }
+  prove a.contents.size == b.contents.size
+  prove every at in 0..a.contents.size {
+    a.contents[at].title.fragrance == b.contents[at].title.fragrance
+      and a.contents[at].is_tester == b.contents[at].is_tester
+      and sized(a.contents[at].bottle, a_sizing) == sized(b.contents[at].bottle, b_sizing)
+  }
+
+  prove every at in 0..a.contents.size {
+    rounded_piece(a.contents[at]) == rounded_piece(b.contents[at])
+  }
+
+  prove a.contents.map(content => rounded_piece(content))
+    == b.contents.map(content => rounded_piece(content))
+  prove if a_sizing is :as_read and b_sizing is :as_read {
+    a.contents.map(content => content.piece()) == b.contents.map(content => content.piece())
+  }
+}
+
+spec fn is_near(view: BottleView, bottle: Bottle) -> Bool {
+  match (view.ml, bottle.volume) {
+    (some(ml), some(volume)) => -0.05 <= ml - volume.ml <= 0.05
+    (none, none) => true
+    else => false
+  }
+}
+
+// No size that a variant shows is over 0.05 ml from what was read from any of its lines. Duplicate
+// sets may list their pieces in different orders.
+pub proof fn sizes_are_near_those_read(
+  state: State,
+  variant: VariantView,
+  sizing: Sizing,
+  line: StockView,
+) {
+  require is_valid(state), shows_variant(state, variant, sizing), variant.stock.has(line)
+  claim state.items.row(line.code)?.reading.choices is some(choices)
+    and match (choices.packaging, variant.choices.bottle, variant.choices.gift_set) {
+      (:bottle(bottle), some(shown), none) => is_near(shown, bottle)
+      (:gift_set(gift_set), none, some(shown)) => first_item(state, variant) is some(first)
+        and is_permutation(gift_set.pieces, first.reading.contents.map(content => content.piece()))
+        and shown.contents.size == first.reading.contents.size
+        and every at, content in first.reading.contents {
+          is_near(shown.contents[at].bottle, content.bottle)
+        }
+      else => false
+    }
 }
 
 // Two codes share a variant only if they're both testers or neither, and both sets or neither, and
@@ -101,10 +209,11 @@ pub proof fn variants_are_shown_differently(
 pub proof fn duplicates_are_known_alike(
   state: State,
   variant: VariantView,
+  sizing: Sizing,
   a: StockView,
   b: StockView,
 ) {
-  require is_valid(state), shows_variant(state, variant)
+  require is_valid(state), shows_variant(state, variant, sizing)
   require variant.stock.has(a),
     variant.stock.has(b),
     a.code != b.code,

@@ -1,8 +1,9 @@
 // Families and stock lines, as clients see them.
 import json { Json }
-import ./choices { Bottle, Form, Quantity, Volume }
+import ./choices { Bottle, Choices, Form, Quantity, Volume }
 import ./faithful {
-  choices_of, shows_bottle, shows_choices, shows_piece, shows_variant, shows_variants,
+  choices_of, lists_sizes_of, rounded_choices_of, sizing_at, shows_bottle, shows_choices,
+  shows_piece, shows_variant, shows_variants,
 }
 import ./links
 import ./parse/gift_sets { Content }
@@ -76,6 +77,7 @@ pub fn of_family(state: State, id: Str, family: Family) -> FamilyView? {
   }
 
   claim if result is some(view) { shows_variants(state, view.variants) }
+  claim if result is some(view) { lists_sizes_of(view.sizes, view.variants) }
 
   // It lists just the genders that its lines have.
   claim if result is some(view) {
@@ -127,38 +129,63 @@ fn genders_among(state: State, members: [Member]) -> List<Text> {
   Set.of(members.filter_map(member => state.item(member.code).reading.title.gender)).keys().sorted()
 }
 
+data SizedVariant { variant: Variant, sizing: Sizing }
+
+fn SizedVariant.volume(self) -> Volume? {
+  rounding.sized(try @variant.choices.bottle(), @sizing).volume
+}
+
 // Returns the variants, and the sizes that they show.
 fn variants_in(state: State, members: [Member]) -> (List<VariantView>, List<Text>) {
   proved require every member in members {
     state.items.row(member.code)?.reading.choices == member.choices
   }
 
-  claim shows_variants(state, result.0)
+  claim shows_variants(state, result.0) and lists_sizes_of(result.1, result.0)
   claim every code: Text {
     result.0.sum(variant => variant.stock.count(line => line.code == code))
       == members.count(member => member.code == code)
   }
 
-  grouped = variants.variants_of(members)
-  sizings = rounding.sizings(
-    grouped.map(variant => rounding.rounded_choices(state.item(variant.codes[0]).reading))
-  )
-  shown = List.filled_by(grouped.size, at => of_variant(state, grouped[at], sizings[at]))
-  (shown, sizes_among(grouped, sizings))
-}
-
-fn sizes_among(grouped: [Variant], sizings: [Sizing]) -> List<Text> {
-  var volumes = List<Volume>()
-  for at, variant in grouped {
-    bottle = variant.choices.bottle() else continue
-    if rounding.sized(bottle, sizings[at]).volume is some(volume) { volumes.push(volume) }
+  sized = with_sizings(state, variants.variants_of(members))
+  shown = sized.map(it => of_variant(state, it.variant, it.sizing))
+  prove every at, it in sized {
+    rounded_choices_of(state, shown[at]) == rounded_of(state, it.variant)
   }
 
-  volumes.sort_by(volume => (volume.count, volume.ml))
+  prove every at, it in sized { sizing_at(state, shown, at) == it.sizing }
+  prove every at, it in sized { shown[at].choices.bottle?.size == it.volume()?.label() }
+  (shown, sizes_among(sized))
+}
+
+fn rounded_of(state: State, variant: Variant) -> Choices {
+  rounding.rounded_choices(state.item(variant.codes[0]).reading)
+}
+
+fn with_sizings(state: State, grouped: [Variant]) -> List<SizedVariant> {
+  claim result.map(it => it.variant) == grouped
+  claim every at, it in result {
+    (it.sizing is :as_read) == any other in 0..grouped.size {
+      other != at and rounded_of(state, grouped[other]) == rounded_of(state, it.variant)
+    }
+  }
+
+  sizings = rounding.sizings(grouped.map(variant => rounded_of(state, variant)))
+  List.filled_by(grouped.size, at => SizedVariant { variant: grouped[at], sizing: sizings[at] })
+}
+
+fn sizes_among(sized: [SizedVariant]) -> List<Text> {
+  claim every size: Text {
+    result.has(size) == any it in sized { it.volume()?.label() == size }
+  }
+
+  volumes = sized.filter_map(it => it.volume()).sorted_by(volume => (volume.count, volume.ml))
   Set.of(volumes.map(volume => volume.label())).keys()
 }
 
 pub fn of_line(state: State, code: Str, item: Item) -> LineView {
+  claim shows_choices(state, result.choices, item.reading, :as_read)
+
   LineView {
     code,
     description: item.description,
@@ -176,7 +203,8 @@ fn of_variant(state: State, variant: Variant, sizing: Sizing) -> VariantView {
     state.items.row(code)?.reading.choices == variant.choices
   }
 
-  claim shows_variant(state, result) and choices_of(state, result) == variant.choices
+  claim shows_variant(state, result, sizing) and choices_of(state, result) == variant.choices
+  claim result.stock.first()?.code == variant.codes.first()
   claim every code: Text {
     result.stock.count(line => line.code == code) == variant.codes.count(it => it == code)
   }
@@ -188,7 +216,7 @@ fn of_variant(state: State, variant: Variant, sizing: Sizing) -> VariantView {
 }
 
 fn of_choices(state: State, item: Item, sizing: Sizing) -> ChoicesView {
-  claim shows_choices(state, result, item.reading)
+  claim shows_choices(state, result, item.reading, sizing)
 
   is_tester = item.reading.choices.is_tester
   match item.reading.choices.packaging {
@@ -201,7 +229,7 @@ fn of_choices(state: State, item: Item, sizing: Sizing) -> ChoicesView {
 }
 
 fn of_piece(state: State, content: Content, sizing: Sizing) -> PieceView {
-  claim shows_piece(state, result, content)
+  claim shows_piece(state, result, content, sizing)
 
   PieceView {
     house: content.title.house,
@@ -214,7 +242,7 @@ fn of_piece(state: State, content: Content, sizing: Sizing) -> PieceView {
 }
 
 fn of_bottle(bottle: Bottle, sizing: Sizing) -> BottleView {
-  claim shows_bottle(result, bottle)
+  claim shows_bottle(result, rounding.sized(bottle, sizing))
 
   Bottle { form, concentration, volume } = rounding.sized(bottle, sizing)
   BottleView { form, concentration, size: volume?.label(), ml: volume?.ml }
