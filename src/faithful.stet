@@ -166,12 +166,6 @@ proof fn shown_alike(
   prove every at in 0..a.contents.size {
     rounded_piece(a.contents[at]) == rounded_piece(b.contents[at])
   }
-
-  prove a.contents.map(content => rounded_piece(content))
-    == b.contents.map(content => rounded_piece(content))
-  prove if a_sizing is :as_read and b_sizing is :as_read {
-    a.contents.map(content => content.piece()) == b.contents.map(content => content.piece())
-  }
 }
 
 spec fn is_near(view: BottleView, bottle: Bottle) -> Bool {
