@@ -4,7 +4,7 @@ import tasks
 import server/access_test { Customer }
 import server/request_search
 import server/scenarios { Reply, TestClient, anonymous, as_user, kill, power_loss, start }
-import ./parse/vocabulary { Gender, Vocabulary }
+import ./parse/vocabulary { Gender, NominalSize, Vocabulary }
 import ./samples { full_vocabulary, gulf_vocabulary, lines_of, listed, vocabulary_with }
 
 with scenarios
@@ -1131,5 +1131,61 @@ test "sets that rounding would make alike show their pieces as read" {
       ["Oud, oil, null, 5.83 ml, not_stocked", "Musk, oil, null, 2.9 ml, not_stocked"],
       ["Musk, oil, null, 2.9 ml, not_stocked", "Oud, oil, null, 11.7 ml, not_stocked"],
     ]
+  })
+}
+
+fn upload_with(vocabulary: Vocabulary, rows: [(Str, Str)]) -> Reply {
+  reply = buyer().put("/stock", upload_body(rows, vocabulary))
+  expect reply.status() == 200
+  reply
+}
+
+// Returns the family's id.
+fn rename_family_of(code: Str, name: Str) -> Text {
+  body = json.object().put("name", name).finish()
+  merchandiser().patch("/families/{family_of(code)}", body).text_at("id")
+}
+
+test "an oil and a spray keep their families when their concentration's capitals are corrected" {
+  with_server(() => {
+    a = ("A", "Ajmal Oud Parfum 12ml")
+    b = ("B", "Ajmal Oud Parfum 12ml")
+    var capitals = gulf_vocabulary()
+    capitals.concentrations[2].name = "PARFUM"
+    _ = upload_with(capitals, [b])
+    _ = upload_with(capitals, [a, b])
+    ids = [rename_family_of("A", "Oud Oil"), rename_family_of("B", "Oud Spray")]
+    _ = upload([a, b])
+    expect ["A", "B"].map(family_of) == ids
+
+    _ = upload_with(capitals, [b])
+    expect family_of("B") == ids[1]
+    kill()
+    start([])
+    _ = upload_with(capitals, [a, b])
+    expect ["A", "B"].map(family_of) == ids
+    expect each_family("/families", "name") == ["Oud Oil", "Oud Spray"]
+
+    capitals.concentrations[2].form = :spray
+    _ = upload_with(capitals, [a, b])
+    expect family_of("A") == ids[1] and variants_beside("B") == ["A=B"]
+  })
+}
+
+test "lookalikes keep their families when a nominal size is added, until one is reworded" {
+  with_server(() => {
+    a = ("A", "Ajmal Oud 3.3oz")
+    b = ("B", "Ajmal Oud 3.3oz")
+    _ = upload([b])
+    _ = upload([a, b])
+    ids = ["A", "B"].map(family_of)
+    var vocabulary = gulf_vocabulary()
+    vocabulary.units[2].nominal.push(NominalSize { amount: 3.3, ml: 100 })
+    _ = upload_with(vocabulary, [a, b])
+    expect ["A", "B"].map(family_of) == ids
+    expect each_family("/families", "sizes") == ["[100 ml]", "[100 ml]"]
+
+    _ = upload_with(vocabulary, [("A", "Ajmal Oud 6ml"), b])
+    expect family_of("A") == ids[1] and variants_beside("B") == ["A", "B"]
   })
 }
