@@ -86,8 +86,12 @@ Families:
 - Lines are duplicates only if they give a size and a form, and for a spray a concentration. Every
   piece of a set has to. Of vaguer lines that look the same, the newer gets a family to itself.
 - A code that was set apart keeps that family, even while it's withdrawn, until it's joined or listed
-  with another fragrance or other choices. Respelling its line doesn't move it. If an earlier release
-  withdrew it without saving how it read, any vague line of the same fragrance takes it back there.
+  as another product, as clear enough to be a duplicate, or with both another description and other
+  choices. A respelled name in the vocabulary is no other choice.
+- If an earlier release withdrew such a code, its description wasn't saved, so it needs the same choices
+  to get its family back. If those weren't saved either, any vague line of the same fragrance does.
+- If an edit to the vocabulary makes lookalikes of two codes in one family, one whose choices it left
+  alone stays. Either counts as older than a new or reworded line.
 - A join or an import that would force two such lines into one family gets 409 `lookalikes`. An import
   never overrules a pin, even that of a returning code.
 - In the draft and the catalog, a family rounds each size of 1 ml or more to one decimal place, and a

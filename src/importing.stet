@@ -1,12 +1,14 @@
 // Replaces the stock list.
 import json { Json }
 import server/saved_state { Tx }
+import ./carrying_over
+import ./choices { Fragrance }
 import ./houses { houses_follow_lines }
-import ./parse/reading { Reading }
 import ./placing {
-  are_pinned_together, is_apart_in, is_own_family, keeps_names_and_homes, look_alike, may_stay_in,
-  only_adds_families,
+  are_pinned_together, is_apart_in, is_own_family, is_same_vague_line, keeps_names_and_homes,
+  look_alike, may_stay_in, only_adds_families,
 }
+import ./renames { Renames }
 import ./state { Item, Place, State, own_product, product_of }
 import ./stock_list { Entry }
 import ./validity { belongs_in, is_valid, keeps_lookalikes_apart, places_each_code }
@@ -24,7 +26,7 @@ pub Report is Json
 
 // The code is stored as it was read, in the family where it belongs. If it has no pin, it's only
 // out of its product's family if it stays apart, or a lookalike is there.
-spec fn is_placed(before: State, state: State, code: Text, entry: Entry) -> Bool {
+spec fn is_placed(before: State, state: State, renames: Renames, code: Text, entry: Entry) -> Bool {
   item = state.items.row(code) else return false
   home = state.homes.row(product_of(entry.reading))
   item.description == entry.description
@@ -32,29 +34,35 @@ spec fn is_placed(before: State, state: State, code: Text, entry: Entry) -> Bool
     and belongs_in(state, code, entry.reading, item.family)
     and (state.pins.row(code) is not none
       or item.family == home
-      or may_stay_in(before, code, entry.reading, item.family)
+      or may_stay_in(before, renames, code, entry, item.family)
       or any other: Text {
         state.look_alike(code, other) and state.family_of(other) == home
       })
 }
 
-// A code that was set apart stays so, in the same family, unless the list has it read differently.
+// A code that was set apart stays so, in the same family, unless the list has it as other goods.
 // That holds whatever else is listed, and even while it's withdrawn.
-spec fn keeps_own_families(before: State, after: State, stock: Map<Text, Entry>) -> Bool {
+spec fn keeps_own_families(
+  before: State,
+  after: State,
+  stock: Map<Text, Entry>,
+  renames: Renames,
+) -> Bool {
   every code: Text {
-    every was: Reading {
-      every family: Text {
-        if is_apart_in(before, code, was, family) and not is_reworded(stock, code, was) {
-          is_apart_in(after, code, was, family)
+    every fragrance: Fragrance {
+      if placing.last_place(before, code) is some(last)
+          and is_apart_in(before, code, fragrance, last) {
+        match stock.get(code) {
+          none => is_apart_in(after, code, fragrance, renames.place(last))
+          some(entry) => if entry.reading.title.fragrance == fragrance
+              and is_same_vague_line(last, entry, renames) {
+            after.family_of(code) == last.family
+              and is_own_family(after, code, fragrance, last.family)
+          }
         }
       }
     }
   }
-}
-
-spec fn is_reworded(stock: Map<Text, Entry>, code: Text, was: Reading) -> Bool {
-  stock.get(code) is some(Entry { reading, .. })
-    and (product_of(reading) != product_of(was) or reading.choices != was.choices)
 }
 
 // The report names just the codes that are new, and just those that are gone.
@@ -67,10 +75,15 @@ spec fn is_report_of(before: State, stock: Map<Text, Entry>, report: Report) -> 
     }
 }
 
-pub fn replace_stock(edit state: State, edit tx: Tx, stock: Map<Text, Entry>) -> Report {
+pub fn replace_stock(
+  edit state: State,
+  edit tx: Tx,
+  stock: Map<Text, Entry>,
+  renames: Renames,
+) -> Report {
   // Every code on the list is placed, no other code is left, and no pin changes.
   claim if succeeds {
-    every code, entry in stock { is_placed(old state, state, code, entry) }
+    every code, entry in stock { is_placed(old state, state, renames, code, entry) }
   }
 
   claim if succeeds {
@@ -81,7 +94,7 @@ pub fn replace_stock(edit state: State, edit tx: Tx, stock: Map<Text, Entry>) ->
   claim keeps_names_and_homes(old state, state)
   claim if fails { only_adds_families(old state, state) }
 
-  claim if succeeds { keeps_own_families(old state, state, stock) }
+  claim if succeeds { keeps_own_families(old state, state, stock, renames) }
   claim if succeeds { houses_follow_lines(old state, state) }
   claim if succeeds { is_report_of(old state, stock, result) }
 
@@ -97,33 +110,14 @@ pub fn replace_stock(edit state: State, edit tx: Tx, stock: Map<Text, Entry>) ->
   claim if succeeds and is_valid(old state) { is_valid(state) }
   claim state.is_edit_of(old state)
 
-  families = placing.choose_families(edit state, edit tx, stock)
+  families = placing.choose_families(edit state, edit tx, stock, renames)
   record_former_places(edit state, stock)
+  carrying_over.update_former_places(edit state, renames)
   report = store_lines(edit state, stock, families)
   houses.update(edit state)
   prove every code: Text { state.family_of(code) == families.get(code) }
-  prove every code, entry in stock { is_placed(old state, state, code, entry) }
+  prove every code, entry in stock { is_placed(old state, state, renames, code, entry) }
   prove places_each_code(state)
-  prove every code, entry in stock {
-    every was: Reading {
-      every family: Text {
-        if is_apart_in(old state, code, was, family) and not is_reworded(stock, code, was) {
-          is_apart_in(old state, code, entry.reading, family) and state.family_of(code) == family
-        }
-      }
-    }
-  }
-
-  prove every code: Text {
-    every was: Reading {
-      every family: Text {
-        if is_apart_in(old state, code, was, family) and not stock.has(code) {
-          state.former_places.row(code) == Place { family, choices: was.choices }
-        }
-      }
-    }
-  }
-
   report
 }
 
@@ -136,7 +130,7 @@ fn record_former_places(edit state: State, stock: Map<Text, Entry>) {
   claim every code: Text {
     if state.items.row(code) is some(item)
         and not stock.has(code)
-        and is_own_family(state, code, item.reading, item.family) {
+        and is_own_family(state, code, item.reading.title.fragrance, item.family) {
       state.former_places.row(code) == item.place()
     }
   }

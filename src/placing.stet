@@ -1,7 +1,8 @@
 // Finds each code of a stock list a family.
 import server/saved_state { Tx }
-import ./choices { Choices }
+import ./choices { Choices, Fragrance }
 import ./parse/reading { Reading }
+import ./renames { Renames }
 import ./state { Lookalikes, Place, Product, State, family_named_for, own_product, product_of }
 import ./stock_list { Entry }
 import ./validity { belongs_in, has_sound_routing }
@@ -21,37 +22,50 @@ pub spec fn are_pinned_together(state: State, a: Text, b: Text) -> Bool {
 }
 
 // The family was made to set this code apart from the others of its fragrance.
-pub spec fn is_own_family(state: State, code: Text, reading: Reading, family: Text) -> Bool {
+pub spec fn is_own_family(state: State, code: Text, fragrance: Fragrance, family: Text) -> Bool {
   any own: Product {
     own.is_only(code)
-      and own.house == reading.title.fragrance.house
-      and own.name == reading.title.fragrance.name
+      and own.house == fragrance.house
+      and own.name == fragrance.name
       and state.homes.row(own) == family
   }
 }
 
-spec fn last_place(state: State, code: Text) -> Place? {
+pub spec fn last_place(state: State, code: Text) -> Place? {
   state.items.row(code)?.place() else state.former_places.row(code)
 }
 
-// The code is set apart in this family with a line that reads like this, or was when it was
-// withdrawn.
-pub spec fn is_apart_in(state: State, code: Text, reading: Reading, family: Text) -> Bool {
+// The code is set apart in this place with a line of this fragrance, or was when it was withdrawn.
+pub spec fn is_apart_in(state: State, code: Text, fragrance: Fragrance, place: Place) -> Bool {
   state.pins.row(code) is none
-    and match state.items.row(code) {
-      some(item) => item.reading.title.fragrance == reading.title.fragrance
-      none => state.former_places.row(code) is not none
-    }
-    and may_stay_in(state, code, reading, family)
+    and last_place(state, code) == place
+    and is_own_family(state, code, fragrance, place.family)
+    and if state.items.row(code) is some(item) { item.reading.title.fragrance == fragrance }
 }
 
-// It's the code's own family, and the code isn't known to have left it or to have had other
-// choices.
-pub spec fn may_stay_in(state: State, code: Text, reading: Reading, family: Text) -> Bool {
-  not reading.choices.is_definite()
-    and is_own_family(state, code, reading, family)
-    and if last_place(state, code) is some(last) {
-      last == Place { family, choices: reading.choices }
+// The line is still too vague to be a duplicate. It has the choices that it had, under their old
+// names or their new ones, or else it has the same description, and is still a set or a bottle.
+pub spec fn is_same_vague_line(last: Place, entry: Entry, renames: Renames) -> Bool {
+  choices = entry.reading.choices
+  not choices.is_definite()
+    and (choices == last.choices
+      or choices == renames.choices(last.choices)
+      or (last.description == entry.description and last.choices.is_set() == choices.is_set()))
+}
+
+// It's the code's own family, and the code isn't known to have left it or to have stood for other
+// goods.
+pub spec fn may_stay_in(
+  state: State,
+  renames: Renames,
+  code: Text,
+  entry: Entry,
+  family: Text,
+) -> Bool {
+  is_own_family(state, code, entry.reading.title.fragrance, family)
+    and match last_place(state, code) {
+      some(last) => last.family == family and is_same_vague_line(last, entry, renames)
+      none => not entry.reading.choices.is_definite()
     }
 }
 
@@ -89,6 +103,7 @@ spec fn is_chosen_well(
   before: State,
   state: State,
   stock: Map<Text, Entry>,
+  renames: Renames,
   chosen: Map<Text, Text>,
   code: Text,
 ) -> Bool {
@@ -97,20 +112,25 @@ spec fn is_chosen_well(
   belongs_in(state, code, entry.reading, family)
     and (state.pins.row(code) is not none
       or family == home
-      or may_stay_in(before, code, entry.reading, family)
+      or may_stay_in(before, renames, code, entry, family)
       or (home is not none
         and any other: Text { look_alike(stock, code, other) and chosen.get(other) == home }))
 }
 
 // Returns each code's family, and adds the families that are new.
-pub fn choose_families(edit state: State, edit tx: Tx, stock: Map<Text, Entry>) -> Map<Text, Text> {
+pub fn choose_families(
+  edit state: State,
+  edit tx: Tx,
+  stock: Map<Text, Entry>,
+  renames: Renames,
+) -> Map<Text, Text> {
   spec before = old state
   claim if succeeds {
     every code: Text { result.has(code) == stock.has(code) }
   }
 
   claim if succeeds {
-    every code, _ in result { is_chosen_well(before, state, stock, result, code) }
+    every code, _ in result { is_chosen_well(before, state, stock, renames, result, code) }
   }
 
   claim if succeeds {
@@ -124,7 +144,9 @@ pub fn choose_families(edit state: State, edit tx: Tx, stock: Map<Text, Entry>) 
   claim if succeeds {
     every code, entry in stock {
       every family: Text {
-        if is_apart_in(before, code, entry.reading, family) { result.get(code) == family }
+        if before.pins.row(code) is none and may_stay_in(before, renames, code, entry, family) {
+          result.get(code) == family
+        }
       }
     }
   }
@@ -141,13 +163,16 @@ pub fn choose_families(edit state: State, edit tx: Tx, stock: Map<Text, Entry>) 
   claim if has_sound_routing(before) { has_sound_routing(state) }
 
   var chosen = Map<Text, Text>(), taken = Taken()
-  codes = placing_order(state, stock)
-  apart = staying_apart(state, stock)
+  codes = placing_order(state, stock, renames)
+  apart = staying_apart(state, stock, renames)
   for at, code in codes {
     invariant only_adds_families(before, state)
     invariant if has_sound_routing(before) { has_sound_routing(state) }
     invariant every done: Text { chosen.has(done) == codes[..at].has(done) }
-    invariant every done, _ in chosen { is_chosen_well(before, state, stock, chosen, done) }
+    invariant every done, _ in chosen {
+      is_chosen_well(before, state, stock, renames, chosen, done)
+    }
+
     invariant every done, family in chosen {
       if state.pins.row(done) is none and apart.get(done) is some(own) { family == own }
     }
@@ -169,25 +194,27 @@ pub fn choose_families(edit state: State, edit tx: Tx, stock: Map<Text, Entry>) 
     family = state.pins.get(code)
       else apart.get(code)
       else propose(edit state, edit tx, taken, code, reading)
-    prove every done, _ in chosen { is_chosen_well(before, state, stock, chosen, done) }
+    prove every done, _ in chosen { is_chosen_well(before, state, stock, renames, chosen, done) }
     if not reading.choices.is_definite()
         and taken.put((family, reading.choices), code) is some(first) {
       prove look_alike(stock, first, code)
-      prove is_chosen_well(before, state, stock, chosen, first)
+      prove is_chosen_well(before, state, stock, renames, chosen, first)
       prove if has_sound_routing(before) { state.pins.row(code) is not none }
       prove if has_sound_routing(before) { are_pinned_together(before, first, code) }
       fail Lookalikes { first, second: code }
     }
 
     chosen[code] = family
-    prove is_chosen_well(before, state, stock, chosen, code)
+    prove is_chosen_well(before, state, stock, renames, chosen, code)
   }
 
   chosen
 }
 
 // Pinned and settled codes come first, so that a new lookalike can't push one out of its family.
-fn placing_order(state: State, stock: Map<Text, Entry>) -> List<Text> {
+// If the vocabulary makes lookalikes of two settled codes, the one whose choices it changed gives
+// way.
+fn placing_order(state: State, stock: Map<Text, Entry>, renames: Renames) -> List<Text> {
   claim every code: Text { result.has(code) == stock.has(code) }
   claim result.all_distinct(it => it)
   claim every j in 0..result.size {
@@ -196,54 +223,65 @@ fn placing_order(state: State, stock: Map<Text, Entry>) -> List<Text> {
     }
   }
 
-  var pinned = List<Text>(), settled = List<Text>(), others = List<Text>()
+  var pinned = List<Text>(), unchanged = List<Text>(), reread = List<Text>(), others = List<Text>()
   for code, entry in stock {
     if state.pins.has(code) {
       pinned.push(code)
-    } else if is_settled(state, code, entry.reading) {
-      settled.push(code)
-    } else {
-      others.push(code)
+      continue
+    }
+
+    match place_at_home(state, code, entry.reading) {
+      some(last) if last.choices == entry.reading.choices => unchanged.push(code)
+      some(last) if has_same_goods(last, entry, renames) => reread.push(code)
+      else => others.push(code)
     }
   }
 
-  pinned + settled + others
+  pinned + unchanged + reread + others
 }
 
-// Whether the code is already in its product's family, with the same choices.
-fn is_settled(state: State, code: Str, reading: Reading) -> Bool {
-  item = state.items.get(code) else return false
-  item.reading.choices == reading.choices and state.homes.get(product_of(reading)) == item.family
+// The code's place, if it's already in its product's family.
+fn place_at_home(state: State, code: Str, reading: Reading) -> Place? {
+  item = try state.items.get(code)
+  if state.homes.get(product_of(reading)) == item.family { item.place() } else { none }
 }
 
-// The codes that were set apart and still read the same, with their own families.
-fn staying_apart(state: State, stock: Map<Text, Entry>) -> Map<Text, Text> {
+// Whether a line of the same fragrance stands for the goods that it last did. If its description is
+// the same, any change to its choices came from the vocabulary or from a new release.
+fn has_same_goods(last: Place, entry: Entry, renames: Renames) -> Bool {
+  choices = entry.reading.choices
+  if last.description == entry.description { return last.choices.is_set() == choices.is_set() }
+  last.choices == choices or renames.choices(last.choices) == choices
+}
+
+// The codes that were set apart and stay so, with their own families.
+fn staying_apart(state: State, stock: Map<Text, Entry>, renames: Renames) -> Map<Text, Text> {
   claim every code: Text {
     every family: Text {
       (result.get(code) == family)
-        == (stock.get(code) is some(entry) and may_stay_in(state, code, entry.reading, family))
+        == (stock.get(code) is some(entry) and may_stay_in(state, renames, code, entry, family))
     }
   }
 
   var apart = Map<Text, Text>()
   for code, entry in stock {
-    if kept_family(state, code, entry.reading) is some(family) { apart[code] = family }
+    if kept_family(state, renames, code, entry) is some(family) { apart[code] = family }
   }
 
   apart
 }
 
-fn kept_family(state: State, code: Str, reading: Reading) -> Text? {
+fn kept_family(state: State, renames: Renames, code: Str, entry: Entry) -> Text? {
   claim every family: Text {
-    (result == family) == may_stay_in(state, code, reading, family)
+    (result == family) == may_stay_in(state, renames, code, entry, family)
   }
 
-  if reading.choices.is_definite() { return none }
-  family = try state.homes.get(own_product(code, reading))
+  if entry.reading.choices.is_definite() { return none }
+  family = try state.homes.get(own_product(code, entry.reading))
 
   // Earlier releases saved no place for a code that they withdrew.
-  last = state.items.get(code)?.place() else state.former_places.get(code) else return family
-  if last == (Place { family, choices: reading.choices }) { family } else { none }
+  last = state.last_place(code) else return family
+  if last.family == family and has_same_goods(last, entry, renames) { family } else { none }
 }
 
 // A line goes to its product's family. If a lookalike is there already, it gets one to itself.

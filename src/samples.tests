@@ -4,6 +4,7 @@ import tasks
 import server/saved_state
 import ./importing { Report }
 import ./parse/vocabulary { Dictionary, Gender, House, ListedFragrance, Phrase, Vocabulary }
+import ./renames { Renames }
 import ./state { State }
 import ./stock_list { Line }
 
@@ -66,7 +67,7 @@ pub fn import_rows(
 ) -> Report {
   var tx = next_tx()
   stock = stock_list.read(Dictionary(vocabulary), lines_of(rows))
-  importing.replace_stock(edit state, edit tx, stock)
+  importing.replace_stock(edit state, edit tx, stock, Renames(vocabulary))
 }
 
 pub fn family_of(state: State, code: Str) -> Text {

@@ -14,10 +14,13 @@ import ./views { FamilyView }
 // A code on the current stock list. It names its family, so it can't be in two.
 pub data Item { description: Text, reading: Reading, family: Text }
 
-// The family that a code is in, and the choices that it has there.
-pub data Place { family: Text, choices: Choices }
+// The family that a code is in, and the line that it has there. Earlier releases saved just its
+// choices.
+pub data Place { family: Text, choices: Choices, description: Text? = none }
 
-pub fn Item.place(self) -> Place { Place { family: @family, choices: @reading.choices } }
+pub fn Item.place(self) -> Place {
+  Place { family: @family, choices: @reading.choices, description: @description }
+}
 
 pub data Family { house: Text?, name: Text }
 
@@ -130,6 +133,10 @@ FamilyIndexes is store.Indexes<Text, Family> {
 
 pub fn State.item(self, code: Str) -> Item {
   @items.get(code) else panic("the code came from this table")
+}
+
+pub fn State.last_place(self, code: Str) -> Place? {
+  @items.get(code)?.place() else @former_places.get(code)
 }
 
 // It's none if the code isn't on the list.

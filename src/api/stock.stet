@@ -6,6 +6,7 @@ import server/verbs { Verbs }
 import ./refusals
 import /src/importing
 import /src/parse/vocabulary { Dictionary, Vocabulary }
+import /src/renames { Renames }
 import ./paging { Paging }
 import /src/views { LineView }
 import /src/state { database }
@@ -44,15 +45,17 @@ data Upload is Json { vocabulary: Vocabulary, lines: Lines }
 
 fn upload(caller: SignedIn<Text>, request: Request, sent: Upload) -> Response {
   // Reading needs nothing that's stored, so other writers don't have to wait for it.
-  stock = request.compute(() => {
+  (stock, renames) = request.compute(() => {
     dictionary = Dictionary(sent.vocabulary) catch problem { fail refusals.of_phrase(problem) }
-    Frozen.of(stock_list.read(dictionary, sent.lines) catch problem {
+    entries = stock_list.read(dictionary, sent.lines) catch problem {
       fail refusals.of_list(problem)
-    })
+    }
+
+    (Frozen.of(entries), Frozen.of(Renames(sent.vocabulary)))
   })
 
   database.write(request, caller, (state, tx) => {
-    report = importing.replace_stock(edit state, edit tx, stock) catch pair {
+    report = importing.replace_stock(edit state, edit tx, stock, renames) catch pair {
       fail refusals.of_lookalikes(pair)
     }
 
