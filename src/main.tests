@@ -4,7 +4,7 @@ import tasks
 import server/access_test { Customer }
 import server/request_search
 import server/scenarios { Reply, TestClient, anonymous, as_user, kill, power_loss, start }
-import ./parse/vocabulary { Gender, NominalSize, Vocabulary }
+import ./parse/vocabulary { Gender, House, NominalSize, Vocabulary }
 import ./samples { full_vocabulary, gulf_vocabulary, lines_of, listed, vocabulary_with }
 
 with scenarios
@@ -1187,5 +1187,57 @@ test "lookalikes keep their families when a nominal size is added, until one is 
 
     _ = upload_with(vocabulary, [("A", "Ajmal Oud 6ml"), b])
     expect family_of("A") == ids[1] and variants_beside("B") == ["A", "B"]
+  })
+}
+
+test "a renamed house keeps its families and joins, even those of withdrawn codes" {
+  with_server(() => {
+    rows: List<(Str, Str)> = [
+      ("A", "Al Haramain Amber Oud EDP 60ml"),
+      ("B", "Al Haramain Madinah EDP 100ml"),
+      ("C", "Al Haramain Medina EDP 50ml"),
+      ("E", "Al Haramain Noora EDP 50ml"),
+      ("D", "Al Haramain Medina EDP 100ml"),
+    ]
+
+    var short = gulf_vocabulary()
+    short.houses[1] = House { name: "Haramain", aliases: ["Al Haramain"] }
+    _ = upload_with(short, rows[..4])
+    ids = [
+      rename_family_of("A", "Amber Oud Gold Edition"),
+      family_of("B"),
+      rename_family_of("E", "Noora Gold"),
+    ]
+    expect join(ids[1], family_of("C")).status() == 200
+    expect upload(rows[..2]).json_at("held") == "[]"
+    kill()
+    start([])
+    expect upload(rows).json_at("held") == "[]"
+    expect each_family("/families", "id") == ids and variants_beside("B") == ["B=D", "C"]
+    expect each_family("/families", "name") == ["Amber Oud Gold Edition", "Madinah", "Noora Gold"]
+    expect each_family("/families", "house").all(house => house == "Al Haramain")
+
+    draft = families_at("/families")
+    expect upload_with(short, rows).json_at("held") == "[]"
+    expect families_at("/families") == draft.replace(`"house":"Al Haramain"`, `"house":"Haramain"`)
+  })
+}
+
+test "when two houses become one, a product goes to the family that's under the new name" {
+  with_server(() => {
+    rows: List<(Str, Str)> = [
+      ("A", "Al Haramain Madinah EDP 100ml"),
+      ("B", "Haramain Madinah EDP 50ml"),
+      ("C", "Haramain Noora EDP 50ml"),
+    ]
+
+    var two_houses = gulf_vocabulary()
+    two_houses.houses = [House { name: "Al Haramain" }, House { name: "Haramain" }]
+    _ = upload_with(two_houses, rows)
+    ids = [rename_family_of("A", "Madinah Classic"), rename_family_of("C", "Noora Gold")]
+    _ = upload(rows)
+    expect each_family("/families", "id") == ids and variants_beside("A") == ["A", "B"]
+    expect each_family("/families", "name") == ["Madinah Classic", "Noora Gold"]
+    expect each_family("/families", "house") == ["Al Haramain", "Al Haramain"]
   })
 }
