@@ -165,10 +165,12 @@ fn Spelling.apply(self, edit name: Phrase, edit aliases: List<Phrase>) {
   }
 }
 
-data Spellings { concentration: Spelling = :as_given }
+data Spellings { house: Spelling = :as_given, concentration: Spelling = :as_given }
 
 fn Spellings.vocabulary(self) -> Vocabulary {
   var vocabulary = gulf_vocabulary()
+  edit haramain = vocabulary.houses[1]
+  @house.apply(edit haramain.name, edit haramain.aliases)
   edit parfum = vocabulary.concentrations[2]
   parfum.aliases.insert(0, "Absolu")  // It sorts before the other concentrations.
   @concentration.apply(edit parfum.name, edit parfum.aliases)
