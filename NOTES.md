@@ -27,6 +27,8 @@
 13. A size that a family shows for a line is never more than 0.05 ml from the size that was read. For a
     pack, that's what one bottle holds.
 14. A line that's looked up in the stock list shows its sizes exactly as they were read.
+15. Changing the capitals of a house's or a concentration's name, or swapping that name with one of its
+    aliases, moves no code to another family.
 
 ## Other rules that a user would notice
 
@@ -111,6 +113,8 @@ Families:
   never forgotten.
 - After an upload, a family whose listed lines all have the same house shows it as the vocabulary now
   writes it, and sorts by it. Any other keeps what it has, as does one whose lines have no house.
+- When houses become one, a set-apart code keeps the family that it was last in, even if it once had
+  another under the new name. A family that a join put under the new name counts as already under it.
 - When a missing house is added, pinned codes stay, and the rest go to a new family, without any rename.
 
 Gift sets:

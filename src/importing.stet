@@ -53,11 +53,11 @@ spec fn keeps_own_families(
       if placing.last_place(before, code) is some(last)
           and is_apart_in(before, code, fragrance, last) {
         match stock.get(code) {
-          none => is_apart_in(after, code, fragrance, renames.place(last))
-          some(entry) => if entry.reading.title.fragrance == fragrance
+          none => is_apart_in(after, code, renames.fragrance(fragrance), renames.place(last))
+          some(entry) => if entry.reading.title.fragrance == renames.fragrance(fragrance)
               and is_same_vague_line(last, entry, renames) {
             after.family_of(code) == last.family
-              and is_own_family(after, code, fragrance, last.family)
+              and is_own_family(after, code, renames.fragrance(fragrance), last.family)
           }
         }
       }
@@ -110,10 +110,11 @@ pub fn replace_stock(
   claim if succeeds and is_valid(old state) { is_valid(state) }
   claim state.is_edit_of(old state)
 
-  families = placing.choose_families(edit state, edit tx, stock, renames)
   record_former_places(edit state, stock)
+  carrying_over.move_homes(edit state, renames)
+  families = placing.choose_families(edit state, edit tx, stock, renames)
   carrying_over.update_former_places(edit state, renames)
-  report = store_lines(edit state, stock, families)
+  report = store_lines(edit state, stock, renames, families)
   houses.update(edit state)
   prove every code: Text { state.family_of(code) == families.get(code) }
   prove every code, entry in stock { is_placed(old state, state, renames, code, entry) }
@@ -144,7 +145,12 @@ fn record_former_places(edit state: State, stock: Map<Text, Entry>) {
   }
 }
 
-fn store_lines(edit state: State, stock: Map<Text, Entry>, families: Map<Text, Text>) -> Report {
+fn store_lines(
+  edit state: State,
+  stock: Map<Text, Entry>,
+  renames: Renames,
+  families: Map<Text, Text>,
+) -> Report {
   proved require every code: Text { families.has(code) == stock.has(code) }
   claim state.is_edit_of(old state)
   claim every code: Text {
@@ -162,7 +168,7 @@ fn store_lines(edit state: State, stock: Map<Text, Entry>, families: Map<Text, T
     Entry { description, reading } = stock[code]
     (was, item) = (state.items.get(code), Item { description, reading, family })
     if was == item { continue }
-    report.record(code, was, item, state.pins.has(code))
+    report.record(code, was, item, state.pins.has(code), renames)
     state.items.put(code, item)
   }
 
@@ -192,7 +198,7 @@ fn withdraw_unlisted(edit state: State, stock: Map<Text, Entry>) -> List<Text> {
   unlisted
 }
 
-fn Report.record(edit self, code: Str, was: Item?, item: Item, is_pinned: Bool) {
+fn Report.record(edit self, code: Str, was: Item?, item: Item, is_pinned: Bool, renames: Renames) {
   claim @withdrawn == old @withdrawn
   claim every other: Text {
     @added.has(other) == ((old @added).has(other) or (other == code and was is none))
@@ -200,5 +206,7 @@ fn Report.record(edit self, code: Str, was: Item?, item: Item, is_pinned: Bool) 
 
   earlier = was else return @added.push(code)
   @changed.push(code)
-  if is_pinned and product_of(earlier.reading) != product_of(item.reading) { @held.push(code) }
+  if is_pinned and renames.product(product_of(earlier.reading)) != product_of(item.reading) {
+    @held.push(code)
+  }
 }

@@ -134,9 +134,12 @@ test "a merchandiser's split outlasts a power failure and an import with another
     power_loss()
     start([])
     renamed = upload_body(sauvage).replace(`"Dior","aliases":[`, `"Maison Dior","aliases":["Dior",`)
-    expect buyer().put("/stock", renamed).int_at("held.size") == 3
-    expect family_of("S2") == split.text_at("id")
-    expect family_of("S1") == original and family_of("S3") == original
+    another_house = renamed.replace("Maison Dior", "Parfums Dior")
+    for (list, held) in [(renamed, 0), (another_house, 3)] {
+      expect buyer().put("/stock", list).int_at("held.size") == held
+      expect family_of("S2") == split.text_at("id")
+      expect family_of("S1") == original and family_of("S3") == original
+    }
   })
 }
 

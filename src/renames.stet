@@ -1,13 +1,24 @@
 // What a vocabulary now calls the things that earlier uploads knew by other names.
-import ./choices { Bottle, Choices, GiftSet, Piece }
+import ./choices { Bottle, Choices, Fragrance, GiftSet, Piece }
 import ./parse/gift_sets
 import ./parse/vocabulary { Vocabulary, key_of }
-import ./state { Place }
+import ./state { Place, Product }
 
-// `concentrations` has each one's name, by the key of each of its phrases.
-pub type Renames { concentrations: Map<Text, Text> }
+// `houses` has the key of each house's name, by that of each of its aliases. `concentrations` has
+// each one's name, by the key of each of its phrases.
+pub type Renames { houses: Map<Text, Text>, concentrations: Map<Text, Text> }
+  claim every _, name in @houses { not @houses.has(name) }
 
 pub fn Renames.new(vocabulary: Vocabulary) -> Renames {
+  names = Set.of(vocabulary.houses.map(house => key_of(house.name)))
+  var houses = Map<Text, Text>()
+  for house in vocabulary.houses {
+    name = key_of(house.name)
+    for alias in house.aliases.map(phrase => key_of(phrase)) {
+      if not names.has(alias) { houses[alias] = name }
+    }
+  }
+
   var concentrations = Map<Text, Text>()
   for concentration in vocabulary.concentrations {
     for phrase in concentration.aliases + [concentration.name] {
@@ -15,7 +26,18 @@ pub fn Renames.new(vocabulary: Vocabulary) -> Renames {
     }
   }
 
-  Renames { concentrations }
+  Renames { houses, concentrations }
+}
+
+// Whether the name of the product's house is now an alias.
+pub fn Renames.moves(self, product: Product) -> Bool { @houses.has(product.house) }
+
+pub fn Renames.product(self, product: Product) -> Product {
+  Product { ..product, house: @house(product.house) }
+}
+
+pub fn Renames.fragrance(self, fragrance: Fragrance) -> Fragrance {
+  Fragrance { ..fragrance, house: @house(fragrance.house) }
 }
 
 pub fn Renames.place(self, place: Place) -> Place {
@@ -32,7 +54,11 @@ pub fn Renames.choices(self, choices: Choices) -> Choices {
   }
 }
 
-fn Renames.piece(self, piece: Piece) -> Piece { Piece { ..piece, bottle: @bottle(piece.bottle) } }
+fn Renames.house(self, key: Str) -> Text { @houses.get(key) else key }
+
+fn Renames.piece(self, piece: Piece) -> Piece {
+  Piece { ..piece, fragrance: @fragrance(piece.fragrance), bottle: @bottle(piece.bottle) }
+}
 
 fn Renames.bottle(self, bottle: Bottle) -> Bottle {
   name = bottle.concentration else return bottle

@@ -24,6 +24,10 @@ pub fn Item.place(self) -> Place {
 
 pub data Family { house: Text?, name: Text }
 
+pub fn Family.sort_key(self) -> (Text, Text) {
+  (text_search.fold(@house else ""), text_search.fold(@name))
+}
+
 pub fn family_named_for(reading: Reading) -> Family {
   suffix = if reading.choices.is_set() { " Gift Set" } else { "" }
   Family { house: reading.title.house, name: reading.title.name + suffix }
@@ -53,6 +57,9 @@ pub fn own_product(code: Str, reading: Reading) -> Product {
 
 // The product is that of a line which has been set apart, and has this code.
 pub spec fn Product.is_only(self, code: Text) -> Bool { @kind == "only {code}" }
+
+// The code, if this is the product of a line that's been set apart.
+pub fn Product.only_code(self) -> Str? { @kind.strip_prefix("only ") }
 
 // Two lines whose choices are the same, but not definite. In one family they would be taken for
 // duplicates, though one may be an oil and the other a spray.
@@ -126,9 +133,7 @@ ItemIndexes is store.Indexes<Text, Item> {
 pub data FamilyIndexes { name: store.Index<(Text, Text)> }
 
 FamilyIndexes is store.Indexes<Text, Family> {
-  fn add_keys(edit self, _id: Text, family: Family) {
-    @name.add((text_search.fold(family.house else ""), text_search.fold(family.name)))
-  }
+  fn add_keys(edit self, _id: Text, family: Family) { @name.add(family.sort_key()) }
 }
 
 pub fn State.item(self, code: Str) -> Item {
