@@ -1244,3 +1244,29 @@ test "when two houses become one, a product goes to the family that's under the 
     expect each_family("/families", "house") == ["Al Haramain", "Al Haramain"]
   })
 }
+
+test "a pinned code that returns as another product is held, as well as added" {
+  with_server(() => {
+    a = ("A", "Dior Sauvage EDT 100ml")
+    _ = upload([
+      a,
+      ("B", "Dior Savage EDP 60ml"),
+      ("C", "Dior Savage EDP 100ml"),
+      ("D", "Dior Dune EDT 50ml"),
+    ])
+    expect join(family_of("A"), family_of("B")).status() == 200
+    _ = upload([a])
+    kill()
+    start([])
+    report = upload([
+      a,
+      ("B", "Chanel Allure EDT 100ml"),
+      ("C", "Dior Savage EDP 200ml"),
+      ("D", "Chanel Chance EDT 50ml"),
+    ])
+    expect report.body == `{"added":["B","C","D"],"changed":[],"withdrawn":[],"held":["B"]}`
+    expect family_of("B") == family_of("A") and family_of("C") == family_of("A")
+    chance = family_beside("D")
+    expect chance.text_at("house") == "Chanel" and chance.text_at("name") == "Chance"
+  })
+}
