@@ -171,6 +171,8 @@ data Facts { is_musk: Bool, is_oil: Bool, is_tester: Bool, is_set: Bool, hides_f
 
 type Step = upload([Facts?; 6]) | split_codes(Slot, Slot) | join_codes(Slot, Slot)
 
+fn Facts.product(self) -> (Bool, Bool) { (@is_musk, @is_set) }
+
 fn Facts.description(self) -> Text {
   name = if @is_musk { "Musk" } else { "Rose" }
   bottle = if @hides_form {
@@ -185,9 +187,11 @@ fn Facts.description(self) -> Text {
 }
 
 // `decided` has, for each code that a split or a join was about, the family that it should be in.
+// `last_listed` also has the codes that are withdrawn.
 type History {
   state: State = State {},
   listed: Map<Text, Facts> = Map(),
+  last_listed: Map<Text, Facts> = Map(),
   decided: Map<Text, Text> = Map(),
 }
 
@@ -218,7 +222,12 @@ fn History.upload(edit self, slots: [Facts?]) {
   }
 
   rows = @listed.map((code, facts) => (copy code, facts.description()))
-  _ = import_rows(edit @state, rows.map(row => (row.0[..], row.1[..])))
+  report = import_rows(edit @state, rows.map(row => (row.0[..], row.1[..])))
+  expect report.held == @listed.keys().filter(code => {
+    @decided.has(code) and @last_listed[code].product() != @listed[code].product()
+  })
+
+  for code, facts in @listed { @last_listed[code] = facts }
 }
 
 fn History.split_codes(edit self, a: Str, b: Str) {
