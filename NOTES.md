@@ -29,6 +29,8 @@
 14. A line that's looked up in the stock list shows its sizes exactly as they were read.
 15. Changing the capitals of a house's or a concentration's name, or swapping that name with one of its
     aliases, moves no code to another family.
+16. A pinned code that becomes another product is reported as `held`, whether or not it was withdrawn in
+    between, unless an earlier release withdrew it.
 
 ## Other rules that a user would notice
 

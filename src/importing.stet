@@ -110,16 +110,31 @@ pub fn replace_stock(
   claim if succeeds and is_valid(old state) { is_valid(state) }
   claim state.is_edit_of(old state)
 
+  held = held_codes(state, stock, renames)
   record_former_places(edit state, stock)
   carrying_over.move_homes(edit state, renames)
   families = placing.choose_families(edit state, edit tx, stock, renames)
   carrying_over.update_former_places(edit state, renames)
-  report = store_lines(edit state, stock, renames, families)
+  report = store_lines(edit state, stock, families)
   houses.update(edit state)
   prove every code: Text { state.family_of(code) == families.get(code) }
   prove every code, entry in stock { is_placed(old state, state, renames, code, entry) }
   prove places_each_code(state)
-  report
+  Report { ..report, held }
+}
+
+// An earlier release saved no product for a code that it withdrew, so such a code isn't held.
+fn held_codes(state: State, stock: Map<Text, Entry>, renames: Renames) -> List<Text> {
+  var held = List<Text>()
+  for code, entry in stock {
+    if state.pins.has(code)
+        and state.last_place(code)?.product is some(last)
+        and renames.product(last) != product_of(entry.reading) {
+      held.push(code)
+    }
+  }
+
+  held
 }
 
 fn record_former_places(edit state: State, stock: Map<Text, Entry>) {
@@ -139,18 +154,15 @@ fn record_former_places(edit state: State, stock: Map<Text, Entry>) {
   for row in state.items.all() {
     (code, item) = (row.key(), row.value())
     if stock.get(code)?.reading == item.reading { continue }
-    if state.former_places.has(code) or state.homes.has(own_product(code, item.reading)) {
+    if state.pins.has(code)
+        or state.former_places.has(code)
+        or state.homes.has(own_product(code, item.reading)) {
       state.former_places.put(code, item.place())
     }
   }
 }
 
-fn store_lines(
-  edit state: State,
-  stock: Map<Text, Entry>,
-  renames: Renames,
-  families: Map<Text, Text>,
-) -> Report {
+fn store_lines(edit state: State, stock: Map<Text, Entry>, families: Map<Text, Text>) -> Report {
   proved require every code: Text { families.has(code) == stock.has(code) }
   claim state.is_edit_of(old state)
   claim every code: Text {
@@ -168,7 +180,7 @@ fn store_lines(
     Entry { description, reading } = stock[code]
     (was, item) = (state.items.get(code), Item { description, reading, family })
     if was == item { continue }
-    report.record(code, was, item, state.pins.has(code), renames)
+    if was is none { report.added.push(code) } else { report.changed.push(code) }
     state.items.put(code, item)
   }
 
@@ -196,17 +208,4 @@ fn withdraw_unlisted(edit state: State, stock: Map<Text, Entry>) -> List<Text> {
   }
 
   unlisted
-}
-
-fn Report.record(edit self, code: Str, was: Item?, item: Item, is_pinned: Bool, renames: Renames) {
-  claim @withdrawn == old @withdrawn
-  claim every other: Text {
-    @added.has(other) == ((old @added).has(other) or (other == code and was is none))
-  }
-
-  earlier = was else return @added.push(code)
-  @changed.push(code)
-  if is_pinned and renames.product(product_of(earlier.reading)) != product_of(item.reading) {
-    @held.push(code)
-  }
 }

@@ -41,7 +41,11 @@ pub fn Renames.fragrance(self, fragrance: Fragrance) -> Fragrance {
 }
 
 pub fn Renames.place(self, place: Place) -> Place {
-  Place { ..place, choices: @choices(place.choices) }
+  Place {
+    ..place,
+    choices: @choices(place.choices),
+    product: place.product.map(product => @product(product)),
+  }
 }
 
 pub fn Renames.choices(self, choices: Choices) -> Choices {

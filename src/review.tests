@@ -1,6 +1,7 @@
 import ./catalog
 import ./importing
-import ./samples { families_in, family_of, import_rows, next_tx }
+import ./parse/vocabulary { House }
+import ./samples { families_in, family_of, gulf_vocabulary, import_rows, next_tx }
 import ./state { Lookalikes }
 
 const wisal: [(Str, Str)] = [
@@ -98,6 +99,25 @@ test "a withdrawn code comes back to the family that its own was joined to" {
   join_families_of(edit state, "W", "B")
   _ = import_rows(edit state, wisal + [misspelled])
   expect families_in(state) == "A | B C W"
+}
+
+test "a returning code isn't held for its house's new name, even once the old one is dropped" {
+  var state = state_with(wisal + [misspelled]), vocabulary = gulf_vocabulary()
+  join_families_of(edit state, "A", "W")
+  vocabulary.houses[0] = House { name: "Ajmal Perfumes", aliases: ["Ajmal"] }
+  expect import_rows(edit state, wisal[..1], vocabulary).held == []
+  vocabulary.houses[0].aliases.clear()
+  rows: List<(Str, Str)> = [("B", "Ajmal Perfumes Musk 3ml"), ("W", "Ajmal Perfumes Wesal 6ml")]
+  expect import_rows(edit state, rows, vocabulary).held == ["B"]
+}
+
+test "a pinned code that an earlier release withdrew returns to its family, and isn't held" {
+  var state = state_with(wisal + [misspelled])
+  join_families_of(edit state, "A", "W")
+  _ = import_rows(edit state, wisal)
+  state.former_places.clear()
+  report = import_rows(edit state, wisal + [("W", "Chanel Allure EDT 100ml")])
+  expect report == importing.Report { added: ["W"] } and families_in(state) == "A B C W"
 }
 
 test "lines that may be an oil and a spray can't be joined as duplicates" {

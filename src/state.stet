@@ -16,10 +16,20 @@ pub data Item { description: Text, reading: Reading, family: Text }
 
 // The family that a code is in, and the line that it has there. Earlier releases saved just its
 // choices.
-pub data Place { family: Text, choices: Choices, description: Text? = none }
+pub data Place {
+  family: Text,
+  choices: Choices,
+  description: Text? = none,
+  product: Product? = none,
+}
 
 pub fn Item.place(self) -> Place {
-  Place { family: @family, choices: @reading.choices, description: @description }
+  Place {
+    family: @family,
+    choices: @reading.choices,
+    description: @description,
+    product: product_of(@reading),
+  }
 }
 
 pub data Family { house: Text?, name: Text }
@@ -77,8 +87,8 @@ pub type State {
   // The id of the family that a merchandiser put each code in. A withdrawn code keeps its pin.
   pub pins: store.Table<Text, Text> = store.Table(),
 
-  // Where each code that has ever been set apart was, when it was last withdrawn or read
-  // differently.
+  // Where each code that is pinned, or has ever been set apart, was when it was last withdrawn or
+  // read differently.
   pub former_places: store.Table<Text, Place> = store.Table(),
 
   // The items and the families are the draft, and this counts the changes to them.
