@@ -1270,3 +1270,25 @@ test "a pinned code that returns as another product is held, as well as added" {
     expect chance.text_at("house") == "Chanel" and chance.text_at("name") == "Chance"
   })
 }
+
+test "a men's set with a unisex extra is a men's set" {
+  with_server(() => {
+    _ = upload_with_lists([
+      ("W", "D&G Light Blue (W) EDT 100ml"),
+      ("M", "D&G Light Blue (M) EDT 100ml"),
+      ("S", "D&G Light Blue Pour Homme Set: Gel 50ml + EDT 100ml + Unisex Pouch"),
+      ("T", "D&G Light Blue (M) EDT 100ml + Unisex Pouch"),
+      ("U", "D&G Light Blue Set: EDT 100ml (M) + EDT 100ml (W)"),
+      ("V", "D&G Duo Set: Light Blue (M) EDT 100ml + Light Blue (W) EDT 100ml"),
+    ])
+
+    (his, hers) = ("Light Blue Pour Homme, Men, M", "Light Blue, Women, W")
+    pouch = "Pouch Unisex, Unisex, no_size"
+    expect placed("S") == "Light Blue Pour Homme Gift Set, Men"
+    expect variants_beside("S") == ["S", "T"] and family_beside("S").json_at("genders") == `["Men"]`
+    expect named_pieces("S") == ["Gel, null, not_stocked", his, pouch]
+    expect named_pieces("T") == [his, pouch]
+    expect named_pieces("U") == [his, hers] and named_pieces("V") == [his, hers]
+    expect placed("V") == "Duo Gift Set, null" and unclear_lines() == ["U [gender]"]
+  })
+}
