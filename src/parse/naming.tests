@@ -133,6 +133,42 @@ test "with several genders, each mark goes just to the piece that it stands in" 
   expect read(line).gaps() == []
 }
 
+test "an extra of another gender changes neither its set's name nor the other pieces" {
+  var vocabulary = full_vocabulary()
+  for edit entry in vocabulary.fragrances {
+    if entry.name.starts_with("Light Blue") { entry.aliases.push("LB") }
+  }
+
+  dictionary = Dictionary(vocabulary)
+  (name, again) = each(
+    ("D&G Light Blue", "Light Blue"),
+    ("D&G Light Blue", "LB"),
+    ("Rasasi Hawas", "HAWAS"),
+    ("Dior Sauvage", "Savage"),
+    ("Ajmal Wisal", "Wisal"),
+  )
+
+  // The set's own mark stands at one "#". The others are left out, with any "+" that they touch.
+  for layout in [
+    "# {name} # EDT 100ml # + 10ml #",
+    "#+ {name} EDT 100ml + Deo 75ml + {again} 5ml #",
+    "{name} # Set: Gel 50ml + EDT 100ml # + 10ml",
+    "{name} Set: #+ Gel 50ml + {again} # EDT 100ml",
+    "{name} Set #: {again} # EDT 100ml + 10ml # + Musk 3ml",
+  ] {
+    for at, byte in layout.bytes {
+      if byte != '#' { continue }
+      for (own, other) in [("(M)", "Unisex"), ("Pour Homme", "(W)"), ("for Her", "Men")] {
+        line = "{layout[..at]}{own}{layout[at + 1..]}".replace("#+", "").replace("#", "")
+        alone = reading.read(dictionary, "A1", line)
+        with_extra = reading.read(dictionary, "A1", "{line} + {other} Pouch")
+        expect with_extra.title == alone.title
+        expect with_extra.contents[..alone.contents.size] == alone.contents
+      }
+    }
+  }
+}
+
 test "a mark between two joiners stands in the piece before it, whichever they are" {
   line = "Rasasi Duo Set: Hawas EDP 100ml#(M)#Hawas EDP 100ml#for Her"
   expect summary(line.replace("#", each(" + ", ", ", "; ", " / ", " with ", " w/ ", " & ")))
