@@ -74,7 +74,10 @@ Genders and listed fragrances:
 - An upload gets 400 for an entry with an unknown house or gender, or a mark of another gender, and for
   two entries that a line couldn't tell apart.
 - If a set's marks are of one gender, it goes to the set's name, and to each piece that has that name
-  or none, holds a mark, or matches an entry of that gender. Otherwise each mark goes just to its piece.
+  or none, holds a mark, or matches an entry of that gender.
+- With several genders, a piece has the set's name if it's of the same house and both names lead to one
+  entry, as "Savage" and "Sauvage" do. Under such an alias it takes the set's gender only if it holds a
+  mark or matches an entry of that gender.
 - In a set whose marks are of one gender, though, a piece with no name or mark of its own that's more of
   the first piece is the same fragrance as that piece, with its gender or none.
 - A mark is never a piece, or a piece's name, and doesn't change where pieces part. With a joiner on each

@@ -78,6 +78,11 @@ fn plain_names(
 // The entries that a line matches, given its house and its name without marks.
 pub fn Listing.matches(self, plain: Fragrance) -> [Title] { @by_plain_name.get(plain) else [] }
 
+// Whether two names without marks are the same, or are both names or aliases of one entry.
+pub fn Listing.are_one_name(self, a: Fragrance, b: Fragrance) -> Bool {
+  a == b or @matches(a).any(entry => @matches(b).has(entry))
+}
+
 // Which of its matches a line is, if any.
 pub fn choose(matches: [Title], plain: Fragrance, mark: Text?) -> Title? {
   spec fits = matches.filter(entry => {

@@ -42,13 +42,20 @@ pub fn read(dictionary: Dictionary, line: [Term]) -> SetReading {
   (plain, found) = read_plainly(dictionary, heading, parts[first_piece(heading, parts)..])
 
   // A "w/" that parts pieces is in none of these, so it's no mark even if "W" is one.
-  genders = genders_in(heading + parts.join([]))
+  written = heading + parts.join([])
+
+  // With several genders, a piece of another name neither gives the set its gender nor takes that.
+  has_several = genders_in(written).size > 1
+  aside = found.filter(piece => has_several and not has_set_name(dictionary, piece, plain))
+  genders = genders_besides(written, aside.flat_map(piece => piece.terms))
   gender = if genders.size == 1 { genders.first() } else { none }
   var contents = found.map(piece => {
+    offered = if has_several and not has_set_name(dictionary, piece, plain) { none } else { gender }
+
     // The 10 ml of "Eid Set (W): Musk EDP 50ml + 10ml" is whichever Musk the 50 ml is.
     follows_first =
-      gender is not none and piece.named_by is :first_piece and not piece.terms.any(is_mark)
-    title = piece_title(dictionary, if follows_first { found[0] } else { piece }, plain, gender)
+      offered is not none and piece.named_by is :first_piece and not piece.terms.any(is_mark)
+    title = piece_title(dictionary, if follows_first { found[0] } else { piece }, plain, offered)
     Content { ..piece.content, title }
   })
 
@@ -57,8 +64,21 @@ pub fn read(dictionary: Dictionary, line: [Term]) -> SetReading {
   }
 
   pieces = in_order(contents.map(content => content.piece()))
-  title = naming.settle(dictionary, plain, gender)
+  var title = naming.settle(dictionary, plain, gender)
+  if genders.size > 1 { title.is_gender_unclear = true }
   SetReading { title, contents, gift_set: GiftSet { pieces, stated_count } }
+}
+
+fn has_set_name(dictionary: Dictionary, piece: PlainPiece, set_title: Title) -> Bool {
+  piece.named_by is :heading
+    or dictionary.listing.are_one_name(piece.content.title.fragrance, set_title.fragrance)
+}
+
+// The genders that still have a mark in `terms` once those of `aside` are taken out.
+fn genders_besides(terms: [Term], aside: [Term]) -> List<Text> {
+  genders_in(terms).filter(gender => {
+    terms.count(term => term.gender() == gender) > aside.count(term => term.gender() == gender)
+  })
 }
 
 // Returns the set's title and its pieces, with their names as they're written, without marks.
@@ -120,7 +140,7 @@ fn read_plainly(
   (title, found)
 }
 
-// `set_title` has no marks, and the set has a `gender` if all of its marks are of one.
+// `set_title` has no marks, and `gender` is the set's, if it has one for this piece.
 fn piece_title(
   dictionary: Dictionary,
   piece: PlainPiece,

@@ -122,15 +122,22 @@ test "a set is unclear if its name is, or any piece" {
   expect read(line).gaps() == [:gender]
 }
 
-test "with several genders, each mark goes just to the piece that it stands in" {
+test "if a set's name has several genders, it's unclear, and each mark goes just to its piece" {
   line = each(
     "Ajmal Wisal (M) Set EDP 50ml + 10ml + Wisal (W) 50ml",
     "Ajmal Wisal Set (U): (M) Wisal EDP 50ml, 10ml with 50ml for Her",
     "Ajmal Wisal Set for Him & for Her: EDP 50ml (M) + 10ml + 50ml (W)",
   )
 
-  expect summary(line) == "Wisal (none): Wisal Men (Men) + Wisal (none) + Wisal Women (Women)"
-  expect read(line).gaps() == []
+  expect summary(line) == "Wisal (none?): Wisal Men (Men) + Wisal (none) + Wisal Women (Women)"
+  expect read(line).gaps() == [:gender]
+}
+
+test "with several genders, a piece of another name goes by its own marks alone" {
+  expect summary("D&G Eid Set (M): Musk (W) 50ml + 10ml + Light Blue EDT 100ml")
+    == "Eid Men (Men): Musk Women (Women) + Musk (none) + Light Blue (Women)"
+  expect summary("Ajmal Wisal Set EDP 50ml + Deo (M) 75ml + Unisex Pouch")
+    == "Wisal (none): Wisal (none) + Deo Men (Men) + Pouch Unisex (Unisex)"
 }
 
 test "an extra of another gender changes neither its set's name nor the other pieces" {
@@ -188,7 +195,7 @@ test "a mark before the first piece is no piece" {
 
 test "a piece with marks of two genders keeps them, and makes its set unclear" {
   line = "Ajmal Wisal Set EDP 50ml + {each("Wisal Men Women 10ml", "10ml Men Women")}"
-  expect summary(line) == "Wisal (none): Wisal (none) + Wisal Men Women (none?)"
+  expect summary(line) == "Wisal (none?): Wisal (none) + Wisal Men Women (none?)"
   expect read(line).gaps() == [:gender]
 }
 
