@@ -1292,3 +1292,25 @@ test "a men's set with a unisex extra is a men's set" {
     expect placed("V") == "Duo Gift Set, null" and unclear_lines() == ["U [gender]"]
   })
 }
+
+test "a grade that's set off from its size isn't counted as tolas" {
+  with_server(() => {
+    _ = upload([
+      ("A", "Ajmal Oud Grade 1 - 1/4 tola"),
+      ("B", "Ajmal Oud Grade 1 [1/4 tola]"),
+      ("C", "Ajmal Oud Grade 1 | ¼ tola"),
+      ("D", "Ajmal Oud Grade 1 - quarter tola"),
+      ("E", "Ajmal Oud Grade 2- 1/4 tola"),
+      ("F", "Ajmal Mukhallat 2000 - tola"),
+      ("G", "Ajmal Oud 1-1/2 tola"),
+      ("H", "Ajmal Musk 2-tola"),
+      ("I", "Ajmal Musk 1/4 - tola"),
+    ])
+
+    expect each_family("/families", "name")
+      == ["Mukhallat 2000", "Musk", "Oud", "Oud Grade 1", "Oud Grade 2"]
+    expect each_family("/families", "sizes")
+      == ["[]", "[3 ml,24 ml]", "[18 ml]", "[3 ml]", "[3 ml]"]
+    expect variants_beside("A") == ["A=B=C=D"] and unclear_lines() == ["F [size]"]
+  })
+}
