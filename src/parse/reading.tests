@@ -416,3 +416,64 @@ test "no number or fraction in English or Arabic words is taken for one tola" {
     }
   }
 }
+
+const dividers: [Str] = [
+  " - ",
+  "- ",
+  " -",
+  " – ",
+  "— ",
+  " − ",
+  " ـ ",
+  "\u{a0}-",
+  " -- ",
+  "|",
+  " | ",
+  "｜",
+  "[",
+  "] ",
+  " \{",
+  "}",
+  " <",
+  "> ",
+  "【",
+  " (",
+  ") ",
+]
+
+test "a whole number before a divider stays in the name, and changes nothing of the size" {
+  (dictionary, divider) = (gulf_dictionary(), each(dividers))
+  sizes = [
+    "1/4 tola", "¼ tola", "1 / 4 tola", "1/4th tola", "1 1/2 tola", "quarter tola", "half a tola",
+    "tola", "a tola", "tola 1/4", "تولة ونصف", "1/2 oz", "1/4 tola x 3",
+  ]
+
+  for size in sizes {
+    bottle =
+      read(dictionary, "A1", "Ajmal Oud {size}").choices.bottle() else panic("it isn't a set")
+    for number in ["1", "2", "4", "5", "2000", "٢", "One", "Three"] {
+      // A number that's left in the name makes a bare tola unclear.
+      expected = if size is "tola" | "a tola" { Bottle { ..bottle, volume: none } } else { bottle }
+      name = if size == "a tola" { "Oud {number} a" } else { "Oud {number}" }
+      oil = "Oud {number}{divider}{size}"
+      single = read(dictionary, "A1", "Ajmal {oil}")
+      expect single.title.name == name and single.choices.bottle() == expected
+      piece = read(dictionary, "A1", "Ajmal Set: Musk 3ml + {oil}").contents[1]
+      expect piece.title.name == name and piece.bottle == expected
+    }
+  }
+}
+
+test "a divider parts no other amount, and a dash with no space beside it parts none" {
+  divider = each(dividers.filter(it => not it.has('(') and not it.has(')')))
+  for size in [
+    "1/4#tola", "1 1/2#tola", "1 / 4#tola", "0.5#tola", "half#tola", "tola#1/4", "100#ml", "1#oz",
+    "2#x 1/4 tola",
+  ] {
+    expect reading("Oud {size.replace("#", divider)}") == reading("Oud {size.replace("#", " ")}")
+  }
+
+  for size in ["1-1/2 tola", "1–½ oz", "2-tola", "three-quarter tola", "tola 1-1/2"] {
+    expect reading("Oud - {size}") == reading("Oud {size.replace("-", " ").replace("–", " ")}")
+  }
+}
