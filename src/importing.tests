@@ -57,6 +57,25 @@ test "a code that an earlier release set apart keeps its family, even if it was 
   expect family_of(state, "B") == own
 }
 
+test "a set-apart code is compared by the description that it was last listed with" {
+  var state = State {}, with_nominal = gulf_vocabulary()
+  with_nominal.units[2].nominal.push(NominalSize { amount: 0.4, ml: 12 })
+  _ = import_rows(edit state, [("A", "Ajmal Oud 12ml"), ("B", "Ajmal Oud 12ml")])
+  own = family_of(state, "B")
+  for vocabulary in [with_nominal, gulf_vocabulary()] {
+    _ = import_rows(edit state, [("B", "Ajmal Oud 0.4oz")], vocabulary)
+    expect family_of(state, "B") == own
+  }
+}
+
+test "a set-apart code moves if the vocabulary makes a set of it, though its description is the same" {
+  rows: List<(Str, Str)> = [("A", "Ajmal Oud Kit 12ml"), ("B", "Ajmal Oud Kit 12ml")]
+  var state = State {}
+  _ = import_rows(edit state, rows, Vocabulary { ..gulf_vocabulary(), ignored_words: ["kit"] })
+  _ = import_rows(edit state, rows[1..], Vocabulary { ..gulf_vocabulary(), set_words: ["kit"] })
+  expect state.families.get(family_of(state, "B"))?.name == "Oud Gift Set"
+}
+
 // The next test compares histories of uploads with a plain model of where each code goes.
 
 // Wordings with the same `product` and `goods` read the same.
@@ -99,9 +118,8 @@ fn Model.upload(edit self, lines: Map<Text, ModelLine>) {
 
   var at_home = List<ModelLine>()
   for code in oldest_first {
-    if @apart.has(code) { continue }
     line = lines[code]
-    if line.wording.is_vague and at_home.any(other => other.reads_as(line)) {
+    if @apart.has(code) or (line.wording.is_vague and at_home.any(other => other.reads_as(line))) {
       @apart[code] = line
     } else {
       at_home.push(line)
