@@ -49,6 +49,8 @@ Reading a line:
 - A tola has the size that the vocabulary gives it, since shops use 11.66 ml or 12 ml.
 - A whole number before a fraction ends the name if it's over 4 or follows "No", as in "Mukhallat 2000
   1/2 tola" or "No 5 tola 1/4". With "and" or "و" between them, it's an amount if it's 1 to 10.
+- A bracket, a "|" or a spaced dash also parts a number that's a word, as in "The One - tola", and parts a
+  number from a fraction of any unit, as in "2 - 1/2 oz". "100 - ml" and "1 - and 1/2 tola" aren't parted.
 - The number words that make a bare "tola" unclear go up to a hundred in English and ten in Arabic.
 - A point starts a number after a space, a dash, a joiner, an opening bracket, "3x" or `3*`, as in
   "Musk-.25 tola". After a word it doesn't, so "EDT.50ml" is 50 ml.

@@ -48,9 +48,13 @@ fn portion_at(dictionary: Dictionary, line: [Token], at: Size) -> Portion? {
   (amount, length) = oil_amount_at(dictionary, line, at) else amounts.amount_at(line, at)
   (place, end) = try unit_at(dictionary, line, at + length)
   plain = Portion { amount, has_amount: length > 0, place, end }
+  is_for_oils = dictionary.units[place].form == :oil
+
+  // A number is parted from a fraction or a tola, but not from another unit, as in "100 - ml".
+  if (is_for_oils or length > 1) and tolas.is_number_apart(line, at) { return none }
 
   // "Tola" by itself means one, but "ml" or "oz" by itself is no size.
-  if dictionary.units[place].form != :oil {
+  if not is_for_oils {
     return if length == 0 { none } else { plain }
   }
 

@@ -6,12 +6,20 @@ pub type Kind = word | number | symbol
 // `text` is the token as it was written, and `key` is what it's compared by. It `follows_word` if
 // nothing but spaces comes between it and a word or a number. An asterisk is no token, since it
 // only means something in a pack, so `follows_asterisk` says that there's just one before this.
-pub data Token { kind: Kind, text: Text, key: Text, follows_word: Bool, follows_asterisk: Bool }
+// `follows_divider` says that there's a "|", a spaced dash, or a bracket that's no symbol.
+pub data Token {
+  kind: Kind,
+  text: Text,
+  key: Text,
+  follows_word: Bool,
+  follows_asterisk: Bool,
+  follows_divider: Bool,
+}
 
 // Spaces, and punctuation that isn't a symbol, only separate tokens.
 pub fn split(description: Str) -> List<Token> {
   chars = plain_chars(description)
-  var tokens = List<Token>(), start = 0, follows_word = false, asterisks = 0
+  var tokens = List<Token>(), start = 0, last_end = 0, follows_word = false, asterisks = 0
   while start < chars.size {
     kind = kind_at(chars, start) else {
       if not chars[start].is_space() { follows_word = false }
@@ -34,7 +42,17 @@ pub fn split(description: Str) -> List<Token> {
 
     is_word = kind is not :symbol and not key.is_empty()
     if not key.is_empty() {
-      tokens.push(Token { kind, text, key, follows_word, follows_asterisk: asterisks == 1 })
+      follows_divider = any at in last_end..start { is_divider(chars, at) }
+      tokens.push(Token {
+        kind,
+        text,
+        key,
+        follows_word,
+        follows_asterisk: asterisks == 1,
+        follows_divider,
+      })
+
+      last_end = end
     }
 
     follows_word = is_word
@@ -108,6 +126,19 @@ fn is_leading_point(chars: [Char], at: Size) -> Bool {
     or unicode.category(before) is :dash_punctuation | :open_punctuation
 }
 
+fn is_divider(chars: [Char], at: Size) -> Bool {
+  c = chars[at]
+  if is_dash(c) {
+    return is_space_at(chars, at - 1) or is_space_at(chars, at + 1)
+  }
+
+  c is '|' | '<' | '>' or unicode.category(c) is :open_punctuation | :close_punctuation
+}
+
+// A minus sign or an Arabic tatweel may be typed for one.
+fn is_dash(c: Char) -> Bool { c is '−' | 'ـ' or unicode.category(c) is :dash_punctuation }
+
+fn is_space_at(chars: [Char], at: Int) -> Bool { chars.get(at) is some(c) and c.is_space() }
 fn is_digit_at(chars: [Char], at: Int) -> Bool { chars.get(at) is some(c) and unicode.is_digit(c) }
 
 // These two look past spaces.

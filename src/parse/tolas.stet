@@ -40,6 +40,13 @@ pub fn number_at(line: [Token], at: Size) -> Int? {
   token.key.to_int() else try number_named(token.key)
 }
 
+// Whether a divider parts a whole number from what follows, as in "Grade 2 - 1/4 tola". An "and"
+// still ties the two together.
+pub fn is_number_apart(line: [Token], at: Size) -> Bool {
+  next = line.get(at + 1) else return false
+  next.follows_divider and next.key != "and" and number_at(line, at) is not none
+}
+
 // Whether these three tokens look like a fraction, as "1 / 5" does, though no size comes in fifths.
 pub fn is_spaced_fraction(line: [Token], at: Size) -> Bool {
   has_key(line, at + 1, "/")
@@ -82,6 +89,7 @@ fn fraction_at(line: [Token], at: Size) -> Found? {
 }
 
 fn mixed_number_at(line: [Token], at: Size) -> Found? {
+  if is_number_apart(line, at) { return none }
   whole = try whole_at(line, at)
   Found { amount, end } = try fraction_at(line, at + 1)
   Found { amount: amount.plus(whole), end }
