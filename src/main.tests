@@ -1314,3 +1314,33 @@ test "a grade that's set off from its size isn't counted as tolas" {
     expect variants_beside("A") == ["A=B=C=D"] and unclear_lines() == ["F [size]"]
   })
 }
+
+test "a set's perfume is named for neither its count nor a spray that comes first" {
+  with_server(() => {
+    _ = upload([
+      ("B", "Dior Sauvage EDT 100ml"),
+      ("C", "Dior Sauvage EDT 10ml"),
+      ("S1", "Dior Sauvage Set of 2 EDT 100ml + 10ml"),
+      ("S2", "Dior Sauvage Set of 2: EDT 100ml + 10ml"),
+      ("S3", "Dior Sauvage Set of 2 pcs EDT 100ml + 10ml"),
+      ("S4", "Dior Sauvage Set 2 pcs EDT 100ml + 10ml"),
+      ("S5", "Dior Sauvage EDT Set of 3 x 10ml"),
+      ("S6", "Dior Sauvage Set: Deo Spray 150ml + EDT 100ml"),
+    ])
+
+    edt = "Sauvage, spray, Eau de Toilette"
+    expect pieces_of(buyer().get("/stock/S6"))
+      == ["Deo, spray, null, 150 ml, not_stocked", "{edt}, 100 ml, B"]
+    for code in ["S1", "S2", "S3", "S4"] {
+      line = buyer().get("/stock/{code}")
+      expect pieces_of(line) == ["{edt}, 100 ml, B", "{edt}, 10 ml, C"]
+      expect line.int_at("choices.gift_set.stated_count") == 2
+    }
+
+    pack = buyer().get("/stock/S5")
+    expect pieces_of(pack) == ["{edt}, 3 x 10 ml, C"]
+    expect pack.json_at("choices.gift_set.stated_count") == "null"
+    expect placed("S1") == "Sauvage Gift Set, null" and unclear_lines() == []
+    expect variants_beside("S1") == ["S1=S2=S3=S4", "S5", "S6"]
+  })
+}
