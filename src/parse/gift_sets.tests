@@ -1,3 +1,4 @@
+import /src/choices { Fragrance }
 import /src/samples { gulf_dictionary }
 
 fn scanned(description: Str) -> List<Term> { terms.scan(gulf_dictionary(), description) }
@@ -192,9 +193,67 @@ test "a plus parts pieces as a comma does, if the number before it ends a piece 
   expect with_plus.contents[1].bottle.volume?.label() == "6 ml"
 }
 
+test "\"of\" after a word for a set changes nothing, and makes a count of a number" {
+  (before, after) = each(
+    ("Dior Sauvage", "EDT 100ml + Deo 75ml"),
+    ("Dior Sauvage", "with EDT 100ml"),
+    ("Dior Sauvage EDT", "100ml + 10ml"),
+    ("Dior Sauvage EDT", "3 x 10ml"),
+    ("Dior Sauvage EDT", "+ 10ml"),
+    ("Ajmal Eid", ": Rose of Taif 3ml + Musk 3ml"),
+    ("Ajmal Musk", "- 1/4 tola"),
+    ("Ajmal Musk", "2 tola"),
+    ("", "Miss Dior EDP 50ml"),
+    ("Sauvage EDT 100ml + 10ml", "by Dior"),
+    ("Dior Sauvage EDT 100ml + 10ml", ""),
+  )
+
+  for word in ["Set", "gift box", "Coffret -", "طقم"] {
+    line = "{before} {word} # {after}"
+    expect read_set(line.replace("#", "of")) == read_set(line.replace("#", ""))
+    for (written, count) in [
+      ("2", 2),
+      ("12", 12),
+      ("٣", 3),
+      ("Two", 2),
+      ("3 pieces", 3),
+      ("two pcs", 2),
+    ] {
+      expect read_set(line.replace("#", "OF {written}"))
+        == read_set(line.replace("#", "{count} pcs"))
+    }
+  }
+}
+
+test "a word for a spray in the first piece changes no later piece's fragrance" {
+  heading = each("Dior Sauvage Set:", "Dior Sauvage EDT Set", "Sauvage Set:", "Dior Set:", "Dior")
+  for first in [
+    "Deo # 150ml",
+    "# Deo 150ml",
+    "Deo 150ml, #",
+    "Deo #",
+    "Musk Oil # 3ml",
+    "Dune EDT # 50ml",
+    "Dior Sauvage # 50ml",
+    "Dior Deo # 75ml",
+    "# 50ml",
+  ] {
+    for later in ["EDT 100ml", "10ml", "Spray 10ml", "1 tola", "tester", "Gel 50ml + Parfum 5ml"] {
+      line = "{heading} {first} + {later}"
+      for word in ["Spray", "vapo", "natural spray"] {
+        expect later_fragrances(line.replace("#", word)) == later_fragrances(line.replace("#", ""))
+      }
+    }
+  }
+}
+
+fn later_fragrances(description: Str) -> List<Fragrance> {
+  read_set(description).contents[1..].map(piece => piece.title.fragrance)
+}
+
 const fragments: [Str] = [
   "Dior", "Oud", "set", ":", "+", ",", "&", "EDT", "3", "pcs", "x", "ml", "tola", "1/2", "with",
-  "w", "/", "(", ")", "1", "half", "و",
+  "w", "/", "(", ")", "1", "half", "و", "of", "spray",
 ]
 
 test "any jumble of a set's words can be read" (picks: List<u8>) {
