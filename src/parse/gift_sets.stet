@@ -5,6 +5,7 @@ import ./attributes { Title, credited_house, has_name, states_kind }
 import ./naming
 import ./parting
 import ./terms { Term, first_size, genders_in, is_mark, is_plus, is_size, is_sum, is_tester_word }
+import ./tolas
 import ./vocabulary { Dictionary }
 
 // A piece, with its house and name as they're shown. Its size is unclear if it gives sizes that
@@ -178,17 +179,52 @@ fn has_own_name(part: [Term], house: Text?) -> Bool {
   has_name(part) and (house is none or credited_house(part) != house)
 }
 
-// Takes "3 pcs" out of the line, so that it doesn't become part of a name.
+// Takes "3 pcs", or the "of 3" of "Set of 3", out of the line, so that it doesn't become part of a
+// name. That "of" goes even if no count follows it.
 fn without_piece_count(line: [Term]) -> (List<Term>, Count?) {
-  for at in 1..line.size {
-    if line[at].key is not ("pc" | "pcs" | "piece" | "pieces" | "قطع") { continue }
-    count = Count.of(line[at - 1].key.to_int() else continue) else continue
-    var rest = copy line[at + 1..]
+  for at in 0..line.size {
+    (count, end) = piece_count_at(line, at) else continue
+    var rest = without_of(line[end..])
     if not rest.is_empty() { rest[0].follows_word = false }  // The count came between them.
-    return (line[..at - 1] + rest, count)
+    return (without_of(line[..at]) + rest, count)
   }
 
-  (line, none)
+  (without_of(line), none)
+}
+
+// Returns the count, and the place of the term after it.
+fn piece_count_at(line: [Term], at: Size) -> (Count, Size)? {
+  has_noun = line.get(at + 1)?.key is some("pc" | "pcs" | "piece" | "pieces" | "قطع")
+  number = if line[at].sense is :word and previous(line, at) is some(of) and is_set_of(line, of) {
+    tolas.number_of(line[at].key)
+  } else if has_noun {
+    line[at].key.to_int()
+  } else {
+    return none
+  }
+
+  (try Count.of(try number), if has_noun { at + 2 } else { at + 1 })
+}
+
+fn without_of(terms: [Term]) -> List<Term> {
+  var kept = List<Term>()
+  for at, term in terms {
+    if not is_set_of(terms, at) { kept.push(term) }
+  }
+
+  kept
+}
+
+// Whether this is an "of" straight after a word for a set.
+fn is_set_of(terms: [Term], at: Size) -> Bool {
+  terms[at].key == "of"
+    and previous(terms, at) is some(word)
+    and terms[word].sense is :phrase(:gift_set)
+}
+
+// The place of the term before this one. Marks don't count.
+fn previous(terms: [Term], at: Size) -> Size? {
+  terms[..at].find_last_where(term => not is_mark(term))
 }
 
 // The heading ends with the last colon, or word for a set, before the first size or plus.

@@ -244,6 +244,7 @@ test "a mark doesn't come between words that are read together" {
     "# Tester Ajmal Oud EDP 50ml + 10ml",
     "Ajmal Oud EDP 50ml + 10ml Tester # Set",
     "Ajmal Oud Set # with EDP 50ml",
+    "Ajmal Oud Set # of # 2 EDP 50ml",
     "Ajmal Oud EDP with # gift box 50ml",
     "Ajmal Oud EDP 50ml and # with Deo 75ml set",
     "Ajmal Oud Set EDP 100ml, # 3.4oz",

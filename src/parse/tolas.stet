@@ -35,10 +35,8 @@ pub fn addition_at(line: [Token], at: Size) -> Found? {
 }
 
 // Reads a whole number, in digits or as a word.
-pub fn number_at(line: [Token], at: Size) -> Int? {
-  token = try line.get(at)
-  token.key.to_int() else try number_named(token.key)
-}
+pub fn number_of(key: Str) -> Int? { key.to_int() else try number_named(key) }
+pub fn number_at(line: [Token], at: Size) -> Int? { number_of(try line.get(at)?.key) }
 
 // Whether a divider parts a whole number from what follows, as in "Grade 2 - 1/4 tola". An "and"
 // still ties the two together.
