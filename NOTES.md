@@ -147,8 +147,6 @@ Gift sets:
   set. A first piece called "With Love" needs a colon before it.
 - A piece with no name is the heading's fragrance, or more of the first piece. A credit to the set's
   house isn't a name, after "by" or as in "5ml - Chloé". In "Chloé 5ml" and "5ml Chloé" it is.
-- The vocabulary has no extras or filler words. So the EDT is named "Deo" in "Sauvage Set: Deo Spray
-  150ml + EDT 100ml". It isn't linked, or unclear.
 - A house after a set's last named piece is just that piece's, so "Sauvage Set EDT 100ml + Deo 75ml -
   Dior" has no house and no link, and is unclear.
 - A piece takes the form and concentration that it leaves out from the heading, or from the first

@@ -1339,7 +1339,7 @@ test "a set's perfume is named for neither its count nor a spray that comes firs
 
     pack = buyer().get("/stock/S5")
     expect pieces_of(pack) == ["{edt}, 3 x 10 ml, C"]
-    expect pack.json_at("choices.gift_set.stated_count") == "null"
+    expect not pack.contains("stated_count")
     expect placed("S1") == "Sauvage Gift Set, null" and unclear_lines() == []
     expect variants_beside("S1") == ["S1=S2=S3=S4", "S5", "S6"]
   })

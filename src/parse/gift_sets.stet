@@ -98,8 +98,15 @@ fn read_plainly(
   opening = if is_heading_apart { parts[0] } else { heading + parts[0] }
   first = content_of(dictionary, opening, attributes.title_of(dictionary, opening, house), usual)
 
-  // In "Sauvage Set: Shower Gel 50ml + EDT 100ml", the EDT is Sauvage and not more shower gel.
-  leads_with_extra = is_heading_named and not states_kind(parts[0])
+  title = if is_heading_named {
+    attributes.title_of(dictionary, heading, first.title.house)
+  } else {
+    first.title
+  }
+
+  // In "Sauvage Set: Deo Spray 150ml + EDT 100ml", the EDT is Sauvage and not more deodorant.
+  leads_with_extra = not dictionary.listing.are_one_name(first.title.fragrance, title.fragrance)
+    and not states_kind(parts[0].filter(term => term.sense is not :phrase(:form(:spray))))
 
   // The heading's marks give way to the first piece's own.
   marks = if parts[0].any(is_mark) { parts[0] } else { opening }
@@ -130,12 +137,6 @@ fn read_plainly(
     }
 
     found.push(PlainPiece { content, terms: part, named_by })
-  }
-
-  title = if is_heading_named {
-    attributes.title_of(dictionary, heading, first.title.house)
-  } else {
-    first.title
   }
 
   (title, found)

@@ -40,6 +40,11 @@ test "a perfume that's listed after an extra takes the heading's name" {
     == "Dior Sauvage: Dior Shower Gel ? 50 ml + Dior Sauvage spray 100 ml"
 }
 
+test "a first piece that has the heading's name is no extra" {
+  expect summary("Sauvage Parfum Set: Dior Sauvage Spray 100ml + Parfum 10ml")
+    == "Dior Sauvage: Dior Sauvage spray 100 ml + Dior Sauvage spray 10 ml"
+}
+
 test "a piece that gives only its concentration isn't dropped" {
   expect summary("Ajmal Wisal EDP 50ml + Attar")
     == "Ajmal Wisal: Ajmal Wisal spray 50 ml + Ajmal Wisal oil ?"

@@ -90,7 +90,7 @@ test "more of the first piece, with no mark of its own, is the same fragrance" {
     ("Ajmal Eid Set (W): Musk EDP 50ml", "Musk (none)"),
     ("Ajmal Eid Set: Musk (W) EDP 50ml", "Musk Women (Women)"),
     ("Ajmal Eid Set: Musk EDP 50ml#(W)", "Musk Women (Women)"),
-    ("Ajmal Wisal Set (W): Deo Spray 50ml", "Deo (none)"),
+    ("Ajmal Wisal Set (W): Hair Oil 50ml", "Hair (none)"),
     ("Dior Eid Set (W): Savage EDT 50ml", "Sauvage (Men)"),
     ("Rasasi Eid Set (W): Hawas EDP 50ml", "Hawas for Her (Women)"),
     ("Rasasi Eid Set (U): Hawas EDP 50ml", "Hawas (none?)"),
@@ -106,6 +106,9 @@ test "more of the first piece, with no mark of its own, is the same fragrance" {
 test "a piece that's the heading's fragrance takes the set's gender, and not the first piece's" {
   expect summary("Ajmal Wisal Set (W): Gel 75ml + EDP 50ml")
     == "Wisal Women (Women): Gel (none) + Wisal Women (Women)"
+  line = "Ajmal Wisal Set (W): Deo Spray 50ml#10ml#Rose 3ml#Parfum 5ml"
+  expect summary(line.replace("#", each(" + ", ", ", "; ", " / ", " with ", " w/ ", " & ")))
+    == "Wisal Women (Women): Deo (none) + Deo (none) + Rose (none) + Wisal Women (Women)"
 }
 
 test "a piece that's listed just under another gender doesn't take its set's" {
