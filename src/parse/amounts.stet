@@ -61,8 +61,12 @@ pub fn fraction(number: Str) -> Amount? {
 }
 
 // The comma of "1,000" marks thousands, and that of "3,4" or "0,125" is a decimal point.
-fn decimal(number: Str) -> Amount? {
+pub fn has_thousands(number: Str) -> Bool {
   (whole, rest) = number.cut(',')
-  comma = if rest?.size == 3 and whole != "0" { "" } else { "." }
+  rest?.size == 3 and whole != "0"
+}
+
+fn decimal(number: Str) -> Amount? {
+  comma = if has_thousands(number) { "" } else { "." }
   Amount { value: try Quantity.read("0" + number.replace(",", comma)) }
 }

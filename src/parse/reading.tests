@@ -451,7 +451,7 @@ test "a whole number before a divider stays in the name, and changes nothing of 
   for size in sizes {
     bottle =
       read(dictionary, "A1", "Ajmal Oud {size}").choices.bottle() else panic("it isn't a set")
-    for number in ["1", "2", "4", "5", "2000", "٢", "One", "Three"] {
+    for number in ["1", "2", "4", "5", "2000", "1,000", "٢", "One", "Three"] {
       // A number that's left in the name makes a bare tola unclear.
       expected = if size is "tola" | "a tola" { Bottle { ..bottle, volume: none } } else { bottle }
       name = if size == "a tola" { "Oud {number} a" } else { "Oud {number}" }

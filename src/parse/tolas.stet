@@ -42,7 +42,8 @@ pub fn number_at(line: [Token], at: Size) -> Int? { number_of(try line.get(at)?.
 // still ties the two together.
 pub fn is_number_apart(line: [Token], at: Size) -> Bool {
   next = line.get(at + 1) else return false
-  next.follows_divider and next.key != "and" and number_at(line, at) is not none
+  if not next.follows_divider or next.key == "and" { return false }
+  number_at(line, at) is not none or amounts.has_thousands(line[at].key)
 }
 
 // Whether these three tokens look like a fraction, as "1 / 5" does, though no size comes in fifths.
