@@ -1,21 +1,110 @@
 // Brings what earlier uploads left behind under the names that the vocabulary has now.
 import ./parse/vocabulary { key_of }
+import ./placing { is_own_family, last_place }
 import ./renames { Renames }
-import ./state { Product, State }
+import ./state { Place, Product, State }
+import ./validity { has_sound_routing }
+import ./choices { Fragrance }
 
-// If that gives a product two families, it keeps the one that it has, or else gets the first in
-// order. A code that was set apart keeps the one that it was last in.
+// The product had this family, under its house's present name or an old one.
+pub spec fn was_home_of(before: State, renames: Renames, product: Product, family: Text) -> Bool {
+  any was: Product {
+    renames.product(was) == product and before.homes.row(was) == family
+  }
+}
+
+// Each product still has a family that it had. If it had one under its house's present name it's
+// that one, unless the product is that of a code that was set apart.
+pub spec fn carries_homes_over(before: State, after: State, renames: Renames) -> Bool {
+  every product: Product {
+    if before.homes.row(product) is not none {
+      after.homes.row(renames.product(product)) is some(family)
+        and was_home_of(before, renames, renames.product(product), family)
+    }
+  }
+    and every product: Product {
+      if before.homes.row(product) is some(family)
+          and not renames.moves(product)
+          and product.only_code() is none {
+        after.homes.row(product) == family
+      }
+    }
+}
+
+// It's the product of a code that was set apart, and that code was last in its family.
+spec fn has_its_code(state: State, own: Product) -> Bool {
+  own.only_code() is some(code)
+    and last_place(state, code) is some(last)
+    and state.homes.row(own) == last.family
+}
+
+// If its house's new name gives a product two families, it keeps the one that it has, or else gets
+// the first in order. A code that was set apart keeps the one that it was last in.
 pub fn move_homes(edit state: State, renames: Renames) {
-  for product in moving_products(state, renames) {
+  spec before = old state
+  claim carries_homes_over(before, state, renames)
+  claim every product: Product {
+    if state.homes.row(product) is some(family) { was_home_of(before, renames, product, family) }
+  }
+
+  claim every code: Text {
+    every fragrance: Fragrance {
+      if last_place(before, code) is some(last)
+          and is_own_family(before, code, fragrance, last.family) {
+        is_own_family(state, code, renames.fragrance(fragrance), last.family)
+      }
+    }
+  }
+
+  claim if has_sound_routing(before) { has_sound_routing(state) }
+
+  moving = moving_products(state, renames)
+  for at, product in moving {
+    invariant if has_sound_routing(before) { has_sound_routing(state) }
+    invariant every other: Product {
+      if state.homes.row(other) is some(id) {
+        if renames.moves(other) {
+          before.homes.row(other) == id and not moving[..at].has(other)
+        } else {
+          was_home_of(before, renames, other, id)
+        }
+      }
+    }
+
+    invariant every other: Product {
+      if before.homes.row(other) is some(id)
+          and (not renames.moves(other) or moving[..at].has(other)) {
+        state.homes.row(renames.product(other)) is some(kept)
+          and if has_its_code(before, other)
+              or (not renames.moves(other) and other.only_code() is none) {
+                kept == id
+              }
+      }
+    }
+
     family = home_of(state, product)
     renamed = renames.product(product)
     is_in_use = product.only_code() is some(code) and state.last_place(code)?.family == family
     state.homes.remove(product)
     if is_in_use or not state.homes.has(renamed) { state.homes.put(renamed, family) }
   }
+
+  prove every own: Product {
+    every code: Text {
+      if own.is_only(code)
+          and last_place(before, code) is some(last)
+          and before.homes.row(own) == last.family {
+        renames.product(own).is_only(code) and state.homes.row(renames.product(own)) == last.family
+      }
+    }
+  }
 }
 
 fn moving_products(state: State, renames: Renames) -> List<Product> {
+  claim every product: Product {
+    result.has(product) == (state.homes.row(product) is not none and renames.moves(product))
+  }
+
   var moving = List<Product>()
   for row in state.homes.all() {
     if renames.moves(row.key()) { moving.push(row.key()) }
@@ -35,14 +124,25 @@ fn home_of(state: State, product: Product) -> Text {
   state.homes.get(product) else panic("the product came from this table")
 }
 
+spec fn is_renamed(was: Place?, now: Place?, renames: Renames) -> Bool {
+  place = was else return now is none
+  renames.place(place) returns _ and now == renames.place(place)
+}
+
 // This can't wait for a code to return, since the old name may no longer be an alias by then.
 pub fn update_former_places(edit state: State, renames: Renames) {
   claim every code: Text {
-    state.former_places.row(code)
-      == (old state).former_places.row(code).map(place => renames.place(place))
+    is_renamed((old state).former_places.row(code), state.former_places.row(code), renames)
   }
 
-  for code in state.former_places.keys_in(:all) {
+  codes = state.former_places.keys_in(:all)
+  for at, code in codes {
+    invariant every other: Text {
+      (was, now) = ((old state).former_places.row(other), state.former_places.row(other))
+      if codes[..at].has(other) { is_renamed(was, now, renames) } else { now == was }
+    }
+
+    prove not codes[..at].has(code)
     place = state.former_places.get(code) else panic("the code came from this table")
     renamed = renames.place(place)
     if renamed != place { state.former_places.put(code, renamed) }

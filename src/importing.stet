@@ -1,15 +1,15 @@
 // Replaces the stock list.
 import json { Json }
 import server/saved_state { Tx }
-import ./carrying_over
+import ./carrying_over { carries_homes_over, was_home_of }
 import ./choices { Fragrance }
 import ./houses { houses_follow_lines }
 import ./placing {
-  are_pinned_together, is_apart_in, is_own_family, is_same_vague_line, keeps_names_and_homes,
-  look_alike, may_stay_in, only_adds_families,
+  are_pinned_together, fits_last_place, is_apart_in, is_own_family, is_same_vague_line,
+  keeps_families, last_place, look_alike,
 }
 import ./renames { Renames }
-import ./state { Item, Place, State, own_product, product_of }
+import ./state { Item, Place, Product, State, own_product, product_of }
 import ./stock_list { Entry }
 import ./validity { belongs_in, is_valid, keeps_lookalikes_apart, places_each_code }
 
@@ -34,10 +34,45 @@ spec fn is_placed(before: State, state: State, renames: Renames, code: Text, ent
     and belongs_in(state, code, entry.reading, item.family)
     and (state.pins.row(code) is not none
       or item.family == home
-      or may_stay_in(before, renames, code, entry, item.family)
+      or stays_apart(before, renames, code, entry, item.family)
       or any other: Text {
         state.look_alike(code, other) and state.family_of(other) == home
       })
+}
+
+spec fn stays_apart(
+  before: State,
+  renames: Renames,
+  code: Text,
+  entry: Entry,
+  family: Text,
+) -> Bool {
+  fits_last_place(last_place(before, code), entry, renames, family) and any own: Product {
+    own.is_only(code)
+      and own.house == entry.reading.title.fragrance.house
+      and own.name == entry.reading.title.fragrance.name
+      and was_home_of(before, renames, own, family)
+  }
+}
+
+// No family is removed or renamed, and each product keeps a family that it had. A product that's
+// new gets a family that's new, and that no other product has.
+spec fn keeps_names_and_homes(before: State, after: State, renames: Renames) -> Bool {
+  every id: Text {
+    before.families.row(id) is none or after.families.row(id)?.name == before.families.row(id)?.name
+  }
+    and carries_homes_over(before, after, renames)
+    and every product: Product {
+      if after.homes.row(product) is some(id) and not was_home_of(before, renames, product, id) {
+        before.families.row(id) is none
+          and after.families.row(id) is not none
+          and every other: Product {
+            other == product
+              or was_home_of(before, renames, other, id)
+              or after.homes.row(other) != id
+          }
+      }
+    }
 }
 
 // A code that was set apart stays so, in the same family, unless the list has it as other goods.
@@ -50,8 +85,7 @@ spec fn keeps_own_families(
 ) -> Bool {
   every code: Text {
     every fragrance: Fragrance {
-      if placing.last_place(before, code) is some(last)
-          and is_apart_in(before, code, fragrance, last) {
+      if last_place(before, code) is some(last) and is_apart_in(before, code, fragrance, last) {
         match stock.get(code) {
           none => is_apart_in(after, code, renames.fragrance(fragrance), renames.place(last))
           some(entry) => if entry.reading.title.fragrance == renames.fragrance(fragrance)
@@ -75,6 +109,23 @@ spec fn is_report_of(before: State, stock: Map<Text, Entry>, report: Report) -> 
     }
 }
 
+// The code is pinned, and the list has it as another product than it was last listed as.
+spec fn is_held(before: State, stock: Map<Text, Entry>, renames: Renames, code: Text) -> Bool {
+  (some(entry), some(was)) = (stock.get(code), last_place(before, code)?.product) else return false
+  before.pins.row(code) is not none and product_of(entry.reading) != renames.product(was)
+}
+
+// A pinned code's product is never forgotten, however long it's withdrawn.
+spec fn remembers_products(before: State, after: State, renames: Renames) -> Bool {
+  every code: Text {
+    if before.pins.row(code) is not none
+        and after.items.row(code) is none
+        and last_place(before, code)?.product is some(was) {
+      last_place(after, code)?.product == renames.product(was)
+    }
+  }
+}
+
 pub fn replace_stock(
   edit state: State,
   edit tx: Tx,
@@ -91,12 +142,19 @@ pub fn replace_stock(
   }
 
   claim identical(state.pins, old state.pins)
-  claim keeps_names_and_homes(old state, state)
-  claim if fails { only_adds_families(old state, state) }
+  claim keeps_names_and_homes(old state, state, renames)
+  claim if fails { keeps_families(old state, state) }
 
   claim if succeeds { keeps_own_families(old state, state, stock, renames) }
   claim if succeeds { houses_follow_lines(old state, state) }
   claim if succeeds { is_report_of(old state, stock, result) }
+  claim if succeeds {
+    every code: Text {
+      result.held.has(code) == is_held(old state, stock, renames, code)
+    }
+  }
+
+  claim if succeeds { remembers_products(old state, state, renames) }
 
   // A list is refused just when a merchandiser has put two of its lookalikes together.
   claim if is_valid(old state) {
@@ -112,7 +170,17 @@ pub fn replace_stock(
 
   held = held_codes(state, stock, renames)
   record_former_places(edit state, stock)
+  prove every code: Text { last_place(state, code) == last_place(old state, code) }
   carrying_over.move_homes(edit state, renames)
+  spec carried = state
+  prove every code, entry in stock {
+    every family: Text {
+      if placing.may_stay_in(carried, renames, code, entry, family) {
+        stays_apart(old state, renames, code, entry, family)
+      }
+    }
+  }
+
   families = placing.choose_families(edit state, edit tx, stock, renames)
   carrying_over.update_former_places(edit state, renames)
   report = store_lines(edit state, stock, families)
@@ -120,11 +188,23 @@ pub fn replace_stock(
   prove every code: Text { state.family_of(code) == families.get(code) }
   prove every code, entry in stock { is_placed(old state, state, renames, code, entry) }
   prove places_each_code(state)
+  prove every code: Text {
+    if not stock.has(code) and carried.former_places.row(code) is some(was) {
+      renames.place(was) returns _
+        and last_place(state, code) is some(now)
+        and now == renames.place(was)
+        and now.family == was.family
+        and if was.product is some(product) { now.product == renames.product(product) }
+    }
+  }
+
   Report { ..report, held }
 }
 
 // An earlier release saved no product for a code that it withdrew, so such a code isn't held.
 fn held_codes(state: State, stock: Map<Text, Entry>, renames: Renames) -> List<Text> {
+  claim every code: Text { result.has(code) == is_held(state, stock, renames, code) }
+
   var held = List<Text>()
   for code, entry in stock {
     if state.pins.has(code)
@@ -146,7 +226,8 @@ fn record_former_places(edit state: State, stock: Map<Text, Entry>) {
   claim every code: Text {
     if state.items.row(code) is some(item)
         and not stock.has(code)
-        and is_own_family(state, code, item.reading.title.fragrance, item.family) {
+        and (state.pins.row(code) is not none
+          or is_own_family(state, code, item.reading.title.fragrance, item.family)) {
       state.former_places.row(code) == item.place()
     }
   }

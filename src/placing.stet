@@ -49,8 +49,8 @@ pub spec fn is_same_vague_line(last: Place, entry: Entry, renames: Renames) -> B
   choices = entry.reading.choices
   not choices.is_definite()
     and (choices == last.choices
-      or choices == renames.choices(last.choices)
-      or (last.description == entry.description and last.choices.is_set() == choices.is_set()))
+      or (last.description == entry.description and last.choices.is_set() == choices.is_set())
+      or choices == renames.choices(last.choices))
 }
 
 // It's the code's own family, and the code isn't known to have left it or to have stood for other
@@ -63,20 +63,19 @@ pub spec fn may_stay_in(
   family: Text,
 ) -> Bool {
   is_own_family(state, code, entry.reading.title.fragrance, family)
-    and match last_place(state, code) {
-      some(last) => last.family == family and is_same_vague_line(last, entry, renames)
-      none => not entry.reading.choices.is_definite()
-    }
+    and fits_last_place(last_place(state, code), entry, renames, family)
 }
 
-// No family is removed or renamed, and no product changes its family. A product that's new gets a
+pub spec fn fits_last_place(last: Place?, entry: Entry, renames: Renames, family: Text) -> Bool {
+  place = last else return not entry.reading.choices.is_definite()
+  place.family == family and is_same_vague_line(place, entry, renames)
+}
+
+// No family is removed or changed, and no product changes its family. A product that's new gets a
 // family that's new, and that no other product has.
-pub spec fn keeps_names_and_homes(before: State, after: State) -> Bool {
+pub spec fn only_adds_families(before: State, after: State) -> Bool {
   after.is_edit_of(before)
-    and every id: Text {
-      before.families.row(id) is none
-        or after.families.row(id)?.name == before.families.row(id)?.name
-    }
+    and keeps_families(before, after)
     and every product: Product {
       before.homes.row(product) is none or after.homes.row(product) == before.homes.row(product)
     }
@@ -91,8 +90,8 @@ pub spec fn keeps_names_and_homes(before: State, after: State) -> Bool {
     }
 }
 
-pub spec fn only_adds_families(before: State, after: State) -> Bool {
-  keeps_names_and_homes(before, after) and every id: Text {
+pub spec fn keeps_families(before: State, after: State) -> Bool {
+  every id: Text {
     before.families.row(id) is none or after.families.row(id) == before.families.row(id)
   }
 }
@@ -250,8 +249,8 @@ fn place_at_home(state: State, code: Str, reading: Reading) -> Place? {
 // the same, any change to its choices came from the vocabulary or from a new release.
 fn has_same_goods(last: Place, entry: Entry, renames: Renames) -> Bool {
   choices = entry.reading.choices
-  if last.description == entry.description { return last.choices.is_set() == choices.is_set() }
-  last.choices == choices or renames.choices(last.choices) == choices
+  is_reread = last.description == entry.description and last.choices.is_set() == choices.is_set()
+  is_reread or last.choices == choices or renames.choices(last.choices) == choices
 }
 
 // The codes that were set apart and stay so, with their own families.

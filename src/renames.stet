@@ -10,14 +10,21 @@ pub type Renames { houses: Map<Text, Text>, concentrations: Map<Text, Text> }
   claim every _, name in @houses { not @houses.has(name) }
 
 pub fn Renames.new(vocabulary: Vocabulary) -> Renames {
-  names = Set.of(vocabulary.houses.map(house => key_of(house.name)))
-  var houses = Map<Text, Text>()
+  var names = Set<Text>(), houses = Map<Text, Text>()
   for house in vocabulary.houses {
-    name = key_of(house.name)
-    for alias in house.aliases.map(phrase => key_of(phrase)) {
-      if not names.has(alias) { houses[alias] = name }
+    invariant every _, name in houses { names.has(name) }
+
+    key = key_of(house.name)
+    names.add(key)
+    for alias in house.aliases {
+      invariant every _, name in houses { names.has(name) }
+
+      houses[key_of(alias)] = key
     }
   }
+
+  // An alias such as "Alharamain" has the same key as its house's name.
+  houses.retain((alias, _) => not names.has(alias))
 
   var concentrations = Map<Text, Text>()
   for concentration in vocabulary.concentrations {
@@ -41,6 +48,9 @@ pub fn Renames.fragrance(self, fragrance: Fragrance) -> Fragrance {
 }
 
 pub fn Renames.place(self, place: Place) -> Place {
+  claim result.family == place.family and result.description == place.description
+  claim if place.product is some(product) { result.product == @product(product) }
+
   Place {
     ..place,
     choices: @choices(place.choices),
@@ -59,6 +69,7 @@ pub fn Renames.choices(self, choices: Choices) -> Choices {
 }
 
 fn Renames.house(self, key: Str) -> Text { @houses.get(key) else key }
+fn Renames.concentration(self, phrase: Str) -> Text? { @concentrations.get(key_of(phrase)) }
 
 fn Renames.piece(self, piece: Piece) -> Piece {
   Piece { ..piece, fragrance: @fragrance(piece.fragrance), bottle: @bottle(piece.bottle) }
@@ -66,5 +77,5 @@ fn Renames.piece(self, piece: Piece) -> Piece {
 
 fn Renames.bottle(self, bottle: Bottle) -> Bottle {
   name = bottle.concentration else return bottle
-  Bottle { ..bottle, concentration: @concentrations.get(key_of(name)) else name }
+  Bottle { ..bottle, concentration: @concentration(name) else name }
 }

@@ -69,7 +69,11 @@ pub fn own_product(code: Str, reading: Reading) -> Product {
 pub spec fn Product.is_only(self, code: Text) -> Bool { @kind == "only {code}" }
 
 // The code, if this is the product of a line that's been set apart.
-pub fn Product.only_code(self) -> Str? { @kind.strip_prefix("only ") }
+pub fn Product.only_code(self) -> Text? {
+  claim every code: Text { (result == code) == @is_only(code) }
+
+  @kind.strip_prefix("only ")
+}
 
 // Two lines whose choices are the same, but not definite. In one family they would be taken for
 // duplicates, though one may be an oil and the other a spray.
