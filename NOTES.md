@@ -2,10 +2,10 @@
 
 ## Open questions
 
-- **What should a family show for two variants that rounding would make alike,** such as "Musk 1/4
-  tola" (2.915 ml) and "Musk Oil 2.9ml"? Rule 2 outranks the rounding, so just those variants show their
-  sizes as they were read, with every piece if they're sets. The alternative is to make them duplicates,
-  which would change what's linked and which lines are set apart.
+- **Should a family with no listed codes win because it's already under a house's new name?** It does, so
+  that withdrawn goods keep theirs. But an earlier release left such families behind at each rename, and
+  they can't be told apart. So if the first upload to this release renames the house back, its unpinned
+  codes return to them, against rule 15. Uploading the vocabulary unchanged first prevents that.
 
 ## Rules that must always hold
 
@@ -104,7 +104,8 @@ Families:
 - A join or an import that would force two such lines into one family gets 409 `lookalikes`. An import
   never overrules a pin, even that of a returning code.
 - In the draft and the catalog, a family rounds each size of 1 ml or more to one decimal place, and a
-  half goes up. Duplicates, links and the order of variants go by the sizes that were read.
+  half goes up. Duplicates, links and the order of variants go by the sizes that were read. Variants
+  that rounding would make alike show their sizes as read.
 - Two sets would be alike once rounded even if their pieces are in another order or have other links,
   since neither is a choice.
 - Duplicates share one variant, which lists all of their codes. "Musk 1/4 tola" and "Musk CPO 1/4 tola"
