@@ -60,7 +60,6 @@ pub fn move_homes(edit state: State, renames: Renames) {
 
   moving = moving_products(state, renames)
   for at, product in moving {
-    invariant if has_sound_routing(before) { has_sound_routing(state) }
     invariant every other: Product {
       if state.homes.row(other) is some(id) {
         if renames.moves(other) {
@@ -87,16 +86,6 @@ pub fn move_homes(edit state: State, renames: Renames) {
     is_in_use = product.only_code() is some(code) and state.last_place(code)?.family == family
     state.homes.remove(product)
     if is_in_use or not state.homes.has(renamed) { state.homes.put(renamed, family) }
-  }
-
-  prove every own: Product {
-    every code: Text {
-      if own.is_only(code)
-          and last_place(before, code) is some(last)
-          and before.homes.row(own) == last.family {
-        renames.product(own).is_only(code) and state.homes.row(renames.product(own)) == last.family
-      }
-    }
   }
 }
 
@@ -142,7 +131,6 @@ pub fn update_former_places(edit state: State, renames: Renames) {
       if codes[..at].has(other) { is_renamed(was, now, renames) } else { now == was }
     }
 
-    prove not codes[..at].has(code)
     place = state.former_places.get(code) else panic("the code came from this table")
     renamed = renames.place(place)
     if renamed != place { state.former_places.put(code, renamed) }

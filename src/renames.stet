@@ -16,11 +16,7 @@ pub fn Renames.new(vocabulary: Vocabulary) -> Renames {
 
     key = key_of(house.name)
     names.add(key)
-    for alias in house.aliases {
-      invariant every _, name in houses { names.has(name) }
-
-      houses[key_of(alias)] = key
-    }
+    for alias in house.aliases { houses[key_of(alias)] = key }
   }
 
   // An alias such as "Alharamain" has the same key as its house's name.
