@@ -1,12 +1,5 @@
 # Notes
 
-## Open questions
-
-- **Should a family with no listed codes win because it's already under a house's new name?** It does, so
-  that withdrawn goods keep theirs. But an earlier release left such families behind at each rename, and
-  they can't be told apart. So if the first upload to this release renames the house back, its unpinned
-  codes return to them, against rule 15. Uploading the vocabulary unchanged first prevents that.
-
 ## Rules that must always hold
 
 1. Every stock code on the list belongs to exactly one family.
@@ -28,7 +21,8 @@
     pack, that's what one bottle holds.
 14. A line that's looked up in the stock list shows its sizes exactly as they were read.
 15. Changing the capitals of a house's or a concentration's name, or swapping that name with one of its
-    aliases, moves no code to another family.
+    aliases, moves no code to another family, but for the limit on an earlier release's families that
+    README.md gives under "Correcting the vocabulary".
 16. A pinned code that becomes another product is reported as `held`, whether or not it was withdrawn in
     between, unless an earlier release withdrew it.
 
@@ -39,7 +33,8 @@ Reading a line:
 - Whatever isn't in the vocabulary is the fragrance's name, including an unknown house or gender.
   A misspelled or translated name is matched only if it's listed. A merchandiser joins the others.
 - Lines or pieces that are shown with the same house, name and gender are the same fragrance, whatever
-  came between the words, as in "Oud Al Haramain" and "Oud Al (Haramain)".
+  came between the words, as in "Haramain Oud Al Haramain" and "Haramain Oud Al (Haramain)". With no
+  house before it, "Oud Al (Haramain)" is "Oud Al", which is another fragrance.
 - A line's house is the one that comes before its name, or else the last that it names.
 - Of two concentrations, the last counts, and the first is part of the name.
 - "Oil", "spray" or a unit with a form overrules the concentration's form. If they contradict each
