@@ -1,11 +1,11 @@
 // These tests run the real server on a simulated network, disk and clock.
-import json
+import json { Json }
 import tasks
 import server/access_test { Customer }
 import server/request_search
 import server/scenarios { Reply, TestClient, anonymous, as_user, kill, power_loss, start }
 import ./parse/vocabulary { Gender, House, NominalSize, Vocabulary }
-import ./samples { full_vocabulary, gulf_vocabulary, lines_of, listed, vocabulary_with }
+import ./samples { full_vocabulary, gulf_vocabulary, listed, vocabulary_with }
 
 with scenarios
 
@@ -24,8 +24,12 @@ fn merchandiser() -> TestClient {
   as_user("mona").with_header("authorization", "Bearer [REDACTED]")
 }
 
+// Unlike the server's own type, this can hold a line that has to be refused.
+data SentLine is Json { code: Text, description: Text }
+
 fn upload_body(rows: [(Str, Str)], vocabulary: Vocabulary = gulf_vocabulary()) -> Text {
-  json.object().put("vocabulary", vocabulary).put("lines", lines_of(rows)).finish()
+  lines = rows.map(((code, description)) => SentLine { code, description })
+  json.object().put("vocabulary", vocabulary).put("lines", lines).finish()
 }
 
 fn upload(rows: [(Str, Str)]) -> Reply { buyer().put("/stock", upload_body(rows)) }
@@ -1342,5 +1346,133 @@ test "a set's perfume is named for neither its count nor a spray that comes firs
     expect not pack.contains("stated_count")
     expect placed("S1") == "Sauvage Gift Set, null" and unclear_lines() == []
     expect variants_beside("S1") == ["S1=S2=S3=S4", "S5", "S6"]
+  })
+}
+
+// Joins the families of the other codes into that of `code`, in one request.
+fn join_families_of(code: Str, others: [Str]) -> Reply {
+  body = json.object().put("families", others.map(family_of)).finish()
+  merchandiser().post("/families/{family_of(code)}/join", body)
+}
+
+test "a joined family has its bottles, packs, testers and sets in that order" {
+  with_server(() => {
+    _ = upload([
+      ("A", "Dior Sauvage EDT 100ml Tester"),
+      ("B", "Dior Sauvage Set: EDT 100ml + EDT 10ml"),
+      ("C", "Dior Savage EDT 3 x 20ml"),
+      ("D", "Dior Savage EDT 200ml"),
+    ])
+
+    family = join_families_of("A", ["B", "C"])
+    expect family.text_at("name") == "Sauvage" and family.int_at("variants.size") == 4
+    expect List.filled_by(4, at => family.text_at("variants.{at}.stock.0.code"))
+      == ["D", "C", "A", "B"]
+    expect family.json_at("sizes") == `["100 ml","200 ml","3 x 20 ml"]`
+    edt = "Sauvage, spray, Eau de Toilette"
+    expect pieces_of(family, "variants.3.choices")
+      == ["{edt}, 100 ml, not_stocked", "{edt}, 10 ml, not_stocked"]
+  })
+}
+
+test "a blank name is refused, and a split with no name is named for its first code" {
+  with_server(() => {
+    _ = upload([
+      ("A", "Dior Sauvage EDT 100ml"),
+      ("B", "Dior Dune EDT 50ml"),
+      ("C", "Dior Dune Set: EDT 50ml + EDT 10ml"),
+    ])
+
+    path = "/families/{join_families_of("A", ["B", "C"]).text_at("id")}"
+    for refused in [
+      merchandiser().post("{path}/split", `{"codes":["C","B"],"name":"  "}`),
+      merchandiser().patch(path, `{"name":"  "}`),
+    ] {
+      expect refused.status() == 400 and refused.text_at("field") == "name"
+    }
+
+    split = merchandiser().post("{path}/split", `{"codes":["C","B"]}`)
+    expect split.status() == 201
+    expect split.text_at("house") == "Dior" and split.text_at("name") == "Dune Gift Set"
+  })
+}
+
+test "unclear lines come in pages of 1 to 1,000, by their codes" {
+  with_server(() => {
+    _ = upload([
+      ("D", "Dior Dune EDT"),
+      ("C", "Dior Sauvage EDT 100ml"),
+      ("B", "Hawas EDP 100ml"),
+      ("A", "Dior Sauvage EDP 60ml"),
+    ])
+
+    path = "/stock?unclear=true"
+    first = buyer().get("{path}&limit=1")
+    expect first.int_at("lines.size") == 1 and first.text_at("lines.0.code") == "B"
+    expect first.json_at("lines.0.unclear") == `["house"]`
+    second = buyer().get("{path}&limit=1&from={first.text_at("next")}")
+    expect second.int_at("lines.size") == 1 and second.text_at("lines.0.code") == "D"
+    expect second.json_at("lines.0.unclear") == `["size"]` and second.json_at("next") == "null"
+    expect [1000, 0, 1001].map(limit => buyer().get("{path}&limit={limit}").status())
+      == [200, 400, 400]
+  })
+}
+
+test "the vocabulary's words for a tester replace the usual ones" {
+  with_server(() => {
+    _ = upload_with(Vocabulary { ..gulf_vocabulary(), tester_words: ["demo"] }, [
+      ("A", "Dior Sauvage EDT 100ml"),
+      ("B", "Dior Sauvage EDT 100ml Demo"),
+      ("C", "Dior Sauvage EDT 100ml Tester"),
+    ])
+
+    expect family_beside("A").text_at("name") == "Sauvage" and variants_beside("A") == ["A", "B"]
+    expect family_beside("C").text_at("name") == "Sauvage Tester"
+    expect ["A", "B", "C"].map(code => buyer().get("/stock/{code}").json_at("choices.is_tester"))
+      == ["false", "true", "false"]
+  })
+}
+
+test "a size in two units goes by the one that the vocabulary lists first" {
+  with_server(() => {
+    rows = [("A", "Dior Sauvage EDT 100ml / 3.3oz")]
+    _ = upload(rows)
+    id = family_of("A")
+    expect size_at(buyer().get("/stock/A"), "choices.bottle") == "100 ml, 100.0000"
+
+    var reversed = gulf_vocabulary()
+    reversed.units.reverse()
+    expect upload_with(reversed, rows).json_at("changed") == `["A"]`
+    expect size_at(buyer().get("/stock/A"), "choices.bottle") == "97.5926 ml, 97.5926"
+    expect family_of("A") == id and family_beside("A").json_at("sizes") == `["97.6 ml"]`
+  })
+}
+
+test "a pinned code is held only by the upload that changes its product, and can be committed" {
+  with_server(() => {
+    a = ("A", "Dior Sauvage EDT 100ml")
+    _ = upload([a, ("B", "Dior Savage EDP 60ml")])
+    expect join_families_of("A", ["B"]).status() == 200
+    reused = [a, ("B", "Chanel Allure EDT 50ml")]
+    expect upload(reused).body == `{"added":[],"changed":["B"],"withdrawn":[],"held":["B"]}`
+    expect upload(reused).body == `{"added":[],"changed":[],"withdrawn":[],"held":[]}`
+    expect revision() == 3
+    made = commit(3)
+    expect made.status() == 201
+    expect made.int_at("family_count") == 1 and made.int_at("code_count") == 2
+  })
+}
+
+test "a code has up to 64 bytes and is compared exactly, and a description has up to 400" {
+  with_server(() => {
+    (line, longest) = ("Dior Sauvage EDT 100ml", "X".repeat(64))
+    report = upload([("a", line), ("A", line), (longest, line.pad_end(400))])
+    expect report.json_at("added") == json.encode(["a", "A", longest])
+    expect variants_beside("A") == ["A={longest}=a"]
+
+    long_code = upload([("X".repeat(65), line)])
+    expect long_code.status() == 400 and long_code.text_at("field") == "lines[0].code"
+    long_line = upload([("A", line.pad_end(401))])
+    expect long_line.status() == 400 and long_line.text_at("field") == "lines[0].description"
   })
 }
