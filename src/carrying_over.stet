@@ -1,6 +1,6 @@
 // Brings what earlier uploads left behind under the names that the vocabulary has now.
 import ./parse/vocabulary { key_of }
-import ./placing { is_own_family, last_place }
+import ./placing { is_apart_family, last_place }
 import ./renames { Renames }
 import ./state { Place, Product, State }
 import ./validity { has_sound_routing }
@@ -25,17 +25,17 @@ pub spec fn carries_homes_over(before: State, after: State, renames: Renames) ->
     and every product: Product {
       if before.homes.row(product) is some(family)
           and not renames.moves(product)
-          and product.only_code() is none {
+          and product.apart_code() is none {
         after.homes.row(product) == family
       }
     }
 }
 
 // It's the product of a code that was set apart, and that code was last in its family.
-spec fn has_its_code(state: State, own: Product) -> Bool {
-  own.only_code() is some(code)
+spec fn has_its_code(state: State, apart: Product) -> Bool {
+  apart.apart_code() is some(code)
     and last_place(state, code) is some(last)
-    and state.homes.row(own) == last.family
+    and state.homes.row(apart) == last.family
 }
 
 // If its house's new name gives a product two families, it keeps the one that it has, or else gets
@@ -50,8 +50,8 @@ pub fn move_homes(edit state: State, renames: Renames) {
   claim every code: Text {
     every fragrance: Fragrance {
       if last_place(before, code) is some(last)
-          and is_own_family(before, code, fragrance, last.family) {
-        is_own_family(state, code, renames.fragrance(fragrance), last.family)
+          and is_apart_family(before, code, fragrance, last.family) {
+        is_apart_family(state, code, renames.fragrance(fragrance), last.family)
       }
     }
   }
@@ -75,15 +75,15 @@ pub fn move_homes(edit state: State, renames: Renames) {
           and (not renames.moves(other) or moving[..at].has(other)) {
         state.homes.row(renames.product(other)) is some(kept)
           and if has_its_code(before, other)
-              or (not renames.moves(other) and other.only_code() is none) {
+              or (not renames.moves(other) and other.apart_code() is none) {
                 kept == id
               }
       }
     }
 
-    family = home_of(state, product)
+    family = existing_home(state, product)
     renamed = renames.product(product)
-    is_in_use = product.only_code() is some(code) and state.last_place(code)?.family == family
+    is_in_use = product.apart_code() is some(code) and state.last_place(code)?.family == family
     state.homes.remove(product)
     if is_in_use or not state.homes.has(renamed) { state.homes.put(renamed, family) }
   }
@@ -104,12 +104,12 @@ fn moving_products(state: State, renames: Renames) -> List<Product> {
 
 // A family that a join has put under the new name comes first, and the rest are as in the draft.
 fn rank(state: State, renames: Renames, product: Product) -> (Bool, (Text, Text), Text) {
-  id = home_of(state, product)
+  id = existing_home(state, product)
   family = state.families.get(id) else panic("a product's family exists")
   (key_of(family.house else "") != renames.product(product).house, family.sort_key(), id)
 }
 
-fn home_of(state: State, product: Product) -> Text {
+fn existing_home(state: State, product: Product) -> Text {
   state.homes.get(product) else panic("the product came from this table")
 }
 

@@ -5,11 +5,11 @@ import ./carrying_over { carries_homes_over, was_home_of }
 import ./choices { Fragrance }
 import ./houses { houses_follow_lines }
 import ./placing {
-  are_pinned_together, fits_last_place, is_apart_in, is_own_family, is_same_vague_line,
+  are_pinned_together, fits_last_place, is_apart_in, is_apart_family, is_same_vague_line,
   keeps_families, last_place, look_alike,
 }
 import ./renames { Renames }
-import ./state { Item, Place, Product, State, own_product, product_of }
+import ./state { Item, Place, Product, State, apart_product, product_of }
 import ./stock_list { Entry }
 import ./validity { belongs_in, is_valid, keeps_lookalikes_apart, places_each_code }
 
@@ -47,11 +47,11 @@ spec fn stays_apart(
   entry: Entry,
   family: Text,
 ) -> Bool {
-  fits_last_place(last_place(before, code), entry, renames, family) and any own: Product {
-    own.is_only(code)
-      and own.house == entry.reading.title.fragrance.house
-      and own.name == entry.reading.title.fragrance.name
-      and was_home_of(before, renames, own, family)
+  fits_last_place(last_place(before, code), entry, renames, family) and any apart: Product {
+    apart.is_apart_for(code)
+      and apart.house == entry.reading.title.fragrance.house
+      and apart.name == entry.reading.title.fragrance.name
+      and was_home_of(before, renames, apart, family)
   }
 }
 
@@ -77,7 +77,7 @@ spec fn keeps_names_and_homes(before: State, after: State, renames: Renames) -> 
 
 // A code that was set apart stays so, in the same family, unless the list has it as other goods.
 // That holds whatever else is listed, and even while it's withdrawn.
-spec fn keeps_own_families(
+spec fn keeps_apart_families(
   before: State,
   after: State,
   stock: Map<Text, Entry>,
@@ -91,7 +91,7 @@ spec fn keeps_own_families(
           some(entry) => if entry.reading.title.fragrance == renames.fragrance(fragrance)
               and is_same_vague_line(last, entry, renames) {
             after.family_of(code) == last.family
-              and is_own_family(after, code, renames.fragrance(fragrance), last.family)
+              and is_apart_family(after, code, renames.fragrance(fragrance), last.family)
           }
         }
       }
@@ -145,7 +145,7 @@ pub fn replace_stock(
   claim keeps_names_and_homes(old state, state, renames)
   claim if fails { keeps_families(old state, state) }
 
-  claim if succeeds { keeps_own_families(old state, state, stock, renames) }
+  claim if succeeds { keeps_apart_families(old state, state, stock, renames) }
   claim if succeeds { houses_follow_lines(old state, state) }
   claim if succeeds { is_report_of(old state, stock, result) }
   claim if succeeds {
@@ -175,7 +175,7 @@ pub fn replace_stock(
   spec carried = state
   prove every code, entry in stock {
     every family: Text {
-      if placing.may_stay_in(carried, renames, code, entry, family) {
+      if placing.may_stay_apart_in(carried, renames, code, entry, family) {
         stays_apart(old state, renames, code, entry, family)
       }
     }
@@ -227,7 +227,7 @@ fn record_former_places(edit state: State, stock: Map<Text, Entry>) {
     if state.items.row(code) is some(item)
         and not stock.has(code)
         and (state.pins.row(code) is not none
-          or is_own_family(state, code, item.reading.title.fragrance, item.family)) {
+          or is_apart_family(state, code, item.reading.title.fragrance, item.family)) {
       state.former_places.row(code) == item.place()
     }
   }
@@ -237,7 +237,7 @@ fn record_former_places(edit state: State, stock: Map<Text, Entry>) {
     if stock.get(code)?.reading == item.reading { continue }
     if state.pins.has(code)
         or state.former_places.has(code)
-        or state.homes.has(own_product(code, item.reading)) {
+        or state.homes.has(apart_product(code, item.reading)) {
       state.former_places.put(code, item.place())
     }
   }

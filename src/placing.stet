@@ -3,7 +3,7 @@ import server/saved_state { Tx }
 import ./choices { Choices, Fragrance }
 import ./parse/reading { Reading }
 import ./renames { Renames }
-import ./state { Lookalikes, Place, Product, State, family_named_for, own_product, product_of }
+import ./state { Lookalikes, Place, Product, State, family_named_for, apart_product, product_of }
 import ./stock_list { Entry }
 import ./validity { belongs_in, has_sound_routing }
 
@@ -22,12 +22,12 @@ pub spec fn are_pinned_together(state: State, a: Text, b: Text) -> Bool {
 }
 
 // The family was made to set this code apart from the others of its fragrance.
-pub spec fn is_own_family(state: State, code: Text, fragrance: Fragrance, family: Text) -> Bool {
-  any own: Product {
-    own.is_only(code)
-      and own.house == fragrance.house
-      and own.name == fragrance.name
-      and state.homes.row(own) == family
+pub spec fn is_apart_family(state: State, code: Text, fragrance: Fragrance, family: Text) -> Bool {
+  any apart: Product {
+    apart.is_apart_for(code)
+      and apart.house == fragrance.house
+      and apart.name == fragrance.name
+      and state.homes.row(apart) == family
   }
 }
 
@@ -39,7 +39,7 @@ pub spec fn last_place(state: State, code: Text) -> Place? {
 pub spec fn is_apart_in(state: State, code: Text, fragrance: Fragrance, place: Place) -> Bool {
   state.pins.row(code) is none
     and last_place(state, code) == place
-    and is_own_family(state, code, fragrance, place.family)
+    and is_apart_family(state, code, fragrance, place.family)
     and if state.items.row(code) is some(item) { item.reading.title.fragrance == fragrance }
 }
 
@@ -53,16 +53,16 @@ pub spec fn is_same_vague_line(last: Place, entry: Entry, renames: Renames) -> B
       or choices == renames.choices(last.choices))
 }
 
-// It's the code's own family, and the code isn't known to have left it or to have stood for other
+// The code was set apart in this family, and isn't known to have left it or to have stood for other
 // goods.
-pub spec fn may_stay_in(
+pub spec fn may_stay_apart_in(
   state: State,
   renames: Renames,
   code: Text,
   entry: Entry,
   family: Text,
 ) -> Bool {
-  is_own_family(state, code, entry.reading.title.fragrance, family)
+  is_apart_family(state, code, entry.reading.title.fragrance, family)
     and fits_last_place(last_place(state, code), entry, renames, family)
 }
 
@@ -111,7 +111,7 @@ spec fn is_chosen_well(
   belongs_in(state, code, entry.reading, family)
     and (state.pins.row(code) is not none
       or family == home
-      or may_stay_in(before, renames, code, entry, family)
+      or may_stay_apart_in(before, renames, code, entry, family)
       or (home is not none
         and any other: Text { look_alike(stock, code, other) and chosen.get(other) == home }))
 }
@@ -143,7 +143,8 @@ pub fn choose_families(
   claim if succeeds {
     every code, entry in stock {
       every family: Text {
-        if before.pins.row(code) is none and may_stay_in(before, renames, code, entry, family) {
+        if before.pins.row(code) is none
+            and may_stay_apart_in(before, renames, code, entry, family) {
           result.get(code) == family
         }
       }
@@ -163,7 +164,7 @@ pub fn choose_families(
 
   var chosen = Map<Text, Text>(), taken = Taken()
   codes = placing_order(state, stock, renames)
-  apart = staying_apart(state, stock, renames)
+  staying = staying_apart(state, stock, renames)
   for at, code in codes {
     invariant only_adds_families(before, state)
     invariant if has_sound_routing(before) { has_sound_routing(state) }
@@ -173,7 +174,7 @@ pub fn choose_families(
     }
 
     invariant every done, family in chosen {
-      if state.pins.row(done) is none and apart.get(done) is some(own) { family == own }
+      if state.pins.row(done) is none and staying.get(done) is some(kept) { family == kept }
     }
 
     invariant every key, done in taken {
@@ -191,7 +192,7 @@ pub fn choose_families(
     reading = stock[code].reading
     prove not chosen.has(code)
     family = state.pins.get(code)
-      else apart.get(code)
+      else staying.get(code)
       else propose(edit state, edit tx, taken, code, reading)
     prove every done, _ in chosen { is_chosen_well(before, state, stock, renames, chosen, done) }
     if not reading.choices.is_definite()
@@ -253,53 +254,57 @@ fn has_same_goods(last: Place, entry: Entry, renames: Renames) -> Bool {
   is_reread or last.choices == choices or renames.choices(last.choices) == choices
 }
 
-// The codes that were set apart and stay so, with their own families.
+// The codes that were set apart and stay so, with their families.
 fn staying_apart(state: State, stock: Map<Text, Entry>, renames: Renames) -> Map<Text, Text> {
   claim every code: Text {
     every family: Text {
       (result.get(code) == family)
-        == (stock.get(code) is some(entry) and may_stay_in(state, renames, code, entry, family))
+        == (stock.get(code) is some(entry)
+          and may_stay_apart_in(state, renames, code, entry, family))
     }
   }
 
-  var apart = Map<Text, Text>()
+  var staying = Map<Text, Text>()
   for code, entry in stock {
-    if kept_family(state, renames, code, entry) is some(family) { apart[code] = family }
+    if kept_apart_family(state, renames, code, entry) is some(family) { staying[code] = family }
   }
 
-  apart
+  staying
 }
 
-fn kept_family(state: State, renames: Renames, code: Str, entry: Entry) -> Text? {
+fn kept_apart_family(state: State, renames: Renames, code: Str, entry: Entry) -> Text? {
   claim every family: Text {
-    (result == family) == may_stay_in(state, renames, code, entry, family)
+    (result == family) == may_stay_apart_in(state, renames, code, entry, family)
   }
 
   if entry.reading.choices.is_definite() { return none }
-  family = try state.homes.get(own_product(code, entry.reading))
+  family = try state.homes.get(apart_product(code, entry.reading))
 
   // Earlier releases saved no place for a code that they withdrew.
   last = state.last_place(code) else return family
   if last.family == family and has_same_goods(last, entry, renames) { family } else { none }
 }
 
-// A line goes to its product's family. If a lookalike is there already, it gets one to itself.
+// A line goes to its product's family. If a lookalike is there already, it's set apart.
 fn propose(edit state: State, edit tx: Tx, taken: Taken, code: Str, reading: Reading) -> Text {
   claim only_adds_families(old state, state)
   claim if has_sound_routing(old state) { has_sound_routing(state) }
   claim state.homes.row(product_of(reading)) is some(home)
     and if taken.has((home, reading.choices)) {
-      any own: Product { own.is_only(code) and state.homes.row(own) == result }
+      any apart: Product {
+        apart.is_apart_for(code) and state.homes.row(apart) == result
+      }
     } else {
       result == home
     }
 
-  home = home_of(edit state, edit tx, product_of(reading), reading)
+  home = find_or_add_home(edit state, edit tx, product_of(reading), reading)
   if not taken.has((home, reading.choices)) { return home }
-  home_of(edit state, edit tx, own_product(code, reading), reading)
+  find_or_add_home(edit state, edit tx, apart_product(code, reading), reading)
 }
 
-fn home_of(edit state: State, edit tx: Tx, product: Product, reading: Reading) -> Text {
+// A product that has no family yet gets a new one, named for this line.
+fn find_or_add_home(edit state: State, edit tx: Tx, product: Product, reading: Reading) -> Text {
   claim only_adds_families(old state, state)
   claim if has_sound_routing(old state) { has_sound_routing(state) }
   claim state.homes.row(product) == result

@@ -44,7 +44,8 @@ pub fn family_named_for(reading: Reading) -> Family {
 }
 
 // Lines with the same product are proposed as one family. `kind` is "bottles" or "gift sets", or
-// holds the code of a line that's been set apart.
+// else comes from `apart_product`. It's text because a product is the key of `homes`, and a table's
+// key can't hold a variant.
 pub data Product { house: Text, name: Text, kind: Text }
 pub Product is Ordered
 
@@ -60,17 +61,18 @@ pub proof fn products_go_by_fragrance(a: Reading, b: Reading) {
       and (a.choices.packaging is :gift_set(_)) == (b.choices.packaging is :gift_set(_)))
 }
 
-// The product that a line has once it's set apart.
-pub fn own_product(code: Str, reading: Reading) -> Product {
+// The product that a line has once it's set apart. It holds the line's code, so that no other line
+// is sent to its family. Saved keys begin with "only ", so another word would need a migration.
+pub fn apart_product(code: Str, reading: Reading) -> Product {
   Product { ..product_of(reading), kind: "only {code}" }
 }
 
 // The product is that of a line which has been set apart, and has this code.
-pub spec fn Product.is_only(self, code: Text) -> Bool { @kind == "only {code}" }
+pub spec fn Product.is_apart_for(self, code: Text) -> Bool { @kind == "only {code}" }
 
 // The code, if this is the product of a line that's been set apart.
-pub fn Product.only_code(self) -> Text? {
-  claim every code: Text { (result == code) == @is_only(code) }
+pub fn Product.apart_code(self) -> Text? {
+  claim every code: Text { (result == code) == @is_apart_for(code) }
 
   @kind.strip_prefix("only ")
 }

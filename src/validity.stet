@@ -18,11 +18,13 @@ pub spec fn has_sound_routing(state: State) -> Bool {
     and every product: Product {
       if state.homes.row(product) is some(id) { state.families.row(id) is not none }
     }
-    and every own: Product {
+    and every apart: Product {
       every code: Text {
-        if own.is_only(code) and state.pins.row(code) is none and state.homes.row(own) is some(id) {
+        if apart.is_apart_for(code)
+            and state.pins.row(code) is none
+            and state.homes.row(apart) is some(id) {
           every other: Text { state.pins.row(other) != id }
-            and every product: Product { product == own or state.homes.row(product) != id }
+            and every product: Product { product == apart or state.homes.row(product) != id }
         }
       }
     }
@@ -34,11 +36,13 @@ pub spec fn places_each_code(state: State) -> Bool {
   }
 }
 
-// The family is the one that the code is pinned to, or else its product's or its own.
+// The family is the one that the code is pinned to, or else its product's or one that sets it
+// apart.
 pub spec fn belongs_in(state: State, code: Text, reading: Reading, family: Text) -> Bool {
   if state.pins.row(code) is some(pin) { return family == pin }
-  state.homes.row(product_of(reading)) == family
-    or any own: Product { own.is_only(code) and state.homes.row(own) == family }
+  state.homes.row(product_of(reading)) == family or any apart: Product {
+    apart.is_apart_for(code) and state.homes.row(apart) == family
+  }
 }
 
 pub spec fn keeps_lookalikes_apart(state: State) -> Bool {

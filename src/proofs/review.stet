@@ -11,9 +11,11 @@ proof fn joining_keeps_validity(before: State, after: State, kept: Text, all: [T
   }
 
   // A family that's kept for one code has no other, so joining it pins that code.
-  prove every own: Product {
+  prove every apart: Product {
     every code: Text {
-      if own.is_only(code) and after.pins.row(code) is none and before.homes.row(own) is some(id) {
+      if apart.is_apart_for(code)
+          and after.pins.row(code) is none
+          and before.homes.row(apart) is some(id) {
         every other: Text { before.family_of(other) != id or other == code }
       }
     }
