@@ -1,10 +1,10 @@
 // Brings what earlier uploads left behind under the names that the vocabulary has now.
+import ./choices { Fragrance }
 import ./parse/vocabulary { key_of }
-import ./placing { is_apart_family, last_place }
 import ./renames { Renames }
+import ./setting_apart { is_apart_family, last_place }
 import ./state { Place, Product, State }
 import ./validity { has_sound_routing }
-import ./choices { Fragrance }
 
 // The product had this family, under its house's present name or an old one.
 pub spec fn was_home_of(before: State, renames: Renames, product: Product, family: Text) -> Bool {

@@ -4,11 +4,11 @@ import server/saved_state { Tx }
 import ./carrying_over { carries_homes_over, was_home_of }
 import ./choices { Fragrance }
 import ./houses { houses_follow_lines }
-import ./placing {
-  are_pinned_together, fits_last_place, is_apart_in, is_apart_family, is_same_vague_line,
-  keeps_families, last_place, look_alike,
-}
+import ./placing { are_pinned_together, keeps_families, look_alike }
 import ./renames { Renames }
+import ./setting_apart {
+  fits_last_place, is_apart_family, is_apart_in, is_same_vague_line, last_place, may_stay_apart_in,
+}
 import ./state { Item, Place, Product, State, apart_product, product_of }
 import ./stock_list { Entry }
 import ./validity { belongs_in, is_valid, keeps_lookalikes_apart, places_each_code }
@@ -175,7 +175,7 @@ pub fn replace_stock(
   spec carried = state
   prove every code, entry in stock {
     every family: Text {
-      if placing.may_stay_apart_in(carried, renames, code, entry, family) {
+      if may_stay_apart_in(carried, renames, code, entry, family) {
         stays_apart(old state, renames, code, entry, family)
       }
     }

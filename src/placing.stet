@@ -3,6 +3,7 @@ import server/saved_state { Tx }
 import ./choices { Choices, Fragrance }
 import ./parse/reading { Reading }
 import ./renames { Renames }
+import ./setting_apart { has_same_goods, may_stay_apart_in, staying_apart }
 import ./state { Lookalikes, Place, Product, State, family_named_for, apart_product, product_of }
 import ./stock_list { Entry }
 import ./validity { belongs_in, has_sound_routing }
@@ -19,56 +20,6 @@ pub spec fn look_alike(stock: Map<Text, Entry>, a: Text, b: Text) -> Bool {
 
 pub spec fn are_pinned_together(state: State, a: Text, b: Text) -> Bool {
   state.pins.row(a) is not none and state.pins.row(a) == state.pins.row(b)
-}
-
-// The family was made to set this code apart from the others of its fragrance.
-pub spec fn is_apart_family(state: State, code: Text, fragrance: Fragrance, family: Text) -> Bool {
-  any apart: Product {
-    apart.is_apart_for(code)
-      and apart.house == fragrance.house
-      and apart.name == fragrance.name
-      and state.homes.row(apart) == family
-  }
-}
-
-pub spec fn last_place(state: State, code: Text) -> Place? {
-  state.items.row(code)?.place() else state.former_places.row(code)
-}
-
-// The code is set apart in this place with a line of this fragrance, or was when it was withdrawn.
-pub spec fn is_apart_in(state: State, code: Text, fragrance: Fragrance, place: Place) -> Bool {
-  state.pins.row(code) is none
-    and last_place(state, code) == place
-    and is_apart_family(state, code, fragrance, place.family)
-    and if state.items.row(code) is some(item) { item.reading.title.fragrance == fragrance }
-}
-
-// The line is still too vague to be a duplicate. It has the choices that it had, under their old
-// names or their new ones, or else it has the same description, and is still a set or a bottle.
-pub spec fn is_same_vague_line(last: Place, entry: Entry, renames: Renames) -> Bool {
-  choices = entry.reading.choices
-  not choices.is_definite()
-    and (choices == last.choices
-      or (last.description == entry.description and last.choices.is_set() == choices.is_set())
-      or choices == renames.choices(last.choices))
-}
-
-// The code was set apart in this family, and isn't known to have left it or to have stood for other
-// goods.
-pub spec fn may_stay_apart_in(
-  state: State,
-  renames: Renames,
-  code: Text,
-  entry: Entry,
-  family: Text,
-) -> Bool {
-  is_apart_family(state, code, entry.reading.title.fragrance, family)
-    and fits_last_place(last_place(state, code), entry, renames, family)
-}
-
-pub spec fn fits_last_place(last: Place?, entry: Entry, renames: Renames, family: Text) -> Bool {
-  place = last else return not entry.reading.choices.is_definite()
-  place.family == family and is_same_vague_line(place, entry, renames)
 }
 
 // No family is removed or changed, and no product changes its family. A product that's new gets a
@@ -244,45 +195,6 @@ fn placing_order(state: State, stock: Map<Text, Entry>, renames: Renames) -> Lis
 fn place_at_home(state: State, code: Str, reading: Reading) -> Place? {
   item = try state.items.get(code)
   if state.homes.get(product_of(reading)) == item.family { item.place() } else { none }
-}
-
-// Whether a line of the same fragrance stands for the goods that it last did. If its description is
-// the same, any change to its choices came from the vocabulary or from a new release.
-fn has_same_goods(last: Place, entry: Entry, renames: Renames) -> Bool {
-  choices = entry.reading.choices
-  is_reread = last.description == entry.description and last.choices.is_set() == choices.is_set()
-  is_reread or last.choices == choices or renames.choices(last.choices) == choices
-}
-
-// The codes that were set apart and stay so, with their families.
-fn staying_apart(state: State, stock: Map<Text, Entry>, renames: Renames) -> Map<Text, Text> {
-  claim every code: Text {
-    every family: Text {
-      (result.get(code) == family)
-        == (stock.get(code) is some(entry)
-          and may_stay_apart_in(state, renames, code, entry, family))
-    }
-  }
-
-  var staying = Map<Text, Text>()
-  for code, entry in stock {
-    if kept_apart_family(state, renames, code, entry) is some(family) { staying[code] = family }
-  }
-
-  staying
-}
-
-fn kept_apart_family(state: State, renames: Renames, code: Str, entry: Entry) -> Text? {
-  claim every family: Text {
-    (result == family) == may_stay_apart_in(state, renames, code, entry, family)
-  }
-
-  if entry.reading.choices.is_definite() { return none }
-  family = try state.homes.get(apart_product(code, entry.reading))
-
-  // Earlier releases saved no place for a code that they withdrew.
-  last = state.last_place(code) else return family
-  if last.family == family and has_same_goods(last, entry, renames) { family } else { none }
 }
 
 // A line goes to its product's family. If a lookalike is there already, it's set apart.
