@@ -1,8 +1,9 @@
 // Brings what earlier uploads left behind under the names that the vocabulary has now.
 import ./choices { Fragrance }
+import ./former_places { last_place }
 import ./parse/vocabulary { key_of }
 import ./renames { Renames }
-import ./setting_apart { is_apart_family, last_place }
+import ./setting_apart { is_apart_family }
 import ./state { Place, Product, State }
 import ./validity { has_sound_routing }
 
@@ -111,28 +112,4 @@ fn rank(state: State, renames: Renames, product: Product) -> (Bool, (Text, Text)
 
 fn existing_home(state: State, product: Product) -> Text {
   state.homes.get(product) else panic("the product came from this table")
-}
-
-spec fn is_renamed(was: Place?, now: Place?, renames: Renames) -> Bool {
-  place = was else return now is none
-  renames.place(place) returns _ and now == renames.place(place)
-}
-
-// This can't wait for a code to return, since the old name may no longer be an alias by then.
-pub fn update_former_places(edit state: State, renames: Renames) {
-  claim every code: Text {
-    is_renamed((old state).former_places.row(code), state.former_places.row(code), renames)
-  }
-
-  codes = state.former_places.keys_in(:all)
-  for at, code in codes {
-    invariant every other: Text {
-      (was, now) = ((old state).former_places.row(other), state.former_places.row(other))
-      if codes[..at].has(other) { is_renamed(was, now, renames) } else { now == was }
-    }
-
-    place = state.former_places.get(code) else panic("the code came from this table")
-    renamed = renames.place(place)
-    if renamed != place { state.former_places.put(code, renamed) }
-  }
 }

@@ -3,11 +3,12 @@ import json { Json }
 import server/saved_state { Tx }
 import ./carrying_over { carries_homes_over, was_home_of }
 import ./choices { Fragrance }
+import ./former_places { last_place }
 import ./houses { houses_follow_lines }
 import ./placing { are_pinned_together, keeps_families, look_alike }
 import ./renames { Renames }
 import ./setting_apart {
-  fits_last_place, is_apart_family, is_apart_in, is_same_vague_line, last_place, may_stay_apart_in,
+  fits_last_place, is_apart_family, is_apart_in, is_same_vague_line, may_stay_apart_in,
 }
 import ./state { Item, Place, Product, State, apart_product, product_of }
 import ./stock_list { Entry }
@@ -168,9 +169,14 @@ pub fn replace_stock(
   claim if succeeds and is_valid(old state) { is_valid(state) }
   claim state.is_edit_of(old state)
 
+  // The steps before `store_lines` compare the new list with the last one, which that overwrites.
   held = held_codes(state, stock, renames)
-  record_former_places(edit state, stock)
+
+  // The last list's lines have their houses' old names, so look up their homes before those move.
+  former_places.record(edit state, stock)
   prove every code: Text { last_place(state, code) == last_place(old state, code) }
+
+  // The new lines have the new names, so the homes have to move before those lines are placed.
   carrying_over.move_homes(edit state, renames)
   spec carried = state
   prove every code, entry in stock {
@@ -182,8 +188,12 @@ pub fn replace_stock(
   }
 
   families = placing.choose_families(edit state, edit tx, stock, renames)
-  carrying_over.update_former_places(edit state, renames)
+
+  // Placing accepts a code's last choices under their old names too, so only now can those go.
+  former_places.respell(edit state, renames)
   report = store_lines(edit state, stock, families)
+
+  // A family's house goes by the lines that are now stored in it.
   houses.update(edit state)
   prove every code: Text { state.family_of(code) == families.get(code) }
   prove every code, entry in stock { is_placed(old state, state, renames, code, entry) }
@@ -215,32 +225,6 @@ fn held_codes(state: State, stock: Map<Text, Entry>, renames: Renames) -> List<T
   }
 
   held
-}
-
-fn record_former_places(edit state: State, stock: Map<Text, Entry>) {
-  claim every code: Text {
-    state.items.row(code) is not none
-      or state.former_places.row(code) == (old state).former_places.row(code)
-  }
-
-  claim every code: Text {
-    if state.items.row(code) is some(item)
-        and not stock.has(code)
-        and (state.pins.row(code) is not none
-          or is_apart_family(state, code, item.reading.title.fragrance, item.family)) {
-      state.former_places.row(code) == item.place()
-    }
-  }
-
-  for row in state.items.all() {
-    (code, item) = (row.key(), row.value())
-    if stock.get(code)?.reading == item.reading { continue }
-    if state.pins.has(code)
-        or state.former_places.has(code)
-        or state.homes.has(apart_product(code, item.reading)) {
-      state.former_places.put(code, item.place())
-    }
-  }
 }
 
 fn store_lines(edit state: State, stock: Map<Text, Entry>, families: Map<Text, Text>) -> Report {

@@ -2,6 +2,7 @@
 // newer one apart, in the family of its `apart_product`. It stays there for as long as its line
 // stands for the same vague goods, even if the other has gone.
 import ./choices { Fragrance }
+import ./former_places { last_place }
 import ./renames { Renames }
 import ./state { Place, Product, State, apart_product }
 import ./stock_list { Entry }
@@ -14,10 +15,6 @@ pub spec fn is_apart_family(state: State, code: Text, fragrance: Fragrance, fami
       and apart.name == fragrance.name
       and state.homes.row(apart) == family
   }
-}
-
-pub spec fn last_place(state: State, code: Text) -> Place? {
-  state.items.row(code)?.place() else state.former_places.row(code)
 }
 
 // The code is set apart in this place with a line of this fragrance, or was when it was withdrawn.

@@ -94,7 +94,7 @@ pub type State {
   pub pins: store.Table<Text, Text> = store.Table(),
 
   // Where each code that is pinned, or has ever been set apart, was when it was last withdrawn or
-  // read differently.
+  // read differently. former_places.stet keeps this, and says what it's for.
   pub former_places: store.Table<Text, Place> = store.Table(),
 
   // The items and the families are the draft, and this counts the changes to them.
@@ -156,6 +156,7 @@ pub fn State.item(self, code: Str) -> Item {
   @items.get(code) else panic("the code came from this table")
 }
 
+// A listed code's place, or else the one that was saved when it was withdrawn.
 pub fn State.last_place(self, code: Str) -> Place? {
   @items.get(code)?.place() else @former_places.get(code)
 }
