@@ -46,6 +46,13 @@ pub data Fragrance { house: Text, name: Text }
 
 pub data Piece { fragrance: Fragrance, bottle: Bottle, is_tester: Bool = false }
 
+fn Piece.sort_key(self) -> (Text, Text, BottleOrder, Bool) {
+  (@fragrance.house, @fragrance.name, @bottle.sort_key(), @is_tester)
+}
+
+// A set's pieces are sorted, so that the order they were written in isn't a choice.
+pub fn in_order(pieces: [Piece]) -> List<Piece> { pieces.sorted_by(piece => piece.sort_key()) }
+
 // `stated_count` is the 3 of "3 pcs", which may count pieces that the line doesn't list.
 pub data GiftSet { pieces: List<Piece>, stated_count: Count? }
 

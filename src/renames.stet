@@ -1,6 +1,5 @@
 // What a vocabulary now calls the things that earlier uploads knew by other names.
-import ./choices { Bottle, Choices, Fragrance, GiftSet, Piece }
-import ./parse/gift_sets
+import ./choices { Bottle, Choices, Fragrance, GiftSet, Piece, in_order }
 import ./parse/vocabulary { Vocabulary, key_of }
 import ./state { Place, Product }
 
@@ -58,7 +57,7 @@ pub fn Renames.choices(self, choices: Choices) -> Choices {
   match choices.packaging {
     :bottle(bottle) => Choices { ..choices, packaging: :bottle(@bottle(bottle)) }
     :gift_set(gift_set) => {
-      pieces = gift_sets.in_order(gift_set.pieces.map(piece => @piece(piece)))
+      pieces = in_order(gift_set.pieces.map(piece => @piece(piece)))
       Choices { ..choices, packaging: :gift_set(GiftSet { ..gift_set, pieces }) }
     }
   }

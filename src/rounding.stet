@@ -1,6 +1,6 @@
 // Rounds the sizes that a family shows, as a label would. Lines are stored, compared and linked by
 // the sizes that were read.
-import ./choices { Bottle, Choices, GiftSet, Milliliters, Piece, Volume }
+import ./choices { Bottle, Choices, GiftSet, Milliliters, Piece, Volume, in_order }
 import ./parse/gift_sets { Content }
 import ./parse/reading { Reading }
 
@@ -46,7 +46,7 @@ pub fn rounded_choices(reading: Reading) -> Choices {
       :bottle(bottle) => :bottle(sized(bottle, :rounded))
       :gift_set(GiftSet { stated_count, .. }) => {
         pieces = reading.contents.map(content => rounded_piece(content))
-        :gift_set(GiftSet { pieces: gift_sets.in_order(pieces), stated_count })
+        :gift_set(GiftSet { pieces: in_order(pieces), stated_count })
       }
     },
   }

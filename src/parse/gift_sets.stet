@@ -1,11 +1,11 @@
 // Reads a gift set, such as "Ajmal Eid Set: Dahn Al Oudh 1/4 tola + Wisal EDP 50ml". That has a
 // heading, up to the colon, and then its pieces.
-import /src/choices { Bottle, BottleOrder, Count, GiftSet, Piece }
+import /src/choices { Bottle, GiftSet, Piece, in_order }
 import ./attributes { Title, credited_house, has_name, states_kind }
 import ./naming
 import ./parting
+import ./set_counts
 import ./terms { Term, first_size, genders_in, is_mark, is_plus, is_size, is_sum, is_tester_word }
-import ./tolas
 import ./vocabulary { Dictionary }
 
 // A piece, with its house and name as they're shown. Its size is unclear if it gives sizes that
@@ -36,7 +36,7 @@ data PlainPiece { content: Content, terms: List<Term>, named_by: NameSource }
 pub fn read(dictionary: Dictionary, line: [Term]) -> SetReading {
   claim result.gift_set.pieces == in_order(result.contents.map(content => content.piece()))
 
-  (uncounted, stated_count) = without_piece_count(line)
+  (uncounted, stated_count) = set_counts.take_out(line)
   terms = parting.without_joiners_at_set_word(uncounted)
   heading = terms[..heading_length(terms)]
   parts = parting.split_pieces(terms[heading.size..])
@@ -180,54 +180,6 @@ fn has_own_name(part: [Term], house: Text?) -> Bool {
   has_name(part) and (house is none or credited_house(part) != house)
 }
 
-// Takes "3 pcs", or the "of 3" of "Set of 3", out of the line, so that it doesn't become part of a
-// name. That "of" goes even if no count follows it.
-fn without_piece_count(line: [Term]) -> (List<Term>, Count?) {
-  for at in 0..line.size {
-    (count, end) = piece_count_at(line, at) else continue
-    var rest = without_of(line[end..])
-    if not rest.is_empty() { rest[0].follows_word = false }  // The count came between them.
-    return (without_of(line[..at]) + rest, count)
-  }
-
-  (without_of(line), none)
-}
-
-// Returns the count, and the place of the term after it.
-fn piece_count_at(line: [Term], at: Size) -> (Count, Size)? {
-  has_noun = line.get(at + 1)?.key is some("pc" | "pcs" | "piece" | "pieces" | "قطع")
-  number = if line[at].sense is :word and previous(line, at) is some(of) and is_set_of(line, of) {
-    tolas.number_of(line[at].key)
-  } else if has_noun {
-    line[at].key.to_int()
-  } else {
-    return none
-  }
-
-  (try Count.of(try number), if has_noun { at + 2 } else { at + 1 })
-}
-
-fn without_of(terms: [Term]) -> List<Term> {
-  var kept = List<Term>()
-  for at, term in terms {
-    if not is_set_of(terms, at) { kept.push(term) }
-  }
-
-  kept
-}
-
-// Whether this is an "of" straight after a word for a set.
-fn is_set_of(terms: [Term], at: Size) -> Bool {
-  terms[at].key == "of"
-    and previous(terms, at) is some(word)
-    and terms[word].sense is :phrase(:gift_set)
-}
-
-// The place of the term before this one. Marks don't count.
-fn previous(terms: [Term], at: Size) -> Size? {
-  terms[..at].find_last_where(term => not is_mark(term))
-}
-
 // The heading ends with the last colon, or word for a set, before the first size or plus.
 fn heading_length(terms: [Term]) -> Size {
   opening = terms[..terms.find_where(term => is_size(term) or is_plus(term)) else terms.size]
@@ -279,11 +231,4 @@ fn bottle_like(terms: [Term], usual: Bottle) -> Bottle {
   }
 
   if own.form == :spray and usual.form != :oil { Bottle { ..own, concentration } } else { own }
-}
-
-// The pieces are sorted, so that the order they were written in isn't a choice.
-pub fn in_order(pieces: [Piece]) -> List<Piece> { pieces.sorted_by(sort_key) }
-
-fn sort_key(piece: Piece) -> (Text, Text, BottleOrder, Bool) {
-  (piece.fragrance.house, piece.fragrance.name, piece.bottle.sort_key(), piece.is_tester)
 }

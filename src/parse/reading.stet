@@ -1,6 +1,6 @@
 // Reads a stock line's description.
 import json { Json }
-import /src/choices { Bottle, Choices, Fragrance }
+import /src/choices { Bottle, Choices, Fragrance, in_order }
 import ./attributes { Title }
 import ./gift_sets { Content, SetReading }
 import ./naming
@@ -17,7 +17,7 @@ pub data Reading { title: Title, choices: Choices, contents: List<Content> = [] 
 // A set is compared by just the pieces that it's shown with.
 pub spec fn Reading.is_coherent(self) -> Bool {
   :gift_set(gift_set) = @choices.packaging else return true
-  gift_set.pieces == gift_sets.in_order(@contents.map(content => content.piece()))
+  gift_set.pieces == in_order(@contents.map(content => content.piece()))
 }
 
 pub fn read(dictionary: Dictionary, code: Str, description: Str) -> Reading {
