@@ -5,6 +5,7 @@ import ./attributes { Title, credited_house, has_name, states_kind }
 import ./naming
 import ./parting
 import ./set_counts
+import ./set_pieces { PlainPiece, PlainSet }
 import ./terms { Term, first_size, genders_in, is_mark, is_plus, is_size, is_sum, is_tester_word }
 import ./vocabulary { Dictionary }
 
@@ -28,11 +29,6 @@ pub fn is_set(line: [Term]) -> Bool {
   line.any(term => term.sense is :phrase(:gift_set)) or line[first_size(line)..].any(is_plus)
 }
 
-type NameSource = itself | heading | first_piece
-
-// A piece before its gender is settled, with the terms that its marks stand in.
-data PlainPiece { content: Content, terms: List<Term>, named_by: NameSource }
-
 pub fn read(dictionary: Dictionary, line: [Term]) -> SetReading {
   claim result.gift_set.pieces == in_order(result.contents.map(content => content.piece()))
 
@@ -40,7 +36,8 @@ pub fn read(dictionary: Dictionary, line: [Term]) -> SetReading {
   terms = parting.without_joiners_at_set_word(uncounted)
   heading = terms[..heading_length(terms)]
   parts = parting.split_pieces(terms[heading.size..])
-  (plain, found) = read_plainly(dictionary, heading, parts[first_piece(heading, parts)..])
+  PlainSet { title: plain, pieces: found } =
+    set_pieces.read(dictionary, heading, parts[first_piece_at(heading, parts)..])
 
   // A "w/" that parts pieces is in none of these, so it's no mark even if "W" is one.
   written = heading + parts.join([])
@@ -82,66 +79,6 @@ fn genders_besides(terms: [Term], aside: [Term]) -> List<Text> {
   })
 }
 
-// Returns the set's title and its pieces, with their names as they're written, without marks.
-fn read_plainly(
-  dictionary: Dictionary,
-  heading: [Term],
-  parts: [List<Term>],
-) -> (Title, List<PlainPiece>) {
-  heading_title = attributes.title_of(dictionary, heading)
-  house = heading_title.house else parts.filter_map(part => credited_house(part)).first()
-
-  // In "Sauvage EDT Set 100ml + 10ml", the heading describes the first piece and not all of them.
-  is_heading_apart = has_own_name(parts[0], house)
-  is_heading_named = is_heading_apart and not heading_title.fragrance.name.is_empty()
-  usual = attributes.bottle_of(if is_heading_apart { heading } else { heading[..0] })
-  opening = if is_heading_apart { parts[0] } else { heading + parts[0] }
-  first = content_of(dictionary, opening, attributes.title_of(dictionary, opening, house), usual)
-
-  title = if is_heading_named {
-    attributes.title_of(dictionary, heading, first.title.house)
-  } else {
-    first.title
-  }
-
-  // In "Sauvage Set: Deo Spray 150ml + EDT 100ml", the EDT is Sauvage and not more deodorant.
-  leads_with_extra = not dictionary.listing.are_one_name(first.title.fragrance, title.fragrance)
-    and not states_kind(parts[0].filter(term => term.sense is not :phrase(:form(:spray))))
-
-  // The heading's marks give way to the first piece's own.
-  marks = if parts[0].any(is_mark) { parts[0] } else { opening }
-  var found: List<PlainPiece> = [
-    PlainPiece {
-      content: first,
-      terms: marks,
-      named_by: if is_heading_apart { :itself } else { :heading },
-    },
-  ]
-
-  for at in 1..parts.size {
-    before = naming.details(dictionary, found[found.size - 1].content.title, parts[at - 1])
-    part = without_sum(before, parts[at])
-    (content, named_by) = if has_own_name(part, first.title.house) {
-      own_title = attributes.title_of(dictionary, part, heading_title.house else first.title.house)
-      (content_of(dictionary, part, own_title, usual), NameSource.itself)
-    } else if leads_with_extra and states_kind(part) {
-      (content_of(dictionary, part, heading_title, usual), NameSource.heading)
-    } else if part.any(is_size) or states_kind(part) or part.any(is_tester_word) {
-      // The Parfum of "Oud 1 tola + Parfum 50ml" needn't be an oil.
-      given = attributes.concentration_of(part)
-      is_like_first = given is none or given == first.bottle.concentration
-      like = if is_like_first { first.bottle } else { usual }
-      (content_of(dictionary, part, first.title, like), NameSource.first_piece)
-    } else {
-      continue
-    }
-
-    found.push(PlainPiece { content, terms: part, named_by })
-  }
-
-  (title, found)
-}
-
 // `set_title` has no marks, and `gender` is the set's, if it has one for this piece.
 fn piece_title(
   dictionary: Dictionary,
@@ -175,11 +112,6 @@ fn is_all_testers(line: [Term], heading: [Term]) -> Bool {
   heading.any(is_tester_word)
 }
 
-// The last piece of "Nomade Set 50ml + 5ml by Chloé" is Nomade, and not the fragrance called Chloé.
-fn has_own_name(part: [Term], house: Text?) -> Bool {
-  has_name(part) and (house is none or credited_house(part) != house)
-}
-
 // The heading ends with the last colon, or word for a set, before the first size or plus.
 fn heading_length(terms: [Term]) -> Size {
   opening = terms[..terms.find_where(term => is_size(term) or is_plus(term)) else terms.size]
@@ -189,46 +121,8 @@ fn heading_length(terms: [Term]) -> Size {
 
 // The mark of "Eid Set: (W) + Musk 3ml" is no piece. In "Wisal EDP Set (W) + Musk 3ml" it's just
 // all that follows the heading, which describes one.
-fn first_piece(heading: [Term], parts: [List<Term>]) -> Size {
+fn first_piece_at(heading: [Term], parts: [List<Term>]) -> Size {
   ends_with_set_word = heading.last()?.sense is some(:phrase(:gift_set))
   if ends_with_set_word or parts[0].is_empty() { return 0 }
   parts.find_where(part => not part.all(is_mark)) else 0
-}
-
-// The plus of "100+10ml" parts two pieces, and neither has a known size.
-fn without_sum(before: [Term], take part: List<Term>) -> List<Term> {
-  if not is_sum(before, part) { return part }
-  at = first_size(part)
-  if edit part[at].sense is :size(measure) { measure.volume = none }
-  part
-}
-
-// "EDT 100ml Gel 100ml" may be two pieces that nothing parts.
-fn repeats_unit(piece: [Term]) -> Bool {
-  units = piece.filter_map(term => term.measure()?.unit)
-  Set.of(units).size < units.size
-}
-
-fn content_of(dictionary: Dictionary, terms: [Term], title: Title, usual: Bottle) -> Content {
-  var bottle = bottle_like(naming.details(dictionary, title, terms), usual)
-  if repeats_unit(terms) { bottle.volume = none }
-  Content {
-    title,
-    bottle,
-    is_size_unclear: bottle.volume is none and terms.any(is_size),
-    is_tester: terms.any(is_tester_word),
-  }
-}
-
-// A piece takes what it leaves out from `usual`, unless it's of another kind. One that's said to be
-// an oil takes no concentration, since its bottle may well give none.
-fn bottle_like(terms: [Term], usual: Bottle) -> Bottle {
-  own = attributes.bottle_of(terms)
-  concentration = own.concentration else usual.concentration
-  if usual.concentration is not none and usual.concentration != concentration { return own }
-  if not attributes.states_form(terms) {
-    return Bottle { ..own, form: own.form else usual.form, concentration }
-  }
-
-  if own.form == :spray and usual.form != :oil { Bottle { ..own, concentration } } else { own }
 }
