@@ -2,10 +2,10 @@
 // heading, up to the colon, and then its pieces.
 import /src/choices { Bottle, GiftSet, Piece, in_order }
 import ./attributes { Title, credited_house, has_name, states_kind }
-import ./naming
 import ./parting
 import ./set_counts
-import ./set_pieces { PlainPiece, PlainSet }
+import ./set_genders
+import ./set_pieces
 import ./terms { Term, first_size, genders_in, is_mark, is_plus, is_size, is_sum, is_tester_word }
 import ./vocabulary { Dictionary }
 
@@ -36,66 +36,18 @@ pub fn read(dictionary: Dictionary, line: [Term]) -> SetReading {
   terms = parting.without_joiners_at_set_word(uncounted)
   heading = terms[..heading_length(terms)]
   parts = parting.split_pieces(terms[heading.size..])
-  PlainSet { title: plain, pieces: found } =
-    set_pieces.read(dictionary, heading, parts[first_piece_at(heading, parts)..])
+  plain = set_pieces.read(dictionary, heading, parts[first_piece_at(heading, parts)..])
 
   // A "w/" that parts pieces is in none of these, so it's no mark even if "W" is one.
-  written = heading + parts.join([])
-
-  // With several genders, a piece of another name neither gives the set its gender nor takes that.
-  has_several = genders_in(written).size > 1
-  aside = found.filter(piece => has_several and not has_set_name(dictionary, piece, plain))
-  genders = genders_besides(written, aside.flat_map(piece => piece.terms))
-  gender = if genders.size == 1 { genders.first() } else { none }
-  var contents = found.map(piece => {
-    offered = if has_several and not has_set_name(dictionary, piece, plain) { none } else { gender }
-
-    // The 10 ml of "Eid Set (W): Musk EDP 50ml + 10ml" is whichever Musk the 50 ml is.
-    follows_first =
-      offered is not none and piece.named_by is :first_piece and not piece.terms.any(is_mark)
-    title = piece_title(dictionary, if follows_first { found[0] } else { piece }, plain, offered)
-    Content { ..piece.content, title }
-  })
-
-  if is_all_testers(line, heading) {
-    for edit content in contents { content.is_tester = true }
-  }
-
+  (title, named) = set_genders.settle(dictionary, plain, heading + parts.join([]))
+  contents = if is_all_testers(line, heading) { as_testers(named) } else { named }
   pieces = in_order(contents.map(content => content.piece()))
-  var title = naming.settle(dictionary, plain, gender)
-  if genders.size > 1 { title.is_gender_unclear = true }
   SetReading { title, contents, gift_set: GiftSet { pieces, stated_count } }
 }
 
-fn has_set_name(dictionary: Dictionary, piece: PlainPiece, set_title: Title) -> Bool {
-  piece.named_by is :heading
-    or dictionary.listing.are_one_name(piece.content.title.fragrance, set_title.fragrance)
-}
-
-// The genders that still have a mark in `terms` once those of `aside` are taken out.
-fn genders_besides(terms: [Term], aside: [Term]) -> List<Text> {
-  genders_in(terms).filter(gender => {
-    terms.count(term => term.gender() == gender) > aside.count(term => term.gender() == gender)
-  })
-}
-
-// `set_title` has no marks, and `gender` is the set's, if it has one for this piece.
-fn piece_title(
-  dictionary: Dictionary,
-  piece: PlainPiece,
-  set_title: Title,
-  gender: Text?,
-) -> Title {
-  plain = piece.content.title
-  takes_gender = piece.named_by is not :itself
-    or plain.fragrance == set_title.fragrance
-    or dictionary.listing.matches(plain.fragrance).any(entry => entry.gender == gender)
-
-  if gender is not none and takes_gender {
-    naming.settle(dictionary, plain, gender)
-  } else {
-    naming.by_own_marks(dictionary, plain, piece.terms)
-  }
+fn as_testers(take contents: List<Content>) -> List<Content> {
+  for edit content in contents { content.is_tester = true }
+  contents
 }
 
 // A word for a tester marks every piece if it opens the line, stands in the heading, or comes
