@@ -1,6 +1,7 @@
 // Reads how many units a size has, in the ways that go for every unit.
 import /src/choices { Count, Quantity }
-import ./tokens { Token, has_key }
+import ./numbers { follows_no, has_thousands, parts_named, whole_at }
+import ./tokens { Token }
 
 // An amount is `value / parts` units, so that a third of a tola is exact.
 pub data Amount { value: Quantity, parts: Count = 1 }
@@ -11,8 +12,6 @@ pub fn Amount.plus(self, whole: Count) -> Amount {
   Amount { value: @value + one * (whole * @parts), parts: @parts }
 }
 
-pub fn count_at(line: [Token], at: Int) -> Count? { Count.of(try line.get(at)?.key.to_int()) }
-
 // Returns the amount at `at` and how many tokens it has. With no tokens, the amount is 1.
 pub fn amount_at(line: [Token], at: Size) -> (Amount?, Size) {
   token = line.get(at) else return (Amount { value: 1 }, 0)
@@ -21,15 +20,11 @@ pub fn amount_at(line: [Token], at: Size) -> (Amount?, Size) {
   if token.kind is :number and token.key.has(',') and follows_no(line, at) { return (none, 1) }
   if mixed_number_at(line, at) is some(mixed) { return (mixed, 2) }
   if token.kind is :number { return (fraction(token.key) else decimal(token.key), 1) }
-  if parts_named(token.key) is some(parts) { return (Amount { value: 1, parts }, 1) }
-  (Amount { value: 1 }, 0)
-}
+  if parts_named(token.key, is_for_oils: false) is some(parts) {
+    return (Amount { value: 1, parts }, 1)
+  }
 
-pub table parts_named(word: Str) -> Count? {
-  "one"                       => 1
-  "half" or "نصف" or "نص"     => 2
-  "quarter" or "qtr" or "ربع" => 4
-  else                        => none
+  (Amount { value: 1 }, 0)
 }
 
 // Reads "1 1/2".
@@ -37,15 +32,6 @@ fn mixed_number_at(line: [Token], at: Size) -> Amount? {
   whole = try whole_at(line, at)
   fraction(try line.get(at + 1)?.key)?.plus(whole)
 }
-
-// The whole number before a fraction. A larger one, or one after "No", ends a name, as in
-// "212 1/2 oz".
-pub fn whole_at(line: [Token], at: Size) -> Count? {
-  whole = try count_at(line, at)
-  if whole > 4 or follows_no(line, at) { none } else { whole }
-}
-
-pub fn follows_no(line: [Token], at: Size) -> Bool { has_key(line, at - 1, "no") }
 
 pub const one: Quantity = 1
 
@@ -58,12 +44,6 @@ pub fn fraction(number: Str) -> Amount? {
   }
 
   Amount { value: one * taken, parts }
-}
-
-// The comma of "1,000" marks thousands, and that of "3,4" or "0,125" is a decimal point.
-pub fn has_thousands(number: Str) -> Bool {
-  (whole, rest) = number.cut(',')
-  rest?.size == 3 and whole != "0"
 }
 
 fn decimal(number: Str) -> Amount? {

@@ -1,8 +1,8 @@
 // Works out one bottle's house, name, form, concentration and size from the terms that describe it.
 import /src/choices { Bottle, Form, Fragrance, Volume }
+import ./numbers
 import ./sizes { Measure }
 import ./terms { Term, is_mark, is_plus, is_size, is_sum, scan }
-import ./tolas
 import ./vocabulary { Dictionary, key_of }
 
 // A fragrance as it's shown, and as it's compared.
@@ -139,7 +139,7 @@ pub fn bottle_of(terms: [Term]) -> Bottle {
 // In "Musk 1/4 CPO tola", the tola has no amount of its own, but it may well not mean one.
 fn has_stray_amount(terms: [Term]) -> Bool {
   terms.any(term => term.measure()?.has_amount == false)
-    and terms.any(term => term.sense is :word and tolas.is_amount_word(term.key))
+    and terms.any(term => term.sense is :word and numbers.is_amount_word(term.key))
 }
 
 // A bottle has no plus after its first size, so only its last plus can have a size after it.

@@ -1,7 +1,7 @@
 // Reads how many pieces a gift set says that it has.
 import /src/choices { Count }
+import ./numbers
 import ./terms { Term, is_mark }
-import ./tolas
 
 // Takes "3 pcs", or the "of 3" of "Set of 3", out of the line, so that it doesn't become part of a
 // name. That "of" goes even if no count follows it.
@@ -20,7 +20,7 @@ pub fn take_out(line: [Term]) -> (List<Term>, Count?) {
 fn piece_count_at(line: [Term], at: Size) -> (Count, Size)? {
   has_noun = line.get(at + 1)?.key is some("pc" | "pcs" | "piece" | "pieces" | "قطع")
   number = if line[at].sense is :word and previous(line, at) is some(of) and is_set_of(line, of) {
-    tolas.number_of(line[at].key)
+    numbers.number_of(line[at].key)
   } else if has_noun {
     line[at].key.to_int()
   } else {

@@ -1,8 +1,9 @@
 // Reads a size, such as "100ml", "3.4 fl oz", "quarter tola" or "3 x 20 ml".
 import /src/choices { Count, Form, Milliliters, Quantity, Volume }
-import ./amounts { Amount, count_at, one }
+import ./amounts { Amount, one }
+import ./numbers { count_at }
+import ./oil_amounts
 import ./tokens { Token }
-import ./tolas
 import ./vocabulary { Dictionary, Unit }
 
 // `volume` is none if the amount makes no sense, as in "0 ml" or "50/100 ml". `unit` is the unit's
@@ -51,7 +52,7 @@ fn portion_at(dictionary: Dictionary, line: [Token], at: Size) -> Portion? {
   is_for_oils = dictionary.units[place].form == :oil
 
   // A number is parted from a fraction or a tola, but not from another unit, as in "100 - ml".
-  if (is_for_oils or length > 1) and tolas.is_number_apart(line, at) { return none }
+  if (is_for_oils or length > 1) and numbers.is_parted(line, at) { return none }
 
   // "Tola" by itself means one, but "ml" or "oz" by itself is no size.
   if not is_for_oils {
@@ -59,8 +60,8 @@ fn portion_at(dictionary: Dictionary, line: [Token], at: Size) -> Portion? {
   }
 
   // The amount may come after the unit, unless it has a unit of its own, as in "tola 1/2 oz".
-  addition = tolas.addition_at(line, end)
-  trailing = addition else tolas.figures_at(line, end) else return plain
+  addition = oil_amounts.addition_at(line, end)
+  trailing = addition else oil_amounts.figures_at(line, end) else return plain
   if unit_at(dictionary, line, trailing.end) is not none { return plain }
   if length == 0 {
     total = if addition is none { trailing.amount } else { trailing.amount.plus(1) }
@@ -68,21 +69,21 @@ fn portion_at(dictionary: Dictionary, line: [Token], at: Size) -> Portion? {
   }
 
   // The number in "Mukhallat 2000 tola 1/4" ends a name, and that in "2 تولة ونصف" doesn't.
-  if length > 1 or tolas.number_at(line, at) is none { return plain }
+  if length > 1 or numbers.number_at(line, at) is none { return plain }
   if addition is none {
-    return if amounts.whole_at(line, at) is none { none } else { plain }
+    return if numbers.whole_at(line, at) is none { none } else { plain }
   }
 
   if line[at].kind is :word { return none }  // as in "The One تولة ونصف"
-  whole = try tolas.whole_before_and(line, at)
+  whole = try numbers.whole_before_and(line, at)
   Portion { amount: trailing.amount.plus(whole), place, end: trailing.end }
 }
 
 // Returns an amount that's only read before a unit for oils, and how many tokens it has. Before
 // another unit, a spaced fraction has no known amount, since "1 / 2 oz" may be a choice of sizes.
 fn oil_amount_at(dictionary: Dictionary, line: [Token], at: Size) -> (Amount?, Size)? {
-  found = tolas.leading_at(line, at)
-  if found is none and not tolas.is_spaced_fraction(line, at) { return none }
+  found = oil_amounts.leading_at(line, at)
+  if found is none and not oil_amounts.is_spaced_fraction(line, at) { return none }
   end = found?.end else (at + 3)
   (place, _) = try unit_at(dictionary, line, end)
   if dictionary.units[place].form == :oil { return (found?.amount, end - at) }
