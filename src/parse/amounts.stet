@@ -3,6 +3,8 @@ import /src/choices { Count, Quantity }
 import ./numbers { follows_no, has_thousands, parts_named, whole_at }
 import ./tokens { Token }
 
+pub const one: Quantity = 1
+
 // An amount is `value / parts` units, so that a third of a tola is exact.
 pub data Amount { value: Quantity, parts: Count = 1 }
 
@@ -12,28 +14,41 @@ pub fn Amount.plus(self, whole: Count) -> Amount {
   Amount { value: @value + one * (whole * @parts), parts: @parts }
 }
 
-// Returns the amount at `at` and how many tokens it has. With no tokens, the amount is 1.
-pub fn amount_at(line: [Token], at: Size) -> (Amount?, Size) {
-  token = line.get(at) else return (Amount { value: 1 }, 0)
+// An amount in a line, and the place of the token after it. `amount` is none if it makes no sense
+// or can't be settled.
+pub data Found { amount: Amount?, end: Size }
 
-  // The comma of "No 5,100ml" may end the name.
-  if token.kind is :number and token.key.has(',') and follows_no(line, at) { return (none, 1) }
-  if mixed_number_at(line, at) is some(mixed) { return (mixed, 2) }
-  if token.kind is :number { return (fraction(token.key) else decimal(token.key), 1) }
-  if parts_named(token.key, is_for_oils: false) is some(parts) {
-    return (Amount { value: 1, parts }, 1)
+pub fn Found.plus(self, whole: Count) -> Found { Found { ..self, amount: @amount?.plus(whole) } }
+
+// Reads "100", "3.4", "1/2", "1 1/2" or "half".
+pub fn amount_at(line: [Token], at: Size) -> Found? {
+  token = try line.get(at)
+  end = at + 1
+  if token.kind is not :number {
+    return Found { amount: Amount(1, try parts_named(token.key, is_for_oils: false)), end }
   }
 
-  (Amount { value: 1 }, 0)
+  // The comma of "No 5,100ml" may end the name.
+  if token.key.has(',') and follows_no(line, at) { return Found { amount: none, end } }
+  mixed_number_at(line, at, fraction_at)
+    else fraction_at(line, at)
+    else Found { amount: decimal(token.key), end }
 }
 
-// Reads "1 1/2".
-fn mixed_number_at(line: [Token], at: Size) -> Amount? {
+// Reads a whole number and then a fraction, as in "1 1/2".
+pub fn mixed_number_at(
+  line: [Token],
+  at: Size,
+  read_fraction: fn([Token], Size) -> Found?,
+) -> Found? {
   whole = try whole_at(line, at)
-  fraction(try line.get(at + 1)?.key)?.plus(whole)
+  read_fraction(line, at + 1)?.plus(whole)
 }
 
-pub const one: Quantity = 1
+// Reads "1/4" or "¼".
+pub fn fraction_at(line: [Token], at: Size) -> Found? {
+  Found { amount: try fraction(try line.get(at)?.key), end: at + 1 }
+}
 
 // Only takes the fractions that sizes come in, since "5/10 ml" is a choice of two sizes.
 pub fn fraction(number: Str) -> Amount? {

@@ -28,8 +28,8 @@ pub fn scan(dictionary: Dictionary, description: Str) -> List<Term> {
 }
 
 fn sense_at(dictionary: Dictionary, line: [Token], at: Size) -> (Sense, Size) {
-  if sizes.measure_at(dictionary, line, at) is some((measure, length)) {
-    return (:size(measure), length)
+  if sizes.measure_at(dictionary, line, at) is some((measure, end)) {
+    return (:size(measure), end - at)
   }
 
   if dictionary.longest_phrase(line[at..]) is some((meaning, length)) {
