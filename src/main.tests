@@ -1,11 +1,22 @@
 // These tests run the real server on a simulated network, disk and clock.
-import json { Json }
+import json
 import tasks
 import server/access_test { Customer }
 import server/request_search
-import server/scenarios { Reply, TestClient, anonymous, as_user, kill, power_loss, start }
+import server/scenarios { anonymous, kill, power_loss, start }
 import ./parse/vocabulary { Gender, House, NominalSize, Vocabulary }
-import ./samples { full_vocabulary, gulf_vocabulary, listed, vocabulary_with }
+import ./samples {
+  full_vocabulary, gift_set, gulf_vocabulary, listed, sauvage, stocked, true_tola_vocabulary,
+  vocabulary_with,
+}
+import ./scenes/requests {
+  buyer, commit, family_of, join, merchandiser, rename_family_of, split_off, try_upload, upload,
+  upload_body,
+}
+import ./scenes/shown {
+  each_family, families_at, family_beside, name_and_gender, pieces_of, placed, revision, shown_line,
+  size_at, stock_line, unclear_lines, variant_sizes, variants_beside,
+}
 
 with scenarios
 
@@ -16,41 +27,17 @@ fn with_server(scenario: fn()) {
   scenarios.run(main, settings: tokens, scenario)
 }
 
-fn buyer() -> TestClient {
-  as_user("badr").with_header("authorization", "Bearer [REDACTED]")
-}
-
-fn merchandiser() -> TestClient {
-  as_user("mona").with_header("authorization", "Bearer [REDACTED]")
-}
-
-// Unlike the server's own type, this can hold a line that has to be refused.
-data SentLine is Json { code: Text, description: Text }
-
-fn upload_body(rows: [(Str, Str)], vocabulary: Vocabulary = gulf_vocabulary()) -> Text {
-  lines = rows.map(((code, description)) => SentLine { code, description })
-  json.object().put("vocabulary", vocabulary).put("lines", lines).finish()
-}
-
-fn upload(rows: [(Str, Str)]) -> Reply { buyer().put("/stock", upload_body(rows)) }
-
-const sauvage: [(Str, Str)] = [
-  ("S1", "Dior Sauvage EDT 100ml"),
-  ("S2", "SAUVAGE by Christian Dior e.d.p. 60 ML"),
-  ("S3", "CD Sauvage EDT 3.4oz (Tester)"),
-]
-
 test "a buyer uploads a stock list, and a stranger can't" {
   with_server(() => {
     expect anonymous().put("/stock", upload_body(sauvage)).status() == 401
     expect upload(sauvage).int_at("added.size") == 3
-    expect upload([]).status() == 400
+    expect try_upload([]).status() == 400
   })
 }
 
 test "a bad upload is refused whole, and the reply says what's wrong" {
   with_server(() => {
-    repeated = upload(sauvage + [("S2", "Dior Sauvage EDT 200ml")])
+    repeated = try_upload(sauvage + [("S2", "Dior Sauvage EDT 200ml")])
     expect repeated.status() == 400 and repeated.text_at("error") == "repeated_code"
     expect repeated.json_at("about") == `["S2"]`
 
@@ -64,14 +51,12 @@ test "a bad upload is refused whole, and the reply says what's wrong" {
   })
 }
 
-fn family_of(code: Str) -> Text { buyer().get("/stock/{code}").text_at("family") }
-
 test "a proposed family shows its choices, and survives a crash" {
   with_server(() => {
     _ = upload(sauvage + [("S4", "Dior Sauvage Eau de Toilette 100 ml")])
     kill()
     start([])
-    family = buyer().get("/families/{family_of("S1")}")
+    family = family_beside("S1")
     expect family.text_at("house") == "Dior" and family.text_at("name") == "Sauvage"
     expect family.json_at("sizes") == `["60 ml","100 ml"]`
     expect family.json_at("concentrations") == `["Eau de Parfum","Eau de Toilette"]`
@@ -93,8 +78,7 @@ test "families come in pages, by house and name, without those that were withdra
     expect first.text_at("families.0.name") == "Wisal"
       and second.text_at("families.0.name") == "Sauvage"
     expect second.json_at("next") == "null"
-    expect buyer().get("/families/{withdrawn}").status() == 404
-      and buyer().get("/stock/N5").status() == 404
+    expect buyer().get("/families/{withdrawn}").status() == 404 and stock_line("N5").status() == 404
   })
 }
 
@@ -106,8 +90,6 @@ test "the lines that weren't understood can be listed" {
     expect buyer().get("/stock/R%2F1").json_at("unclear") == `["house","size"]`
   })
 }
-
-const gift_set = ("G1", "Dior Sauvage Gift Set (EDT 100ml + Shower Gel 50ml)")
 
 test "a gift set has a family of its own, and links to its contents while they're stocked" {
   with_server(() => {
@@ -147,17 +129,14 @@ test "a merchandiser's split outlasts a power failure and an import with another
   })
 }
 
-fn join(family: Str, other: Str) -> Reply {
-  merchandiser().post("/families/{family}/join", json.object().put("families", [other]).finish())
-}
-
 test "a merchandiser joins two families, and renames the result" {
   with_server(() => {
     _ = upload(sauvage + [("S4", "Dior Savage EDT 200ml")])
     (family, other) = (family_of("S4"), family_of("S1"))
     expect buyer().post("/families/{family}/join", `{"families":[]}`).status() == 403
-    expect join(family, other).int_at("variants.size") == 4
-    expect join(family, other).status() == 404 and buyer().get("/families/{other}").status() == 404
+    expect join(family, [other]).int_at("variants.size") == 4
+    expect join(family, [other]).status() == 404
+      and buyer().get("/families/{other}").status() == 404
 
     expect buyer().patch("/families/{family}", `{"name":"Sauvage"}`).status() == 403
     expect merchandiser().patch("/families/{family}", `{"name":"Sauvage"}`).status() == 200
@@ -169,9 +148,9 @@ test "a merchandiser joins two families, and renames the result" {
 test "an import that's refused partway leaves the draft as it was" {
   with_server(() => {
     _ = upload(sauvage + [("A", "Ajmal Wisal 12ml"), ("B", "Ajmal Wesal 6ml")])
-    expect join(family_of("A"), family_of("B")).status() == 200
+    expect join(family_of("A"), [family_of("B")]).status() == 200
     draft = buyer().get("/families").body
-    refused = upload([("A", "Ajmal Wisal 12ml"), ("B", "Ajmal Wesal 12ml")])
+    refused = try_upload([("A", "Ajmal Wisal 12ml"), ("B", "Ajmal Wesal 12ml")])
     expect refused.status() == 409 and refused.json_at("about") == `["A","B"]`
     expect buyer().get("/families").body == draft
   })
@@ -181,14 +160,11 @@ test "when two families are joined to each other at once, one join wins" {
   with_server(() => {
     _ = upload([("A", "Ajmal Wisal 1 tola"), ("B", "Ajmal Wesal 2 tola")])
     ids = [family_of("A"), family_of("B")]
-    statuses = simulate(only: [], () => tasks.map_index(2, i => join(ids[i], ids[1 - i]).status()))
+    statuses =
+      simulate(only: [], () => tasks.map_index(2, i => join(ids[i], [ids[1 - i]]).status()))
     expect statuses.has(200) and statuses.has(404)
-    expect buyer().get("/families/{family_of("A")}").int_at("variants.size") == 2
+    expect family_beside("A").int_at("variants.size") == 2
   })
-}
-
-fn split_off(family: Str, code: Str) -> Reply {
-  merchandiser().post("/families/{family}/split", json.object().put("codes", [code]).finish())
 }
 
 test "two splits that race an import both last, and no code is lost" {
@@ -213,9 +189,9 @@ test "whatever fails, a split that was confirmed survives the next import, and n
   with_server(() => {
     _ = upload(sauvage)
     family = family_of("S1")
-    (split, _) = simulate(() => (split_off(family, "S2"), upload(sauvage[..2])))
+    (split, _) = simulate(() => (split_off(family, "S2"), try_upload(sauvage[..2])))
 
-    expect upload(sauvage).status() == 200
+    expect try_upload(sauvage).status() == 200
     expect family_of("S1") == family and family_of("S3") == family
     is_split = family_of("S2") != family
     expect buyer().get("/families").int_at("families.size") == 1 + Int(is_split)
@@ -233,9 +209,9 @@ test "a split, a join or a rename that's refused says why, and changes nothing" 
     (refused, status, error) = match each(0..6) {
       0 => (split_off(family, "A"), 409, "not_in_family")
       1 => (split_off(family_of("A"), "A"), 409, "one_sided")
-      2 => (join(family, family), 400, "nothing_to_join")
-      3 => (join(family_of("A"), family_of("B")), 409, "lookalikes")
-      4 => (join(family, withdrawn), 404, "not_found")
+      2 => (join(family, [family]), 400, "nothing_to_join")
+      3 => (join(family_of("A"), [family_of("B")]), 409, "lookalikes")
+      4 => (join(family, [withdrawn]), 404, "not_found")
       else => (merchandiser().patch("/families/{withdrawn}", `{"name":"Five"}`), 404, "not_found")
     }
 
@@ -243,14 +219,6 @@ test "a split, a join or a rename that's refused says why, and changes nothing" 
     expect buyer().get("/families").body == draft
   })
 }
-
-fn revision() -> Int { buyer().get("/families").int_at("revision") }
-
-fn commit(reviewed: Int) -> Reply {
-  merchandiser().post("/catalog", json.object().put("revision", reviewed).finish())
-}
-
-fn families_at(path: Str) -> Text { buyer().get(path).json_at("families") }
 
 test "the catalog is the committed draft, until the next commit" {
   with_server(() => {
@@ -290,7 +258,7 @@ test "a draft that changed after it was reviewed isn't committed" {
     _ = match each("import", "split", "join", "rename") {
       "import" => upload(sauvage)
       "split" => merchandiser().post("/families/{family}/split", `{"codes":["S2"]}`)
-      "join" => join(family, family_of("G1"))
+      "join" => join(family, [family_of("G1")])
       else => merchandiser().patch("/families/{family}", `{"name":"Wild"}`)
     }
 
@@ -332,7 +300,7 @@ test "whatever fails, an import and a commit are each saved whole or not at all"
     _ = upload(sauvage)
     _ = commit(1)
     earlier = families_at("/catalog")
-    (imported, committed) = simulate(() => (upload([sauvage[0], gift_set]), commit(2)))
+    (imported, committed) = simulate(() => (try_upload([sauvage[0], gift_set]), commit(2)))
 
     (draft, published) = (families_at("/families"), families_at("/catalog"))
     is_imported = buyer().get("/stock").int_at("lines.size") == 2 and draft.contains("G1")
@@ -345,7 +313,7 @@ fn set_up_retailer(name: Str) -> Customer {
   _ = upload(sauvage + [gift_set, ("N1", "Ajmal {name} 1 tola"), ("N2", "Ajmal {name} 2 tola")])
   family = family_of("S1")
   _ = merchandiser().post("/families/{family}/split", `{"codes":["S2"]}`)
-  _ = join(family, family_of("S2"))
+  _ = join(family, [family_of("S2")])
   _ = commit(revision())
   Customer {
     people: [merchandiser(), buyer()],
@@ -369,10 +337,10 @@ test "a set's link follows a split, and is ambiguous once duplicates are split a
     _ = upload(sauvage + [gift_set, ("S4", "Dior Sauvage EDT 3.4oz")])
     link = "choices.gift_set.contents.0.link"
     moved = merchandiser().post("/families/{family_of("S1")}/split", `{"codes":["S1","S4"]}`)
-    expect buyer().get("/stock/G1").text_at("{link}.family") == moved.text_at("id")
+    expect stock_line("G1").text_at("{link}.family") == moved.text_at("id")
 
     _ = merchandiser().post("/families/{family_of("S1")}/split", `{"codes":["S4"]}`)
-    expect buyer().get("/stock/G1").text_at("{link}.status") == "ambiguous"
+    expect stock_line("G1").text_at("{link}.status") == "ambiguous"
   })
 }
 
@@ -383,26 +351,8 @@ test "two sets that would be shown alike are one variant" {
       ("B", "Ajmal Eid Set: Musk 1 tola + Haramain Oud Al (Haramain) 1 tola"),
     ])
 
-    family = buyer().get("/families/{family_of("A")}")
+    family = family_beside("A")
     expect family.int_at("variants.size") == 1 and family.int_at("variants.0.stock.size") == 2
-  })
-}
-
-const stocked: [(Str, Str)] = [("B1", "Dior Sauvage EDT 100ml"), ("M1", "Ajmal Musk 1/4 tola")]
-
-// Uploads a line with the code X, beside those that are `stocked`, and returns how it's shown.
-fn shown_line(description: Str) -> Reply {
-  expect upload(stocked + [("X", description)]).status() == 200
-  buyer().get("/stock/X")
-}
-
-// Each piece's name, form, concentration and size, and its link's code or else its status.
-fn pieces_of(line: Reply, choices: Str = "choices") -> List<Text> {
-  List.filled_by(line.int_at("{choices}.gift_set.contents.size"), at => {
-    piece = "{choices}.gift_set.contents.{at}"
-    link = if line.text_at("{piece}.link.status") == "linked" { "link.code" } else { "link.status" }
-    fields = ["name", "bottle.form", "bottle.concentration", "bottle.size", link]
-    fields.map(field => line.json_at("{piece}.{field}").replace(`"`, "")).join(", ")
   })
 }
 
@@ -450,7 +400,7 @@ test "a tola's amounts are variants of one family, however they're written" {
       ]
     )
 
-    family = buyer().get("/families/{family_of("M1")}")
+    family = family_beside("M1")
     expect family.json_at("sizes") == `["3 ml","6 ml","9 ml","12 ml","18 ml","24 ml"]`
     expect family.int_at("variants.size") == 6 and family.int_at("variants.0.stock.size") == 4
     for at in 1..=5 {
@@ -497,7 +447,7 @@ test "a name keeps the house that ends it" {
 
     expect family_of("D1") == family_of("D2")
     (code, house, name) = each(("D1", "Dior", "Miss Dior"), ("C1", "Chanel", "Bleu de Chanel"))
-    family = buyer().get("/families/{family_of(code)}")
+    family = family_beside(code)
     expect family.text_at("house") == house and family.text_at("name") == name
   })
 }
@@ -508,7 +458,7 @@ test "a house in a line's name changes neither its family nor that family's name
       each(("Sauvage - Dior EDT 60ml", "Sauvage"), ("Sauvage Dior EDT 200ml", "Sauvage Dior"))
     expect shown_line(description).text_at("name") == name and family_of("X") == family_of("B1")
     _ = upload([("X", description)])
-    expect buyer().get("/families/{family_of("X")}").text_at("name") == "Sauvage"
+    expect family_beside("X").text_at("name") == "Sauvage"
   })
 }
 
@@ -551,17 +501,6 @@ test "a tola after a number word that isn't read is unclear" {
   })
 }
 
-// The codes of each variant in the family of `code`, as in "A=B", sorted.
-fn variants_beside(code: Str) -> List<Text> {
-  family = buyer().get("/families/{family_of(code)}")
-  variants = List.filled_by(family.int_at("variants.size"), at => {
-    stock = "variants.{at}.stock"
-    List.filled_by(family.int_at("{stock}.size"), n => family.text_at("{stock}.{n}.code")).join("=")
-  })
-
-  variants.sorted()
-}
-
 test "each piece of a set is a tester or not, and a tester isn't linked" {
   with_server(() => {
     _ = upload([
@@ -575,7 +514,7 @@ test "each piece of a set is a tester or not, and a tester isn't linked" {
       ("S6", "Dior Sauvage EDT 100ml + EDP 10ml"),
     ])
 
-    expect buyer().get("/families/{family_of("S1")}").text_at("name") == "Sauvage Gift Set"
+    expect family_beside("S1").text_at("name") == "Sauvage Gift Set"
     expect variants_beside("S1") == ["S1", "S2=S3", "S4=S5", "S6"]
     for (code, links) in [
       ("S1", ["tester", "B2"]),
@@ -585,7 +524,7 @@ test "each piece of a set is a tester or not, and a tester isn't linked" {
       ("S5", ["tester", "tester"]),
       ("S6", ["B1", "B2"]),
     ] {
-      line = buyer().get("/stock/{code}")
+      line = stock_line(code)
       expect line.json_at("choices.is_tester") == "{code != "S6"}"
       for at, link in links {
         expect pieces_of(line)[at].ends_with(", {link}")
@@ -609,19 +548,10 @@ test "each grade of an oud is a fragrance of its own" {
     expect each_family("/families", "name")
       == ["Eid Gift Set", "Musk", "Oud A", "Oud A+", "Oud A++"]
     expect variants_beside("G2") == ["G2=G4"]
-    expect buyer().get("/stock/G4").text_at("choices.bottle.size") == "12 ml"
-    expect pieces_of(buyer().get("/stock/S1"))
+    expect stock_line("G4").text_at("choices.bottle.size") == "12 ml"
+    expect pieces_of(stock_line("S1"))
       == ["Oud A+, oil, null, 12 ml, G2", "Musk, oil, null, 3 ml, M1"]
   })
-}
-
-// One field of each family in the draft or the catalog, in order.
-fn each_family(path: Str, field: Str) -> List<Text> {
-  page = buyer().get(path)
-  List.filled_by(
-    page.int_at("families.size"),
-    at => page.json_at("families.{at}.{field}").replace(`"`, ""),
-  )
 }
 
 test "a backslash makes a fraction, and an asterisk makes a pack" {
@@ -638,9 +568,8 @@ test "a backslash makes a fraction, and an asterisk makes a pack" {
 
     expect variants_beside("M1") == ["M1=M2", "M3"]
     expect variants_beside("P1") == ["B1", "P1=P2=P3"]
-    expect ["M2", "M3", "P1", "B1"].map(
-      code => buyer().get("/stock/{code}").text_at("choices.bottle.size")
-    ) == ["3 ml", "18 ml", "3 x 20 ml", "100 ml"]
+    expect ["M2", "M3", "P1", "B1"].map(code => stock_line(code).text_at("choices.bottle.size"))
+      == ["3 ml", "18 ml", "3 x 20 ml", "100 ml"]
   })
 }
 
@@ -683,7 +612,7 @@ test "a lookalike keeps its own family, whichever of the two is withdrawn or ret
     b = ("B", "Ajmal Oud 12ml")
     _ = upload([a, b])
     expected = Map.of_pairs([("A", (family_of("A"), "Oud")), ("B", (family_of("B"), "Oud Oil"))])
-    _ = merchandiser().patch("/families/{family_of("B")}", `{"name":"Oud Oil"}`)
+    _ = rename_family_of("B", "Oud Oil")
     lists: List<List<(Str, Str)>> = [[b], [a, b], [a], [b], [a, b]]
     for at, rows in lists {
       if at == 3 {
@@ -732,7 +661,7 @@ test "a family of two houses keeps its own" {
   with_server(() => {
     rows: List<(Str, Str)> = [("A", "Dior Sauvage EDT 100ml"), ("B", "Chanel Sauvage EDT 60ml")]
     _ = upload(rows)
-    expect join(family_of("A"), family_of("B")).status() == 200
+    expect join(family_of("A"), [family_of("B")]).status() == 200
     joined = revision()
     _ = upload(rows)
     expect each_family("/families", "house") == ["Dior"] and revision() == joined
@@ -750,35 +679,32 @@ test "an import never overrules a pin for a returning lookalike, but a rewording
     _ = upload([b, c, d])
     _ = split_off(family_of("D"), "D")
     draft = buyer().get("/families").body
-    refused = upload([a, b, c, d])
+    refused = try_upload([a, b, c, d])
     expect refused.status() == 409 and refused.text_at("error") == "lookalikes"
     expect refused.json_at("about") == `["A","B"]` and buyer().get("/families").body == draft
 
-    expect upload([("A", "Ajmal Oud Oil 12ml"), b, c, d]).status() == 200
+    expect try_upload([("A", "Ajmal Oud Oil 12ml"), b, c, d]).status() == 200
     expect family_of("A") == family_of("B")
     expect split_off(family_of("A"), "A").status() == 201
-    expect upload([a, b, c, d]).status() == 200 and family_of("A") != family_of("B")
+    expect try_upload([a, b, c, d]).status() == 200 and family_of("A") != family_of("B")
   })
-}
-
-fn upload_with_lists(rows: [(Str, Str)]) -> Reply {
-  buyer().put("/stock", upload_body(rows, full_vocabulary()))
 }
 
 test "a line shows its gender, and a family those of its lines, in the draft and the catalog" {
   with_server(() => {
-    _ = upload_with_lists([
+    rows = [
       ("A", "Ajmal Wisal (W) EDP 50ml"),
       ("B", "Ajmal Wisal for Him EDP 50ml"),
       ("C", "Ajmal Wisal EDP 50ml"),
-    ])
+    ]
 
-    expect ["A", "B", "C"].map(code => buyer().get("/stock/{code}").json_at("gender"))
+    _ = upload(rows, full_vocabulary())
+    expect ["A", "B", "C"].map(code => stock_line(code).json_at("gender"))
       == [`"Women"`, `"Men"`, "null"]
     expect each_family("/families", "name") == ["Wisal", "Wisal Men", "Wisal Women"]
     expect each_family("/families", "genders") == ["[]", "[Men]", "[Women]"]
 
-    expect join(family_of("A"), family_of("B")).json_at("genders") == `["Men","Women"]`
+    expect join(family_of("A"), [family_of("B")]).json_at("genders") == `["Men","Women"]`
     expect variants_beside("A") == ["A=B"]
     expect commit(revision()).status() == 201
     expect each_family("/catalog", "genders") == ["[]", "[Men,Women]"]
@@ -787,7 +713,7 @@ test "a line shows its gender, and a family those of its lines, in the draft and
 
 test "a bad entry is refused, and changes nothing" {
   with_server(() => {
-    expect upload_with_lists(sauvage).status() == 200
+    expect try_upload(sauvage, full_vocabulary()).status() == 200
     before = revision()
     for (entry, error, about) in [
       (listed("Lattafa", "Khamrah", none), "bad_fragrance", "Khamrah"),
@@ -798,7 +724,7 @@ test "a bad entry is refused, and changes nothing" {
       (listed("Dior", "Fahrenheit", "Men", ["Savage"]), "two_meanings", "Savage"),
       (listed("Rasasi", "Hawas", "Men"), "two_meanings", "Hawas"),
     ] {
-      refused = buyer().put("/stock", upload_body(stocked, vocabulary_with([entry])))
+      refused = try_upload(stocked, vocabulary_with([entry]))
       expect refused.status() == 400 and refused.text_at("error") == error
       expect refused.json_at("about") == json.encode([about])
     }
@@ -808,28 +734,13 @@ test "a bad entry is refused, and changes nothing" {
     expect revision() == before
 
     namesake = vocabulary_with([listed("Chanel", "Savage", "Men")])
-    expect buyer().put("/stock", upload_body(stocked, namesake)).status() == 200
-  })
-}
-
-// The name of the code's family, and the gender of its line.
-fn placed(code: Str) -> Text {
-  line = buyer().get("/stock/{code}")
-  name = buyer().get("/families/{line.text_at("family")}").text_at("name")
-  "{name}, {line.json_at("gender").replace(`"`, "")}"
-}
-
-// Each unclear line's code and what it leaves unclear, as in "A [house]".
-fn unclear_lines() -> List<Text> {
-  page = buyer().get("/stock?unclear=true")
-  List.filled_by(page.int_at("lines.size"), at => {
-    "{page.text_at("lines.{at}.code")} {page.json_at("lines.{at}.unclear").replace(`"`, "")}"
+    expect try_upload(stocked, namesake).status() == 200
   })
 }
 
 test "a listed fragrance is one family, however its name and gender are written" {
   with_server(() => {
-    _ = upload_with_lists([
+    rows = [
       ("A", "Dior Sauvage EDT 100ml"),
       ("B", "DIOR SAUVAGE (M) EDT 3.4oz"),
       ("C", "Savage for Men by Dior EDP 60ml"),
@@ -839,8 +750,9 @@ test "a listed fragrance is one family, however its name and gender are written"
       ("G", "Dior Sauvage Elixir EDP 60ml"),
       ("H", "Chanel Savage EDT 100ml"),
       ("I", "Savage EDT 100ml"),
-    ])
+    ]
 
+    _ = upload(rows, full_vocabulary())
     expect each_family("/families", "name")
       == ["Savage", "Savage", "Sauvage", "Sauvage Elixir", "Sauvage Elixir Men"]
     expect each_family("/families", "genders") == ["[]", "[]", "[Men]", "[]", "[Men]"]
@@ -853,7 +765,7 @@ test "a listed fragrance is one family, however its name and gender are written"
 
 test "a mark chooses among namesakes, and a line that's none of them is unclear" {
   with_server(() => {
-    _ = upload_with_lists([
+    rows = [
       ("A", "Rasasi Hawas (M) EDP 100ml"),
       ("B", "Rasasi Hawas Pour Homme EDP 100ml"),
       ("C", "Rasasi Hawas EDP 100ml Women"),
@@ -862,8 +774,9 @@ test "a mark chooses among namesakes, and a line that's none of them is unclear"
       ("F", "D&G Light Blue (M) EDT 100ml"),
       ("G", "Dior Sauvage (W) EDT 100ml"),
       ("H", "Dior Sauvage Men Women EDT 100ml"),
-    ])
+    ]
 
+    _ = upload(rows, full_vocabulary())
     expect each_family("/families", "id").size == 7 and variants_beside("A") == ["A=B"]
     expect ["A", "C", "D", "E", "F", "G", "H"].map(placed) == [
       "Hawas for Him, Men",
@@ -875,21 +788,22 @@ test "a mark chooses among namesakes, and a line that's none of them is unclear"
       "Sauvage Men Women, null",
     ]
     expect unclear_lines() == ["D [gender]", "G [gender]", "H [gender]"]
-    expect join(family_of("A"), family_of("D")).json_at("genders") == `["Men"]`
+    expect join(family_of("A"), [family_of("D")]).json_at("genders") == `["Men"]`
     expect variants_beside("A") == ["A=B=D"]
   })
 }
 
 test "aliases make duplicates of clear lines, and lookalikes of vague ones" {
   with_server(() => {
-    _ = upload_with_lists([
+    rows = [
       ("A", "Ajmal Dahn Al Oudh 1/4 tola"),
       ("B", "أجمل دهن العود ربع تولة"),
       ("C", "Ajmal Dehn Al Oud EDP 3ml"),
       ("D", "Ajmal Dahn Al Oudh 12ml"),
       ("E", "Ajmal Dehn Al Oud 12ml"),
-    ])
+    ]
 
+    _ = upload(rows, full_vocabulary())
     expect ["A", "B", "C", "D", "E"].all(code => placed(code) == "Dahn Al Oudh, null")
     expect variants_beside("A") == ["A=B", "C", "D"] and variants_beside("E") == ["E"]
   })
@@ -905,14 +819,13 @@ test "when the lists are added, a family under a listed name lasts, and so do pi
     ]
 
     _ = upload(rows)
-    id = family_of("A")
-    _ = merchandiser().patch("/families/{id}", `{"name":"Sauvage Classic"}`)
+    id = rename_family_of("A", "Sauvage Classic")
     _ = merchandiser()
       .post("/families/{family_of("D")}/split", `{"codes":["D"],"name":"Sauvage Oil"}`)
     expect commit(revision()).status() == 201
 
     longer = rows + [("E", "Dior Savage EDP 100ml")]
-    expect upload_with_lists(longer).json_at("held") == `["C","D"]`
+    expect upload(longer, full_vocabulary()).json_at("held") == `["C","D"]`
     expect family_of("A") == id and variants_beside("A") == ["A=B", "E"]
     expect ["A", "C", "D"].map(placed)
       == ["Sauvage Classic, Men", "Sauvage M, Men", "Sauvage Oil, Men"]
@@ -921,26 +834,15 @@ test "when the lists are added, a family under a listed name lasts, and so do pi
     before = revision()
     kill()
     start([])
-    expect upload_with_lists(longer).body == `{"added":[],"changed":[],"withdrawn":[],"held":[]}`
+    expect upload(longer, full_vocabulary()).body
+      == `{"added":[],"changed":[],"withdrawn":[],"held":[]}`
     expect revision() == before
-  })
-}
-
-// Each piece's name and gender, and its link's code or else its status.
-fn named_pieces(code: Str) -> List<Text> {
-  line = buyer().get("/stock/{code}")
-  List.filled_by(line.int_at("choices.gift_set.contents.size"), at => {
-    piece = "choices.gift_set.contents.{at}"
-    link = if line.text_at("{piece}.link.status") == "linked" { "link.code" } else { "link.status" }
-    ["name", "gender", link]
-      .map(field => line.json_at("{piece}.{field}").replace(`"`, ""))
-      .join(", ")
   })
 }
 
 test "a set of a listed fragrance is one variant, wherever its mark stands" {
   with_server(() => {
-    _ = upload_with_lists([
+    rows = [
       ("B1", "Dior Sauvage EDT 100ml"),
       ("B2", "Dior Sauvage EDP 10ml"),
       ("S1", "Dior Savage (M) Set EDT 100ml + EDP 10ml"),
@@ -948,19 +850,21 @@ test "a set of a listed fragrance is one variant, wherever its mark stands" {
       ("S3", "Dior Sauvage EDT 100ml + EDP 10ml Gift Set for Men"),
       ("S4", "Dior Sauvage EDT 100ml, (M), EDP 10ml Set"),
       ("S5", "Dior Sauvage EDT 100ml + EDP 10ml"),
-    ])
+    ]
 
+    _ = upload(rows, full_vocabulary())
     expect variants_beside("S1") == ["S1=S2=S3=S4=S5"] and unclear_lines() == []
     for code in ["S1", "S2", "S3", "S4", "S5"] {
       expect placed(code) == "Sauvage Gift Set, Men"
-      expect named_pieces(code) == ["Sauvage, Men, B1", "Sauvage, Men, B2"]
+      expect pieces_of(stock_line(code), name_and_gender)
+        == ["Sauvage, Men, B1", "Sauvage, Men, B2"]
     }
   })
 }
 
 test "a set's marks choose which namesake a piece is linked to" {
   with_server(() => {
-    _ = upload_with_lists([
+    rows = [
       ("H", "Rasasi Hawas (M) EDP 100ml"),
       ("W", "Rasasi Hawas (W) EDP 100ml"),
       ("M", "Rasasi Musk 1/4 tola"),
@@ -968,18 +872,23 @@ test "a set's marks choose which namesake a piece is linked to" {
       ("S2", "Rasasi Eid Set (W): Hawas EDP 100ml + Musk 1/4 tola"),
       ("S3", "Rasasi Duo Set: Hawas (M) EDP 100ml + Hawas (W) EDP 100ml"),
       ("S4", "Rasasi Hawas Set EDP 100ml + EDP 10ml"),
-    ])
+    ]
 
+    _ = upload(rows, full_vocabulary())
     expect ["S1", "S2", "S3", "S4"].map(placed) == [
       "Hawas for Her Gift Set, Women",
       "Eid Women Gift Set, Women",
       "Duo Gift Set, null",
       "Hawas Gift Set, null",
     ]
-    expect named_pieces("S1") == ["Hawas for Her, Women, W", "Deo Women, Women, not_stocked"]
-    expect named_pieces("S2") == ["Hawas for Her, Women, W", "Musk, null, M"]
-    expect named_pieces("S3") == ["Hawas for Him, Men, H", "Hawas for Her, Women, W"]
-    expect named_pieces("S4") == ["Hawas, null, not_stocked", "Hawas, null, not_stocked"]
+    expect pieces_of(stock_line("S1"), name_and_gender)
+      == ["Hawas for Her, Women, W", "Deo Women, Women, not_stocked"]
+    expect pieces_of(stock_line("S2"), name_and_gender)
+      == ["Hawas for Her, Women, W", "Musk, null, M"]
+    expect pieces_of(stock_line("S3"), name_and_gender)
+      == ["Hawas for Him, Men, H", "Hawas for Her, Women, W"]
+    expect pieces_of(stock_line("S4"), name_and_gender)
+      == ["Hawas, null, not_stocked", "Hawas, null, not_stocked"]
     expect unclear_lines() == ["S4 [gender]"]
   })
 }
@@ -995,39 +904,19 @@ test "more of a set's first piece is linked as that piece is, unless it has a ma
       ("T", "Ajmal Eid Set: Musk EDP 50ml + 10ml (W)"),
     ]
 
-    expect buyer().put("/stock", upload_body(rows, vocabulary)).status() == 200
-    expect named_pieces("S") == ["Musk, null, A", "Musk, null, B"]
-    expect named_pieces("T") == ["Musk, null, A", "Musk Women, Women, not_stocked"]
+    _ = upload(rows, vocabulary)
+    expect pieces_of(stock_line("S"), name_and_gender) == ["Musk, null, A", "Musk, null, B"]
+    expect pieces_of(stock_line("T"), name_and_gender)
+      == ["Musk, null, A", "Musk Women, Women, not_stocked"]
     expect placed("S") == "Eid Women Gift Set, Women" and variants_beside("S") == ["S", "T"]
   })
-}
-
-// Uploads with a tola of 11.66 ml.
-fn upload_with_true_tola(rows: [(Str, Str)]) -> Reply {
-  var vocabulary = gulf_vocabulary()
-  vocabulary.units[1].ml = 11.66
-  buyer().put("/stock", upload_body(rows, vocabulary))
 }
 
 // Each line's code is its size.
 fn upload_sizes(name: Str, sizes: [Str]) {
   descriptions = sizes.map(size => "{name} {size}")
   rows = List.filled_by(sizes.size, at => (sizes[at], descriptions[at][..]))
-  expect upload_with_true_tola(rows).status() == 200
-}
-
-fn family_beside(code: Str) -> Reply { buyer().get("/families/{family_of(code)}") }
-
-// The `size` and `ml` of the bottle at `path`.
-fn size_at(reply: Reply, path: Str) -> Text {
-  "{reply.json_at("{path}.size").replace(`"`, "")}, {reply.json_at("{path}.ml")}"
-}
-
-// Each variant's first code, and its `size` and `ml`.
-fn variant_sizes(family: Reply) -> List<Text> {
-  List.filled_by(family.int_at("variants.size"), at => {
-    "{family.text_at("variants.{at}.stock.0.code")}: {size_at(family, "variants.{at}.choices.bottle")}"
-  })
+  _ = upload(rows, true_tola_vocabulary())
 }
 
 const in_ounces: [(Str, Str)] = [
@@ -1038,19 +927,19 @@ const in_ounces: [(Str, Str)] = [
 
 test "a family rounds its sizes, in the draft and the catalog, and a stock line doesn't" {
   with_server(() => {
-    _ = upload_with_true_tola(in_ounces)
+    _ = upload(in_ounces, true_tola_vocabulary())
     family = family_beside("A")
     expect each_family("/families", "sizes") == ["[59.1 ml,97.6 ml,100 ml]"]
     expect variant_sizes(family)
       == ["B: 59.1 ml, 59.1000", "A: 97.6 ml, 97.6000", "C: 100 ml, 100.0000"]
-    expect size_at(buyer().get("/stock/A"), "choices.bottle") == "97.5926 ml, 97.5926"
+    expect size_at(stock_line("A"), "choices.bottle") == "97.5926 ml, 97.5926"
 
     reviewed = revision()
     expect commit(reviewed).status() == 201
     kill()
     start([])
     expect families_at("/catalog") == "[{family.body}]" and family_beside("A").body == family.body
-    expect upload_with_true_tola(in_ounces).body
+    expect upload(in_ounces, true_tola_vocabulary()).body
       == `{"added":[],"changed":[],"withdrawn":[],"held":[]}`
     expect revision() == reviewed
   })
@@ -1077,7 +966,7 @@ test "a half goes up, a whole size has no point, and a sample keeps its size" {
 
 test "a pack rounds what one bottle holds, and a line with no size shows none" {
   with_server(() => {
-    _ = upload_with_true_tola([("A", "Ajmal Amber 3 x 1/4 tola"), ("B", "Dior Dune EDT")])
+    _ = upload([("A", "Ajmal Amber 3 x 1/4 tola"), ("B", "Dior Dune EDT")], true_tola_vocabulary())
     expect variant_sizes(family_beside("A")) == ["A: 3 x 2.9 ml, 2.9000"]
     expect variant_sizes(family_beside("B")) == ["B: null, null"]
     expect each_family("/families", "sizes") == ["[3 x 2.9 ml]", "[]"]
@@ -1086,32 +975,34 @@ test "a pack rounds what one bottle holds, and a line with no size shows none" {
 
 test "a set's pieces are rounded in its family, and linked by the sizes that were read" {
   with_server(() => {
-    _ = upload_with_true_tola([
+    rows: List<(Str, Str)> = [
       ("M", "Ajmal Musk 1/4 tola"),
       ("O", "Ajmal Oud Oil {each("6ml", "5.8ml")}"),
       ("S", "Ajmal Eid Set: Musk 1/4 tola + Oud 1/2 tola"),
-    ])
+    ]
 
+    _ = upload(rows, true_tola_vocabulary())
     family = family_beside("S")
     expect family.text_at("name") == "Eid Gift Set"
-    expect pieces_of(family, "variants.0.choices")
+    expect pieces_of(family, choices: "variants.0.choices")
       == ["Musk, oil, null, 2.9 ml, M", "Oud, oil, null, 5.8 ml, not_stocked"]
     expect size_at(family, "variants.0.choices.gift_set.contents.1.bottle") == "5.8 ml, 5.8000"
-    expect pieces_of(buyer().get("/stock/S"))
+    expect pieces_of(stock_line("S"))
       == ["Musk, oil, null, 2.915 ml, M", "Oud, oil, null, 5.83 ml, not_stocked"]
   })
 }
 
 test "variants that rounding would make alike show their sizes as read, until they're split" {
   with_server(() => {
-    _ = upload_with_true_tola([
+    rows = [
       ("A", "Ajmal Musk 1/4 tola"),
       ("B", "Ajmal Musk Oil 2.9ml"),
       ("C", "Ajmal Musk 1/2 tola"),
       ("D", "Ajmal Musk Oil 5.83ml"),
       ("E", "Ajmal Musk EDP 2.94ml"),
-    ])
+    ]
 
+    _ = upload(rows, true_tola_vocabulary())
     expect variant_sizes(family_beside("A"))
       == ["B: 2.9 ml, 2.9000", "A: 2.915 ml, 2.9150", "C: 5.8 ml, 5.8000", "E: 2.9 ml, 2.9000"]
     expect commit(revision()).status() == 201
@@ -1120,37 +1011,26 @@ test "variants that rounding would make alike show their sizes as read, until th
     family = family_of("A")
     expect variant_sizes(split_off(family, "A")) == ["A: 2.9 ml, 2.9000"]
     expect family_beside("B").json_at("sizes") == `["2.9 ml","5.8 ml"]`
-    expect join(family, family_of("A")).json_at("sizes") == `["2.9 ml","2.915 ml","5.8 ml"]`
+    expect join(family, [family_of("A")]).json_at("sizes") == `["2.9 ml","2.915 ml","5.8 ml"]`
   })
 }
 
 test "sets that rounding would make alike show their pieces as read" {
   with_server(() => {
-    _ = upload_with_true_tola([
+    rows = [
       ("S1", "Ajmal Eid Set: Musk 1/4 tola + Oud 1/2 tola"),
       ("S2", "Ajmal Eid Set: Oud 1/2 tola + Musk Oil 2.9ml"),
       ("S3", "Ajmal Eid Set: Musk 1/4 tola + Oud 1 tola"),
-    ])
+    ]
 
+    _ = upload(rows, true_tola_vocabulary())
     family = family_beside("S1")
-    expect List.filled_by(3, at => pieces_of(family, "variants.{at}.choices")) == [
+    expect List.filled_by(3, at => pieces_of(family, choices: "variants.{at}.choices")) == [
       ["Musk, oil, null, 2.915 ml, not_stocked", "Oud, oil, null, 5.83 ml, not_stocked"],
       ["Oud, oil, null, 5.83 ml, not_stocked", "Musk, oil, null, 2.9 ml, not_stocked"],
       ["Musk, oil, null, 2.9 ml, not_stocked", "Oud, oil, null, 11.7 ml, not_stocked"],
     ]
   })
-}
-
-fn upload_with(vocabulary: Vocabulary, rows: [(Str, Str)]) -> Reply {
-  reply = buyer().put("/stock", upload_body(rows, vocabulary))
-  expect reply.status() == 200
-  reply
-}
-
-// Returns the family's id.
-fn rename_family_of(code: Str, name: Str) -> Text {
-  body = json.object().put("name", name).finish()
-  merchandiser().patch("/families/{family_of(code)}", body).text_at("id")
 }
 
 test "an oil and a spray keep their families when their concentration's capitals are corrected" {
@@ -1159,22 +1039,22 @@ test "an oil and a spray keep their families when their concentration's capitals
     b = ("B", "Ajmal Oud Parfum 12ml")
     var capitals = gulf_vocabulary()
     capitals.concentrations[2].name = "PARFUM"
-    _ = upload_with(capitals, [b])
-    _ = upload_with(capitals, [a, b])
+    _ = upload([b], capitals)
+    _ = upload([a, b], capitals)
     ids = [rename_family_of("A", "Oud Oil"), rename_family_of("B", "Oud Spray")]
     _ = upload([a, b])
     expect ["A", "B"].map(family_of) == ids
 
-    _ = upload_with(capitals, [b])
+    _ = upload([b], capitals)
     expect family_of("B") == ids[1]
     kill()
     start([])
-    _ = upload_with(capitals, [a, b])
+    _ = upload([a, b], capitals)
     expect ["A", "B"].map(family_of) == ids
     expect each_family("/families", "name") == ["Oud Oil", "Oud Spray"]
 
     capitals.concentrations[2].form = :spray
-    _ = upload_with(capitals, [a, b])
+    _ = upload([a, b], capitals)
     expect family_of("A") == ids[1] and variants_beside("B") == ["A=B"]
   })
 }
@@ -1188,11 +1068,11 @@ test "lookalikes keep their families when a nominal size is added, until one is 
     ids = ["A", "B"].map(family_of)
     var vocabulary = gulf_vocabulary()
     vocabulary.units[2].nominal.push(NominalSize { amount: 3.3, ml: 100 })
-    _ = upload_with(vocabulary, [a, b])
+    _ = upload([a, b], vocabulary)
     expect ["A", "B"].map(family_of) == ids
     expect each_family("/families", "sizes") == ["[100 ml]", "[100 ml]"]
 
-    _ = upload_with(vocabulary, [("A", "Ajmal Oud 6ml"), b])
+    _ = upload([("A", "Ajmal Oud 6ml"), b], vocabulary)
     expect family_of("A") == ids[1] and variants_beside("B") == ["A", "B"]
   })
 }
@@ -1209,13 +1089,13 @@ test "a renamed house keeps its families and joins, even those of withdrawn code
 
     var short = gulf_vocabulary()
     short.houses[1] = House { name: "Haramain", aliases: ["Al Haramain"] }
-    _ = upload_with(short, rows[..4])
+    _ = upload(rows[..4], short)
     ids = [
       rename_family_of("A", "Amber Oud Gold Edition"),
       family_of("B"),
       rename_family_of("E", "Noora Gold"),
     ]
-    expect join(ids[1], family_of("C")).status() == 200
+    expect join(ids[1], [family_of("C")]).status() == 200
     expect upload(rows[..2]).json_at("held") == "[]"
     kill()
     start([])
@@ -1225,7 +1105,7 @@ test "a renamed house keeps its families and joins, even those of withdrawn code
     expect each_family("/families", "house").all(house => house == "Al Haramain")
 
     draft = families_at("/families")
-    expect upload_with(short, rows).json_at("held") == "[]"
+    expect upload(rows, short).json_at("held") == "[]"
     expect families_at("/families") == draft.replace(`"house":"Al Haramain"`, `"house":"Haramain"`)
   })
 }
@@ -1240,7 +1120,7 @@ test "when two houses become one, a product goes to the family that's under the 
 
     var two_houses = gulf_vocabulary()
     two_houses.houses = [House { name: "Al Haramain" }, House { name: "Haramain" }]
-    _ = upload_with(two_houses, rows)
+    _ = upload(rows, two_houses)
     ids = [rename_family_of("A", "Madinah Classic"), rename_family_of("C", "Noora Gold")]
     _ = upload(rows)
     expect each_family("/families", "id") == ids and variants_beside("A") == ["A", "B"]
@@ -1258,7 +1138,7 @@ test "a pinned code that returns as another product is held, as well as added" {
       ("C", "Dior Savage EDP 100ml"),
       ("D", "Dior Dune EDT 50ml"),
     ])
-    expect join(family_of("A"), family_of("B")).status() == 200
+    expect join(family_of("A"), [family_of("B")]).status() == 200
     _ = upload([a])
     kill()
     start([])
@@ -1277,22 +1157,24 @@ test "a pinned code that returns as another product is held, as well as added" {
 
 test "a men's set with a unisex extra is a men's set" {
   with_server(() => {
-    _ = upload_with_lists([
+    rows = [
       ("W", "D&G Light Blue (W) EDT 100ml"),
       ("M", "D&G Light Blue (M) EDT 100ml"),
       ("S", "D&G Light Blue Pour Homme Set: Gel 50ml + EDT 100ml + Unisex Pouch"),
       ("T", "D&G Light Blue (M) EDT 100ml + Unisex Pouch"),
       ("U", "D&G Light Blue Set: EDT 100ml (M) + EDT 100ml (W)"),
       ("V", "D&G Duo Set: Light Blue (M) EDT 100ml + Light Blue (W) EDT 100ml"),
-    ])
+    ]
 
+    _ = upload(rows, full_vocabulary())
     (his, hers) = ("Light Blue Pour Homme, Men, M", "Light Blue, Women, W")
     pouch = "Pouch Unisex, Unisex, no_size"
     expect placed("S") == "Light Blue Pour Homme Gift Set, Men"
     expect variants_beside("S") == ["S", "T"] and family_beside("S").json_at("genders") == `["Men"]`
-    expect named_pieces("S") == ["Gel, null, not_stocked", his, pouch]
-    expect named_pieces("T") == [his, pouch]
-    expect named_pieces("U") == [his, hers] and named_pieces("V") == [his, hers]
+    expect pieces_of(stock_line("S"), name_and_gender) == ["Gel, null, not_stocked", his, pouch]
+    expect pieces_of(stock_line("T"), name_and_gender) == [his, pouch]
+    expect pieces_of(stock_line("U"), name_and_gender) == [his, hers]
+      and pieces_of(stock_line("V"), name_and_gender) == [his, hers]
     expect placed("V") == "Duo Gift Set, null" and unclear_lines() == ["U [gender]"]
   })
 }
@@ -1333,26 +1215,20 @@ test "a set's perfume is named for neither its count nor a spray that comes firs
     ])
 
     edt = "Sauvage, spray, Eau de Toilette"
-    expect pieces_of(buyer().get("/stock/S6"))
+    expect pieces_of(stock_line("S6"))
       == ["Deo, spray, null, 150 ml, not_stocked", "{edt}, 100 ml, B"]
     for code in ["S1", "S2", "S3", "S4"] {
-      line = buyer().get("/stock/{code}")
+      line = stock_line(code)
       expect pieces_of(line) == ["{edt}, 100 ml, B", "{edt}, 10 ml, C"]
       expect line.int_at("choices.gift_set.stated_count") == 2
     }
 
-    pack = buyer().get("/stock/S5")
+    pack = stock_line("S5")
     expect pieces_of(pack) == ["{edt}, 3 x 10 ml, C"]
     expect not pack.contains("stated_count")
     expect placed("S1") == "Sauvage Gift Set, null" and unclear_lines() == []
     expect variants_beside("S1") == ["S1=S2=S3=S4", "S5", "S6"]
   })
-}
-
-// Joins the families of the other codes into that of `code`, in one request.
-fn join_families_of(code: Str, others: [Str]) -> Reply {
-  body = json.object().put("families", others.map(family_of)).finish()
-  merchandiser().post("/families/{family_of(code)}/join", body)
 }
 
 test "a joined family has its bottles, packs, testers and sets in that order" {
@@ -1364,13 +1240,13 @@ test "a joined family has its bottles, packs, testers and sets in that order" {
       ("D", "Dior Savage EDT 200ml"),
     ])
 
-    family = join_families_of("A", ["B", "C"])
+    family = join(family_of("A"), ["B", "C"].map(family_of))
     expect family.text_at("name") == "Sauvage" and family.int_at("variants.size") == 4
     expect List.filled_by(4, at => family.text_at("variants.{at}.stock.0.code"))
       == ["D", "C", "A", "B"]
     expect family.json_at("sizes") == `["100 ml","200 ml","3 x 20 ml"]`
     edt = "Sauvage, spray, Eau de Toilette"
-    expect pieces_of(family, "variants.3.choices")
+    expect pieces_of(family, choices: "variants.3.choices")
       == ["{edt}, 100 ml, not_stocked", "{edt}, 10 ml, not_stocked"]
   })
 }
@@ -1383,7 +1259,8 @@ test "a blank name is refused, and a split with no name is named for its first c
       ("C", "Dior Dune Set: EDT 50ml + EDT 10ml"),
     ])
 
-    path = "/families/{join_families_of("A", ["B", "C"]).text_at("id")}"
+    joined = join(family_of("A"), ["B", "C"].map(family_of))
+    path = "/families/{joined.text_at("id")}"
     for refused in [
       merchandiser().post("{path}/split", `{"codes":["C","B"],"name":"  "}`),
       merchandiser().patch(path, `{"name":"  "}`),
@@ -1420,15 +1297,18 @@ test "unclear lines come in pages of 1 to 1,000, by their codes" {
 
 test "the vocabulary's words for a tester replace the usual ones" {
   with_server(() => {
-    _ = upload_with(Vocabulary { ..gulf_vocabulary(), tester_words: ["demo"] }, [
-      ("A", "Dior Sauvage EDT 100ml"),
-      ("B", "Dior Sauvage EDT 100ml Demo"),
-      ("C", "Dior Sauvage EDT 100ml Tester"),
-    ])
+    _ = upload(
+      [
+        ("A", "Dior Sauvage EDT 100ml"),
+        ("B", "Dior Sauvage EDT 100ml Demo"),
+        ("C", "Dior Sauvage EDT 100ml Tester"),
+      ],
+      Vocabulary { ..gulf_vocabulary(), tester_words: ["demo"] },
+    )
 
     expect family_beside("A").text_at("name") == "Sauvage" and variants_beside("A") == ["A", "B"]
     expect family_beside("C").text_at("name") == "Sauvage Tester"
-    expect ["A", "B", "C"].map(code => buyer().get("/stock/{code}").json_at("choices.is_tester"))
+    expect ["A", "B", "C"].map(code => stock_line(code).json_at("choices.is_tester"))
       == ["false", "true", "false"]
   })
 }
@@ -1438,12 +1318,12 @@ test "a size in two units goes by the one that the vocabulary lists first" {
     rows = [("A", "Dior Sauvage EDT 100ml / 3.3oz")]
     _ = upload(rows)
     id = family_of("A")
-    expect size_at(buyer().get("/stock/A"), "choices.bottle") == "100 ml, 100.0000"
+    expect size_at(stock_line("A"), "choices.bottle") == "100 ml, 100.0000"
 
     var reversed = gulf_vocabulary()
     reversed.units.reverse()
-    expect upload_with(reversed, rows).json_at("changed") == `["A"]`
-    expect size_at(buyer().get("/stock/A"), "choices.bottle") == "97.5926 ml, 97.5926"
+    expect upload(rows, reversed).json_at("changed") == `["A"]`
+    expect size_at(stock_line("A"), "choices.bottle") == "97.5926 ml, 97.5926"
     expect family_of("A") == id and family_beside("A").json_at("sizes") == `["97.6 ml"]`
   })
 }
@@ -1452,7 +1332,7 @@ test "a pinned code is held only by the upload that changes its product, and can
   with_server(() => {
     a = ("A", "Dior Sauvage EDT 100ml")
     _ = upload([a, ("B", "Dior Savage EDP 60ml")])
-    expect join_families_of("A", ["B"]).status() == 200
+    expect join(family_of("A"), [family_of("B")]).status() == 200
     reused = [a, ("B", "Chanel Allure EDT 50ml")]
     expect upload(reused).body == `{"added":[],"changed":["B"],"withdrawn":[],"held":["B"]}`
     expect upload(reused).body == `{"added":[],"changed":[],"withdrawn":[],"held":[]}`
@@ -1470,9 +1350,9 @@ test "a code has up to 64 bytes and is compared exactly, and a description has u
     expect report.json_at("added") == json.encode(["a", "A", longest])
     expect variants_beside("A") == ["A={longest}=a"]
 
-    long_code = upload([("X".repeat(65), line)])
+    long_code = try_upload([("X".repeat(65), line)])
     expect long_code.status() == 400 and long_code.text_at("field") == "lines[0].code"
-    long_line = upload([("A", line.pad_end(401))])
+    long_line = try_upload([("A", line.pad_end(401))])
     expect long_line.status() == 400 and long_line.text_at("field") == "lines[0].description"
   })
 }

@@ -16,6 +16,13 @@ pub fn gulf_vocabulary() -> Vocabulary {
 
 pub fn gulf_dictionary() -> Dictionary { Dictionary(gulf_vocabulary()) }
 
+// The example, with a tola of 11.66 ml.
+pub fn true_tola_vocabulary() -> Vocabulary {
+  var vocabulary = gulf_vocabulary()
+  vocabulary.units[1].ml = 11.66
+  vocabulary
+}
+
 // The example, with one more house and the optional lists.
 pub fn full_vocabulary() -> Vocabulary {
   var vocabulary = gulf_vocabulary()
@@ -49,6 +56,16 @@ pub fn vocabulary_with(entries: [ListedFragrance]) -> Vocabulary {
 }
 
 const vocabulary_json: [u8] = embed "../examples/vocabulary.json"
+
+pub const sauvage: [(Str, Str)] = [
+  ("S1", "Dior Sauvage EDT 100ml"),
+  ("S2", "SAUVAGE by Christian Dior e.d.p. 60 ML"),
+  ("S3", "CD Sauvage EDT 3.4oz (Tester)"),
+]
+
+pub const gift_set = ("G1", "Dior Sauvage Gift Set (EDT 100ml + Shower Gel 50ml)")
+
+pub const stocked: [(Str, Str)] = [("B1", "Dior Sauvage EDT 100ml"), ("M1", "Ajmal Musk 1/4 tola")]
 
 pub fn lines_of(rows: [(Str, Str)]) -> List<Line> {
   rows.map(((code, description)) => Line { code, description })
