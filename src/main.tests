@@ -3,8 +3,8 @@ import json
 import tasks
 import server/access_test { Customer }
 import server/request_search
-import server/scenarios { anonymous, kill, power_loss, start }
-import ./parse/vocabulary { Gender, House, NominalSize, Vocabulary }
+import server/scenarios { kill, start }
+import ./parse/vocabulary { Gender, House, NominalSize }
 import ./samples {
   full_vocabulary, gift_set, gulf_vocabulary, listed, sauvage, stocked, true_tola_vocabulary,
   vocabulary_with,
@@ -20,75 +20,11 @@ import ./scenes/shown {
 
 with scenarios
 
-fn with_server(scenario: fn()) {
+pub fn with_server(scenario: fn()) {
   tokens = [
     "BUYER_TOKENS=badr:[REDACTED]", "MERCHANDISER_TOKENS=mona:[REDACTED]",
   ]
   scenarios.run(main, settings: tokens, scenario)
-}
-
-test "a buyer uploads a stock list, and a stranger can't" {
-  with_server(() => {
-    expect anonymous().put("/stock", upload_body(sauvage)).status() == 401
-    expect upload(sauvage).int_at("added.size") == 3
-    expect try_upload([]).status() == 400
-  })
-}
-
-test "a bad upload is refused whole, and the reply says what's wrong" {
-  with_server(() => {
-    repeated = try_upload(sauvage + [("S2", "Dior Sauvage EDT 200ml")])
-    expect repeated.status() == 400 and repeated.text_at("error") == "repeated_code"
-    expect repeated.json_at("about") == `["S2"]`
-
-    ambiguous = buyer().put("/stock", upload_body(sauvage).replace(`"CPO"`, `"C.D."`))
-    expect ambiguous.status() == 400 and ambiguous.json_at("about") == `["C.D."]`
-    blank = buyer().put("/stock", upload_body(sauvage).replace(`"CPO"`, `"--"`))
-    expect blank.status() == 400 and blank.text_at("error") == "blank_phrase"
-    expect buyer().put("/stock", upload_body(sauvage).replace("S2", "S2 ")).text_at("field")
-      == "lines[1].code"
-    expect upload(sauvage).int_at("added.size") == 3
-  })
-}
-
-test "a proposed family shows its choices, and survives a crash" {
-  with_server(() => {
-    _ = upload(sauvage + [("S4", "Dior Sauvage Eau de Toilette 100 ml")])
-    kill()
-    start([])
-    family = family_beside("S1")
-    expect family.text_at("house") == "Dior" and family.text_at("name") == "Sauvage"
-    expect family.json_at("sizes") == `["60 ml","100 ml"]`
-    expect family.json_at("concentrations") == `["Eau de Parfum","Eau de Toilette"]`
-    expect family.int_at("variants.size") == 3
-    expect family.text_at("variants.1.stock.0.code") == "S1"
-      and family.text_at("variants.1.stock.1.code") == "S4"
-    expect family.json_at("variants.2.choices")
-      == `{"is_tester":true,"bottle":{"form":"spray","concentration":"Eau de Toilette","size":"100 ml","ml":100.0000}}`
-  })
-}
-
-test "families come in pages, by house and name, without those that were withdrawn" {
-  with_server(() => {
-    _ = upload([("N5", "Chanel No 5 EDP 50ml")])
-    withdrawn = family_of("N5")
-    _ = upload(sauvage + [("W1", "Ajmal Wisal 1 tola")])
-    first = buyer().get("/families?limit=1")
-    second = buyer().get("/families?limit=1&from={first.text_at("next")}")
-    expect first.text_at("families.0.name") == "Wisal"
-      and second.text_at("families.0.name") == "Sauvage"
-    expect second.json_at("next") == "null"
-    expect buyer().get("/families/{withdrawn}").status() == 404 and stock_line("N5").status() == 404
-  })
-}
-
-test "the lines that weren't understood can be listed" {
-  with_server(() => {
-    _ = upload(sauvage + [("R/1", "Rasasi Hawas EDP")])
-    expect buyer().get("/stock").int_at("lines.size") == 4
-    expect buyer().get("/stock?unclear=true").int_at("lines.size") == 1
-    expect buyer().get("/stock/R%2F1").json_at("unclear") == `["house","size"]`
-  })
 }
 
 test "a gift set has a family of its own, and links to its contents while they're stocked" {
@@ -108,43 +44,6 @@ test "a gift set has a family of its own, and links to its contents while they'r
   })
 }
 
-test "a merchandiser's split outlasts a power failure and an import with another vocabulary" {
-  with_server(() => {
-    _ = upload(sauvage)
-    original = family_of("S1")
-    body = `{"codes":["S2"],"name":"Sauvage Intense"}`
-    expect buyer().post("/families/{original}/split", body).status() == 403
-    split = merchandiser().post("/families/{original}/split", body)
-    expect split.status() == 201 and split.text_at("name") == "Sauvage Intense"
-
-    power_loss()
-    start([])
-    renamed = upload_body(sauvage).replace(`"Dior","aliases":[`, `"Maison Dior","aliases":["Dior",`)
-    another_house = renamed.replace("Maison Dior", "Parfums Dior")
-    for (list, held) in [(renamed, 0), (another_house, 3)] {
-      expect buyer().put("/stock", list).int_at("held.size") == held
-      expect family_of("S2") == split.text_at("id")
-      expect family_of("S1") == original and family_of("S3") == original
-    }
-  })
-}
-
-test "a merchandiser joins two families, and renames the result" {
-  with_server(() => {
-    _ = upload(sauvage + [("S4", "Dior Savage EDT 200ml")])
-    (family, other) = (family_of("S4"), family_of("S1"))
-    expect buyer().post("/families/{family}/join", `{"families":[]}`).status() == 403
-    expect join(family, [other]).int_at("variants.size") == 4
-    expect join(family, [other]).status() == 404
-      and buyer().get("/families/{other}").status() == 404
-
-    expect buyer().patch("/families/{family}", `{"name":"Sauvage"}`).status() == 403
-    expect merchandiser().patch("/families/{family}", `{"name":"Sauvage"}`).status() == 200
-    _ = upload(sauvage)
-    expect buyer().get("/families/{family}").text_at("name") == "Sauvage"
-  })
-}
-
 test "an import that's refused partway leaves the draft as it was" {
   with_server(() => {
     _ = upload(sauvage + [("A", "Ajmal Wisal 12ml"), ("B", "Ajmal Wesal 6ml")])
@@ -153,159 +52,6 @@ test "an import that's refused partway leaves the draft as it was" {
     refused = try_upload([("A", "Ajmal Wisal 12ml"), ("B", "Ajmal Wesal 12ml")])
     expect refused.status() == 409 and refused.json_at("about") == `["A","B"]`
     expect buyer().get("/families").body == draft
-  })
-}
-
-test "when two families are joined to each other at once, one join wins" {
-  with_server(() => {
-    _ = upload([("A", "Ajmal Wisal 1 tola"), ("B", "Ajmal Wesal 2 tola")])
-    ids = [family_of("A"), family_of("B")]
-    statuses =
-      simulate(only: [], () => tasks.map_index(2, i => join(ids[i], [ids[1 - i]]).status()))
-    expect statuses.has(200) and statuses.has(404)
-    expect family_beside("A").int_at("variants.size") == 2
-  })
-}
-
-test "two splits that race an import both last, and no code is lost" {
-  with_server(() => {
-    _ = upload(sauvage)
-    (family, longer) = (family_of("S1"), sauvage + [("S4", "Dior Sauvage EDT 200ml")])
-    replies = simulate(only: [], () => tasks.map_index(3, i => match i {
-      0 => split_off(family, "S2")
-      1 => split_off(family, "S3")
-      else => upload(longer)
-    }))
-
-    expect replies.map(reply => reply.status()) == [201, 201, 200]
-    expect upload(longer.reversed()).int_at("changed.size") == 0
-    expect ["S1", "S2", "S3", "S4"].map(family_of)
-      == [family, replies[0].text_at("id"), replies[1].text_at("id"), family]
-    expect commit(revision()).int_at("family_count") == 3
-  })
-}
-
-test "whatever fails, a split that was confirmed survives the next import, and none is half made" {
-  with_server(() => {
-    _ = upload(sauvage)
-    family = family_of("S1")
-    (split, _) = simulate(() => (split_off(family, "S2"), try_upload(sauvage[..2])))
-
-    expect try_upload(sauvage).status() == 200
-    expect family_of("S1") == family and family_of("S3") == family
-    is_split = family_of("S2") != family
-    expect buyer().get("/families").int_at("families.size") == 1 + Int(is_split)
-    if split.end is :status(201) { expect family_of("S2") == split.text_at("id") }
-  })
-}
-
-test "a split, a join or a rename that's refused says why, and changes nothing" {
-  with_server(() => {
-    vague = [("A", "Ajmal Wisal 12ml"), ("B", "Ajmal Wisal 12ml")]
-    _ = upload([("N5", "Chanel No 5 EDP 50ml")])
-    withdrawn = family_of("N5")
-    _ = upload(sauvage + vague)
-    (family, draft) = (family_of("S1"), buyer().get("/families").body)
-    (refused, status, error) = match each(0..6) {
-      0 => (split_off(family, "A"), 409, "not_in_family")
-      1 => (split_off(family_of("A"), "A"), 409, "one_sided")
-      2 => (join(family, [family]), 400, "nothing_to_join")
-      3 => (join(family_of("A"), [family_of("B")]), 409, "lookalikes")
-      4 => (join(family, [withdrawn]), 404, "not_found")
-      else => (merchandiser().patch("/families/{withdrawn}", `{"name":"Five"}`), 404, "not_found")
-    }
-
-    expect refused.status() == status and refused.text_at("error") == error
-    expect buyer().get("/families").body == draft
-  })
-}
-
-test "the catalog is the committed draft, until the next commit" {
-  with_server(() => {
-    expect commit(0).text_at("error") == "no_stock" and buyer().get("/catalog").status() == 404
-    _ = upload(sauvage + [gift_set])
-    reviewed = families_at("/families")
-    expect buyer().post("/catalog", `{"revision":1}`).status() == 403
-    made = commit(revision())
-    expect made.status() == 201 and made.text_at("by") == "mona"
-    expect made.int_at("family_count") == 2 and made.int_at("code_count") == 4
-
-    _ = upload(sauvage[1..])
-    expect families_at("/catalog") == reviewed
-    expect commit(revision()).status() == 201
-    expect families_at("/catalog") == families_at("/families")
-  })
-}
-
-test "the catalog comes in pages, and keeps its links when the draft loses their bottles" {
-  with_server(() => {
-    _ = upload(sauvage + [gift_set])
-    _ = commit(revision())
-    _ = upload([gift_set])
-    first = buyer().get("/catalog?limit=1")
-    second = buyer().get("/catalog?limit=1&from={first.text_at("next")}")
-    link = "families.0.variants.0.choices.gift_set.contents.0.link"
-    expect first.int_at("families.size") == 1 and second.json_at("next") == "null"
-    expect second.text_at("{link}.code") == "S1"
-    expect second.text_at("{link}.family") == first.text_at("families.0.id")
-  })
-}
-
-test "a draft that changed after it was reviewed isn't committed" {
-  with_server(() => {
-    _ = upload(sauvage + [gift_set])
-    (reviewed, family) = (revision(), family_of("S1"))
-    _ = match each("import", "split", "join", "rename") {
-      "import" => upload(sauvage)
-      "split" => merchandiser().post("/families/{family}/split", `{"codes":["S2"]}`)
-      "join" => join(family, [family_of("G1")])
-      else => merchandiser().patch("/families/{family}", `{"name":"Wild"}`)
-    }
-
-    expect commit(reviewed).text_at("error") == "draft_changed"
-  })
-}
-
-test "uploading the same list again doesn't spoil a review" {
-  with_server(() => {
-    _ = upload(sauvage)
-    reviewed = revision()
-    _ = upload(sauvage.reversed())
-    expect commit(reviewed).status() == 201
-  })
-}
-
-test "a commit that races an import never publishes the unreviewed lines" {
-  with_server(() => {
-    _ = upload(sauvage)
-    reviewed = families_at("/families")
-    replies = simulate(only: [], () => tasks.map_index(2, i => if i == 0 {
-      commit(1)
-    } else {
-      upload([gift_set])
-    }))
-
-    expect replies[1].status() == 200
-    if replies[0].status() == 201 {
-      expect families_at("/catalog") == reviewed
-    } else {
-      expect replies[0].text_at("error") == "draft_changed"
-        and buyer().get("/catalog").status() == 404
-    }
-  })
-}
-
-test "whatever fails, an import and a commit are each saved whole or not at all" {
-  with_server(() => {
-    _ = upload(sauvage)
-    _ = commit(1)
-    earlier = families_at("/catalog")
-    (imported, committed) = simulate(() => (try_upload([sauvage[0], gift_set]), commit(2)))
-
-    (draft, published) = (families_at("/families"), families_at("/catalog"))
-    is_imported = buyer().get("/stock").int_at("lines.size") == 2 and draft.contains("G1")
-    expect is_imported or (draft == earlier and imported.end is not :status(200))
-    expect published == draft or (published == earlier and committed.end is not :status(201))
   })
 }
 
@@ -1231,88 +977,6 @@ test "a set's perfume is named for neither its count nor a spray that comes firs
   })
 }
 
-test "a joined family has its bottles, packs, testers and sets in that order" {
-  with_server(() => {
-    _ = upload([
-      ("A", "Dior Sauvage EDT 100ml Tester"),
-      ("B", "Dior Sauvage Set: EDT 100ml + EDT 10ml"),
-      ("C", "Dior Savage EDT 3 x 20ml"),
-      ("D", "Dior Savage EDT 200ml"),
-    ])
-
-    family = join(family_of("A"), ["B", "C"].map(family_of))
-    expect family.text_at("name") == "Sauvage" and family.int_at("variants.size") == 4
-    expect List.filled_by(4, at => family.text_at("variants.{at}.stock.0.code"))
-      == ["D", "C", "A", "B"]
-    expect family.json_at("sizes") == `["100 ml","200 ml","3 x 20 ml"]`
-    edt = "Sauvage, spray, Eau de Toilette"
-    expect pieces_of(family, choices: "variants.3.choices")
-      == ["{edt}, 100 ml, not_stocked", "{edt}, 10 ml, not_stocked"]
-  })
-}
-
-test "a blank name is refused, and a split with no name is named for its first code" {
-  with_server(() => {
-    _ = upload([
-      ("A", "Dior Sauvage EDT 100ml"),
-      ("B", "Dior Dune EDT 50ml"),
-      ("C", "Dior Dune Set: EDT 50ml + EDT 10ml"),
-    ])
-
-    joined = join(family_of("A"), ["B", "C"].map(family_of))
-    path = "/families/{joined.text_at("id")}"
-    for refused in [
-      merchandiser().post("{path}/split", `{"codes":["C","B"],"name":"  "}`),
-      merchandiser().patch(path, `{"name":"  "}`),
-    ] {
-      expect refused.status() == 400 and refused.text_at("field") == "name"
-    }
-
-    split = merchandiser().post("{path}/split", `{"codes":["C","B"]}`)
-    expect split.status() == 201
-    expect split.text_at("house") == "Dior" and split.text_at("name") == "Dune Gift Set"
-  })
-}
-
-test "unclear lines come in pages of 1 to 1,000, by their codes" {
-  with_server(() => {
-    _ = upload([
-      ("D", "Dior Dune EDT"),
-      ("C", "Dior Sauvage EDT 100ml"),
-      ("B", "Hawas EDP 100ml"),
-      ("A", "Dior Sauvage EDP 60ml"),
-    ])
-
-    path = "/stock?unclear=true"
-    first = buyer().get("{path}&limit=1")
-    expect first.int_at("lines.size") == 1 and first.text_at("lines.0.code") == "B"
-    expect first.json_at("lines.0.unclear") == `["house"]`
-    second = buyer().get("{path}&limit=1&from={first.text_at("next")}")
-    expect second.int_at("lines.size") == 1 and second.text_at("lines.0.code") == "D"
-    expect second.json_at("lines.0.unclear") == `["size"]` and second.json_at("next") == "null"
-    expect [1000, 0, 1001].map(limit => buyer().get("{path}&limit={limit}").status())
-      == [200, 400, 400]
-  })
-}
-
-test "the vocabulary's words for a tester replace the usual ones" {
-  with_server(() => {
-    _ = upload(
-      [
-        ("A", "Dior Sauvage EDT 100ml"),
-        ("B", "Dior Sauvage EDT 100ml Demo"),
-        ("C", "Dior Sauvage EDT 100ml Tester"),
-      ],
-      Vocabulary { ..gulf_vocabulary(), tester_words: ["demo"] },
-    )
-
-    expect family_beside("A").text_at("name") == "Sauvage" and variants_beside("A") == ["A", "B"]
-    expect family_beside("C").text_at("name") == "Sauvage Tester"
-    expect ["A", "B", "C"].map(code => stock_line(code).json_at("choices.is_tester"))
-      == ["false", "true", "false"]
-  })
-}
-
 test "a size in two units goes by the one that the vocabulary lists first" {
   with_server(() => {
     rows = [("A", "Dior Sauvage EDT 100ml / 3.3oz")]
@@ -1340,19 +1004,5 @@ test "a pinned code is held only by the upload that changes its product, and can
     made = commit(3)
     expect made.status() == 201
     expect made.int_at("family_count") == 1 and made.int_at("code_count") == 2
-  })
-}
-
-test "a code has up to 64 bytes and is compared exactly, and a description has up to 400" {
-  with_server(() => {
-    (line, longest) = ("Dior Sauvage EDT 100ml", "X".repeat(64))
-    report = upload([("a", line), ("A", line), (longest, line.pad_end(400))])
-    expect report.json_at("added") == json.encode(["a", "A", longest])
-    expect variants_beside("A") == ["A={longest}=a"]
-
-    long_code = try_upload([("X".repeat(65), line)])
-    expect long_code.status() == 400 and long_code.text_at("field") == "lines[0].code"
-    long_line = try_upload([("A", line.pad_end(401))])
-    expect long_line.status() == 400 and long_line.text_at("field") == "lines[0].description"
   })
 }
