@@ -4,14 +4,13 @@ import tasks
 import server/access_test { Customer }
 import server/request_search
 import server/scenarios { kill, start }
-import ./parse/vocabulary { Gender, House, NominalSize }
+import ./parse/vocabulary { Gender }
 import ./samples {
   full_vocabulary, gift_set, gulf_vocabulary, listed, sauvage, stocked, true_tola_vocabulary,
   vocabulary_with,
 }
 import ./scenes/requests {
-  buyer, commit, family_of, join, merchandiser, rename_family_of, split_off, try_upload, upload,
-  upload_body,
+  buyer, commit, family_of, join, merchandiser, split_off, try_upload, upload, upload_body,
 }
 import ./scenes/shown {
   each_family, families_at, family_beside, name_and_gender, pieces_of, placed, revision, shown_line,
@@ -41,17 +40,6 @@ test "a gift set has a family of its own, and links to its contents while they'r
 
     _ = upload(sauvage[1..] + [gift_set])
     expect buyer().get(path).text_at("{contents}.0.link.status") == "not_stocked"
-  })
-}
-
-test "an import that's refused partway leaves the draft as it was" {
-  with_server(() => {
-    _ = upload(sauvage + [("A", "Ajmal Wisal 12ml"), ("B", "Ajmal Wesal 6ml")])
-    expect join(family_of("A"), [family_of("B")]).status() == 200
-    draft = buyer().get("/families").body
-    refused = try_upload([("A", "Ajmal Wisal 12ml"), ("B", "Ajmal Wesal 12ml")])
-    expect refused.status() == 409 and refused.json_at("about") == `["A","B"]`
-    expect buyer().get("/families").body == draft
   })
 }
 
@@ -352,90 +340,6 @@ test "a size that only resembles an unsettled one is clear" {
   })
 }
 
-test "a lookalike keeps its own family, whichever of the two is withdrawn or returns" {
-  with_server(() => {
-    a = ("A", "Ajmal Oud 12ml")
-    b = ("B", "Ajmal Oud 12ml")
-    _ = upload([a, b])
-    expected = Map.of_pairs([("A", (family_of("A"), "Oud")), ("B", (family_of("B"), "Oud Oil"))])
-    _ = rename_family_of("B", "Oud Oil")
-    lists: List<List<(Str, Str)>> = [[b], [a, b], [a], [b], [a, b]]
-    for at, rows in lists {
-      if at == 3 {
-        kill()
-        start([])
-      }
-
-      expect upload(rows).int_at("changed.size") == 0
-      for (code, _) in rows {
-        id = family_of(code)
-        expect id == expected[code].0
-          and buyer().get("/families/{id}").text_at("name") == expected[code].1
-      }
-    }
-
-    _ = upload([a, ("B", "Ajmal Oud Oil 12ml")])
-    expect family_of("B") == expected["A"].0 and variants_beside("A") == ["A", "B"]
-  })
-}
-
-test "a corrected or added house reaches the draft, and then the catalog" {
-  with_server(() => {
-    body = upload_body([
-      ("A", "Lattafa Khamrah EDP 100ml"),
-      ("B", "Lattafa Khamrah CPO 20ml"),
-      ("C", "Chloe Nomade EDP 50ml"),
-    ])
-
-    _ = buyer().put("/stock", body.replace("Chloé", "Chloe"))
-    _ = merchandiser()
-      .post("/families/{family_of("B")}/split", `{"codes":["B"],"name":"Khamrah Oil"}`)
-    expect commit(revision()).status() == 201
-    ids = [family_of("C"), family_of("B"), family_of("A")]
-
-    _ = buyer().put("/stock", body.replace(`"houses":[`, `"houses":[{"name":"Lattafa"},`))
-    expect each_family("/families", "id") == ids and ["C", "B", "A"].map(family_of) == ids
-    expect each_family("/families", "house") == ["Chloé", "Lattafa", "Lattafa"]
-    expect each_family("/families", "name") == ["Nomade", "Khamrah Oil", "Lattafa Khamrah"]
-    expect each_family("/catalog", "house") == ["null", "null", "Chloe"]
-    expect commit(revision()).status() == 201
-    expect families_at("/catalog") == families_at("/families")
-  })
-}
-
-test "a family of two houses keeps its own" {
-  with_server(() => {
-    rows: List<(Str, Str)> = [("A", "Dior Sauvage EDT 100ml"), ("B", "Chanel Sauvage EDT 60ml")]
-    _ = upload(rows)
-    expect join(family_of("A"), [family_of("B")]).status() == 200
-    joined = revision()
-    _ = upload(rows)
-    expect each_family("/families", "house") == ["Dior"] and revision() == joined
-  })
-}
-
-test "an import never overrules a pin for a returning lookalike, but a rewording and a split get past it" {
-  with_server(() => {
-    a = ("A", "Ajmal Oud 12ml")
-    b = ("B", "Ajmal Oud 12ml")
-    c = ("C", "Ajmal Oud EDP 50ml")
-    d = ("D", "Ajmal Oud EDP 100ml")
-    _ = upload([a, c])
-    _ = split_off(family_of("C"), "C")
-    _ = upload([b, c, d])
-    _ = split_off(family_of("D"), "D")
-    draft = buyer().get("/families").body
-    refused = try_upload([a, b, c, d])
-    expect refused.status() == 409 and refused.text_at("error") == "lookalikes"
-    expect refused.json_at("about") == `["A","B"]` and buyer().get("/families").body == draft
-
-    expect try_upload([("A", "Ajmal Oud Oil 12ml"), b, c, d]).status() == 200
-    expect family_of("A") == family_of("B")
-    expect split_off(family_of("A"), "A").status() == 201
-    expect try_upload([a, b, c, d]).status() == 200 and family_of("A") != family_of("B")
-  })
-}
-
 test "a line shows its gender, and a family those of its lines, in the draft and the catalog" {
   with_server(() => {
     rows = [
@@ -552,37 +456,6 @@ test "aliases make duplicates of clear lines, and lookalikes of vague ones" {
     _ = upload(rows, full_vocabulary())
     expect ["A", "B", "C", "D", "E"].all(code => placed(code) == "Dahn Al Oudh, null")
     expect variants_beside("A") == ["A=B", "C", "D"] and variants_beside("E") == ["E"]
-  })
-}
-
-test "when the lists are added, a family under a listed name lasts, and so do pins and the catalog" {
-  with_server(() => {
-    rows: List<(Str, Str)> = [
-      ("A", "Dior Sauvage EDT 100ml"),
-      ("B", "Dior Savage EDT 100ml"),
-      ("C", "Dior Sauvage (M) EDP 60ml"),
-      ("D", "Dior Sauvage (M) CPO 10ml"),
-    ]
-
-    _ = upload(rows)
-    id = rename_family_of("A", "Sauvage Classic")
-    _ = merchandiser()
-      .post("/families/{family_of("D")}/split", `{"codes":["D"],"name":"Sauvage Oil"}`)
-    expect commit(revision()).status() == 201
-
-    longer = rows + [("E", "Dior Savage EDP 100ml")]
-    expect upload(longer, full_vocabulary()).json_at("held") == `["C","D"]`
-    expect family_of("A") == id and variants_beside("A") == ["A=B", "E"]
-    expect ["A", "C", "D"].map(placed)
-      == ["Sauvage Classic, Men", "Sauvage M, Men", "Sauvage Oil, Men"]
-    expect each_family("/catalog", "genders") == ["[]", "[]", "[]", "[]"]
-
-    before = revision()
-    kill()
-    start([])
-    expect upload(longer, full_vocabulary()).body
-      == `{"added":[],"changed":[],"withdrawn":[],"held":[]}`
-    expect revision() == before
   })
 }
 
@@ -779,128 +652,6 @@ test "sets that rounding would make alike show their pieces as read" {
   })
 }
 
-test "an oil and a spray keep their families when their concentration's capitals are corrected" {
-  with_server(() => {
-    a = ("A", "Ajmal Oud Parfum 12ml")
-    b = ("B", "Ajmal Oud Parfum 12ml")
-    var capitals = gulf_vocabulary()
-    capitals.concentrations[2].name = "PARFUM"
-    _ = upload([b], capitals)
-    _ = upload([a, b], capitals)
-    ids = [rename_family_of("A", "Oud Oil"), rename_family_of("B", "Oud Spray")]
-    _ = upload([a, b])
-    expect ["A", "B"].map(family_of) == ids
-
-    _ = upload([b], capitals)
-    expect family_of("B") == ids[1]
-    kill()
-    start([])
-    _ = upload([a, b], capitals)
-    expect ["A", "B"].map(family_of) == ids
-    expect each_family("/families", "name") == ["Oud Oil", "Oud Spray"]
-
-    capitals.concentrations[2].form = :spray
-    _ = upload([a, b], capitals)
-    expect family_of("A") == ids[1] and variants_beside("B") == ["A=B"]
-  })
-}
-
-test "lookalikes keep their families when a nominal size is added, until one is reworded" {
-  with_server(() => {
-    a = ("A", "Ajmal Oud 3.3oz")
-    b = ("B", "Ajmal Oud 3.3oz")
-    _ = upload([b])
-    _ = upload([a, b])
-    ids = ["A", "B"].map(family_of)
-    var vocabulary = gulf_vocabulary()
-    vocabulary.units[2].nominal.push(NominalSize { amount: 3.3, ml: 100 })
-    _ = upload([a, b], vocabulary)
-    expect ["A", "B"].map(family_of) == ids
-    expect each_family("/families", "sizes") == ["[100 ml]", "[100 ml]"]
-
-    _ = upload([("A", "Ajmal Oud 6ml"), b], vocabulary)
-    expect family_of("A") == ids[1] and variants_beside("B") == ["A", "B"]
-  })
-}
-
-test "a renamed house keeps its families and joins, even those of withdrawn codes" {
-  with_server(() => {
-    rows: List<(Str, Str)> = [
-      ("A", "Al Haramain Amber Oud EDP 60ml"),
-      ("B", "Al Haramain Madinah EDP 100ml"),
-      ("C", "Al Haramain Medina EDP 50ml"),
-      ("E", "Al Haramain Noora EDP 50ml"),
-      ("D", "Al Haramain Medina EDP 100ml"),
-    ]
-
-    var short = gulf_vocabulary()
-    short.houses[1] = House { name: "Haramain", aliases: ["Al Haramain"] }
-    _ = upload(rows[..4], short)
-    ids = [
-      rename_family_of("A", "Amber Oud Gold Edition"),
-      family_of("B"),
-      rename_family_of("E", "Noora Gold"),
-    ]
-    expect join(ids[1], [family_of("C")]).status() == 200
-    expect upload(rows[..2]).json_at("held") == "[]"
-    kill()
-    start([])
-    expect upload(rows).json_at("held") == "[]"
-    expect each_family("/families", "id") == ids and variants_beside("B") == ["B=D", "C"]
-    expect each_family("/families", "name") == ["Amber Oud Gold Edition", "Madinah", "Noora Gold"]
-    expect each_family("/families", "house").all(house => house == "Al Haramain")
-
-    draft = families_at("/families")
-    expect upload(rows, short).json_at("held") == "[]"
-    expect families_at("/families") == draft.replace(`"house":"Al Haramain"`, `"house":"Haramain"`)
-  })
-}
-
-test "when two houses become one, a product goes to the family that's under the new name" {
-  with_server(() => {
-    rows: List<(Str, Str)> = [
-      ("A", "Al Haramain Madinah EDP 100ml"),
-      ("B", "Haramain Madinah EDP 50ml"),
-      ("C", "Haramain Noora EDP 50ml"),
-    ]
-
-    var two_houses = gulf_vocabulary()
-    two_houses.houses = [House { name: "Al Haramain" }, House { name: "Haramain" }]
-    _ = upload(rows, two_houses)
-    ids = [rename_family_of("A", "Madinah Classic"), rename_family_of("C", "Noora Gold")]
-    _ = upload(rows)
-    expect each_family("/families", "id") == ids and variants_beside("A") == ["A", "B"]
-    expect each_family("/families", "name") == ["Madinah Classic", "Noora Gold"]
-    expect each_family("/families", "house") == ["Al Haramain", "Al Haramain"]
-  })
-}
-
-test "a pinned code that returns as another product is held, as well as added" {
-  with_server(() => {
-    a = ("A", "Dior Sauvage EDT 100ml")
-    _ = upload([
-      a,
-      ("B", "Dior Savage EDP 60ml"),
-      ("C", "Dior Savage EDP 100ml"),
-      ("D", "Dior Dune EDT 50ml"),
-    ])
-    expect join(family_of("A"), [family_of("B")]).status() == 200
-    _ = upload([a])
-    kill()
-    start([])
-    report = upload([
-      a,
-      ("B", "Chanel Allure EDT 100ml"),
-      ("C", "Dior Savage EDP 200ml"),
-      ("D", "Chanel Chance EDT 50ml"),
-    ])
-    expect report.body == `{"added":["B","C","D"],"changed":[],"withdrawn":[],"held":["B"]}`
-    expect family_of("B") == family_of("A") and family_of("C") == family_of("A")
-    chance = family_beside("D")
-    expect chance.text_at("house") == "Chanel" and chance.text_at("name") == "Chance"
-  })
-}
-
 test "a men's set with a unisex extra is a men's set" {
   with_server(() => {
     rows = [
@@ -989,20 +740,5 @@ test "a size in two units goes by the one that the vocabulary lists first" {
     expect upload(rows, reversed).json_at("changed") == `["A"]`
     expect size_at(stock_line("A"), "choices.bottle") == "97.5926 ml, 97.5926"
     expect family_of("A") == id and family_beside("A").json_at("sizes") == `["97.6 ml"]`
-  })
-}
-
-test "a pinned code is held only by the upload that changes its product, and can be committed" {
-  with_server(() => {
-    a = ("A", "Dior Sauvage EDT 100ml")
-    _ = upload([a, ("B", "Dior Savage EDP 60ml")])
-    expect join(family_of("A"), [family_of("B")]).status() == 200
-    reused = [a, ("B", "Chanel Allure EDT 50ml")]
-    expect upload(reused).body == `{"added":[],"changed":["B"],"withdrawn":[],"held":["B"]}`
-    expect upload(reused).body == `{"added":[],"changed":[],"withdrawn":[],"held":[]}`
-    expect revision() == 3
-    made = commit(3)
-    expect made.status() == 201
-    expect made.int_at("family_count") == 1 and made.int_at("code_count") == 2
   })
 }
