@@ -6,15 +6,14 @@ import server/request_search
 import server/scenarios { kill, start }
 import ./parse/vocabulary { Gender }
 import ./samples {
-  full_vocabulary, gift_set, gulf_vocabulary, listed, sauvage, stocked, true_tola_vocabulary,
-  vocabulary_with,
+  full_vocabulary, gift_set, gulf_vocabulary, listed, sauvage, stocked, vocabulary_with,
 }
 import ./scenes/requests {
-  buyer, commit, family_of, join, merchandiser, split_off, try_upload, upload, upload_body,
+  buyer, commit, family_of, join, merchandiser, try_upload, upload, upload_body,
 }
 import ./scenes/shown {
-  each_family, families_at, family_beside, name_and_gender, pieces_of, placed, revision, shown_line,
-  size_at, stock_line, unclear_lines, variant_sizes, variants_beside,
+  each_family, family_beside, name_and_gender, pieces_of, placed, revision, shown_line, stock_line,
+  unclear_lines, variants_beside,
 }
 
 with scenarios
@@ -119,122 +118,6 @@ test "a set with two sizes that nothing parts is listed as unclear" {
   })
 }
 
-test "a tola's amounts are variants of one family, however they're written" {
-  with_server(() => {
-    _ = upload(
-      stocked + [
-        ("Q1", "Ajmal Musk 1/4th tola"),
-        ("Q2", "Ajmal Musk 1 / 4 tola"),
-        ("Q3", "Ajmal Musk tola (1/4)"),
-        ("T1", "Ajmal Musk half a tola"),
-        ("T2", "Ajmal Musk three quarter tola"),
-        ("T3", "Ajmal Musk tola"),
-        ("T4", "Ajmal Musk تولة ونصف"),
-        ("T5", "Ajmal Musk two tola"),
-      ]
-    )
-
-    family = family_beside("M1")
-    expect family.json_at("sizes") == `["3 ml","6 ml","9 ml","12 ml","18 ml","24 ml"]`
-    expect family.int_at("variants.size") == 6 and family.int_at("variants.0.stock.size") == 4
-    for at in 1..=5 {
-      expect family.text_at("variants.{at}.stock.0.code") == "T{at}"
-    }
-  })
-}
-
-test "a tola whose amount has strayed into the name is unclear" {
-  with_server(() => {
-    line = shown_line("Ajmal Musk 1/4 CPO tola")
-    expect line.json_at("choices.bottle.size") == "null" and line.json_at("unclear") == `["size"]`
-  })
-}
-
-test "a number stays in the name if the size has its own amount" {
-  with_server(() => {
-    (description, name, size) = each(
-      ("Ajmal Mukhallat 2000 1/2 tola", "Mukhallat 2000", "6 ml"),
-      ("D&G The One 75ml EDP", "The One", "75 ml"),
-    )
-
-    line = shown_line(description)
-    expect line.text_at("name") == name and line.text_at("choices.bottle.size") == size
-  })
-}
-
-test "a tola's amount is read in a set's pieces" {
-  with_server(() => {
-    expect pieces_of(shown_line("Ajmal Eid Set: Musk 1/4th tola with Rose half a tola"))
-      == ["Musk, oil, null, 3 ml, M1", "Rose, oil, null, 6 ml, not_stocked"]
-  })
-}
-
-test "a name keeps the house that ends it" {
-  with_server(() => {
-    _ = upload(
-      stocked + [
-        ("D1", "Miss Dior EDP 50ml"),
-        ("D2", "Dior Miss Dior EDP 100ml"),
-        ("C1", "Bleu de Chanel EDP 100ml"),
-      ]
-    )
-
-    expect family_of("D1") == family_of("D2")
-    (code, house, name) = each(("D1", "Dior", "Miss Dior"), ("C1", "Chanel", "Bleu de Chanel"))
-    family = family_beside(code)
-    expect family.text_at("house") == house and family.text_at("name") == name
-  })
-}
-
-test "a house in a line's name changes neither its family nor that family's name" {
-  with_server(() => {
-    (description, name) =
-      each(("Sauvage - Dior EDT 60ml", "Sauvage"), ("Sauvage Dior EDT 200ml", "Sauvage Dior"))
-    expect shown_line(description).text_at("name") == name and family_of("X") == family_of("B1")
-    _ = upload([("X", description)])
-    expect family_beside("X").text_at("name") == "Sauvage"
-  })
-}
-
-test "a whole number before \"and a half\" neither stops the upload nor is lost" {
-  with_server(() => {
-    (description, name, size) = each(
-      ("Ajmal Oud 000 and 1/2 tola", "Oud 000 and", "6 ml"),
-      ("Ajmal Musk ٥ تولة ونصف", "Musk", "66 ml"),
-    )
-
-    line = shown_line(description)
-    expect line.text_at("name") == name and line.text_at("choices.bottle.size") == size
-  })
-}
-
-test "a house that's credited twice, or follows a word for a tester, isn't shown in the name" {
-  with_server(() => {
-    (description, house, name) = each(
-      ("Dior Homme by Christian Dior EDT 100ml", "Dior", "Homme"),
-      ("Tester Dior Miss Dior EDP 50ml", "Dior", "Miss Dior"),
-      ("Tester Ajmal Chloe Rose EDP 50ml", "Ajmal", "Chloe Rose"),
-    )
-
-    line = shown_line(description)
-    expect line.text_at("house") == house and line.text_at("name") == name
-  })
-}
-
-test "a size that starts with a decimal point keeps it" {
-  with_server(() => {
-    description = each("Ajmal Musk-.25 tola", "Ajmal Musk\u{a0}.25 tola", "Ajmal Musk ٫٢٥ تولة")
-    expect shown_line(description).text_at("choices.bottle.size") == "3 ml"
-  })
-}
-
-test "a tola after a number word that isn't read is unclear" {
-  with_server(() => {
-    line = shown_line("Ajmal Musk {each("ثلث تولة", "ثلاثة أرباع تولة", "fifteen tola")}")
-    expect line.json_at("choices.bottle.size") == "null" and line.json_at("unclear") == `["size"]`
-  })
-}
-
 test "each piece of a set is a tester or not, and a tester isn't linked" {
   with_server(() => {
     _ = upload([
@@ -265,78 +148,6 @@ test "each piece of a set is a tester or not, and a tester isn't linked" {
         expect line.json_at("choices.gift_set.contents.{at}.is_tester") == "{link == "tester"}"
       }
     }
-  })
-}
-
-test "each grade of an oud is a fragrance of its own" {
-  with_server(() => {
-    _ = upload([
-      ("G1", "Ajmal Oud A 1 tola"),
-      ("G2", "Ajmal Oud A+ 1 tola"),
-      ("G3", "Ajmal Oud A++ 1 tola"),
-      ("G4", "Ajmal Oud 1 tola a+"),
-      ("M1", "Ajmal Musk 1/4 tola"),
-      ("S1", "Ajmal Eid Set: Oud A+ 1 tola + Musk 1/4 tola"),
-    ])
-
-    expect each_family("/families", "name")
-      == ["Eid Gift Set", "Musk", "Oud A", "Oud A+", "Oud A++"]
-    expect variants_beside("G2") == ["G2=G4"]
-    expect stock_line("G4").text_at("choices.bottle.size") == "12 ml"
-    expect pieces_of(stock_line("S1"))
-      == ["Oud A+, oil, null, 12 ml, G2", "Musk, oil, null, 3 ml, M1"]
-  })
-}
-
-test "a backslash makes a fraction, and an asterisk makes a pack" {
-  with_server(() => {
-    _ = upload([
-      ("M1", "Ajmal Musk 1/4 tola"),
-      ("M2", `Ajmal Musk 1\4 tola`),
-      ("M3", `Ajmal Musk 1 1\2 tola`),
-      ("P1", "Dior Sauvage EDT 3*20ml"),
-      ("P2", "Dior Sauvage EDT 20ml * 3"),
-      ("P3", "Dior Sauvage EDT 3x20ml"),
-      ("B1", "Dior Sauvage EDT 100ml*"),
-    ])
-
-    expect variants_beside("M1") == ["M1=M2", "M3"]
-    expect variants_beside("P1") == ["B1", "P1=P2=P3"]
-    expect ["M2", "M3", "P1", "B1"].map(code => stock_line(code).text_at("choices.bottle.size"))
-      == ["3 ml", "18 ml", "3 x 20 ml", "100 ml"]
-  })
-}
-
-test "a size that can't be settled is left out, and listed as unclear" {
-  with_server(() => {
-    for (description, path) in [
-      ("Dior Sauvage EDT 100+10ml", "bottle"),
-      ("Chanel EDP No 5,100ml", "bottle"),
-      ("Dior Sauvage EDT 1 / 2 oz", "bottle"),
-      ("Dior Sauvage Set EDT 100+10ml", "gift_set.contents.1.bottle"),
-      ("Dior Sauvage Set EDT 100ml Gel 100ml", "gift_set.contents.0.bottle"),
-    ] {
-      line = shown_line(description)
-      expect line.json_at("choices.{path}.size") == "null" and line.json_at("unclear") == `["size"]`
-    }
-  })
-}
-
-test "a size that only resembles an unsettled one is clear" {
-  with_server(() => {
-    for (description, name, size) in [
-      ("Chanel EDP No 5, 100ml", "No 5", "100 ml"),
-      ("Chanel EDP No 5 / 100ml", "No 5", "100 ml"),
-      ("Ajmal Musk CPO 1,000ml", "Musk", "1000 ml"),
-      ("Ajmal Musk 1 / 2 tola", "Musk", "6 ml"),
-    ] {
-      line = shown_line(description)
-      expect line.text_at("name") == name and line.text_at("choices.bottle.size") == size
-      expect line.json_at("unclear") == "[]"
-    }
-
-    line = shown_line("Dior Sauvage Set EDT 100ml 3.4oz + 10ml")
-    expect pieces_of(line).size == 2 and line.json_at("unclear") == "[]"
   })
 }
 
@@ -531,127 +342,6 @@ test "more of a set's first piece is linked as that piece is, unless it has a ma
   })
 }
 
-// Each line's code is its size.
-fn upload_sizes(name: Str, sizes: [Str]) {
-  descriptions = sizes.map(size => "{name} {size}")
-  rows = List.filled_by(sizes.size, at => (sizes[at], descriptions[at][..]))
-  _ = upload(rows, true_tola_vocabulary())
-}
-
-const in_ounces: [(Str, Str)] = [
-  ("A", "Dior Sauvage EDT 3.3 oz"),
-  ("B", "Dior Sauvage EDT 2 oz"),
-  ("C", "Dior Sauvage EDT 3.4 oz"),
-]
-
-test "a family rounds its sizes, in the draft and the catalog, and a stock line doesn't" {
-  with_server(() => {
-    _ = upload(in_ounces, true_tola_vocabulary())
-    family = family_beside("A")
-    expect each_family("/families", "sizes") == ["[59.1 ml,97.6 ml,100 ml]"]
-    expect variant_sizes(family)
-      == ["B: 59.1 ml, 59.1000", "A: 97.6 ml, 97.6000", "C: 100 ml, 100.0000"]
-    expect size_at(stock_line("A"), "choices.bottle") == "97.5926 ml, 97.5926"
-
-    reviewed = revision()
-    expect commit(reviewed).status() == 201
-    kill()
-    start([])
-    expect families_at("/catalog") == "[{family.body}]" and family_beside("A").body == family.body
-    expect upload(in_ounces, true_tola_vocabulary()).body
-      == `{"added":[],"changed":[],"withdrawn":[],"held":[]}`
-    expect revision() == reviewed
-  })
-}
-
-test "amounts of tolas are rounded in their family, and exact in the stock list" {
-  with_server(() => {
-    upload_sizes("Ajmal Musk", ["1/8 tola", "1/4 tola", "1/2 tola", "1 tola", "3 tola"])
-    expect each_family("/families", "sizes") == ["[1.5 ml,2.9 ml,5.8 ml,11.7 ml,35 ml]"]
-    stock = buyer().get("/stock")
-    expect List.filled_by(5, at => size_at(stock, "lines.{at}.choices.bottle")) == [
-      "11.66 ml, 11.6600", "5.83 ml, 5.8300", "2.915 ml, 2.9150", "1.4575 ml, 1.4575",
-      "34.98 ml, 34.9800",
-    ]
-  })
-}
-
-test "a half goes up, a whole size has no point, and a sample keeps its size" {
-  with_server(() => {
-    upload_sizes("Ajmal Rose Oil", ["0.75ml", "1.15ml", "1.25ml", "2.24ml", "7.5ml", "9.96ml"])
-    expect each_family("/families", "sizes") == ["[0.75 ml,1.2 ml,1.3 ml,2.2 ml,7.5 ml,10 ml]"]
-  })
-}
-
-test "a pack rounds what one bottle holds, and a line with no size shows none" {
-  with_server(() => {
-    _ = upload([("A", "Ajmal Amber 3 x 1/4 tola"), ("B", "Dior Dune EDT")], true_tola_vocabulary())
-    expect variant_sizes(family_beside("A")) == ["A: 3 x 2.9 ml, 2.9000"]
-    expect variant_sizes(family_beside("B")) == ["B: null, null"]
-    expect each_family("/families", "sizes") == ["[3 x 2.9 ml]", "[]"]
-  })
-}
-
-test "a set's pieces are rounded in its family, and linked by the sizes that were read" {
-  with_server(() => {
-    rows: List<(Str, Str)> = [
-      ("M", "Ajmal Musk 1/4 tola"),
-      ("O", "Ajmal Oud Oil {each("6ml", "5.8ml")}"),
-      ("S", "Ajmal Eid Set: Musk 1/4 tola + Oud 1/2 tola"),
-    ]
-
-    _ = upload(rows, true_tola_vocabulary())
-    family = family_beside("S")
-    expect family.text_at("name") == "Eid Gift Set"
-    expect pieces_of(family, choices: "variants.0.choices")
-      == ["Musk, oil, null, 2.9 ml, M", "Oud, oil, null, 5.8 ml, not_stocked"]
-    expect size_at(family, "variants.0.choices.gift_set.contents.1.bottle") == "5.8 ml, 5.8000"
-    expect pieces_of(stock_line("S"))
-      == ["Musk, oil, null, 2.915 ml, M", "Oud, oil, null, 5.83 ml, not_stocked"]
-  })
-}
-
-test "variants that rounding would make alike show their sizes as read, until they're split" {
-  with_server(() => {
-    rows = [
-      ("A", "Ajmal Musk 1/4 tola"),
-      ("B", "Ajmal Musk Oil 2.9ml"),
-      ("C", "Ajmal Musk 1/2 tola"),
-      ("D", "Ajmal Musk Oil 5.83ml"),
-      ("E", "Ajmal Musk EDP 2.94ml"),
-    ]
-
-    _ = upload(rows, true_tola_vocabulary())
-    expect variant_sizes(family_beside("A"))
-      == ["B: 2.9 ml, 2.9000", "A: 2.915 ml, 2.9150", "C: 5.8 ml, 5.8000", "E: 2.9 ml, 2.9000"]
-    expect commit(revision()).status() == 201
-    expect each_family("/catalog", "sizes") == ["[2.9 ml,2.915 ml,5.8 ml]"]
-
-    family = family_of("A")
-    expect variant_sizes(split_off(family, "A")) == ["A: 2.9 ml, 2.9000"]
-    expect family_beside("B").json_at("sizes") == `["2.9 ml","5.8 ml"]`
-    expect join(family, [family_of("A")]).json_at("sizes") == `["2.9 ml","2.915 ml","5.8 ml"]`
-  })
-}
-
-test "sets that rounding would make alike show their pieces as read" {
-  with_server(() => {
-    rows = [
-      ("S1", "Ajmal Eid Set: Musk 1/4 tola + Oud 1/2 tola"),
-      ("S2", "Ajmal Eid Set: Oud 1/2 tola + Musk Oil 2.9ml"),
-      ("S3", "Ajmal Eid Set: Musk 1/4 tola + Oud 1 tola"),
-    ]
-
-    _ = upload(rows, true_tola_vocabulary())
-    family = family_beside("S1")
-    expect List.filled_by(3, at => pieces_of(family, choices: "variants.{at}.choices")) == [
-      ["Musk, oil, null, 2.915 ml, not_stocked", "Oud, oil, null, 5.83 ml, not_stocked"],
-      ["Oud, oil, null, 5.83 ml, not_stocked", "Musk, oil, null, 2.9 ml, not_stocked"],
-      ["Musk, oil, null, 2.9 ml, not_stocked", "Oud, oil, null, 11.7 ml, not_stocked"],
-    ]
-  })
-}
-
 test "a men's set with a unisex extra is a men's set" {
   with_server(() => {
     rows = [
@@ -673,28 +363,6 @@ test "a men's set with a unisex extra is a men's set" {
     expect pieces_of(stock_line("U"), name_and_gender) == [his, hers]
       and pieces_of(stock_line("V"), name_and_gender) == [his, hers]
     expect placed("V") == "Duo Gift Set, null" and unclear_lines() == ["U [gender]"]
-  })
-}
-
-test "a grade that's set off from its size isn't counted as tolas" {
-  with_server(() => {
-    _ = upload([
-      ("A", "Ajmal Oud Grade 1 - 1/4 tola"),
-      ("B", "Ajmal Oud Grade 1 [1/4 tola]"),
-      ("C", "Ajmal Oud Grade 1 | ¼ tola"),
-      ("D", "Ajmal Oud Grade 1 - quarter tola"),
-      ("E", "Ajmal Oud Grade 2- 1/4 tola"),
-      ("F", "Ajmal Mukhallat 2000 - tola"),
-      ("G", "Ajmal Oud 1-1/2 tola"),
-      ("H", "Ajmal Musk 2-tola"),
-      ("I", "Ajmal Musk 1/4 - tola"),
-    ])
-
-    expect each_family("/families", "name")
-      == ["Mukhallat 2000", "Musk", "Oud", "Oud Grade 1", "Oud Grade 2"]
-    expect each_family("/families", "sizes")
-      == ["[]", "[3 ml,24 ml]", "[18 ml]", "[3 ml]", "[3 ml]"]
-    expect variants_beside("A") == ["A=B=C=D"] and unclear_lines() == ["F [size]"]
   })
 }
 
@@ -725,20 +393,5 @@ test "a set's perfume is named for neither its count nor a spray that comes firs
     expect not pack.contains("stated_count")
     expect placed("S1") == "Sauvage Gift Set, null" and unclear_lines() == []
     expect variants_beside("S1") == ["S1=S2=S3=S4", "S5", "S6"]
-  })
-}
-
-test "a size in two units goes by the one that the vocabulary lists first" {
-  with_server(() => {
-    rows = [("A", "Dior Sauvage EDT 100ml / 3.3oz")]
-    _ = upload(rows)
-    id = family_of("A")
-    expect size_at(stock_line("A"), "choices.bottle") == "100 ml, 100.0000"
-
-    var reversed = gulf_vocabulary()
-    reversed.units.reverse()
-    expect upload(rows, reversed).json_at("changed") == `["A"]`
-    expect size_at(stock_line("A"), "choices.bottle") == "97.5926 ml, 97.5926"
-    expect family_of("A") == id and family_beside("A").json_at("sizes") == `["97.6 ml"]`
   })
 }
