@@ -1,4 +1,9 @@
-// Cuts a description into words, numbers and symbols, and evens out how they're spelled.
+// Cuts a description into words, numbers and symbols, and evens out how they're spelled. That takes
+// two steps:
+// - `plain` comes before the cutting. It's for a character that has to be cut just as another is,
+//   and it also changes the text that's shown.
+// - `fold` comes after, and makes just a token's key. It's for a difference that's shown but isn't
+//   compared, such as case. It can't change where a token ends, so "2،5" isn't one number.
 import unicode
 
 pub type Kind = word | number | symbol
@@ -19,44 +24,31 @@ pub data Token {
 // Spaces, and punctuation that isn't a symbol, only separate tokens.
 pub fn split(description: Str) -> List<Token> {
   chars = plain_chars(description)
-  var tokens = List<Token>(), start = 0, last_end = 0, follows_word = false, asterisks = 0
+  var tokens = List<Token>(), gap_start = 0, start = 0
   while start < chars.size {
     kind = kind_at(chars, start) else {
-      if not chars[start].is_space() { follows_word = false }
-      if chars[start] == '*' { asterisks += 1 }
       start += 1
       continue
     }
 
-    var end = start + 1
-    while end < chars.size and continues(kind, chars, end) { end += 1 }
-    var text = ""
-    for c in chars[start..end] { text.push_char(c) }
-    var key = fold(text)
-    if key is "a" | "aa" | "aaa" | "b" {
-      signs = grade_signs(chars[end..])
-      text += signs
-      key += signs
-      end += signs.size
-    }
+    Spelling { text, key, end } = with_grade_signs(chars, spelling_at(chars, start, kind))
 
-    is_word = kind is not :symbol and not key.is_empty()
+    // What has no key, such as a tatweel by itself, stays in the gap before the next token.
     if not key.is_empty() {
-      follows_divider = any at in last_end..start { is_divider(chars, at) }
+      gap = chars[gap_start..start]
+      follows_word = tokens.last()?.kind is some(:word | :number) and gap.all(c => c.is_space())
       tokens.push(Token {
         kind,
         text,
         key,
         follows_word,
-        follows_asterisk: asterisks == 1,
-        follows_divider,
+        follows_asterisk: has_one_asterisk(gap),
+        follows_divider: has_divider(gap),
       })
 
-      last_end = end
+      gap_start = end
     }
 
-    follows_word = is_word
-    asterisks = 0
     start = end
   }
 
@@ -97,23 +89,40 @@ fn kind_at(chars: [Char], at: Size) -> Kind? {
   if unicode.is_letter(c) or unicode.category(c) is :letter_number { :word } else { none }
 }
 
+// A token's text and key, and the place of the character after it.
+data Spelling { text: Text, key: Text, end: Size }
+
+fn spelling_at(chars: [Char], start: Size, kind: Kind) -> Spelling {
+  var end = start + 1
+  while end < chars.size and continues(kind, chars, end) { end += 1 }
+  var text = ""
+  for c in chars[start..end] { text.push_char(c) }
+  key = fold(text)
+  Spelling { text, key, end }
+}
+
 // Whether the character at `at` belongs to the token before it.
 fn continues(kind: Kind, chars: [Char], at: Size) -> Bool {
   c = chars[at]
   match kind {
-    :word => unicode.is_letter(c) or is_mark(c) or is_apostrophe(c) or c == '°'
+    :word => unicode.is_letter(c) or is_accent(c) or is_apostrophe(c) or c == '°'
     :number => not is_fraction(chars[at - 1])
       and (unicode.is_digit(c) or (c is '.' | ',' | '٫' | '/' and is_digit_at(chars, at + 1)))
     :symbol => false
   }
 }
 
-// The plus signs that end a grade such as "A++". Those of "A+Musk" or "A+3ml" part pieces instead.
-fn grade_signs(rest: [Char]) -> Text {
+// The plus signs that end a grade such as "A++" belong to it. Those of "A+Musk" or "A+3ml" part
+// pieces instead.
+fn with_grade_signs(chars: [Char], take word: Spelling) -> Spelling {
+  if word.key is not ("a" | "aa" | "aaa" | "b") { return word }
+  rest = chars[word.end..]
   count = rest.find_where(c => c != '+') else rest.size
   is_joiner = rest.get(count) is some(next)
     and (unicode.is_letter(next) or unicode.is_digit(next) or is_fraction(next))
-  if is_joiner { "" } else { "+".repeat(count) }
+  if is_joiner { return word }
+  signs = "+".repeat(count)
+  Spelling { text: word.text + signs, key: word.key + signs, end: word.end + count }
 }
 
 // The point of ".5 oz" or "3x.5 oz" is part of the number, and that of "No.5" or "(T).5" isn't.
@@ -126,12 +135,20 @@ fn is_leading_point(chars: [Char], at: Size) -> Bool {
     or unicode.category(before) is :dash_punctuation | :open_punctuation
 }
 
-fn is_divider(chars: [Char], at: Size) -> Bool {
-  c = chars[at]
-  if is_dash(c) {
-    return is_space_at(chars, at - 1) or is_space_at(chars, at + 1)
-  }
+// Only those after the gap's last letter count, if it has one, such as a tatweel.
+fn has_one_asterisk(gap: [Char]) -> Bool {
+  if not gap.has('*') { return false }
+  from = gap.find_last_where(c => unicode.is_letter(c)) else 0
+  gap[from..].count(c => c == '*') == 1
+}
 
+fn has_divider(gap: [Char]) -> Bool {
+  any at in 0..gap.size { is_divider(gap, at) }
+}
+
+fn is_divider(gap: [Char], at: Size) -> Bool {
+  c = gap[at]
+  if is_dash(c) { return is_space_at(gap, at - 1) or is_space_at(gap, at + 1) }
   c is '|' | '<' | '>' or unicode.category(c) is :open_punctuation | :close_punctuation
 }
 
@@ -155,14 +172,14 @@ fn is_symbol(c: Char) -> Bool {
 }
 
 fn is_fraction(c: Char) -> Bool { c is '¼'..='¾' | '⅐'..='⅞' }
-fn is_mark(c: Char) -> Bool { unicode.category(c) is :nonspacing_mark }
+fn is_accent(c: Char) -> Bool { unicode.category(c) is :nonspacing_mark }
 fn is_apostrophe(c: Char) -> Bool { c is '\'' | '’' | '`' }
 
 // Drops case, accents, Arabic vowel marks and apostrophes, and writes digits in ASCII.
 fn fold(text: Str) -> Text {
   var key = ""
   for c in unicode.fold_full(unicode.nfkd(text)).chars {
-    if is_mark(c) or is_apostrophe(c) { continue }
+    if is_accent(c) or is_apostrophe(c) { continue }
     match c {
       'ـ' => {}
       'ة' => key.add("ه")
@@ -172,7 +189,7 @@ fn fold(text: Str) -> Text {
       '×' => key.add("x")
       '،' => key.add(",")
       '٫' => key.add(".")
-      '\u{2044}' => key.add("/")
+      '\u{2044}' => key.add("/")  // `nfkd` makes this of ½, after `plain` has run.
       else => if unicode.digit_value(c) is some(digit) {
         key.add_int(digit)
       } else {
