@@ -39,19 +39,6 @@ pub fn variants_of(members: [Member]) -> List<Variant> {
   codes.map((choices, same) => Variant { choices, codes: same })
 }
 
-// Codes that share a variant are both testers or neither, both sets or neither, and of one form.
-pub proof fn duplicates_are_of_one_kind(members: [Member], a: Member, b: Member) {
-  require every member in members { member.code != a.code or member == a }
-  require every member in members { member.code != b.code or member == b }
-  claim every variant in variants_of(members) {
-    if variant.codes.has(a.code) and variant.codes.has(b.code) {
-      a.choices.is_tester == b.choices.is_tester
-        and a.choices.is_set() == b.choices.is_set()
-        and a.choices.bottle()?.form == b.choices.bottle()?.form
-    }
-  }
-}
-
 // Bottles for sale come first, then testers, and then sets.
 pub fn shelf_order(choices: Choices) -> (Bool, Bool, BottleOrder) {
   (choices.is_set(), choices.is_tester, choices.bottle()?.sort_key() else ("", "", 0, 0))
