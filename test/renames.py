@@ -3,7 +3,7 @@
 import sys
 
 sys.dont_write_bytecode = True
-from largest import MAX_LINES, VOCABULARY, all_pages, call, code, start, typical, upload
+from client import MAX_LINES, VOCABULARY, all_pages, call, code, start, typical, upload
 
 RENAMED = VOCABULARY | {
     "houses": [{"name": f"House {n}", "aliases": [f"Maison {n}"]} for n in range(2_000)],
