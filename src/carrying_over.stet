@@ -4,7 +4,7 @@ import ./former_places { last_place }
 import ./parse/vocabulary { key_of }
 import ./renames { Renames }
 import ./setting_apart { is_apart_family }
-import ./state { Place, Product, State }
+import ./state { Product, State }
 import ./validity { has_sound_routing }
 
 // The product had this family, under its house's present name or an old one.

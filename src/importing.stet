@@ -10,9 +10,9 @@ import ./renames { Renames }
 import ./setting_apart {
   fits_last_place, is_apart_family, is_apart_in, is_same_vague_line, may_stay_apart_in,
 }
-import ./state { Item, Place, Product, State, apart_product, product_of }
+import ./state { Item, Product, State, product_of }
 import ./stock_list { Entry }
-import ./validity { belongs_in, is_valid, keeps_lookalikes_apart, places_each_code }
+import ./validity { belongs_in, is_valid, places_each_code }
 
 // The codes that an import made a difference to. Those in `held` now read as another product, but
 // stay where a merchandiser put them.

@@ -1,6 +1,5 @@
 // A scene runs the real server on a simulated network, disk and clock. This file has those that try
 // every route, and scenes/ has the rest, by subject.
-import tasks
 import server/access_test { Customer }
 import server/request_search
 import server/scenarios

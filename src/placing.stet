@@ -1,6 +1,6 @@
 // Finds each code of a stock list a family.
 import server/saved_state { Tx }
-import ./choices { Choices, Fragrance }
+import ./choices { Choices }
 import ./parse/reading { Reading }
 import ./renames { Renames }
 import ./setting_apart { has_same_goods, may_stay_apart_in, staying_apart }

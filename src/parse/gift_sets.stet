@@ -1,12 +1,12 @@
 // Reads a gift set, such as "Ajmal Eid Set: Dahn Al Oudh 1/4 tola + Wisal EDP 50ml". That has a
 // heading, up to the colon, and then its pieces.
 import /src/choices { Bottle, GiftSet, Piece, in_order }
-import ./attributes { Title, credited_house, has_name, states_kind }
+import ./attributes { Title }
 import ./parting
 import ./set_counts
 import ./set_genders
 import ./set_pieces
-import ./terms { Term, first_size, genders_in, is_mark, is_plus, is_size, is_sum, is_tester_word }
+import ./terms { Term, first_size, is_mark, is_plus, is_size, is_tester_word }
 import ./vocabulary { Dictionary }
 
 // A piece, with its house and name as they're shown. Its size is unclear if it gives sizes that

@@ -1,9 +1,7 @@
 // Committing the draft as the catalog.
-import json
 import tasks
 import server/scenarios
 import /src/main { with_server }
-import /src/parse/vocabulary
 import /src/samples { gift_set, sauvage }
 import ./requests { buyer, commit, family_of, join, merchandiser, try_upload, upload }
 import ./shown { families_at, revision }

@@ -1,9 +1,7 @@
 // The families that are proposed, and a merchandiser's splits, joins and renames.
-import json
 import tasks
 import server/scenarios { kill, power_loss, start }
 import /src/main { with_server }
-import /src/parse/vocabulary
 import /src/samples { sauvage }
 import ./requests {
   buyer, commit, family_of, join, merchandiser, split_off, try_upload, upload, upload_body,

@@ -1,6 +1,5 @@
 // Genders and listed fragrances, in bottles and then in sets.
 import json
-import tasks
 import server/scenarios
 import /src/main { with_server }
 import /src/parse/vocabulary { Gender }

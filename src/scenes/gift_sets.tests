@@ -1,9 +1,6 @@
 // A gift set's pieces, and their links.
-import json
-import tasks
 import server/scenarios { kill, start }
 import /src/main { with_server }
-import /src/parse/vocabulary
 import /src/samples { gift_set, listed, sauvage, stocked }
 import ./requests { buyer, family_of, merchandiser, upload }
 import ./shown {

@@ -1,9 +1,6 @@
 // What a later upload does to lookalikes and to pinned codes.
-import json
-import tasks
 import server/scenarios { kill, start }
 import /src/main { with_server }
-import /src/parse/vocabulary
 import /src/samples { sauvage }
 import ./requests {
   buyer, commit, family_of, join, rename_family_of, split_off, try_upload, upload,

@@ -1,9 +1,6 @@
 // Houses and grades in a fragrance's name.
-import json
-import tasks
 import server/scenarios
 import /src/main { with_server }
-import /src/parse/vocabulary
 import /src/samples { stocked }
 import ./requests { family_of, upload }
 import ./shown { each_family, family_beside, pieces_of, shown_line, stock_line, variants_beside }

@@ -1,9 +1,6 @@
 // How a family rounds its sizes.
-import json
-import tasks
 import server/scenarios { kill, start }
 import /src/main { with_server }
-import /src/parse/vocabulary
 import /src/samples { true_tola_vocabulary }
 import ./requests { buyer, commit, family_of, join, split_off, upload }
 import ./shown {

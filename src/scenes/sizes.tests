@@ -1,9 +1,6 @@
 // Reading sizes, from plain amounts to those that can't be settled.
-import json
-import tasks
 import server/scenarios
 import /src/main { with_server }
-import /src/parse/vocabulary
 import /src/samples { gift_set, gulf_vocabulary, listed, stocked }
 import ./requests { family_of, upload }
 import ./shown {

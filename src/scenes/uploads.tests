@@ -1,6 +1,5 @@
 // Uploading a stock list with its vocabulary, and looking up its lines.
 import json
-import tasks
 import server/scenarios { anonymous }
 import /src/main { with_server }
 import /src/parse/vocabulary { Vocabulary }

@@ -1,6 +1,4 @@
 // What becomes of the families when the vocabulary is corrected.
-import json
-import tasks
 import server/scenarios { kill, start }
 import /src/main { with_server }
 import /src/parse/vocabulary { House, NominalSize }
