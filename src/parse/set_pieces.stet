@@ -19,9 +19,6 @@ pub data PlainSet { title: Title, pieces: List<PlainPiece> }
 // its own. Any other heading describes them all, and `usual` has its form and concentration.
 data Heading { terms: [Term], title: Title, describes_first: Bool, usual: Bottle }
 
-// What the later pieces go by.
-data Opening { heading: Heading, first: Content, is_first_extra: Bool }
-
 pub fn read(dictionary: Dictionary, heading_terms: [Term], parts: [List<Term>]) -> PlainSet {
   heading_title = title_of(dictionary, heading_terms)
   house = house_of(heading_title, parts)
@@ -29,14 +26,15 @@ pub fn read(dictionary: Dictionary, heading_terms: [Term], parts: [List<Term>]) 
   first = first_piece(dictionary, heading, parts[0], house)
   title = set_title(dictionary, heading, first.content)
   is_first_extra = is_extra(dictionary, parts[0], first.content.title, title)
-  opening = Opening { heading, first: first.content, is_first_extra }
 
   var pieces: List<PlainPiece> = [first]
   for at in 1..parts.size {
     // The plus of "100+10ml" parts two pieces, and neither has a known size.
     before = naming.details(dictionary, pieces[pieces.size - 1].content.title, parts[at - 1])
     part = if is_sum(before, parts[at]) { with_first_size_unknown(parts[at]) } else { parts[at] }
-    if later_piece(dictionary, opening, part) is some(piece) { pieces.push(piece) }
+    named_by = name_source(part, pieces[0].content, is_first_extra) else continue
+    content = later_content(dictionary, heading, pieces[0].content, part, named_by)
+    pieces.push(PlainPiece { content, terms: part, named_by })
   }
 
   PlainSet { title, pieces }
@@ -87,10 +85,24 @@ fn with_first_size_unknown(take part: List<Term>) -> List<Term> {
   part
 }
 
-fn later_piece(dictionary: Dictionary, opening: Opening, take part: List<Term>) -> PlainPiece? {
-  Opening { heading, first, .. } = opening
-  named_by = try opening.name_source(part)
-  content = match named_by {
+// Where a later part gets its name from. It's none if the part says too little to be a piece.
+fn name_source(part: [Term], first: Content, is_first_extra: Bool) -> NameSource? {
+  if has_own_name(part, first.title.house) { return :itself }
+  if is_first_extra and states_kind(part) { return :heading }
+  if part.any(is_size) or states_kind(part) or part.any(is_tester_word) { return :first_piece }
+  none
+}
+
+// A later piece takes what it leaves out from the heading, or from the first piece if it's more of
+// that.
+fn later_content(
+  dictionary: Dictionary,
+  heading: Heading,
+  first: Content,
+  part: [Term],
+  named_by: NameSource,
+) -> Content {
+  match named_by {
     :itself => {
       title = title_of(dictionary, part, heading.title.house else first.title.house)
       content_of(dictionary, part, title, heading.usual)
@@ -104,19 +116,9 @@ fn later_piece(dictionary: Dictionary, opening: Opening, take part: List<Term>) 
       content_of(dictionary, part, first.title, like)
     }
   }
-
-  PlainPiece { content, terms: part, named_by }
 }
 
-// Where a later part gets its name from. It's none if the part says too little to be a piece.
-fn Opening.name_source(self, part: [Term]) -> NameSource? {
-  if has_own_name(part, @first.title.house) { return :itself }
-  if @is_first_extra and states_kind(part) { return :heading }
-  if part.any(is_size) or states_kind(part) or part.any(is_tester_word) { return :first_piece }
-  none
-}
-
-fn content_of(dictionary: Dictionary, terms: [Term], title: Title, usual: Bottle) -> Content {
+fn content_of(dictionary: Dictionary, terms: [Term], take title: Title, usual: Bottle) -> Content {
   var bottle = bottle_like(naming.details(dictionary, title, terms), usual)
   if repeats_unit(terms) { bottle.volume = none }
   Content {

@@ -36,14 +36,14 @@ pub fn split(description: Str) -> List<Token> {
     // What has no key, such as a tatweel by itself, stays in the gap before the next token.
     if not key.is_empty() {
       gap = chars[gap_start..start]
-      follows_word = tokens.last()?.kind is some(:word | :number) and gap.all(c => c.is_space())
+      is_blank = gap.all(c => c.is_space())
       tokens.push(Token {
         kind,
         text,
         key,
-        follows_word,
-        follows_asterisk: has_one_asterisk(gap),
-        follows_divider: has_divider(gap),
+        follows_word: is_blank and tokens.last()?.kind is some(:word | :number),
+        follows_asterisk: not is_blank and has_one_asterisk(gap),
+        follows_divider: not is_blank and has_divider(gap),
       })
 
       gap_start = end
@@ -135,9 +135,8 @@ fn is_leading_point(chars: [Char], at: Size) -> Bool {
     or unicode.category(before) is :dash_punctuation | :open_punctuation
 }
 
-// Only those after the gap's last letter count, if it has one, such as a tatweel.
+// If the gap holds a letter with no key, such as a tatweel, just the asterisks after that count.
 fn has_one_asterisk(gap: [Char]) -> Bool {
-  if not gap.has('*') { return false }
   from = gap.find_last_where(c => unicode.is_letter(c)) else 0
   gap[from..].count(c => c == '*') == 1
 }
