@@ -2,6 +2,8 @@
 
 ## Rules that must always hold
 
+These are about lines as they were read. README.md's limits give the lines that are known to be misread.
+
 1. Every stock code on the list belongs to exactly one family.
 2. No two variants in a family have identical choices, or are shown with identical ones.
 3. Oils, sprays, testers and gift sets are never treated as duplicates of one another.
@@ -9,7 +11,7 @@
 5. A gift set is never linked to a tester, to another set, or to a bottle that it doesn't describe.
 6. The catalog is the draft that a merchandiser reviewed, and only the next commit changes it.
 7. A set has the same pieces and links, whether "+" parts them or one of the joiners below, but
-   for the limit on "&" in a name that README.md gives.
+   for the limits that README.md gives under "Parting a set's pieces".
 8. An amount of tolas gives the same size and family in each way of writing it that README.md lists.
 9. Two sets that differ in which pieces are testers are never duplicates, and a tester piece is never
    linked.
@@ -36,20 +38,22 @@ Reading a line:
   came between the words, as in "Haramain Oud Al Haramain" and "Haramain Oud Al (Haramain)". With no
   house before it, "Oud Al (Haramain)" is "Oud Al", which is another fragrance.
 - A line's house is the one that comes before its name, or else the last that it names.
-- Of two concentrations, the last counts, and the first is part of the name.
+- Of two different concentrations, the last counts, and the first is part of the name.
 - "Oil", "spray" or a unit with a form overrules the concentration's form. If they contradict each
   other, the form is unclear.
 - A size given in two units has to agree within a tenth, and the unit that the vocabulary lists first
   is used. Otherwise the size is unclear. Sizes are kept to four decimal places of a milliliter.
 - A tola has the size that the vocabulary gives it, since shops use 11.66 ml or 12 ml.
 - A whole number before a fraction ends the name if it's over 4 or follows "No", as in "Mukhallat 2000
-  1/2 tola" or "No 5 tola 1/4". With "and" or "و" between them, it's an amount if it's 1 to 10.
+  1/2 tola" or "No 5 tola 1/4". With "and" between them, it's an amount if it's 1 to 10. "و" does that
+  only after the unit, and for a number in digits, as in "2 تولة وربع".
 - A bracket, a "|" or a spaced dash also parts a number that's a word, as in "The One - tola", and parts a
   number from a fraction of any unit, as in "2 - 1/2 oz". "100 - ml" and "1 - and 1/2 tola" aren't parted.
 - The number words that make a bare "tola" unclear go up to a hundred in English and ten in Arabic.
 - A point starts a number after a space, a dash, a joiner, an opening bracket, "3x" or `3*`, as in
   "Musk-.25 tola". After a word it doesn't, so "EDT.50ml" is 50 ml.
-- Arabic commas and semicolons, and full-width characters, count as their plain ones.
+- Arabic commas and semicolons, and full-width characters, count as their plain ones, except that an
+  Arabic comma is never part of a number.
 - A pack such as 3 x 20 ml is a size of its own, and not a gift set.
 - A line is a gift set if it has a word for one, or a "+" after a size that isn't a grade's.
 - A line is read when it's uploaded, so a new release reads it afresh only at the next upload.
@@ -86,7 +90,7 @@ Genders and listed fragrances:
 Families:
 
 - A fragrance's oils, sprays and testers are proposed as one family, and its gift sets as another,
-  whose name ends in "Gift Set".
+  whose name ends in "Gift Set" if the family was made for a set.
 - Lines are duplicates only if they give a size and a form, and for a spray a concentration. Every
   piece of a set has to. Of vaguer lines that look the same, the newer gets a family to itself.
 - A code that was set apart keeps that family, even while it's withdrawn, until it's joined or listed
@@ -124,7 +128,8 @@ Gift sets:
 
 - "With", "w/", "and", "&", "/", a comma or a semicolon parts pieces as "+" does, if it comes after a
   piece's size with no word of a name between, and what follows has a name or a size of its own. The
-  same size in another unit is no new piece, nor is a house after punctuation, and "w/o" isn't "w/".
+  same size in another unit is no new piece, but for README.md's limits. Nor is a house after
+  punctuation, and "w/o" isn't "w/".
 - "And", "&", a comma or a semicolon also parts two pieces that each have a size, even after a name.
   A comma or a semicolon parts them first, so "3ml Rose & Oud, 6ml Amber" holds "Rose & Oud".
 - The 6 ml of "Set: 3ml Mukhallat 2000 + 6ml Rose" is clear, as it is after a comma.
@@ -145,7 +150,8 @@ Gift sets:
   house isn't a name, after "by" or as in "5ml - Chloé". In "Chloé 5ml" and "5ml Chloé" it is.
 - A house after a set's last named piece is just that piece's, so "Sauvage Set EDT 100ml + Deo 75ml -
   Dior" has no house and no link, and is unclear.
-- A piece takes the form and concentration that it leaves out from the heading, or from the first
+- A first piece with no name is read together with the heading. Any other piece takes the form and
+  concentration that it leaves out from the heading, or from the first
   piece if it's more of that, unless it gives others. One that says it's an oil takes neither.
 - A set's size is unclear if a piece has sizes that can't be read or settled, but not if it has none.
 - A piece is linked only if just one variant matches it. Otherwise its link's status is
