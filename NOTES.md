@@ -30,20 +30,26 @@ These are about lines as they were read. README.md's limits give the lines that 
 
 ## Other rules that a user would notice
 
-Reading a line:
+Codes and names:
 
-- Whatever isn't in the vocabulary is the fragrance's name, including an unknown house or gender.
-  A misspelled or translated name is matched only if it's listed. A merchandiser joins the others.
+- Codes are compared exactly, and have 1 to 64 bytes, with no space at either end. A list that has a code
+  twice is refused. A code such as "..", or one with a line break, is in the lists, but `GET /stock/:code`
+  gets 400 for it.
+- A line is read when it's uploaded, so a new release reads it afresh only at the next upload.
+- Arabic commas and semicolons, and full-width characters, count as their plain ones, except that an
+  Arabic comma is never part of a number.
+- A line's house is the one that comes before its name, or else the last that it names.
 - Lines or pieces that are shown with the same house, name and gender are the same fragrance, whatever
   came between the words, as in "Haramain Oud Al Haramain" and "Haramain Oud Al (Haramain)". With no
   house before it, "Oud Al (Haramain)" is "Oud Al", which is another fragrance.
-- A line's house is the one that comes before its name, or else the last that it names.
-- Of two different concentrations, the last counts, and the first is part of the name.
+
+Forms and sizes:
+
 - "Oil", "spray" or a unit with a form overrules the concentration's form. If they contradict each
   other, the form is unclear.
 - A size given in two units has to agree within a tenth, and the unit that the vocabulary lists first
   is used. Otherwise the size is unclear. Sizes are kept to four decimal places of a milliliter.
-- A tola has the size that the vocabulary gives it, since shops use 11.66 ml or 12 ml.
+- A pack such as 3 x 20 ml is a size of its own, and not a gift set.
 - A whole number before a fraction ends the name if it's over 4 or follows "No", as in "Mukhallat 2000
   1/2 tola" or "No 5 tola 1/4". With "and" between them, it's an amount if it's 1 to 10. "و" does that
   only after the unit, and for a number in digits, as in "2 تولة وربع".
@@ -52,107 +58,75 @@ Reading a line:
 - The number words that make a bare "tola" unclear go up to a hundred in English and ten in Arabic.
 - A point starts a number after a space, a dash, a joiner, an opening bracket, "3x" or `3*`, as in
   "Musk-.25 tola". After a word it doesn't, so "EDT.50ml" is 50 ml.
-- Arabic commas and semicolons, and full-width characters, count as their plain ones, except that an
-  Arabic comma is never part of a number.
-- A pack such as 3 x 20 ml is a size of its own, and not a gift set.
-- A line is a gift set if it has a word for one, or a "+" after a size that isn't a grade's.
-- A line is read when it's uploaded, so a new release reads it afresh only at the next upload.
-- Codes are compared exactly. A list that has a code twice is refused. A code such as "..", or one
-  with a line break, is in the lists, but `GET /stock/:code` gets 400 for it.
 
 Genders and listed fragrances:
 
-- A gender's phrase, anywhere in a line, is a mark, and is taken out of the name. A marked line that
-  isn't listed gets its gender's name at the end of its own, and isn't the plain fragrance.
-- A line with no gender isn't "of a different gender" from one that has one. Spacing doesn't count in a
-  name, so "SauvageMen", which has no mark, is placed and linked with an unlisted "Sauvage Men".
-- A bottle or a piece with marks of two genders keeps them in its name, has no gender, matches nothing,
-  and is unclear.
-- A line matches the entries of its house whose name or alias is its whole name, with marks left out of
-  both. If it's marked, it's the match with its gender. If not, it's the only match, or else the one
-  that has its name, marks and all. It takes that entry's name and gender.
-- A line that has matches, but is none of them, is unlisted and unclear.
-- An upload gets 400 for an entry with an unknown house or gender, or a mark of another gender, and for
-  two entries that a line couldn't tell apart.
-- If a set's marks are of one gender, it goes to the set's name, and to each piece that has that name
-  or none, holds a mark, or matches an entry of that gender.
-- With several genders, a piece has the set's name if it's of the same house and both names lead to one
-  entry, as "Savage" and "Sauvage" do. Under such an alias it takes the set's gender only if it holds a
-  mark or matches an entry of that gender.
-- In a set whose marks are of one gender, though, a piece with no name or mark of its own that's more of
-  the first piece is the same fragrance as that piece, with its gender or none.
-- A mark is never a piece, or a piece's name, and doesn't change where pieces part. With a joiner on each
-  side, or after the last, it stands in the piece before, except that in "+ (W), Musk" the "+" parts first.
-- With several genders, a heading's marks go to the first piece if that has no name or mark of its own.
-- A line with just a house or a code for a name gets its gender after that, as in "Chloé Women".
+- A marked line that isn't listed isn't the plain fragrance. Its gender ends its name, even if that's just
+  a house or a code, as in "Chloé Women".
+- A line with no gender isn't "of a different gender" from one that has one. So "SauvageMen", which has no
+  mark, is placed and linked with an unlisted "Sauvage Men".
+- A piece with marks of two genders is read as such a bottle is. It keeps them in its name, has no gender,
+  matches nothing, and is unclear.
 - Ignored words don't count in an entry's name or alias. `two_meanings` is about the later of the two.
 
 Families:
 
-- A fragrance's oils, sprays and testers are proposed as one family, and its gift sets as another,
-  whose name ends in "Gift Set" if the family was made for a set.
-- Lines are duplicates only if they give a size and a form, and for a spray a concentration. Every
-  piece of a set has to. Of vaguer lines that look the same, the newer gets a family to itself.
-- A code that was set apart keeps that family, even while it's withdrawn, until it's joined or listed
-  as another product, as clear enough to be a duplicate, or with both another description and other
-  choices. A respelled name in the vocabulary is no other choice.
-- If an earlier release withdrew such a code, its description wasn't saved, so it needs the same choices
-  to get its family back. If those weren't saved either, any vague line of the same fragrance does.
+- A new family is named for its first line, with "Gift Set" at the end if that's a set. For a split with no
+  `name`, that's the line of the first code that was named. A blank `name` gets 400.
+- A family's variants come in the order of bottles for sale, testers and then sets. Bottles go by form,
+  concentration, how many are in the pack, and then the size that was read.
+- Lines are duplicates only if they give a size and a form, and for a spray a concentration. Every piece of
+  a set has to. "Musk 1/4 tola" and "Musk CPO 1/4 tola" are two variants, since only one gives a concentration.
+- A withdrawn code goes back to its family, which has kept its id and name, unless a lookalike has taken its
+  place.
+- If an earlier release withdrew a code that was set apart, its description wasn't saved, so it needs the
+  same choices to get its family back. If those weren't saved either, any vague line of the same fragrance does.
 - If an edit to the vocabulary makes lookalikes of two codes in one family, one whose choices it left
   alone stays. Either counts as older than a new or reworded line.
-- A join or an import that would force two such lines into one family gets 409 `lookalikes`. An import
-  never overrules a pin, even that of a returning code.
-- In the draft and the catalog, a family rounds each size of 1 ml or more to one decimal place, and a
-  half goes up. Duplicates, links and the order of variants go by the sizes that were read. Variants
-  that rounding would make alike show their sizes as read.
-- Two sets would be alike once rounded even if their pieces are in another order or have other links,
-  since neither is a choice.
-- Duplicates share one variant, which lists all of their codes. "Musk 1/4 tola" and "Musk CPO 1/4 tola"
-  are two variants, since only one gives a concentration.
-- A code that an upload leaves out is withdrawn. It goes back to its family if it's listed again,
-  unless a lookalike has taken its place.
-- After a split, a new code goes to the family that was split, unless every line of that fragrance
-  was moved out of it.
-- A join makes duplicates of lines with the same choices, even if their names differ.
-- A split or a join pins every listed code in the families that it touches. Only another split or
-  join moves a pinned code, even if it's reworded. After a join, new lines of either name come along.
-- A family keeps its id and its name through imports. One with no listed codes isn't shown, but is
-  never forgotten.
-- After an upload, a family whose listed lines all have the same house shows it as the vocabulary now
-  writes it, and sorts by it. Any other keeps what it has, as does one whose lines have no house.
+- A code stops being set apart once it's joined, or listed as another product, as clear enough to be a
+  duplicate, or with both another description and other choices. A respelled name in the vocabulary is no
+  other choice.
 - When houses become one, a set-apart code keeps the family that it was last in, even if it once had
   another under the new name. A family that a join put under the new name counts as already under it.
 - When a missing house is added, pinned codes stay, and the rest go to a new family, without any rename.
+- Two sets would be alike once rounded even if their pieces are in another order or have other links,
+  since neither is a choice.
 
-Gift sets:
+Parting a set's pieces:
 
-- "With", "w/", "and", "&", "/", a comma or a semicolon parts pieces as "+" does, if it comes after a
-  piece's size with no word of a name between, and what follows has a name or a size of its own. The
-  same size in another unit is no new piece, but for README.md's limits. Nor is a house after
-  punctuation, and "w/o" isn't "w/".
-- "And", "&", a comma or a semicolon also parts two pieces that each have a size, even after a name.
-  A comma or a semicolon parts them first, so "3ml Rose & Oud, 6ml Amber" holds "Rose & Oud".
-- The 6 ml of "Set: 3ml Mukhallat 2000 + 6ml Rose" is clear, as it is after a comma.
-- "EDT 100ml + tester" is a retail bottle, and a tester of it with no size. After another joiner, as
-  in "Set EDT 100ml, tester", the word parts nothing and marks the bottle.
-- "EDT 100ml with Pouch, Deo 75ml" is two pieces, since the pouch has no size. Arabic "و" and "مع" part
-  nothing, and "Set EDT 100ml with Attar" is one piece, an oil.
-- The same size in another unit is a new piece if a name follows it, as in "EDT 100ml, 3.4oz Gel", but
-  not after a slash, as in "100ml / 3.4oz for Men".
-- Where a concentration has a joiner on each side, a word parts the pieces rather than punctuation,
-  as in "100ml, EDT with Deo 75ml". In "100ml, EDT, Deo 75ml" the first comma does. The same goes
-  for a word for a tester.
-- A word for a tester still opens a line after punctuation or ignored words, and still comes straight
-  before a word for a set if it's in brackets.
+- A line is a gift set if it has a word for one, or a "+" after a size. No other joiner makes it one.
+- The joiners are "with", "w/", "and", "&", "/", a comma and a semicolon. One parts pieces as "+" does, if it
+  comes after a piece's size with no word of a name between, and what follows has a name or a size of its
+  own. A house after punctuation is no new piece. "W/o", and Arabic "و" and "مع", part nothing.
+- "And", "&", a comma or a semicolon also parts two pieces that each have a size, even after a name. So "EDT
+  100ml with Pouch, Deo 75ml" is just two pieces, since the pouch has no size. A comma or a semicolon parts
+  them first.
+- But for README.md's limits, the same size in another unit is a new piece only if it has a name or a kind of
+  its own, as in "EDT 100ml, 3.4oz Gel" or "EDT 100ml with EDP 3.4oz". After a slash, a name that follows it
+  doesn't count, as in "100ml / 3.4oz for Men".
+- Where a concentration or a word for a tester has a joiner on each side, a word parts the pieces rather than
+  punctuation, as in "100ml, EDT with Deo 75ml". In "100ml, EDT, Deo 75ml" the first comma does.
 - "With", "w/", "and" or "&" is dropped if it parts nothing after a size, or is beside a word for a
   set. A first piece called "With Love" needs a colon before it.
-- A piece with no name is the heading's fragrance, or more of the first piece. A credit to the set's
-  house isn't a name, after "by" or as in "5ml - Chloé". In "Chloé 5ml" and "5ml Chloé" it is.
+- "EDT 100ml + tester" is a retail bottle, and a tester of it with no size. After another joiner, as
+  in "Set EDT 100ml, tester", the word parts nothing and marks the bottle.
+- A mark is never a piece, or a piece's name, and doesn't change where pieces part. With a joiner on each
+  side, or after the last, it stands in the piece before, except that in "+ (W), Musk" the "+" parts first.
+
+Reading a set's pieces:
+
+- A credit to the set's house isn't a piece's name, after "by" or as in "5ml - Chloé". In "Chloé 5ml" and
+  "5ml Chloé" it is.
 - A house after a set's last named piece is just that piece's, so "Sauvage Set EDT 100ml + Deo 75ml -
   Dior" has no house and no link, and is unclear.
-- A first piece with no name is read together with the heading. Any other piece takes the form and
-  concentration that it leaves out from the heading, or from the first
-  piece if it's more of that, unless it gives others. One that says it's an oil takes neither.
+- A piece takes the form and concentration that it leaves out from the first piece if it's more of that, and
+  otherwise from the heading, unless it gives others. One that says it's an oil takes neither. But if the first
+  piece has no name, the heading's form and concentration are read as part of that piece alone, whatever it gives.
 - A set's size is unclear if a piece has sizes that can't be read or settled, but not if it has none.
-- A piece is linked only if just one variant matches it. Otherwise its link's status is
-  `not_stocked`, `ambiguous`, `no_size` or `tester`. Neither that nor an unclear line stops a commit.
+- A word for a tester still opens a line after punctuation or ignored words, and still comes straight
+  before a word for a set if it's in brackets.
+- With several genders, a piece has the set's name if it's of the same house and both names lead to one
+  entry, as "Savage" and "Sauvage" do. A heading's marks go to the first piece if that has no name or mark of
+  its own.
+- A piece under an alias of the set's name takes the set's gender only if it holds a mark or matches an entry
+  of that gender.
